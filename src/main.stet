@@ -8,10 +8,16 @@ import server/auth
 import server/config
 import server/http
 import server/members
+import server/private_rows
 import server/saved_state
+import ./access
 import ./accounts
 import ./projects
 import ./state { database }
+
+// A project's rows can only be read for its members, whichever route asks. That takes this claim
+// and those in access.stet. It trusts sign-in, and doesn't hide keys or counts.
+claim never uses private_rows.read_as except [access.to_read, access.to_change, state.State.role]
 
 fn add_routes(edit router: http.Router<Text>) {
   accounts.add_routes(edit router)

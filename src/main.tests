@@ -2,7 +2,7 @@
 import server/access_test { Customer }
 import server/request_search
 import server/scenarios { anonymous }
-import ./scenes { log_in, sign_up }
+import ./scenes { add_member, add_project, refusal, sign_up }
 
 fn with_server(scene: fn()) { scenarios.run(main, scene) }
 
@@ -15,14 +15,53 @@ test "a project needs a title and an account" with scenarios {
   })
 }
 
+test "the owner chooses the members, and they may leave" with scenarios {
+  with_server(() => {
+    (ann, bo, cy) = (sign_up("ann"), sign_up("bo"), sign_up("cy"))
+    project = add_project(ann)
+    members = "{project}/members"
+    expect bo.get(members).status() == 404
+
+    bo_seat = add_member(ann, project, "bo", "collaborator")
+    expect bo.get("/projects").text_at("items.0.role") == "collaborator"
+    expect refusal(bo.post(members, `{"name":"cy","role":"reader"}`)) == "403 not_allowed"
+    expect refusal(ann.post(members, `{"name":"dee","role":"reader"}`)) == "400 unknown_account"
+    expect refusal(ann.post(members, `{"name":"ann","role":"reader"}`)) == "409 is_owner"
+    expect ann.post(members, `{"name":"cy","role":"owner"}`).status() == 400
+
+    expect add_member(ann, project, "bo", "reader") == bo_seat
+    expect bo.get("/projects").text_at("items.0.role") == "reader"
+    cy_seat = add_member(ann, project, "cy", "reader")
+    expect cy.get(members).int_at("items.size") == 3
+    expect cy.delete(bo_seat).status() == 403
+    expect cy.delete(cy_seat).status() == 204 and ann.delete(bo_seat).status() == 204
+    expect bo.get(members).status() == 404 and cy.get("/projects").int_at("items.size") == 0
+  })
+}
+
+// Makes a project with one of everything, for the tests below, which find each route by themselves.
 fn set_up_customer(name: Str) -> Customer {
-  (owner, spare) = (sign_up(name), log_in(name))
-  Customer { people: [owner], leavers: [(spare, spare.new_request("POST", "/logout", ""))] }
+  (owner, helper) = (sign_up(name), sign_up("{name}-helper"))
+  (reader, spare) = (sign_up("{name}-reader"), sign_up("{name}-spare"))
+  project = add_project(owner)
+  _ = add_member(owner, project, helper.name, "collaborator")
+  _ = add_member(owner, project, reader.name, "reader")
+  spare_seat = add_member(owner, project, spare.name, "collaborator")
+
+  Customer {
+    people: [owner, helper, reader],
+    leavers: [(spare, owner.new_request("DELETE", spare_seat, ""))],
+    refused: [(reader, "POST PUT DELETE /projects/:project/*")],
+  }
 }
 
 test "each route keeps projects apart" with scenarios {
   set_time_limit(5m)
-  access_test.run(with_server, set_up_customer)
+
+  // An owner may add any account to their project, by its name.
+  access_test.run(with_server, set_up_customer, [
+    :shared_input("POST /projects/:project/members", "name"),
+  ])
 }
 
 test "no sequence of requests breaks a rule" (seed: request_search.Seed) with scenarios {

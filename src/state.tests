@@ -1,0 +1,48 @@
+// These tests break each rule in rules.stet on purpose. The routes never do, so nothing else would
+// notice if a rule were weakened or removed.
+
+// Ann owns the project "p", Bo is a collaborator and Cy is a reader.
+fn sample() -> State {
+  var state = State {}
+  add_project(edit state, "p", "ann")
+  seat(edit state, "p", "bo", :collaborator)
+  seat(edit state, "p", "cy", :reader)
+  state
+}
+
+fn add_project(edit state: State, project: Str, owner: Str) {
+  state.projects.put(project, Private(project, Project { title: "Azaleas" }))
+  seat(edit state, project, owner, :owner)
+}
+
+fn seat(edit state: State, project: Str, name: Str, role: Role) {
+  state.seats.put((project, name), Private(project, Seat { name, role }))
+}
+
+// Returns whether the rules let `user` make this edit to the sample.
+fn is_allowed(user: Str, make_edit: fn(edit State)) -> Bool {
+  before = sample()
+  var after = copy before, tx = saved_state.fake_tx(user, Moment.epoch())
+  make_edit(edit after)
+  saved_state.run_rules(before, after, edit tx)
+  tx.broken_rule is none
+}
+
+test "only its owner can change a project or its members" {
+  user = each("ann", "bo", "cy", "stranger", "")
+  expect is_allowed(user, state => state.projects.remove("p")) == (user == "ann")
+  expect is_allowed(user, state => seat(edit state, "p", "bo", :owner)) == (user == "ann")
+  expect is_allowed(user, state => state.seats.remove(("p", "cy"))) == (user is "ann" | "cy")
+  expect is_allowed(user, state => add_project(edit state, "q", "bo")) == (user == "bo")
+}
+
+test "projects and members have quotas" {
+  over = each(0, 1)
+  expect (over == 0) == is_allowed("ann", state => {
+    for i in 1..50 + over { add_project(edit state, "{i}", "ann") }
+  })
+
+  expect (over == 0) == is_allowed("ann", state => {
+    for i in 3..1000 + over { seat(edit state, "p", "{i}", :reader) }
+  })
+}
