@@ -1,0 +1,38 @@
+// The words of a poem, divided into the characters that a reader sees. Spans count these
+// characters, and never bytes or code points, so there's no way to name the middle of a syllable.
+import unicode
+import server/store
+import ./hangul
+import ./spans { Span }
+
+pub type Body = Text
+  where not it.is_blank() and it.size <= 100_000, "must have 1 to 100,000 bytes, and not be blank"
+
+// `body` is kept just as it was sent. `edges` has the offset in bytes of each character, and then
+// the body's size. They're saved, so that a later version of Unicode can't move anyone's notes.
+pub type Verse { pub readonly body: Text, edges: List<u32> }
+pub Verse is store.Row
+
+pub fn Verse.new(body: Body) -> Verse {
+  graphemes = unicode.graphemes(body).list()
+  letters = graphemes.map(grapheme => hangul.letter_in(grapheme))
+  var edges = List<u32>(), offset = 0
+  for at, grapheme in graphemes {
+    if not hangul.continues_syllable(letters, at) { edges.push(u32(offset)) }
+    offset += grapheme.size
+  }
+
+  edges.push(u32(offset))
+  Verse { body, edges }
+}
+
+// The number of characters.
+pub fn Verse.size(self) -> Size { @edges.size - 1 }
+
+pub fn Verse.character(self, at: Size) -> Str { @quote(Span { start: at, end: at + 1 }) }
+
+pub fn Verse.characters(self) -> List<Text> { List.filled_by(@size(), at => copy @character(at)) }
+
+pub fn Verse.quote(self, span: Span) -> Str {
+  @body.slice(@edges[span.start], @edges[span.end]) else panic("edges are between code points")
+}

@@ -1,0 +1,103 @@
+fn characters_of(body: Str) -> List<Text> { Verse(body).characters() }
+
+const initials = "ㄱ ㄲ ㄴ ㄷ ㄸ ㄹ ㅁ ㅂ ㅃ ㅅ ㅆ ㅇ ㅈ ㅉ ㅊ ㅋ ㅌ ㅍ ㅎ"
+const vowels = "ㅏ ㅐ ㅑ ㅒ ㅓ ㅔ ㅕ ㅖ ㅗ ㅘ ㅙ ㅚ ㅛ ㅜ ㅝ ㅞ ㅟ ㅠ ㅡ ㅢ ㅣ"
+const finals = " ㄱ ㄲ ㄳ ㄴ ㄵ ㄶ ㄷ ㄹ ㄺ ㄻ ㄼ ㄽ ㄾ ㄿ ㅀ ㅁ ㅂ ㅄ ㅅ ㅆ ㅇ ㅈ ㅊ ㅋ ㅌ ㅍ ㅎ"
+
+// Each compound letter, and the two keys that type it.
+const compounds = "ㅘㅗㅏ ㅙㅗㅐ ㅚㅗㅣ ㅝㅜㅓ ㅞㅜㅔ ㅟㅜㅣ ㅢㅡㅣ ㄳㄱㅅ ㄵㄴㅈ ㄶㄴㅎ ㄺㄹㄱ ㄻㄹㅁ ㄼㄹㅂ ㄽㄹㅅ ㄾㄹㅌ ㄿㄹㅍ ㅀㄹㅎ ㅄㅂㅅ"
+
+fn code_point(code: Int) -> Text { "{Char.of(u32(code)) else panic("not a code point")}" }
+
+fn as_keys(letters: Str) -> Text {
+  var keys = copy letters
+  for compound in compounds.words() { keys = keys.replace(compound[..3], compound[3..]) }
+  keys
+}
+
+// The half-width vowels come in rows of six.
+fn in_half_width(letters: Str) -> Text {
+  var narrow = ""
+  for letter in letters.chars {
+    code = Int(letter)
+    narrow += code_point(match code {
+      0x3164 => 0xFFA0
+      0x3131..=0x314E => code - 0x3131 + 0xFFA1
+      else => 0xFFC2 + (code - 0x314F) / 6 * 8 + (code - 0x314F) % 6
+    })
+  }
+
+  narrow
+}
+
+// Every way to write one of the 11,172 modern syllables, by the arithmetic in the Unicode standard.
+fn encodings(number: Int) -> List<Text> {
+  (initial, vowel, final) = (number / 588, number / 28 % 21, number % 28)
+  final_jamo = if final == 0 { "" } else { code_point(0x11A7 + final) }
+  letters = initials.split(' ').list()[initial]
+    + vowels.split(' ').list()[vowel]
+    + finals.split(' ').list()[final]
+  filled = "\u{3164}" + letters + if final == 0 { "\u{3164}" } else { "" }
+
+  [
+    code_point(0xAC00 + number),
+    code_point(0x1100 + initial) + code_point(0x1161 + vowel) + final_jamo,
+    code_point(0xAC00 + number - final) + final_jamo,
+    copy letters,
+    as_keys(letters),
+    in_half_width(letters),
+    copy filled,
+    in_half_width(filled),
+  ]
+}
+
+test "every syllable is one character in every encoding, even beside another" {
+  set_time_limit(120s)
+  for number in 0..11_172 {
+    neighbors = encodings(number * 7919 % 11_172)
+    for way, syllable in encodings(number) {
+      neighbor = neighbors[way]
+      expect characters_of(syllable + neighbor + syllable) == [syllable, neighbor, syllable]
+    }
+  }
+}
+
+type Syllable = Int where 0 <= it < 11_172
+type Encoding = Int where 0 <= it < 8
+
+// Stand-alone letters can be ambiguous, so two syllables may become one character. None is cut.
+test "no syllable is cut when encodings are mixed" (syllables: List<(Syllable, Encoding)>) {
+  var body = "(", ends: List<Int> = [0, 1]
+  for (number, way) in syllables {
+    body += encodings(number)[way]
+    ends.push(body.size)
+  }
+
+  verse = Verse(body)
+  expect verse.edges.all(edge => ends.has(Int(edge)))
+  expect verse.characters().join("") == body
+}
+
+test "an Old Hangul syllable is one character, with its tone mark" {
+  syllable = each(
+    "\u{1112}\u{119E}\u{11AB}\u{302E}",
+    "\u{1107}\u{1109}\u{1100}\u{116E}\u{11AF}",
+    "\u{A960}\u{D7B0}\u{D7CB}\u{302F}",
+    "\u{115F}\u{1161}",
+    "나\u{11EB}",
+    "ㅎㆍㄴ\u{302E}",
+    "ㅿㅏㆁ",
+  )
+
+  expect characters_of("말{syllable}글") == ["말", syllable, "글"]
+}
+
+test "other characters are graphemes" {
+  expect characters_of("e\u{301}\r\n🇰🇷月") == ["e\u{301}", "\r\n", "🇰🇷", "月"]
+  expect characters_of("아ㅋㅋ ㅠㅠ") == ["아", "ㅋ", "ㅋ", " ", "ㅠ", "ㅠ"]
+}
+
+test "the characters of any text add up to it" (body: Body) {
+  characters = characters_of(body)
+  expect characters.join("") == body and characters.all(character => not character.is_empty())
+}
