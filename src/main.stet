@@ -12,16 +12,23 @@ import server/private_rows
 import server/saved_state
 import ./access
 import ./accounts
+import ./poems
 import ./projects
 import ./state { database }
 
 // A project's rows can only be read for its members, whichever route asks. That takes this claim
 // and those in access.stet. It trusts sign-in, and doesn't hide keys or counts.
-claim never uses private_rows.read_as except [access.to_read, access.to_change, state.State.role]
+claim never uses private_rows.read_as except [
+  access.to_read,
+  access.to_change,
+  state.State.role,
+  state.State.rules,
+]
 
 fn add_routes(edit router: http.Router<Text>) {
   accounts.add_routes(edit router)
   projects.add_routes(edit router)
+  poems.add_routes(edit router)
   router.health("/healthz", () => true)
 }
 
@@ -30,7 +37,7 @@ fn sign_in(request: http.SignInRequest) -> auth.SignIn<Text> {
 }
 
 // HOSTS lists the names that the server answers to, and DATA is the folder for its data.
-fn main() {
+pub fn main() {
   system.private_file_modes()  // so that this machine's other users can't read what it saves
   host = settings.host("HOST") else "127.0.0.1"
   port = settings.port("PORT") else 8080

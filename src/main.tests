@@ -2,9 +2,7 @@
 import server/access_test { Customer }
 import server/request_search
 import server/scenarios { anonymous }
-import ./scenes { add_member, add_project, refusal, sign_up }
-
-fn with_server(scene: fn()) { scenarios.run(main, scene) }
+import ./scenes { add_member, add_poem, add_project, add_text, refusal, sign_up, with_server }
 
 test "a project needs a title and an account" with scenarios {
   with_server(() => {
@@ -47,6 +45,10 @@ fn set_up_customer(name: Str) -> Customer {
   _ = add_member(owner, project, helper.name, "collaborator")
   _ = add_member(owner, project, reader.name, "reader")
   spare_seat = add_member(owner, project, spare.name, "collaborator")
+
+  poem = add_poem(owner, project)
+  _ = add_text(owner, poem, "ko", "달이 밝다 {name}")
+  _ = add_text(owner, poem, "en", "The moon of {name}")
 
   Customer {
     people: [owner, helper, reader],

@@ -8,27 +8,43 @@ pub State is saved_state.Stored {
 
   fn rules(before: State, after: State, edit tx: Tx) {
     // A new table won't compile until it's listed here.
-    State { projects: _, seats: _ } = after
+    State { projects: _, seats: _, poems: _, texts: _, revisions: _ } = after
 
     guard_roles(before, after, edit tx)
-    guard_quotas(before, after, edit tx)
+    guard_quotas(before, after, edit tx, project => private_rows.read_as(project))
   }
 }
 
 fn guard_roles(before: State, after: State, edit tx: Tx) {
   user = copy tx.user_id
 
-  by_owner = after.projects.all_changes(before.projects, (project, _, _) => {
-    is_managed_by(before, after, project, user)
-  })
-
-  tx.guard_rule("only its owner can change a project", by_owner)
+  var managed = changed_projects(before.poems, after.poems, key => key.0)
+  managed.add_all(changed_projects(before.projects, after.projects, key => key))
+  managed.add_all(changed_projects(before.texts, after.texts, key => key.0))
+  managed.add_all(changed_projects(before.revisions, after.revisions, key => key.0))
+  by_owner = managed.all(project => is_managed_by(before, after, project, user))
+  tx.guard_rule("only its owner can change a project and its poems", by_owner)
 
   seated_by_owner = after.seats.all_changes(before.seats, ((project, member), _, seat) => {
     is_managed_by(before, after, project, user) or (member == user and seat is none)
   })
 
   tx.guard_rule("only the owner chooses a project's members, who may leave", seated_by_owner)
+}
+
+// Returns the project of each row that was added, edited or removed.
+fn changed_projects<K: store.SavedKey, V: Copy + Owned + Equal, By: store.Indexes<K, V>>(
+  before: store.Table<K, V, store.InMemory, By>,
+  after: store.Table<K, V, store.InMemory, By>,
+  project_of: fn(K) -> Text,
+) -> Set<Text> {
+  var projects = Set<Text>()
+  _ = after.all_changes(before, (key, _, _) => {
+    projects.add(project_of(key))
+    true
+  })
+
+  projects
 }
 
 // Whether `user` owned the project before this change, or has just made it.
@@ -41,7 +57,7 @@ fn is_managed_by(before: State, after: State, project: Str, user: Str) -> Bool {
 }
 
 // A request may go over one of these, and then gets 409 with the message.
-fn guard_quotas(before: State, after: State, edit tx: Tx) {
+fn guard_quotas(before: State, after: State, edit tx: Tx, reader_for: fn(Str) -> Reader) {
   tx.guard_rule(
     "projects for each owner",
     after.seats.count_by(it => it.owner, tx.user_id) <= 50,
@@ -54,5 +70,31 @@ fn guard_quotas(before: State, after: State, edit tx: Tx) {
       after.seats.count_under(project) <= 1000
     }),
     message: "A project can have at most 1,000 members.",
+  )
+
+  tx.guard_rule(
+    "poems in a project",
+    after.poems.all_changes(before.poems, ((project, _), _, _) => {
+      after.poems.count_under(project) <= 5000
+    }),
+    message: "A project can have at most 5,000 poems.",
+  )
+
+  tx.guard_rule(
+    "texts of a poem",
+    after.texts.all_changes(before.texts, ((project, _), _, stored) => {
+      text = rows.open(reader_for(project), stored else return true)
+      after.texts.count_by(it => it.poem, (project, text.poem)) <= 20
+    }),
+    message: "A poem can have at most 20 texts.",
+  )
+
+  tx.guard_rule(
+    "text in a project",
+    after.revisions.all_changes(before.revisions, ((project, _, _), _, _) => {
+      after.revisions.count_under(project) <= 100_000
+        and after.revisions.sum_by(it => it.bytes, project) <= 20_000_000
+    }),
+    message: "A project can have at most 100,000 revisions, with 20 MB of text in all.",
   )
 }

@@ -2,9 +2,11 @@
 // response is sent. rules.stet has what every change has to follow.
 part rules
 
-import server/private_rows { Private }
+import server/private_rows { Private, Reader }
 import server/saved_state { Tx }
 import server/store
+import ./rows
+import ./verse { Verse }
 
 pub type Title = Text
   where not it.is_blank() and it.char_count() <= 200, "must have 1 to 200 characters"
@@ -25,12 +27,46 @@ pub SeatIndexes is store.Indexes<(Text, Text), Private<Seat>> {
   }
 }
 
+pub data Poem { title: Title, poet: Title? }
+
+pub type Language = Text
+  where 2 <= it.size <= 3 and it.bytes.all(byte => byte is 'a'..='z'),
+    "must be a language code, such as ko or en"
+
+// The original of a poem, or one translation. `label` may name the edition or the translator.
+pub data PoemText { poem: Text, language: Language, label: Title?, revision: Int }
+
+pub data TextIndexes { poem: store.Index<(Text, Text)> }
+
+pub TextIndexes is store.Indexes<(Text, Text), Private<PoemText>> {
+  fn add_keys(edit self, key: (Text, Text), text: Private<PoemText>) {
+    @poem.add((key.0, text.read_for_index(@poem).poem))
+  }
+}
+
+// The bytes of text in each project, for its quota.
+pub data RevisionIndexes { bytes: store.Index<Text> }
+
+pub RevisionIndexes is store.Indexes<(Text, Text, Int), Private<Verse>> {
+  fn add_keys(edit self, key: (Text, Text, Int), verse: Private<Verse>) {
+    @bytes.add_amount(key.0, verse.read_for_index(@bytes).body.size)
+  }
+}
+
 // Every key begins with a project's id, and that project owns the `Private` row.
 pub type State {
   pub projects: store.Table<Text, Private<Project>> = store.Table(),
 
   // By project and account.
   pub seats: store.Table<(Text, Text), Private<Seat>, store.InMemory, SeatIndexes> = store.Table(),
+
+  pub poems: store.Table<(Text, Text), Private<Poem>> = store.Table(),
+  pub texts: store.Table<(Text, Text), Private<PoemText>, store.InMemory, TextIndexes> =
+    store.Table(),
+
+  // By project, text and revision number.
+  pub revisions: store.Table<(Text, Text, Int), Private<Verse>, store.InMemory, RevisionIndexes> =
+    store.Table(),
 }
 
 pub State is store.Tables
@@ -42,4 +78,23 @@ pub const database = saved_state.Database<State>.new()
 pub fn State.role(self, project: Str, member: Str) -> Role? {
   stored = try @seats.get((project, member))
   stored.read(private_rows.read_as(project))?.role
+}
+
+// The lookups below are in the reader's project. Those for one row fail with 404 if it isn't there.
+
+pub fn State.poem(self, reader: Reader, id: Str) -> Poem {
+  rows.found(reader, @poems.get((reader.owner, id)))
+}
+
+pub fn State.text(self, reader: Reader, id: Str) -> PoemText {
+  rows.found(reader, @texts.get((reader.owner, id)))
+}
+
+// Returns the ids of a poem's texts, oldest first.
+pub fn State.texts_of(self, reader: Reader, poem: Str) -> List<Text> {
+  @texts.all_with_key(it => it.poem, (reader.owner, poem)).map(row => row.key().1)
+}
+
+pub fn State.verse(self, reader: Reader, text: Str, revision: Int) -> Verse {
+  rows.found(reader, @revisions.get((reader.owner, text, revision)))
 }

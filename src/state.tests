@@ -7,6 +7,8 @@ fn sample() -> State {
   add_project(edit state, "p", "ann")
   seat(edit state, "p", "bo", :collaborator)
   seat(edit state, "p", "cy", :reader)
+  add_poem(edit state, "poem")
+  add_text(edit state, "ko", "달이 밝다")
   state
 }
 
@@ -19,6 +21,16 @@ fn seat(edit state: State, project: Str, name: Str, role: Role) {
   state.seats.put((project, name), Private(project, Seat { name, role }))
 }
 
+fn add_poem(edit state: State, id: Str) {
+  state.poems.put(("p", id), Private("p", Poem { title: "Moon", poet: none }))
+}
+
+fn add_text(edit state: State, id: Str, body: Str) {
+  text = PoemText { poem: "poem", language: "ko", label: none, revision: 1 }
+  state.texts.put(("p", id), Private("p", text))
+  state.revisions.put(("p", id, 1), Private("p", Verse(body)))
+}
+
 // Returns whether the rules let `user` make this edit to the sample.
 fn is_allowed(user: Str, make_edit: fn(edit State)) -> Bool {
   before = sample()
@@ -28,12 +40,14 @@ fn is_allowed(user: Str, make_edit: fn(edit State)) -> Bool {
   tx.broken_rule is none
 }
 
-test "only its owner can change a project or its members" {
+test "only its owner can change a project, its members or its poems" {
   user = each("ann", "bo", "cy", "stranger", "")
   expect is_allowed(user, state => state.projects.remove("p")) == (user == "ann")
   expect is_allowed(user, state => seat(edit state, "p", "bo", :owner)) == (user == "ann")
   expect is_allowed(user, state => state.seats.remove(("p", "cy"))) == (user is "ann" | "cy")
   expect is_allowed(user, state => add_project(edit state, "q", "bo")) == (user == "bo")
+  expect is_allowed(user, state => add_poem(edit state, "new")) == (user == "ann")
+  expect is_allowed(user, state => add_text(edit state, "new", "해")) == (user == "ann")
 }
 
 test "projects and members have quotas" {
@@ -44,5 +58,21 @@ test "projects and members have quotas" {
 
   expect (over == 0) == is_allowed("ann", state => {
     for i in 3..1000 + over { seat(edit state, "p", "{i}", :reader) }
+  })
+}
+
+test "poems and texts have quotas" {
+  over = each(0, 1)
+  expect (over == 0) == is_allowed("ann", state => {
+    for i in 1..5000 + over { add_poem(edit state, "{i}") }
+  })
+
+  expect (over == 0) == is_allowed("ann", state => {
+    for i in 1..20 + over { add_text(edit state, "{i}", "해") }
+  })
+
+  longest = Private("p", Verse("a".repeat(100_000)))
+  expect (over == 0) == is_allowed("ann", state => {
+    for i in 1..200 + over { state.revisions.put(("p", "ko", 1 + i), longest) }
   })
 }
