@@ -12,6 +12,7 @@ import server/private_rows
 import server/saved_state
 import ./access
 import ./accounts
+import ./layers
 import ./poems
 import ./projects
 import ./state { database }
@@ -28,6 +29,7 @@ claim never uses private_rows.read_as except [
 fn add_routes(edit router: http.Router<Text>) {
   accounts.add_routes(edit router)
   projects.add_routes(edit router)
+  layers.add_routes(edit router)
   poems.add_routes(edit router)
   router.health("/healthz", () => true)
 }

@@ -46,6 +46,11 @@ fn set_up_customer(name: Str) -> Customer {
   _ = add_member(owner, project, reader.name, "reader")
   spare_seat = add_member(owner, project, spare.name, "collaborator")
 
+  expect owner.put("{project}/layers/line", `{"may_overlap":false,"must_cover":true}`).status()
+    == 201
+  image = `{"nests_in":"line","fields":[{"name":"sense","type":"choice","choices":["sight"]}]}`
+  expect owner.put("{project}/layers/image", image).status() == 201
+
   poem = add_poem(owner, project)
   _ = add_text(owner, poem, "ko", "달이 밝다 {name}")
   _ = add_text(owner, poem, "en", "The moon of {name}")

@@ -8,9 +8,10 @@ pub State is saved_state.Stored {
 
   fn rules(before: State, after: State, edit tx: Tx) {
     // A new table won't compile until it's listed here.
-    State { projects: _, seats: _, poems: _, texts: _, revisions: _ } = after
+    State { projects: _, seats: _, layers: _, poems: _, texts: _, revisions: _ } = after
 
     guard_roles(before, after, edit tx)
+    guard_layers(before, after, edit tx, project => private_rows.read_as(project))
     guard_quotas(before, after, edit tx, project => private_rows.read_as(project))
   }
 }
@@ -20,10 +21,11 @@ fn guard_roles(before: State, after: State, edit tx: Tx) {
 
   var managed = changed_projects(before.poems, after.poems, key => key.0)
   managed.add_all(changed_projects(before.projects, after.projects, key => key))
+  managed.add_all(changed_projects(before.layers, after.layers, key => key.0))
   managed.add_all(changed_projects(before.texts, after.texts, key => key.0))
   managed.add_all(changed_projects(before.revisions, after.revisions, key => key.0))
   by_owner = managed.all(project => is_managed_by(before, after, project, user))
-  tx.guard_rule("only its owner can change a project and its poems", by_owner)
+  tx.guard_rule("only its owner can change a project, its layers and its poems", by_owner)
 
   seated_by_owner = after.seats.all_changes(before.seats, ((project, member), _, seat) => {
     is_managed_by(before, after, project, user) or (member == user and seat is none)
@@ -56,6 +58,15 @@ fn is_managed_by(before: State, after: State, project: Str, user: Str) -> Bool {
   }
 }
 
+fn guard_layers(before: State, after: State, edit tx: Tx, reader_for: fn(Str) -> Reader) {
+  is_a_tree = changed_projects(before.layers, after.layers, key => key.0).all(project => {
+    reader = reader_for(project)
+    after.layers.all().under(project).keys().all(key => after.depth(reader, key.1) is not none)
+  })
+
+  tx.guard_rule("a layer nests in one that exists, and never in itself", is_a_tree)
+}
+
 // A request may go over one of these, and then gets 409 with the message.
 fn guard_quotas(before: State, after: State, edit tx: Tx, reader_for: fn(Str) -> Reader) {
   tx.guard_rule(
@@ -70,6 +81,14 @@ fn guard_quotas(before: State, after: State, edit tx: Tx, reader_for: fn(Str) ->
       after.seats.count_under(project) <= 1000
     }),
     message: "A project can have at most 1,000 members.",
+  )
+
+  tx.guard_rule(
+    "layers in a project",
+    after.layers.all_changes(before.layers, ((project, _), _, _) => {
+      after.layers.count_under(project) <= 100
+    }),
+    message: "A project can have at most 100 layers.",
   )
 
   tx.guard_rule(

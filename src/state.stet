@@ -5,6 +5,7 @@ part rules
 import server/private_rows { Private, Reader }
 import server/saved_state { Tx }
 import server/store
+import ./fields { Field }
 import ./rows
 import ./verse { Verse }
 
@@ -26,6 +27,9 @@ pub SeatIndexes is store.Indexes<(Text, Text), Private<Seat>> {
     if seat.read_for_index(@owner).role is :owner { @owner.add(key.1) }
   }
 }
+
+// `nests_in` names the layer that has to have a note around each of this one's.
+pub data Layer { fields: List<Field>, may_overlap: Bool, nests_in: Text?, must_cover: Bool }
 
 pub data Poem { title: Title, poet: Title? }
 
@@ -60,6 +64,9 @@ pub type State {
   // By project and account.
   pub seats: store.Table<(Text, Text), Private<Seat>, store.InMemory, SeatIndexes> = store.Table(),
 
+  // By project and name.
+  pub layers: store.Table<(Text, Text), Private<Layer>> = store.Table(),
+
   pub poems: store.Table<(Text, Text), Private<Poem>> = store.Table(),
   pub texts: store.Table<(Text, Text), Private<PoemText>, store.InMemory, TextIndexes> =
     store.Table(),
@@ -81,6 +88,27 @@ pub fn State.role(self, project: Str, member: Str) -> Role? {
 }
 
 // The lookups below are in the reader's project. Those for one row fail with 404 if it isn't there.
+
+pub fn State.layers_in(self, reader: Reader) -> Map<Text, Layer> {
+  var layers = Map<Text, Layer>()
+  for row in @layers.all().under(reader.owner) {
+    layers[row.key().1] = rows.open(reader, row.value())
+  }
+
+  layers
+}
+
+// Returns how many layers this one nests in, or none if they go round in a circle or one is
+// missing.
+pub fn State.depth(self, reader: Reader, layer: Str) -> Int? {
+  var name = copy layer
+  for depth in 0..@layers.count_under(reader.owner) {
+    stored = try @layers.get((reader.owner, name))
+    name = rows.open(reader, stored).nests_in else return depth
+  }
+
+  none
+}
 
 pub fn State.poem(self, reader: Reader, id: Str) -> Poem {
   rows.found(reader, @poems.get((reader.owner, id)))

@@ -7,6 +7,8 @@ fn sample() -> State {
   add_project(edit state, "p", "ann")
   seat(edit state, "p", "bo", :collaborator)
   seat(edit state, "p", "cy", :reader)
+  add_layer(edit state, "line", none)
+  add_layer(edit state, "image", "line")
   add_poem(edit state, "poem")
   add_text(edit state, "ko", "달이 밝다")
   state
@@ -19,6 +21,11 @@ fn add_project(edit state: State, project: Str, owner: Str) {
 
 fn seat(edit state: State, project: Str, name: Str, role: Role) {
   state.seats.put((project, name), Private(project, Seat { name, role }))
+}
+
+fn add_layer(edit state: State, name: Str, take nests_in: Text?) {
+  layer = Layer { fields: [], may_overlap: false, nests_in, must_cover: nests_in is none }
+  state.layers.put(("p", name), Private("p", layer))
 }
 
 fn add_poem(edit state: State, id: Str) {
@@ -40,14 +47,20 @@ fn is_allowed(user: Str, make_edit: fn(edit State)) -> Bool {
   tx.broken_rule is none
 }
 
-test "only its owner can change a project, its members or its poems" {
+test "only its owner can change a project, its members, its layers or its poems" {
   user = each("ann", "bo", "cy", "stranger", "")
   expect is_allowed(user, state => state.projects.remove("p")) == (user == "ann")
   expect is_allowed(user, state => seat(edit state, "p", "bo", :owner)) == (user == "ann")
   expect is_allowed(user, state => state.seats.remove(("p", "cy"))) == (user is "ann" | "cy")
   expect is_allowed(user, state => add_project(edit state, "q", "bo")) == (user == "bo")
+  expect is_allowed(user, state => add_layer(edit state, "new", none)) == (user == "ann")
   expect is_allowed(user, state => add_poem(edit state, "new")) == (user == "ann")
   expect is_allowed(user, state => add_text(edit state, "new", "해")) == (user == "ann")
+}
+
+test "a layer nests in one that exists, and never in itself" {
+  expect not is_allowed("ann", state => add_layer(edit state, "line", "image"))
+  expect not is_allowed("ann", state => state.layers.remove(("p", "line")))
 }
 
 test "projects and members have quotas" {
@@ -61,8 +74,12 @@ test "projects and members have quotas" {
   })
 }
 
-test "poems and texts have quotas" {
+test "layers, poems and texts have quotas" {
   over = each(0, 1)
+  expect (over == 0) == is_allowed("ann", state => {
+    for i in 2..100 + over { add_layer(edit state, "{i}", none) }
+  })
+
   expect (over == 0) == is_allowed("ann", state => {
     for i in 1..5000 + over { add_poem(edit state, "{i}") }
   })
