@@ -1,4 +1,4 @@
-// The fields that a translator gives a layer.
+// The fields that a translator gives a layer, and the values that notes give them.
 import error
 import json { Json }
 import unicode
@@ -36,4 +36,59 @@ pub fn checked(sent: [Field]) -> List<Field> {
 
 fn bad_field(path: Str, take reason: error.Sentence) -> error.Error {
   error.with_field(error.bad_request(reason, code: "bad_field"), path)
+}
+
+// A choice's value is a text.
+pub type Value = text(Text) | integer(Int) | boolean(Bool)
+pub Value is Json { tag = :untagged }
+
+// Returns the form in which to store or search for values, which is NFC.
+pub fn normalized(sent: Map<Text, Value>) -> Map<Text, Value> {
+  var values = Map<Text, Value>(), bytes = 0
+  for sent_name, value in sent {
+    name = unicode.nfc(sent_name)
+    if values.has(name) { fail bad_field("fields.{name}", "is given twice") }
+    values[name] = if value is :text(text) { :text(unicode.nfc(text)) } else { value }
+    if values[name] is :text(text) { bytes += text.size }
+  }
+
+  if bytes > 4000 {
+    fail bad_field("fields", "can hold at most 4,000 bytes of text in all")
+  }
+
+  values
+}
+
+pub fn Field.accepts(self, value: Value) -> Bool {
+  match value {
+    :text(text) => @kind is :text or (@kind is :choice and @choices.has(text))
+    :integer(_) => @kind is :integer
+    :boolean(_) => @kind is :boolean
+  }
+}
+
+// Returns the name of a field that's missing, unknown or given a value that it doesn't accept.
+pub fn misfit(fields: [Field], values: Map<Text, Value>) -> Text? {
+  claim (result is none)
+    == ((every field in fields {
+      if field.required { values.has(field.name) }
+    })
+      and every name, value in values {
+        any field in fields { field.name == name and field.accepts(value) }
+      })
+
+  for name, value in values {
+    if not fields.any(field => field.name == name and field.accepts(value)) { return name }
+  }
+
+  fields.first_where(field => field.required and not values.has(field.name))?.name
+}
+
+// Fails with 400 unless the values fit.
+pub fn check_values(fields: [Field], values: Map<Text, Value>) {
+  name = misfit(fields, values) else return
+  fail bad_field(
+    "fields.{name}",
+    if values.has(name) { "doesn't fit the layer" } else { "is required" },
+  )
 }

@@ -4,13 +4,14 @@ import format
 import json { Json }
 import unicode
 import server/http { Request, Response, SignedIn }
-import server/private_rows { Private }
+import server/private_rows { Private, Reader }
 import server/verbs { Verbs }
 import ./access
 import ./fields { Field }
 import ./names
+import ./notes
 import ./rows { Listing, Paging }
-import ./state { database, Layer }
+import ./state { database, Layer, State }
 
 pub fn add_routes(edit router: http.Router<Text>) {
   router.write("PUT /projects/:project/layers/:layer", define)
@@ -62,8 +63,21 @@ fn define(
       fail error.with_field(problem, "nests_in")
     }
 
+    check_notes(state, reader, name)
     http.json_of(if is_new { 201 } else { 200 }, layer_view(name, new))
   })
+}
+
+// A layer can only be changed in ways that its notes already follow.
+fn check_notes(state: State, reader: Reader, name: Str) {
+  layers = state.layers_in(reader)
+  if not state.all_values_fit(reader, name, layers.get(name)) {
+    fail error.conflict("a note in this layer wouldn't fit those fields", code: "notes_misfit")
+  }
+
+  for text in state.texts_marked_in(reader, name) {
+    notes.check_spans(state, reader, layers, name, text)
+  }
 }
 
 fn list(

@@ -13,6 +13,7 @@ import server/saved_state
 import ./access
 import ./accounts
 import ./layers
+import ./notes
 import ./poems
 import ./projects
 import ./state { database }
@@ -31,6 +32,7 @@ fn add_routes(edit router: http.Router<Text>) {
   projects.add_routes(edit router)
   layers.add_routes(edit router)
   poems.add_routes(edit router)
+  notes.add_routes(edit router)
   router.health("/healthz", () => true)
 }
 

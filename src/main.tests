@@ -2,7 +2,7 @@
 import server/access_test { Customer }
 import server/request_search
 import server/scenarios { anonymous }
-import ./scenes { add_member, add_poem, add_project, add_text, refusal, sign_up, with_server }
+import ./scenes { add_member, add_poem, add_project, add_text, mark, refusal, sign_up, with_server }
 
 test "a project needs a title and an account" with scenarios {
   with_server(() => {
@@ -48,12 +48,18 @@ fn set_up_customer(name: Str) -> Customer {
 
   expect owner.put("{project}/layers/line", `{"may_overlap":false,"must_cover":true}`).status()
     == 201
-  image = `{"nests_in":"line","fields":[{"name":"sense","type":"choice","choices":["sight"]}]}`
+  image = `{"nests_in":"line","fields":[{"name":"sense","type":"choice","choices":["sight"]},`
+    + `{"name":"weight","type":"integer","required":true},{"name":"literal","type":"boolean"}]}`
+  values = `{"sense":"sight","weight":1,"literal":true}`
   expect owner.put("{project}/layers/image", image).status() == 201
 
   poem = add_poem(owner, project)
-  _ = add_text(owner, poem, "ko", "달이 밝다 {name}")
-  _ = add_text(owner, poem, "en", "The moon of {name}")
+  original = "{project}/texts/" + add_text(owner, poem, "ko", "달이 밝다 {name}")
+  translation = "{project}/texts/" + add_text(owner, poem, "en", "The moon of {name}")
+  expect mark(helper, original, "line", 0, 6 + name.size).status() == 201
+  expect mark(helper, translation, "line", 0, 12 + name.size).status() == 201
+  expect mark(helper, original, "image", 0, 1, values).status() == 201
+  expect mark(helper, translation, "image", 4, 8, values).status() == 201
 
   Customer {
     people: [owner, helper, reader],

@@ -8,10 +8,11 @@ pub State is saved_state.Stored {
 
   fn rules(before: State, after: State, edit tx: Tx) {
     // A new table won't compile until it's listed here.
-    State { projects: _, seats: _, layers: _, poems: _, texts: _, revisions: _ } = after
+    State { projects: _, seats: _, layers: _, poems: _, texts: _, revisions: _, notes: _ } = after
 
     guard_roles(before, after, edit tx)
     guard_layers(before, after, edit tx, project => private_rows.read_as(project))
+    guard_notes(before, after, edit tx, project => private_rows.read_as(project))
     guard_quotas(before, after, edit tx, project => private_rows.read_as(project))
   }
 }
@@ -32,6 +33,11 @@ fn guard_roles(before: State, after: State, edit tx: Tx) {
   })
 
   tx.guard_rule("only the owner chooses a project's members, who may leave", seated_by_owner)
+
+  annotated = changed_projects(before.notes, after.notes, key => key.0)
+  by_annotator =
+    annotated.all(project => before.role(project, user) is some(:owner | :collaborator))
+  tx.guard_rule("only the owner and collaborators can annotate", by_annotator)
 }
 
 // Returns the project of each row that was added, edited or removed.
@@ -66,6 +72,40 @@ fn guard_layers(before: State, after: State, edit tx: Tx, reader_for: fn(Str) ->
 
   tx.guard_rule("a layer nests in one that exists, and never in itself", is_a_tree)
 }
+
+fn guard_notes(before: State, after: State, edit tx: Tx, reader_for: fn(Str) -> Reader) {
+  var projects = changed_projects(before.notes, after.notes, key => key.0)
+  projects.add_all(changed_projects(before.layers, after.layers, key => key.0))
+  for project in projects {
+    reader = reader_for(project)
+    layers = after.layers_in(reader)
+    var touched = Set<(Text, Text)>()  // by layer and text
+
+    notes_fit = after.notes.all_changes(before.notes, (key, old_row, new_row) => {
+      if key.0 != project { return true }
+      if old_row is some(stored) { touched.add(rows.open(reader, stored).sheet()) }
+      note = rows.open(reader, new_row else return true)
+      touched.add(note.sheet())
+      layers.get(note.layer) is some(layer)
+        and fields.misfit(layer.fields, note.values) is none
+        and after.revisions.has((project, note.text, note.revision))
+    })
+
+    layers_fit = after.layers.all_changes(before.layers, ((owner, name), _, _) => {
+      if owner != project { return true }
+      for text in after.texts_marked_in(reader, name) { touched.add((name, text)) }
+      after.all_values_fit(reader, name, layers.get(name))
+    })
+
+    tx.guard_rule("a note has a text, and a layer that its fields fit", notes_fit and layers_fit)
+    tx.guard_rule(
+      "spans follow their layer's rules",
+      touched.all(((layer, text)) => after.breach_around(reader, layers, layer, text) is none),
+    )
+  }
+}
+
+fn Note.sheet(self) -> (Text, Text) { (@layer, @text) }
 
 // A request may go over one of these, and then gets 409 with the message.
 fn guard_quotas(before: State, after: State, edit tx: Tx, reader_for: fn(Str) -> Reader) {
@@ -115,5 +155,16 @@ fn guard_quotas(before: State, after: State, edit tx: Tx, reader_for: fn(Str) ->
         and after.revisions.sum_by(it => it.bytes, project) <= 20_000_000
     }),
     message: "A project can have at most 100,000 revisions, with 20 MB of text in all.",
+  )
+
+  tx.guard_rule(
+    "notes",
+    after.notes.all_changes(before.notes, ((project, _), old_row, new_row) => {
+      if old_row is not none { return true }
+      note = rows.open(reader_for(project), new_row else return true)
+      after.notes.count_by(it => it.text, (project, note.text)) <= 5000
+        and after.notes.count_under(project) <= 100_000
+    }),
+    message: "A text can have at most 5,000 notes, and a project 100,000.",
   )
 }

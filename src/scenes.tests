@@ -34,3 +34,48 @@ pub fn add_text(owner: TestClient, poem: Str, language: Str, body: Str) -> Text 
 }
 
 pub fn with_server(scene: fn()) { scenarios.run(main.main, scene) }
+
+// Sends a new note for the text at this path.
+pub fn mark(
+  client: TestClient,
+  text: Str,
+  layer: Str,
+  start: Int,
+  end: Int,
+  fields: Str = `{}`,
+  revision: Int = 1,
+) -> Reply {
+  place = "\"revision\":{revision},\"start\":{start},\"end\":{end}"
+  client.post("{text}/notes", "\{\"layer\":{json.quote(layer)},{place},\"fields\":{fields}}")
+}
+
+// Ann's project, with one poem in Korean and English. The Texts are paths.
+pub data Desk { ann: TestClient, project: Text, poem: Text, ko: Text, en: Text }
+
+pub const korean = "달이 밝은\n강을 건너시네"
+pub const english = "She crosses the river\nbright with the moon"
+
+// Runs a scene at a desk that has no notes yet. Words nest in lines, and images may be anywhere.
+pub fn at_desk(scene: fn(Desk)) {
+  with_server(() => {
+    ann = sign_up("ann")
+    project = add_project(ann)
+    poem = add_poem(ann, project)
+    ko = "{project}/texts/" + add_text(ann, poem, "ko", korean)
+    en = "{project}/texts/" + add_text(ann, poem, "en", english)
+    desk = Desk { ann, project, poem, ko, en }
+    expect desk.define("line", `{"may_overlap":false,"must_cover":true}`).status() == 201
+    expect desk.define("word", `{"may_overlap":false,"nests_in":"line"}`).status() == 201
+    expect desk.define("image", `{"fields":[{"name":"of","type":"text"}]}`).status() == 201
+    scene(desk)
+  })
+}
+
+pub fn Desk.define(self, layer: Str, definition: Str) -> Reply {
+  @ann.put("{@project}/layers/{layer}", definition)
+}
+
+// Adds a note as Ann, and returns its path.
+pub fn Desk.note(self, text: Str, layer: Str, start: Int, end: Int, fields: Str = `{}`) -> Text {
+  "{@project}/notes/" + mark(@ann, text, layer, start, end, fields).text_at("id")
+}

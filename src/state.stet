@@ -1,12 +1,14 @@
 // The stored data. Rows are kept in memory, and each change is synced to a log on disk before its
 // response is sent. rules.stet has what every change has to follow.
-part rules
+part rules, sheets
 
 import server/private_rows { Private, Reader }
 import server/saved_state { Tx }
 import server/store
-import ./fields { Field }
+import ./fields { Field, Value }
+import ./placement { Breach, Sheet }
 import ./rows
+import ./spans { Span }
 import ./verse { Verse }
 
 pub type Title = Text
@@ -57,6 +59,29 @@ pub RevisionIndexes is store.Indexes<(Text, Text, Int), Private<Verse>> {
   }
 }
 
+// `span` is in that `revision` of the text. `author` is the name of an account.
+pub data Note {
+  text: Text,
+  layer: Text,
+  revision: Int,
+  span: Span,
+  values: Map<Text, Value>,
+  author: Text,
+}
+
+pub data NoteIndexes {
+  text: store.Index<(Text, Text)>,         // by project and text
+  sheet: store.Index<(Text, Text, Text)>,  // by project, layer and text
+}
+
+pub NoteIndexes is store.Indexes<(Text, Text), Private<Note>> {
+  fn add_keys(edit self, key: (Text, Text), stored: Private<Note>) {
+    note = stored.read_for_index(@text)
+    @text.add((key.0, note.text))
+    @sheet.add((key.0, note.layer, note.text))
+  }
+}
+
 // Every key begins with a project's id, and that project owns the `Private` row.
 pub type State {
   pub projects: store.Table<Text, Private<Project>> = store.Table(),
@@ -74,6 +99,8 @@ pub type State {
   // By project, text and revision number.
   pub revisions: store.Table<(Text, Text, Int), Private<Verse>, store.InMemory, RevisionIndexes> =
     store.Table(),
+
+  pub notes: store.Table<(Text, Text), Private<Note>, store.InMemory, NoteIndexes> = store.Table(),
 }
 
 pub State is store.Tables
@@ -125,4 +152,15 @@ pub fn State.texts_of(self, reader: Reader, poem: Str) -> List<Text> {
 
 pub fn State.verse(self, reader: Reader, text: Str, revision: Int) -> Verse {
   rows.found(reader, @revisions.get((reader.owner, text, revision)))
+}
+
+pub fn State.note(self, reader: Reader, id: Str) -> Note {
+  rows.found(reader, @notes.get((reader.owner, id)))
+}
+
+// Returns the characters that a note covers, without copying the rest of its text.
+pub fn State.quote(self, reader: Reader, note: Note) -> Text {
+  key = (reader.owner, note.text, note.revision)
+  @revisions.read(key, stored => copy rows.open(reader, stored).quote(note.span))
+    else panic("a revision is kept for as long as its text's notes")
 }

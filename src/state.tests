@@ -11,6 +11,8 @@ fn sample() -> State {
   add_layer(edit state, "image", "line")
   add_poem(edit state, "poem")
   add_text(edit state, "ko", "달이 밝다")
+  add_note(edit state, "line", "line", 0, 2)
+  add_note(edit state, "moon", "image", 0, 1)
   state
 }
 
@@ -38,6 +40,18 @@ fn add_text(edit state: State, id: Str, body: Str) {
   state.revisions.put(("p", id, 1), Private("p", Verse(body)))
 }
 
+fn add_note(edit state: State, id: Str, layer: Str, start: Size, end: Size) {
+  span = Span { start, end }
+  note = Note { text: "ko", layer, revision: 1, span, values: Map(), author: "bo" }
+  state.notes.put(("p", id), Private("p", note))
+}
+
+fn edit_note(edit state: State, id: Str, change: fn(edit Note)) {
+  var note = state.note(private_rows.read_as("p"), id)
+  change(edit note)
+  state.notes.put(("p", id), Private("p", note))
+}
+
 // Returns whether the rules let `user` make this edit to the sample.
 fn is_allowed(user: Str, make_edit: fn(edit State)) -> Bool {
   before = sample()
@@ -61,6 +75,42 @@ test "only its owner can change a project, its members, its layers or its poems"
 test "a layer nests in one that exists, and never in itself" {
   expect not is_allowed("ann", state => add_layer(edit state, "line", "image"))
   expect not is_allowed("ann", state => state.layers.remove(("p", "line")))
+}
+
+test "only the owner and collaborators can annotate" {
+  user = each("ann", "bo", "cy", "stranger", "")
+  expect is_allowed(user, state => add_note(edit state, "new", "line", 3, 5))
+    == (user is "ann" | "bo")
+  expect is_allowed(user, state => state.notes.remove(("p", "moon"))) == (user is "ann" | "bo")
+}
+
+test "a note has a text, and a layer that its fields fit" {
+  expect not is_allowed("ann", state => add_note(edit state, "new", "unknown", 0, 1))
+  expect not is_allowed("ann", state => edit_note(edit state, "moon", note => note.text = "none"))
+  expect not is_allowed(
+    "ann",
+    state => edit_note(edit state, "moon", note => note.values["a"] = :integer(1)),
+  )
+  expect not is_allowed("ann", state => state.layers.remove(("p", "image")))
+}
+
+test "spans follow their layer's rules" {
+  expect not is_allowed("ann", state => add_note(edit state, "new", "line", 3, 6))
+  expect not is_allowed("ann", state => add_note(edit state, "new", "line", 1, 3))
+  expect not is_allowed("ann", state => add_note(edit state, "new", "image", 1, 3))
+  expect not is_allowed("ann", state => state.notes.remove(("p", "line")))
+  expect not is_allowed("ann", state => {
+    add_layer(edit state, "empty", none)
+    add_layer(edit state, "image", "empty")
+  })
+}
+
+test "a text has at most 5,000 notes" {
+  over = each(0, 1)
+  expect (over == 0) == is_allowed("ann", state => {
+    add_text(edit state, "ko", "a".repeat(6000))
+    for i in 2..5000 + over { add_note(edit state, "{i}", "line", i, i + 1) }
+  })
 }
 
 test "projects and members have quotas" {

@@ -1,0 +1,139 @@
+// The routes for notes. A note is a span of one text, in one layer, with values for its fields.
+import error
+import json { Json }
+import unicode
+import server/http { Created, Reply, Request, Response, SignedIn }
+import server/private_rows { Private, Reader }
+import server/verbs { Verbs }
+import ./access
+import ./fields { Value }
+import ./rows { Listing, Paging }
+import ./spans { Span }
+import ./state { database, Layer, Note, PoemText, State }
+
+pub fn add_routes(edit router: http.Router<Text>) {
+  router.write("POST /projects/:project/texts/:text/notes", create)
+  router.read("GET /projects/:project/texts/:text/notes", list)
+  router.read("GET /projects/:project/notes/:note", show)
+}
+
+// `quote` is the characters from `start` up to `end`, in that `revision`.
+pub data NoteView {
+  id: Text,
+  poem: Text,
+  text: Text,
+  language: Text,
+  layer: Text,
+  revision: Int,
+  start: Int,
+  end: Int,
+  quote: Text,
+  fields: Map<Text, Value>,
+  author: Text,
+}
+
+pub NoteView is Json
+
+pub fn view(state: State, reader: Reader, id: Str) -> NoteView {
+  note = state.note(reader, id)
+  text = state.text(reader, note.text)
+  NoteView {
+    id,
+    poem: text.poem,
+    text: note.text,
+    language: text.language,
+    layer: note.layer,
+    revision: note.revision,
+    start: note.span.start,
+    end: note.span.end,
+    quote: state.quote(reader, note),
+    fields: note.values,
+    author: note.author,
+  }
+}
+
+data NewNote is Json {
+  layer: Text,
+  revision: Int,
+  start: Int,
+  end: Int,
+  fields: Map<Text, Value> = Map(),
+}
+
+fn create(
+  caller: SignedIn<Text>,
+  request: Request,
+  project: Str,
+  text: Str,
+  new: NewNote,
+) -> Response {
+  name = unicode.nfc(new.layer)
+  values = fields.normalized(new.fields)
+  database.write(request, caller, (state, tx) => {
+    reader = access.to_change(state, tx, project, :annotate)
+    check_revision(state.text(reader, text), new.revision)
+    layers = state.layers_in(reader)
+    layer = layers.get(name) else fail unknown_layer()
+    fields.check_values(layer.fields, values)
+
+    id = tx.new_id()
+    author = error.found(tx.members.get(tx.user_id)).name
+    span = span_of(new.start, new.end)
+    note = Note { text, layer: name, revision: new.revision, span, values, author }
+    state.notes.insert((project, id), Private(project, note))
+    check_spans(state, reader, layers, name, text)
+    Created(view(state, reader, id)).respond()
+  })
+}
+
+pub fn unknown_layer() -> error.Error {
+  error.bad_request("the project has no layer with that name", code: "unknown_layer")
+}
+
+// Positions that were counted in an earlier revision could mean other characters now.
+pub fn check_revision(text: PoemText, revision: Int) {
+  if revision != text.revision {
+    fail error.conflict("the text is at revision {text.revision}", code: "wrong_revision")
+  }
+}
+
+fn span_of(start: Int, end: Int) -> Span {
+  if Size.of(start) is some(from) and Size.of(end) is some(to) and from < to {
+    return Span { start: from, end: to }
+  }
+
+  fail error.bad_request("start must be at least 0, and less than end", code: "bad_span")
+}
+
+// Call this after editing a layer or its notes on a text. If it fails, the edit isn't saved.
+pub fn check_spans(state: State, reader: Reader, layers: Map<Text, Layer>, layer: Str, text: Str) {
+  found = state.breach_around(reader, layers, layer, text) else return
+  fail match found.breach {
+    :past_end => error.bad_request("the span goes past the end of the text", code: "bad_span")
+    :not_nested if found.layer != layer =>
+      error.conflict("a note that nests in this one would be left outside", code: "has_nested")
+    :not_nested =>
+      error.conflict("each note must be inside one of the outer layer's", code: "not_nested")
+    :overlaps => error.conflict("this layer's notes may not overlap", code: "overlaps")
+    :leaves_gap => error.conflict("a finished layer must cover the whole text", code: "leaves_gap")
+  }
+}
+
+fn list(
+  caller: SignedIn<Text>,
+  request: Request,
+  project: Str,
+  text: Str,
+  paging: Paging,
+) -> Listing<NoteView> {
+  database.read(request, state => {
+    reader = access.to_read(state, caller, project)
+    _ = state.text(reader, text)
+    notes = state.notes.all_with_key(it => it.text, (project, text))
+    rows.listing(notes.page(paging.from, paging.limit, ((_, id), _) => view(state, reader, id)))
+  })
+}
+
+fn show(caller: SignedIn<Text>, request: Request, project: Str, note: Str) -> NoteView {
+  database.read(request, state => view(state, access.to_read(state, caller, project), note))
+}

@@ -1,0 +1,59 @@
+// Gathering the stored notes of a layer, to test them against its definition.
+part of state
+
+// Returns the ids of the texts that have a note in this layer.
+pub fn State.texts_marked_in(self, reader: Reader, layer: Str) -> Set<Text> {
+  notes = @notes.all_by(it => it.sheet).under((reader.owner, layer))
+  Set.of(notes.map(row => rows.open(reader, row.value()).text))
+}
+
+// Whether the notes in a layer fit this definition of it. Without one, there mustn't be any.
+pub fn State.all_values_fit(self, reader: Reader, name: Str, layer: read Layer?) -> Bool {
+  for row in @notes.all_by(it => it.sheet).under((reader.owner, name)) {
+    definition = layer else return false
+    if fields.misfit(definition.fields, rows.open(reader, row.value()).values) is not none {
+      return false
+    }
+  }
+
+  true
+}
+
+// Returns the spans of a layer's notes on one text.
+pub fn State.spans(self, reader: Reader, layer: Str, text: Str) -> List<Span> {
+  notes = @notes.all_with_key(it => it.sheet, (reader.owner, layer, text))
+  notes.map(row => rows.open(reader, row.value()).span)
+}
+
+// A broken rule, and the layer whose rule it is.
+pub data LayerBreach { layer: Text, breach: Breach }
+
+// Tests one layer on one text, and the layers that nest in it, since a change to its notes can
+// leave theirs outside. `layers` is all of the project's.
+pub fn State.breach_around(
+  self,
+  reader: Reader,
+  layers: Map<Text, Layer>,
+  changed: Str,
+  text: Str,
+) -> LayerBreach? {
+  verse = try @latest_verse(reader, text)
+  for name, layer in layers {
+    if name != changed and layer.nests_in != changed { continue }
+    sheet = Sheet {
+      size: verse.size(),
+      spans: @spans(reader, name, text),
+      may_overlap: layer.may_overlap,
+      containers: layer.nests_in.map(outer => @spans(reader, outer, text)),
+    }
+
+    if sheet.breach() is some(breach) { return LayerBreach { layer: name, breach } }
+  }
+
+  none
+}
+
+fn State.latest_verse(self, reader: Reader, text: Str) -> Verse? {
+  revision = rows.open(reader, try @texts.get((reader.owner, text))).revision
+  copy rows.open(reader, try @revisions.get((reader.owner, text, revision)))
+}
