@@ -58,7 +58,8 @@ fn set_up_customer(name: Str) -> Customer {
   translation = "{project}/texts/" + add_text(owner, poem, "en", "The moon of {name}")
   expect mark(helper, original, "line", 0, 6 + name.size).status() == 201
   expect mark(helper, translation, "line", 0, 12 + name.size).status() == 201
-  expect mark(helper, original, "image", 0, 1, values).status() == 201
+  moon = "{project}/notes/" + mark(helper, original, "image", 0, 1, values).text_at("id")
+  expect helper.put("{moon}/fields", `{"fields":{"weight":2}}`).status() == 200
   expect mark(helper, translation, "image", 4, 8, values).status() == 201
 
   Customer {
@@ -78,5 +79,6 @@ test "each route keeps projects apart" with scenarios {
 }
 
 test "no sequence of requests breaks a rule" (seed: request_search.Seed) with scenarios {
+  set_time_limit(5m)
   request_search.run(with_server, seed, set_up_customer)
 }

@@ -15,6 +15,9 @@ pub fn add_routes(edit router: http.Router<Text>) {
   router.write("POST /projects/:project/texts/:text/notes", create)
   router.read("GET /projects/:project/texts/:text/notes", list)
   router.read("GET /projects/:project/notes/:note", show)
+  router.write("PUT /projects/:project/notes/:note/span", move)
+  router.write("PUT /projects/:project/notes/:note/fields", set_fields)
+  router.write("DELETE /projects/:project/notes/:note", delete)
 }
 
 // `quote` is the characters from `start` up to `end`, in that `revision`.
@@ -83,6 +86,55 @@ fn create(
     state.notes.insert((project, id), Private(project, note))
     check_spans(state, reader, layers, name, text)
     Created(view(state, reader, id)).respond()
+  })
+}
+
+data NewSpan is Json { revision: Int, start: Int, end: Int }
+
+fn move(
+  caller: SignedIn<Text>,
+  request: Request,
+  project: Str,
+  note: Str,
+  new: NewSpan,
+) -> Response {
+  database.write(request, caller, (state, tx) => {
+    reader = access.to_change(state, tx, project, :annotate)
+    current = state.note(reader, note)
+    check_revision(state.text(reader, current.text), new.revision)
+    moved = Note { ..current, revision: new.revision, span: span_of(new.start, new.end) }
+    state.notes.put((project, note), Private(project, moved))
+    check_spans(state, reader, state.layers_in(reader), current.layer, current.text)
+    http.json_of(200, view(state, reader, note))
+  })
+}
+
+data NewValues is Json { fields: Map<Text, Value> }
+
+fn set_fields(
+  caller: SignedIn<Text>,
+  request: Request,
+  project: Str,
+  note: Str,
+  new: NewValues,
+) -> Response {
+  values = fields.normalized(new.fields)
+  database.write(request, caller, (state, tx) => {
+    reader = access.to_change(state, tx, project, :annotate)
+    current = state.note(reader, note)
+    fields.check_values(state.layer(reader, current.layer).fields, values)
+    state.notes.put((project, note), Private(project, Note { ..current, values }))
+    http.json_of(200, view(state, reader, note))
+  })
+}
+
+fn delete(caller: SignedIn<Text>, request: Request, project: Str, note: Str) -> Response {
+  database.write(request, caller, (state, tx) => {
+    reader = access.to_change(state, tx, project, :annotate)
+    removed = state.note(reader, note)
+    state.notes.remove((project, note))
+    check_spans(state, reader, state.layers_in(reader), removed.layer, removed.text)
+    http.empty(204)
   })
 }
 

@@ -85,3 +85,44 @@ test "when two overlapping notes are sent at once, only one is saved" {
     expect statuses.sorted() == [201, 409]
   })
 }
+
+test "a container can't be moved or deleted from around a nested note" {
+  at_desk(desk => {
+    line = desk.note(desk.ko, "line", 0, 5)
+    word = desk.note(desk.ko, "word", 3, 5)
+    expect refusal(desk.move(line, 0, 4)) == "409 has_nested"
+    expect refusal(desk.ann.delete(line)) == "409 has_nested"
+    expect refusal(desk.move(word, 3, 7)) == "409 not_nested"
+    expect desk.ann.get(line).text_at("quote") == "달이 밝은"
+
+    // A note doesn't overlap the place that it's moving from.
+    expect desk.move(line, 1, 6).status() == 200
+    expect desk.move(word, 1, 4).text_at("quote") == "이 밝"
+    expect desk.ann.delete(word).status() == 204 and desk.ann.delete(line).status() == 204
+    expect desk.ann.get(line).status() == 404
+  })
+}
+
+test "a note's fields can be replaced by others that fit" {
+  at_desk(desk => {
+    moon = desk.note(desk.ko, "image", 0, 1)
+    expect desk.ann.put("{moon}/fields", `{"fields":{"of":"moon"}}`).status() == 200
+    expect refusal(desk.ann.put("{moon}/fields", `{"fields":{"of":1}}`)) == "400 bad_field"
+    expect desk.ann.get(moon).json_at("fields") == `{"of":"moon"}`
+  })
+}
+
+test "when a container is deleted just as a note is put in it, only one of the two happens" {
+  at_desk(desk => {
+    line = desk.note(desk.ko, "line", 0, 5)
+    statuses = simulate(only: [], () => tasks.map_index(2, i => {
+      if i == 0 {
+        desk.ann.delete(line).status()
+      } else {
+        mark(desk.ann, desk.ko, "word", 0, 2).status()
+      }
+    }))
+
+    expect statuses == [204, 409] or statuses == [409, 201]
+  })
+}

@@ -79,3 +79,8 @@ pub fn Desk.define(self, layer: Str, definition: Str) -> Reply {
 pub fn Desk.note(self, text: Str, layer: Str, start: Int, end: Int, fields: Str = `{}`) -> Text {
   "{@project}/notes/" + mark(@ann, text, layer, start, end, fields).text_at("id")
 }
+
+pub fn Desk.move(self, note: Str, start: Int, end: Int, revision: Int = 1) -> Reply {
+  span = json.object().put("revision", revision).put("start", start).put("end", end)
+  @ann.put("{note}/span", span.finish())
+}

@@ -116,6 +116,10 @@ pub fn State.role(self, project: Str, member: Str) -> Role? {
 
 // The lookups below are in the reader's project. Those for one row fail with 404 if it isn't there.
 
+pub fn State.layer(self, reader: Reader, name: Str) -> Layer {
+  rows.found(reader, @layers.get((reader.owner, name)))
+}
+
 pub fn State.layers_in(self, reader: Reader) -> Map<Text, Layer> {
   var layers = Map<Text, Layer>()
   for row in @layers.all().under(reader.owner) {
