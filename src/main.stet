@@ -15,6 +15,7 @@ import ./accounts
 import ./layers
 import ./notes
 import ./poems
+import ./progress
 import ./projects
 import ./state { database }
 
@@ -33,6 +34,7 @@ fn add_routes(edit router: http.Router<Text>) {
   layers.add_routes(edit router)
   poems.add_routes(edit router)
   notes.add_routes(edit router)
+  progress.add_routes(edit router)
   router.health("/healthz", () => true)
 }
 

@@ -61,6 +61,7 @@ fn set_up_customer(name: Str) -> Customer {
   moon = "{project}/notes/" + mark(helper, original, "image", 0, 1, values).text_at("id")
   expect helper.put("{moon}/fields", `{"fields":{"weight":2}}`).status() == 200
   expect mark(helper, translation, "image", 4, 8, values).status() == 201
+  expect helper.put("{original}/layers/line/finished", "").status() == 204
 
   Customer {
     people: [owner, helper, reader],

@@ -8,7 +8,16 @@ pub State is saved_state.Stored {
 
   fn rules(before: State, after: State, edit tx: Tx) {
     // A new table won't compile until it's listed here.
-    State { projects: _, seats: _, layers: _, poems: _, texts: _, revisions: _, notes: _ } = after
+    State {
+      projects: _,
+      seats: _,
+      layers: _,
+      poems: _,
+      texts: _,
+      revisions: _,
+      notes: _,
+      finished: _,
+    } = after
 
     guard_roles(before, after, edit tx)
     guard_layers(before, after, edit tx, project => private_rows.read_as(project))
@@ -34,7 +43,8 @@ fn guard_roles(before: State, after: State, edit tx: Tx) {
 
   tx.guard_rule("only the owner chooses a project's members, who may leave", seated_by_owner)
 
-  annotated = changed_projects(before.notes, after.notes, key => key.0)
+  var annotated = changed_projects(before.notes, after.notes, key => key.0)
+  annotated.add_all(changed_projects(before.finished, after.finished, key => key.0))
   by_annotator =
     annotated.all(project => before.role(project, user) is some(:owner | :collaborator))
   tx.guard_rule("only the owner and collaborators can annotate", by_annotator)
@@ -76,6 +86,7 @@ fn guard_layers(before: State, after: State, edit tx: Tx, reader_for: fn(Str) ->
 fn guard_notes(before: State, after: State, edit tx: Tx, reader_for: fn(Str) -> Reader) {
   var projects = changed_projects(before.notes, after.notes, key => key.0)
   projects.add_all(changed_projects(before.layers, after.layers, key => key.0))
+  projects.add_all(changed_projects(before.finished, after.finished, key => key.0))
   for project in projects {
     reader = reader_for(project)
     layers = after.layers_in(reader)
@@ -97,6 +108,16 @@ fn guard_notes(before: State, after: State, edit tx: Tx, reader_for: fn(Str) -> 
       after.all_values_fit(reader, name, layers.get(name))
     })
 
+    finished_exists = after.finished.all_changes(
+      before.finished,
+      ((owner, layer, text), _, row) => {
+        if owner != project or row is none { return true }
+        touched.add((layer, text))
+        layers.has(layer) and after.texts.has((project, text))
+      },
+    )
+
+    tx.guard_rule("what's finished is a layer on a text", finished_exists)
     tx.guard_rule("a note has a text, and a layer that its fields fit", notes_fit and layers_fit)
     tx.guard_rule(
       "spans follow their layer's rules",

@@ -1,10 +1,12 @@
 // Gathering the stored notes of a layer, to test them against its definition.
 part of state
 
-// Returns the ids of the texts that have a note in this layer.
+// Returns the ids of the texts that have a note in this layer, or on which it's finished.
 pub fn State.texts_marked_in(self, reader: Reader, layer: Str) -> Set<Text> {
   notes = @notes.all_by(it => it.sheet).under((reader.owner, layer))
-  Set.of(notes.map(row => rows.open(reader, row.value()).text))
+  var texts = Set.of(notes.map(row => rows.open(reader, row.value()).text))
+  texts.extend(@finished.all().under((reader.owner, layer)).map(row => row.key().2))
+  texts
 }
 
 // Whether the notes in a layer fit this definition of it. Without one, there mustn't be any.
@@ -40,11 +42,13 @@ pub fn State.breach_around(
   verse = try @latest_verse(reader, text)
   for name, layer in layers {
     if name != changed and layer.nests_in != changed { continue }
+    must_cover = layer.must_cover and @finished.has((reader.owner, name, text))
     sheet = Sheet {
       size: verse.size(),
       spans: @spans(reader, name, text),
       may_overlap: layer.may_overlap,
       containers: layer.nests_in.map(outer => @spans(reader, outer, text)),
+      to_cover: if must_cover { verse.nonblank_positions() } else { [] },
     }
 
     if sheet.breach() is some(breach) { return LayerBreach { layer: name, breach } }

@@ -82,6 +82,9 @@ pub NoteIndexes is store.Indexes<(Text, Text), Private<Note>> {
   }
 }
 
+// Says that a layer is done on a text.
+pub data Finished {}
+
 // Every key begins with a project's id, and that project owns the `Private` row.
 pub type State {
   pub projects: store.Table<Text, Private<Project>> = store.Table(),
@@ -101,6 +104,9 @@ pub type State {
     store.Table(),
 
   pub notes: store.Table<(Text, Text), Private<Note>, store.InMemory, NoteIndexes> = store.Table(),
+
+  // By project, layer and text.
+  pub finished: store.Table<(Text, Text, Text), Private<Finished>> = store.Table(),
 }
 
 pub State is store.Tables

@@ -105,6 +105,18 @@ test "spans follow their layer's rules" {
   })
 }
 
+fn finish(edit state: State, layer: Str, text: Str) {
+  state.finished.put(("p", layer, text), Private("p", Finished {}))
+}
+
+test "a finished layer exists, and has no gaps if it must cover its text" {
+  expect is_allowed("bo", state => finish(edit state, "image", "ko"))
+  expect not is_allowed("cy", state => finish(edit state, "image", "ko"))
+  expect not is_allowed("bo", state => finish(edit state, "image", "none"))
+  expect not is_allowed("bo", state => finish(edit state, "none", "ko"))
+  expect not is_allowed("bo", state => finish(edit state, "line", "ko"))
+}
+
 test "a text has at most 5,000 notes" {
   over = each(0, 1)
   expect (over == 0) == is_allowed("ann", state => {

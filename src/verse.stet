@@ -36,3 +36,13 @@ pub fn Verse.characters(self) -> List<Text> { List.filled_by(@size(), at => copy
 pub fn Verse.quote(self, span: Span) -> Str {
   @body.slice(@edges[span.start], @edges[span.end]) else panic("edges are between code points")
 }
+
+// Returns the position of each character that isn't a space or a line break.
+pub fn Verse.nonblank_positions(self) -> List<Size> {
+  var positions = List<Size>()
+  for at in 0..@size() {
+    if not unicode.trim(@character(at)).is_empty() { positions.push(at) }
+  }
+
+  positions
+}

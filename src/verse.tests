@@ -101,3 +101,5 @@ test "the characters of any text add up to it" (body: Body) {
   characters = characters_of(body)
   expect characters.join("") == body and characters.all(character => not character.is_empty())
 }
+
+expect Verse(" 달\u{3000}이\r\n.").nonblank_positions() == [1, 3, 5]
