@@ -46,3 +46,7 @@ pub fn Verse.nonblank_positions(self) -> List<Size> {
 
   positions
 }
+
+pub fn is_line_break(character: Str) -> Bool {
+  character is "\n" | "\r\n" | "\r" | "\u{B}" | "\u{C}" | "\u{85}" | "\u{2028}" | "\u{2029}"
+}

@@ -1,0 +1,136 @@
+// Guesses which parts of a text a revision left alone, as its author would see it. It matches whole
+// lines, then words in the lines that changed, and then the two ends of whatever is left.
+//
+// Poems repeat themselves. If one of two refrains is deleted, nothing says which, so neither is
+// matched. A note that's flagged for nothing costs less than one that slips to another refrain.
+import diff
+import unicode
+import ./spans { Span }
+import ./verse
+
+// `size` characters, which were at `before` and are now at `after`.
+pub data Run { before: Size, after: Size, size: Size }
+
+// Each text is a list of characters. The runs are in order, and as long as they can be.
+pub fn unchanged_runs(before: [Text], after: [Text]) -> List<Run> {
+  var runs = List<Run>()
+  match_parts(
+    edit runs,
+    Part { at: 0, characters: before },
+    Part { at: 0, characters: after },
+    :lines,
+  )
+  runs
+}
+
+// Some of a text, from position `at` on.
+data Part { at: Size, characters: [Text] }
+
+fn Part.between(self, start: Size, end: Size) -> Part {
+  Part { at: @at + start, characters: @characters[start..end] }
+}
+
+table Level | finer: Level? {
+  lines     | :words
+  words     | none
+}
+
+fn match_parts(edit runs: List<Run>, before: Part, after: Part, level: Level?) {
+  if before.characters == after.characters {
+    return add_run(edit runs, before.at, after.at, before.characters.size)
+  }
+
+  unit = level else return match_ends(edit runs, before, after)
+  (old_tokens, new_tokens) = (tokens(before.characters, unit), tokens(after.characters, unit))
+  var old_done: Size = 0, new_done: Size = 0
+  for (i, j) in sure_pairs(old_tokens.map(token => token.key), new_tokens.map(token => token.key)) {
+    (from, to) = (old_tokens[i].span, new_tokens[j].span)
+    match_parts(
+      edit runs,
+      before.between(old_done, from.start),
+      after.between(new_done, to.start),
+      unit.finer,
+    )
+
+    // Two equal lines may still end in different line breaks.
+    size =
+      common_prefix(before.characters[from.start..from.end], after.characters[to.start..to.end])
+    add_run(edit runs, before.at + from.start, after.at + to.start, size)
+    old_done = from.start + size
+    new_done = to.start + size
+  }
+
+  old_rest = before.between(old_done, before.characters.size)
+  match_parts(edit runs, old_rest, after.between(new_done, after.characters.size), unit.finer)
+}
+
+// A line or a word. A line's span has its line break, and its key doesn't.
+data Token { span: Span, key: Text }
+
+fn tokens(characters: [Text], level: Level) -> List<Token> {
+  var found = List<Token>(), start: Size = 0
+  while start < characters.size {
+    rest = characters[start..]
+    size = rest.find_where(character => ends_token(character, level)) else rest.size
+    end = min(start + size + 1, characters.size)
+    if level is :lines or size > 0 {
+      span = Span { start, end: if level is :lines { end } else { start + size } }
+      found.push(Token { span, key: rest[..size].join("") })
+    }
+
+    start = end
+  }
+
+  found
+}
+
+fn ends_token(character: Str, level: Level) -> Bool {
+  match level {
+    :lines => verse.is_line_break(character)
+    :words => not character.chars.any(char => unicode.is_letter(char) or unicode.is_digit(char))
+  }
+}
+
+// Returns the pairs of positions that a diff finds both from the front and from the back.
+fn sure_pairs(before: [Text], after: [Text]) -> List<(Size, Size)> {
+  var from_back = Set<(Int, Int)>(), pairs = List<(Size, Size)>()
+  if before.is_empty() or after.is_empty() { return pairs }
+  for change in diff.items(before.reversed(), after.reversed()) {
+    if change is :same(i, j) { from_back.add((before.size - 1 - i, after.size - 1 - j)) }
+  }
+
+  for change in diff.items(before, after) {
+    if change is :same(i, j) and from_back.has((i, j)) { pairs.push((i, j)) }
+  }
+
+  pairs
+}
+
+// Matches what two parts begin and end with, as in 달이 and 달은. A character that could belong to
+// either end is left out.
+fn match_ends(edit runs: List<Run>, before: Part, after: Part) {
+  (old_size, new_size) = (before.characters.size, after.characters.size)
+  prefix = common_prefix(before.characters, after.characters)
+  suffix = common_prefix(before.characters.reversed(), after.characters.reversed())
+  in_both = max(prefix + suffix - min(old_size, new_size), 0)
+  add_run(edit runs, before.at, after.at, prefix - in_both)
+  size = suffix - in_both
+  add_run(edit runs, before.at + old_size - size, after.at + new_size - size, size)
+}
+
+fn common_prefix(a: [Text], b: [Text]) -> Size {
+  var size: Size = 0
+  while size < a.size and size < b.size and a[size] == b[size] { size += 1 }
+  size
+}
+
+fn add_run(edit runs: List<Run>, before: Size, after: Size, size: Size) {
+  if size == 0 { return }
+  if edit runs.last() is some(last)
+      and last.before + last.size == before
+      and last.after + last.size == after {
+    last.size += size
+  } else {
+    runs.push(Run { before, after, size })
+  }
+}

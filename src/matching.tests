@@ -1,0 +1,54 @@
+// Returns `before` with a dot for each character that isn't matched, and a bar between runs that
+// were neighbors.
+fn kept(before: Str, after: Str) -> Text {
+  characters = verse.Verse(before).characters()
+  var shown = "", done = 0
+  for run in unchanged_runs(characters, verse.Verse(after).characters()) {
+    shown += if run.before == done and done > 0 { "|" } else { ".".repeat(run.before - done) }
+    shown += characters[run.before..run.before + run.size].join("")
+    done = run.before + run.size
+  }
+
+  shown + ".".repeat(characters.size - done)
+}
+
+test "a new line leaves the others whole, even if it begins like one of them" {
+  expect kept("the moon\nthe sun", "the moon\nthe sea\nthe sun") == "the moon\n|the sun"
+  expect kept("the moon", "the moon\nthe sun") == "the moon"
+  expect kept("the moon\nthe sun", "the sun") == ".........the sun"
+}
+
+test "in a line that changed, the other words and the ends of a word are matched" {
+  expect kept("달이 밝은 강", "달은 밝은 강") == "달. 밝은 강"
+  expect kept("a pale moon rises", "one red moon rising") == "...... moon ris.."
+  expect kept("moon", "stone") == "...."
+}
+
+test "when nothing says which repeat was deleted or added, none is matched" {
+  expect kept("가시리\n가시리", "가시리") == "......."
+  expect kept("a\n얄리\nb\n얄리\nc", "a\n얄리\nc") == "a\n........c"
+  expect kept("so la la", "so la la la") == "so......"
+  expect kept("달달", "달") == ".."
+}
+
+test "a refrain is matched if the lines around it say which it is" {
+  expect kept("a\n얄리\nb\n얄리\nc", "a\n얄리\nb\nc") == "a\n얄리\nb\n...c"
+  expect kept("a\n얄리\nb\n얄리\nc", "a\n얄라\nb\n얄리\nc") == "a\n얄.\nb\n얄리\nc"
+}
+
+type Piece = moon | river | space | comma | line_break | windows_line_break
+
+fn characters_of(pieces: [Piece]) -> List<Text> {
+  pieces.map(piece => copy ["달", "강", " ", ",", "\n", "\r\n"][Int(piece)])
+}
+
+test "the runs are in order, and have the same characters in both texts" (a: [Piece], b: [Piece]) {
+  (before, after) = (characters_of(a), characters_of(b))
+  var old_done = 0, new_done = 0
+  for run in unchanged_runs(before, after) {
+    expect run.size > 0 and run.before >= old_done and run.after >= new_done
+    old_done = run.before + run.size
+    new_done = run.after + run.size
+    expect before[run.before..old_done] == after[run.after..new_done]
+  }
+}
