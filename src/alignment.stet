@@ -1,0 +1,114 @@
+// Where a note goes when its text is revised. matching.stet only proposes which parts are
+// unchanged. This module trusts none of that, so a poor match can flag a note but can't change what
+// it covers.
+import ./matching { Run }
+import ./spans { Span }
+
+// Two revisions, as lists of characters, and the runs that they have in common.
+pub type Alignment {
+  pub readonly before: List<Text>,
+  pub readonly after: List<Text>,
+  runs: List<Run>,
+}
+  claim every run in @runs { is_unchanged(run, @before, @after) }
+  claim are_in_order(@runs)
+
+spec fn is_unchanged(run: Run, before: [Text], after: [Text]) -> Bool {
+  run.before + run.size <= before.size
+    and run.after + run.size <= after.size
+    and every i in 0..run.size { before[run.before + i] == after[run.after + i] }
+}
+
+spec fn are_in_order(runs: [Run]) -> Bool {
+  every later in 0..runs.size {
+    every earlier in 0..later {
+      runs[earlier].before + runs[earlier].size <= runs[later].before
+        and runs[earlier].after + runs[earlier].size <= runs[later].after
+    }
+  }
+}
+
+pub fn Alignment.new(take before: List<Text>, take after: List<Text>) -> Alignment {
+  claim result.before == old before and result.after == old after
+
+  runs = true_runs(matching.unchanged_runs(before, after), before, after)
+  Alignment { before, after, runs }
+}
+
+// Leaves out any run that's out of order, or whose characters differ.
+fn true_runs(proposed: [Run], before: [Text], after: [Text]) -> List<Run> {
+  claim every run in result { is_unchanged(run, before, after) }
+  claim are_in_order(result)
+
+  var runs = List<Run>(), old_done = 0, new_done = 0
+  for run in proposed {
+    invariant are_in_order(runs)
+    invariant every kept in runs {
+      is_unchanged(kept, before, after)
+        and kept.before + kept.size <= old_done
+        and kept.after + kept.size <= new_done
+    }
+
+    (old_end, new_end) = (run.before + run.size, run.after + run.size)
+    if run.before < old_done or old_end > before.size { continue }
+    if run.after < new_done or new_end > after.size { continue }
+    if before[run.before..old_end] != after[run.after..new_end] { continue }
+    runs.push(run)
+    old_done = old_end
+    new_done = new_end
+  }
+
+  runs
+}
+
+// Returns the span's place in the new revision, or none if anything in it changed.
+pub fn Alignment.carry(self, span: Span) -> Span? {
+  claim if result is some(moved) { @is_same(span, moved) }
+  claim if result is some(moved) {
+    any run in @runs { moves(run, span, moved) }
+  }
+
+  run = try @runs.get(@runs.partition_point(run => run.before <= span.start) - 1)
+  if span.start < run.before or span.end > run.before + run.size { return none }
+  Span { start: span.start - run.before + run.after, end: span.end - run.before + run.after }
+}
+
+spec fn moves(run: Run, span: Span, moved: Span) -> Bool {
+  run.before <= span.start
+    and span.end <= run.before + run.size
+    and moved.start - run.after == span.start - run.before
+    and moved.end - run.after == span.end - run.before
+}
+
+// Whether `moved` covers exactly the characters that `span` did.
+pub spec fn Alignment.is_same(self, span: Span, moved: Span) -> Bool {
+  span.end <= @before.size
+    and moved.end <= @after.size
+    and @before[span.start..span.end] == @after[moved.start..moved.end]
+}
+
+// So a revision never makes two notes overlap, swap places or land on the same refrain.
+pub proof fn order_is_kept(alignment: Alignment, first: Span, second: Span) {
+  require first.end <= second.start
+  claim if alignment.carry(first) is some(a) and alignment.carry(second) is some(b) {
+    a.end <= b.start
+  }
+}
+
+// A `stranded` note has its characters, but nothing to nest in.
+pub type Fate = kept(Span) | stranded(Span) | changed
+
+// If the note's layer nests in another, `containers` is what was kept of that one.
+pub fn Alignment.fate(self, span: Span, containers: [Span]?) -> Fate {
+  claim if result is :kept(moved) | :stranded(moved) { @is_same(span, moved) }
+  claim if result is :kept(moved) and containers is some(outers) {
+    any outer in outers { outer.start <= moved.start and moved.end <= outer.end }
+  }
+
+  moved = @carry(span) else return :changed
+  if containers is some(outers) and not outers.any(outer => outer.contains(moved)) {
+    return :stranded(moved)
+  }
+
+  :kept(moved)
+}

@@ -1,0 +1,47 @@
+// The claims would also hold if every note were flagged, so these show that notes are kept.
+import unicode
+import ./verse { Verse }
+
+fn aligned(before: Str, after: Str) -> Alignment {
+  Alignment(Verse(before).characters(), Verse(after).characters())
+}
+
+test "a span moves with its characters, unless something changes inside it" {
+  alignment = aligned("달이 밝다", "오늘\n달이 참 밝다")
+  expect alignment.carry(Span { start: 0, end: 2 }) == Span { start: 3, end: 5 }
+  expect alignment.carry(Span { start: 3, end: 5 }) == Span { start: 8, end: 10 }
+  expect alignment.carry(Span { start: 1, end: 4 }) is none
+}
+
+test "a span is stranded if its container wasn't kept" {
+  (alignment, moon) = (aligned("달이", "달은"), Span { start: 0, end: 1 })
+  expect alignment.fate(moon, none) == :kept(moon)
+  expect alignment.fate(moon, [moon][..]) == :kept(moon)
+  expect alignment.fate(moon, List<Span>()[..]) == :stranded(moon)
+  expect alignment.fate(Span { start: 0, end: 2 }, none) == :changed
+}
+
+type Line = Int where 0 <= it < 6
+
+test "rewriting one line keeps every span in the other lines" (changed: Line, text: Text) {
+  var lines: List<Text> = [
+    "살어리 살어리", "청산에 살어리", "얄리 얄리", "우러라 새여", "자고 니러", "얄리 얄리",
+  ]
+  before = Verse(lines.join("\n")).characters()
+  start = lines[..changed].sum(line => line.char_count() + 1)
+  end = start + lines[changed].char_count()
+  lines[changed] = "<" + unicode.words(text.first_bytes(1000)).list().join(" ") + ">"
+  after = Verse(lines.join("\n")).characters()
+  shift = after.size - before.size
+
+  alignment = Alignment(before, after)
+  for from in 0..before.size {
+    for to in from + 1..=before.size {
+      span = Span { start: from, end: to }
+      if to <= start { expect alignment.carry(span) == span }
+      if from > end {
+        expect alignment.carry(span) == Span { start: from + shift, end: to + shift }
+      }
+    }
+  }
+}
