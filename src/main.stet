@@ -17,6 +17,7 @@ import ./notes
 import ./poems
 import ./progress
 import ./projects
+import ./revisions
 import ./state { database }
 
 // A project's rows can only be read for its members, whichever route asks. That takes this claim
@@ -35,6 +36,7 @@ fn add_routes(edit router: http.Router<Text>) {
   poems.add_routes(edit router)
   notes.add_routes(edit router)
   progress.add_routes(edit router)
+  revisions.add_routes(edit router)
   router.health("/healthz", () => true)
 }
 

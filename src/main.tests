@@ -1,4 +1,5 @@
 // These tests run the real server on a simulated network, disk and clock.
+import json
 import server/access_test { Customer }
 import server/request_search
 import server/scenarios { anonymous }
@@ -62,6 +63,8 @@ fn set_up_customer(name: Str) -> Customer {
   expect helper.put("{moon}/fields", `{"fields":{"weight":2}}`).status() == 200
   expect mark(helper, translation, "image", 4, 8, values).status() == 201
   expect helper.put("{original}/layers/line/finished", "").status() == 204
+  revision = json.object().put("replaces", 1).put("body", "The sun of {name}").finish()
+  expect owner.post("{translation}/revisions", revision).int_at("flagged.size") == 2
 
   Customer {
     people: [owner, helper, reader],

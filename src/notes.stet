@@ -9,7 +9,7 @@ import ./access
 import ./fields { Value }
 import ./rows { Listing, Paging }
 import ./spans { Span }
-import ./state { database, Layer, Note, PoemText, State }
+import ./state { database, Flag, Layer, Note, PoemText, State }
 
 pub fn add_routes(edit router: http.Router<Text>) {
   router.write("POST /projects/:project/texts/:text/notes", create)
@@ -33,9 +33,10 @@ pub data NoteView {
   quote: Text,
   fields: Map<Text, Value>,
   author: Text,
+  flag: Flag?,
 }
 
-pub NoteView is Json
+pub NoteView is Json { writes_null = true }
 
 pub fn view(state: State, reader: Reader, id: Str) -> NoteView {
   note = state.note(reader, id)
@@ -52,6 +53,7 @@ pub fn view(state: State, reader: Reader, id: Str) -> NoteView {
     quote: state.quote(reader, note),
     fields: note.values,
     author: note.author,
+    flag: note.flag,
   }
 }
 
@@ -91,6 +93,7 @@ fn create(
 
 data NewSpan is Json { revision: Int, start: Int, end: Int }
 
+// This is also how a flagged note is reviewed.
 fn move(
   caller: SignedIn<Text>,
   request: Request,
@@ -102,7 +105,8 @@ fn move(
     reader = access.to_change(state, tx, project, :annotate)
     current = state.note(reader, note)
     check_revision(state.text(reader, current.text), new.revision)
-    moved = Note { ..current, revision: new.revision, span: span_of(new.start, new.end) }
+    span = span_of(new.start, new.end)
+    moved = Note { ..current, revision: new.revision, span, flag: none }
     state.notes.put((project, note), Private(project, moved))
     check_spans(state, reader, state.layers_in(reader), current.layer, current.text)
     http.json_of(200, view(state, reader, note))

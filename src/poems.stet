@@ -10,7 +10,7 @@ import ./state { database, Language, Poem, PoemText, Title }
 import ./verse { Body, Verse }
 
 // Room for the longest body, even if JSON writes each byte as a six-byte escape.
-const with_body = http.Options { max_body: 1 << 20 }
+pub const with_body = http.Options { max_body: 1 << 20 }
 
 pub fn add_routes(edit router: http.Router<Text>) {
   router.write("POST /projects/:project/poems", create)

@@ -1,5 +1,6 @@
 // The routes for how far one layer has got on one text. Notes arrive one at a time, so a layer that
 // must cover the poem is held to that from when it's declared finished.
+import error
 import json { Json }
 import unicode
 import server/http { Request, Response, SignedIn }
@@ -17,7 +18,7 @@ pub fn add_routes(edit router: http.Router<Text>) {
 }
 
 data Gap is Json { start: Size, end: Size, quote: Text }
-data Progress is Json { revision: Int, finished: Bool, gaps: List<Gap> }
+data Progress is Json { revision: Int, finished: Bool, flagged: Int, gaps: List<Gap> }
 
 fn show(caller: SignedIn<Text>, request: Request, project: Str, text: Str, layer: Str) -> Progress {
   name = unicode.nfc(layer)
@@ -28,6 +29,7 @@ fn show(caller: SignedIn<Text>, request: Request, project: Str, text: Str, layer
     Progress {
       revision,
       finished: state.finished.has((project, name, text)),
+      flagged: state.flagged_count(reader, name, text),
       gaps: if must_cover { gaps(state, reader, name, text, revision) } else { [] },
     }
   })
@@ -59,6 +61,10 @@ fn finish(
   database.write(request, caller, (state, tx) => {
     reader = access.to_change(state, tx, project, :annotate)
     _ = (state.text(reader, text), state.layer(reader, name))
+    if state.flagged_count(reader, name, text) > 0 {
+      fail error.conflict("some of the layer's notes are flagged", code: "needs_review")
+    }
+
     state.finished.put((project, name, text), Private(project, Finished {}))
     notes.check_spans(state, reader, state.layers_in(reader), name, text)
     http.empty(204)

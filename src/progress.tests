@@ -15,7 +15,7 @@ test "a layer that must cover the poem shows its gaps, and can't be finished wit
     // The line break is left out.
     expect desk.move(second, 6, 13).status() == 200
     expect desk.ann.put("{lines}/finished", "").status() == 204
-    expect desk.ann.get(lines).body == `{"revision":1,"finished":true,"gaps":[]}`
+    expect desk.ann.get(lines).body == `{"revision":1,"finished":true,"flagged":0,"gaps":[]}`
 
     expect refusal(desk.move(second, 6, 12)) == "409 leaves_gap"
     expect refusal(desk.ann.delete(second)) == "409 leaves_gap"

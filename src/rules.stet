@@ -22,6 +22,7 @@ pub State is saved_state.Stored {
     guard_roles(before, after, edit tx)
     guard_layers(before, after, edit tx, project => private_rows.read_as(project))
     guard_notes(before, after, edit tx, project => private_rows.read_as(project))
+    guard_revisions(before, after, edit tx, project => private_rows.read_as(project))
     guard_quotas(before, after, edit tx, project => private_rows.read_as(project))
   }
 }
@@ -100,6 +101,7 @@ fn guard_notes(before: State, after: State, edit tx: Tx, reader_for: fn(Str) -> 
       layers.get(note.layer) is some(layer)
         and fields.misfit(layer.fields, note.values) is none
         and after.revisions.has((project, note.text, note.revision))
+        and after.is_current_or_flagged(reader, note)
     })
 
     layers_fit = after.layers.all_changes(before.layers, ((owner, name), _, _) => {
@@ -119,6 +121,11 @@ fn guard_notes(before: State, after: State, edit tx: Tx, reader_for: fn(Str) -> 
 
     tx.guard_rule("what's finished is a layer on a text", finished_exists)
     tx.guard_rule("a note has a text, and a layer that its fields fit", notes_fit and layers_fit)
+    tx.guard_rule("a finished layer has no flagged notes", touched.all(((layer, text)) => {
+      not after.finished.has((project, layer, text))
+        or after.flagged_count(reader, layer, text) == 0
+    }))
+
     tx.guard_rule(
       "spans follow their layer's rules",
       touched.all(((layer, text)) => after.breach_around(reader, layers, layer, text) is none),
@@ -127,6 +134,27 @@ fn guard_notes(before: State, after: State, edit tx: Tx, reader_for: fn(Str) -> 
 }
 
 fn Note.sheet(self) -> (Text, Text) { (@layer, @text) }
+
+fn guard_revisions(before: State, after: State, edit tx: Tx, reader_for: fn(Str) -> Reader) {
+  is_fixed = after.revisions.all_changes(before.revisions, ((project, text, _), old_row, row) => {
+    old_row is none or (row is none and not after.texts.has((project, text)))
+  })
+
+  tx.guard_rule("a revision never changes, and lasts as long as its text", is_fixed)
+
+  are_carried = after.texts.all_changes(before.texts, (key, _, _) => {
+    reader = reader_for(key.0)
+    notes = after.notes.all_with_key(it => it.text, key)
+    notes.all(row => after.is_current_or_flagged(reader, rows.open(reader, row.value())))
+  })
+
+  tx.guard_rule("each of a text's notes is in its latest revision, or flagged", are_carried)
+}
+
+fn State.is_current_or_flagged(self, reader: Reader, note: Note) -> Bool {
+  text = rows.open(reader, @texts.get((reader.owner, note.text)) else return false)
+  note.revision == text.revision or note.flag is not none
+}
 
 // A request may go over one of these, and then gets 409 with the message.
 fn guard_quotas(before: State, after: State, edit tx: Tx, reader_for: fn(Str) -> Reader) {

@@ -84,3 +84,15 @@ pub fn Desk.move(self, note: Str, start: Int, end: Int, revision: Int = 1) -> Re
   span = json.object().put("revision", revision).put("start", start).put("end", end)
   @ann.put("{note}/span", span.finish())
 }
+
+pub fn Desk.revise(self, text: Str, replaces: Int, body: Str) -> Reply {
+  @ann.post("{text}/revisions", json.object().put("replaces", replaces).put("body", body).finish())
+}
+
+// Describes a note by its quote, its start, its revision and its flag.
+pub fn Desk.place_of(self, note: Str) -> Text {
+  found = @ann.get(note)
+  found.text_at("quote")
+    + " at {found.int_at("start")} in {found.int_at("revision")}, "
+    + found.json_at("flag")
+}

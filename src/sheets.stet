@@ -21,10 +21,18 @@ pub fn State.all_values_fit(self, reader: Reader, name: Str, layer: read Layer?)
   true
 }
 
-// Returns the spans of a layer's notes on one text.
+// Returns the spans of a layer's notes on one text. A flagged note has no place there.
 pub fn State.spans(self, reader: Reader, layer: Str, text: Str) -> List<Span> {
   notes = @notes.all_with_key(it => it.sheet, (reader.owner, layer, text))
-  notes.map(row => rows.open(reader, row.value()).span)
+  notes.filter_map(row => rows.open(reader, row.value()).current_span())
+}
+
+pub fn Note.current_span(self) -> Span? {
+  if @flag is none { @span } else { none }
+}
+
+pub fn State.flagged_count(self, reader: Reader, layer: Str, text: Str) -> Int {
+  @notes.count_by(it => it.flagged, (reader.owner, layer, text))
 }
 
 // A broken rule, and the layer whose rule it is.

@@ -59,7 +59,11 @@ pub RevisionIndexes is store.Indexes<(Text, Text, Int), Private<Verse>> {
   }
 }
 
-// `span` is in that `revision` of the text. `author` is the name of an account.
+// Why a note needs review. Either its characters changed, or it lost the note that it nested in.
+pub type Flag = changed | stranded
+
+// `span` is in that `revision` of the text, which is the latest unless the note has a `flag`.
+// `author` is the name of an account.
 pub data Note {
   text: Text,
   layer: Text,
@@ -67,11 +71,13 @@ pub data Note {
   span: Span,
   values: Map<Text, Value>,
   author: Text,
+  flag: Flag? = none,
 }
 
 pub data NoteIndexes {
-  text: store.Index<(Text, Text)>,         // by project and text
-  sheet: store.Index<(Text, Text, Text)>,  // by project, layer and text
+  text: store.Index<(Text, Text)>,           // by project and text
+  sheet: store.Index<(Text, Text, Text)>,    // by project, layer and text
+  flagged: store.Index<(Text, Text, Text)>,  // the same, for the notes that need review
 }
 
 pub NoteIndexes is store.Indexes<(Text, Text), Private<Note>> {
@@ -79,6 +85,7 @@ pub NoteIndexes is store.Indexes<(Text, Text), Private<Note>> {
     note = stored.read_for_index(@text)
     @text.add((key.0, note.text))
     @sheet.add((key.0, note.layer, note.text))
+    if note.flag is not none { @flagged.add((key.0, note.layer, note.text)) }
   }
 }
 

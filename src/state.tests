@@ -105,6 +105,25 @@ test "spans follow their layer's rules" {
   })
 }
 
+// Moves the text to a second revision, and does nothing about its notes.
+fn add_revision(edit state: State) {
+  text = PoemText { ..state.text(private_rows.read_as("p"), "ko"), revision: 2 }
+  state.texts.put(("p", "ko"), Private("p", text))
+  state.revisions.put(("p", "ko", 2), Private("p", Verse("해가 밝다")))
+}
+
+test "a revision never changes, and leaves no note behind unless it's flagged" {
+  expect not is_allowed("ann", state => add_text(edit state, "ko", "해가 밝다"))
+  expect not is_allowed("ann", state => state.revisions.remove(("p", "ko", 1)))
+  expect not is_allowed("ann", state => add_revision(edit state))
+  is_finished = each(false, true)
+  expect not is_finished == is_allowed("ann", state => {
+    add_revision(edit state)
+    for id in ["line", "moon"] { edit_note(edit state, id, note => note.flag = :changed) }
+    if is_finished { finish(edit state, "image", "ko") }
+  })
+}
+
 fn finish(edit state: State, layer: Str, text: Str) {
   state.finished.put(("p", layer, text), Private("p", Finished {}))
 }
@@ -120,8 +139,14 @@ test "a finished layer exists, and has no gaps if it must cover its text" {
 test "a text has at most 5,000 notes" {
   over = each(0, 1)
   expect (over == 0) == is_allowed("ann", state => {
-    add_text(edit state, "ko", "a".repeat(6000))
-    for i in 2..5000 + over { add_note(edit state, "{i}", "line", i, i + 1) }
+    state.layers.put(("p", "free"), Private("p", Layer {
+      fields: [],
+      may_overlap: true,
+      nests_in: none,
+      must_cover: false,
+    }))
+
+    for i in 2..5000 + over { add_note(edit state, "{i}", "free", 0, 1) }
   })
 }
 

@@ -33,6 +33,11 @@ pub fn Verse.character(self, at: Size) -> Str { @quote(Span { start: at, end: at
 
 pub fn Verse.characters(self) -> List<Text> { List.filled_by(@size(), at => copy @character(at)) }
 
+// The characters in NFC, for comparing texts that may be encoded differently.
+pub fn Verse.canonical_characters(self) -> List<Text> {
+  List.filled_by(@size(), at => unicode.nfc(@character(at)))
+}
+
 pub fn Verse.quote(self, span: Span) -> Str {
   @body.slice(@edges[span.start], @edges[span.end]) else panic("edges are between code points")
 }

@@ -1,0 +1,98 @@
+import tasks
+import unicode
+import server/scenarios
+import ./scenes { at_desk, korean, mark, refusal }
+
+test "a revision moves the notes that it leaves alone, and flags the others" with scenarios {
+  at_desk(desk => {
+    moon = desk.note(desk.ko, "image", 0, 5, `{"of":"moon"}`)
+    river = desk.note(desk.ko, "image", 6, 7)
+    english = desk.note(desk.en, "image", 16, 21)
+    revised = desk.revise(desk.ko, 1, "밤\n달이 환한\n강을 건너시네")
+    expect revised.int_at("kept") == 1 and revised.int_at("flagged.size") == 1
+    expect moon.ends_with(revised.text_at("flagged.0"))
+    expect desk.place_of(river) == "강 at 8 in 2, null"
+    expect desk.place_of(moon) == `달이 밝은 at 0 in 1, "changed"`
+    expect desk.place_of(english) == "river at 16 in 1, null"
+    expect desk.ann.get("{desk.ko}?revision=1").text_at("body") == korean
+
+    // It stays flagged, even through an edit or a return to the old words, until it's placed.
+    expect desk.revise(desk.ko, 2, korean).int_at("flagged.size") == 0
+    expect desk.ann.put("{moon}/fields", `{"fields":{"of":"light"}}`).text_at("flag") == "changed"
+    expect refusal(desk.move(moon, 0, 2, revision: 1)) == "409 wrong_revision"
+    expect desk.move(moon, 0, 2, revision: 3).text_at("fields.of") == "light"
+    expect desk.place_of(moon) == "달이 at 0 in 3, null"
+  })
+}
+
+test "changing a text from NFC to NFD flags nothing" with scenarios {
+  at_desk(desk => {
+    crossing = desk.note(desk.ko, "image", 3, 8)
+    expect desk.revise(desk.ko, 1, unicode.nfd(korean)).int_at("kept") == 1
+    expect desk.place_of(crossing) == unicode.nfd("밝은\n강을 at 3 in 2, null")
+  })
+}
+
+test "adding a final consonant changes the syllable, though in NFD it only adds bytes"
+    with scenarios {
+  at_desk(desk => {
+    expect desk.revise(desk.ko, 1, unicode.nfd("다")).status() == 201
+    note =
+      "{desk.project}/notes/" + mark(desk.ann, desk.ko, "image", 0, 1, revision: 2).text_at("id")
+    expect desk.revise(desk.ko, 2, unicode.nfd("달")).int_at("kept") == 0
+    expect desk.ann.get(note).text_at("flag") == "changed"
+  })
+}
+
+test "a note whose container is flagged waits for it, and the layer is reopened" with scenarios {
+  at_desk(desk => {
+    first = desk.note(desk.ko, "line", 0, 5)
+    _ = desk.note(desk.ko, "line", 6, 13)
+    (moon, river) = (desk.note(desk.ko, "word", 0, 2), desk.note(desk.ko, "word", 6, 8))
+    expect desk.ann.put("{desk.ko}/layers/word/finished", "").status() == 204
+
+    _ = desk.revise(desk.ko, 1, "아 달이 환한\n강을 건너시네")
+    expect desk.place_of(moon) == `달이 at 2 in 2, "stranded"`
+    expect desk.place_of(river) == "강을 at 8 in 2, null"
+    expect desk.ann.get("{desk.ko}/layers/word").body
+      == `{"revision":2,"finished":false,"flagged":1,"gaps":[]}`
+    expect refusal(desk.ann.put("{desk.ko}/layers/word/finished", "")) == "409 needs_review"
+
+    expect refusal(desk.move(moon, 2, 4, revision: 2)) == "409 not_nested"
+    expect desk.move(first, 0, 7, revision: 2).status() == 200
+    expect desk.move(moon, 2, 4, revision: 2).status() == 200
+    expect desk.ann.put("{desk.ko}/layers/word/finished", "").status() == 204
+  })
+}
+
+test "a note that races a revision is carried or refused, and one of two revisions wins"
+    with scenarios {
+  at_desk(desk => {
+    statuses = simulate(only: [], () => tasks.map_index(3, i => {
+      if i == 0 { return mark(desk.ann, desk.ko, "image", 6, 7).status() }
+      desk.revise(desk.ko, 1, "밤".repeat(i) + "\n" + korean).status()
+    }))
+
+    expect statuses[1..].sorted() == [201, 409]
+    saved = desk.ann.get("{desk.ko}/notes")
+    if statuses[0] == 201 {
+      expect saved.text_at("items.0.quote") == "강" and saved.int_at("items.0.revision") == 2
+    } else {
+      expect statuses[0] == 409 and saved.int_at("items.size") == 0
+    }
+  })
+}
+
+test "whatever fails, a revision and its notes are saved together, and only once" with scenarios {
+  at_desk(desk => {
+    river = desk.note(desk.ko, "image", 6, 7)
+    keyed = scenes.Desk { ..desk, ann: desk.ann.with_header("idempotency-key", "k") }
+    reply = simulate(() => keyed.revise(desk.ko, 1, "밤\n" + korean))
+
+    is_saved = desk.ann.get(desk.ko).int_at("revision") == 2
+    if reply.end is :status(201) { expect is_saved }
+    expect desk.place_of(river)
+      == if is_saved { "강 at 8 in 2, null" } else { "강 at 6 in 1, null" }
+    expect keyed.revise(desk.ko, 1, "밤\n" + korean).int_at("revision") == 2
+  })
+}
