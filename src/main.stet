@@ -13,6 +13,7 @@ import server/saved_state
 import ./access
 import ./accounts
 import ./layers
+import ./links
 import ./notes
 import ./poems
 import ./progress
@@ -37,6 +38,7 @@ fn add_routes(edit router: http.Router<Text>) {
   notes.add_routes(edit router)
   progress.add_routes(edit router)
   revisions.add_routes(edit router)
+  links.add_routes(edit router)
   router.health("/healthz", () => true)
 }
 

@@ -61,7 +61,8 @@ fn set_up_customer(name: Str) -> Customer {
   expect mark(helper, translation, "line", 0, 12 + name.size).status() == 201
   moon = "{project}/notes/" + mark(helper, original, "image", 0, 1, values).text_at("id")
   expect helper.put("{moon}/fields", `{"fields":{"weight":2}}`).status() == 200
-  expect mark(helper, translation, "image", 4, 8, values).status() == 201
+  english_moon = mark(helper, translation, "image", 4, 8, values).text_at("id")
+  expect helper.put("{moon}/links/{english_moon}", "").status() == 204
   expect helper.put("{original}/layers/line/finished", "").status() == 204
   revision = json.object().put("replaces", 1).put("body", "The sun of {name}").finish()
   expect owner.post("{translation}/revisions", revision).int_at("flagged.size") == 2

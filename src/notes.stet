@@ -34,6 +34,7 @@ pub data NoteView {
   fields: Map<Text, Value>,
   author: Text,
   flag: Flag?,
+  links: List<Text>,
 }
 
 pub NoteView is Json { writes_null = true }
@@ -54,6 +55,7 @@ pub fn view(state: State, reader: Reader, id: Str) -> NoteView {
     fields: note.values,
     author: note.author,
     flag: note.flag,
+    links: state.links_of(reader, note.text, id),
   }
 }
 
@@ -136,7 +138,7 @@ fn delete(caller: SignedIn<Text>, request: Request, project: Str, note: Str) -> 
   database.write(request, caller, (state, tx) => {
     reader = access.to_change(state, tx, project, :annotate)
     removed = state.note(reader, note)
-    state.notes.remove((project, note))
+    state.remove_note(reader, note)
     check_spans(state, reader, state.layers_in(reader), removed.layer, removed.text)
     http.empty(204)
   })

@@ -16,6 +16,7 @@ pub State is saved_state.Stored {
       texts: _,
       revisions: _,
       notes: _,
+      links: _,
       finished: _,
     } = after
 
@@ -23,6 +24,7 @@ pub State is saved_state.Stored {
     guard_layers(before, after, edit tx, project => private_rows.read_as(project))
     guard_notes(before, after, edit tx, project => private_rows.read_as(project))
     guard_revisions(before, after, edit tx, project => private_rows.read_as(project))
+    guard_links(before, after, edit tx, project => private_rows.read_as(project))
     guard_quotas(before, after, edit tx, project => private_rows.read_as(project))
   }
 }
@@ -45,6 +47,7 @@ fn guard_roles(before: State, after: State, edit tx: Tx) {
   tx.guard_rule("only the owner chooses a project's members, who may leave", seated_by_owner)
 
   var annotated = changed_projects(before.notes, after.notes, key => key.0)
+  annotated.add_all(changed_projects(before.links, after.links, key => key.0))
   annotated.add_all(changed_projects(before.finished, after.finished, key => key.0))
   by_annotator =
     annotated.all(project => before.role(project, user) is some(:owner | :collaborator))
@@ -156,6 +159,31 @@ fn State.is_current_or_flagged(self, reader: Reader, note: Note) -> Bool {
   note.revision == text.revision or note.flag is not none
 }
 
+fn guard_links(before: State, after: State, edit tx: Tx, reader_for: fn(Str) -> Reader) {
+  are_sound = after.links.all_changes(before.links, ((project, text, note, other), _, row) => {
+    reader = reader_for(project)
+    (other_text, to) = after.text_of_note(reader, other) else return row is none
+    has_other_end = after.links.has((project, other_text, other, note))
+    if row is none { return not has_other_end }
+    (own_text, from) = after.text_of_note(reader, note) else return false
+    has_other_end and own_text == text and from.may_link_to(to)
+  })
+
+  tx.guard_rule("a link has two ends, in two languages of one poem", are_sound)
+
+  none_dangle = after.notes.all_changes(before.notes, ((project, id), old_row, row) => {
+    removed = rows.open(reader_for(project), old_row else return true)
+    row is not none or after.links.count_under((project, removed.text, id)) == 0
+  })
+
+  tx.guard_rule("a note's links are deleted with it", none_dangle)
+}
+
+fn State.text_of_note(self, reader: Reader, id: Str) -> (Text, PoemText)? {
+  text = copy rows.open(reader, try @notes.get((reader.owner, id))).text
+  (copy text, copy rows.open(reader, try @texts.get((reader.owner, text))))
+}
+
 // A request may go over one of these, and then gets 409 with the message.
 fn guard_quotas(before: State, after: State, edit tx: Tx, reader_for: fn(Str) -> Reader) {
   tx.guard_rule(
@@ -215,5 +243,16 @@ fn guard_quotas(before: State, after: State, edit tx: Tx, reader_for: fn(Str) ->
         and after.notes.count_under(project) <= 100_000
     }),
     message: "A text can have at most 5,000 notes, and a project 100,000.",
+  )
+
+  tx.guard_rule(
+    "links",
+    after.links.all_changes(before.links, ((project, text, note, _), _, row) => {
+      row is none
+        or (after.links.count_under((project, text, note)) <= 50
+          and after.links.count_under((project, text)) <= 10_000
+          and after.links.count_under(project) <= 2 * 100_000)
+    }),
+    message: "A note can have at most 50 links, a text 10,000, and a project 100,000.",
   )
 }

@@ -96,3 +96,9 @@ pub fn Desk.place_of(self, note: Str) -> Text {
     + " at {found.int_at("start")} in {found.int_at("revision")}, "
     + found.json_at("flag")
 }
+
+pub fn id_of(path: Str) -> Str { path.cut_last('/').1 else path }
+
+pub fn Desk.link(self, note: Str, other: Str) -> Reply {
+  @ann.put("{note}/links/{id_of(other)}", "")
+}

@@ -42,6 +42,10 @@ pub type Language = Text
 // The original of a poem, or one translation. `label` may name the edition or the translator.
 pub data PoemText { poem: Text, language: Language, label: Title?, revision: Int }
 
+pub fn PoemText.may_link_to(self, other: PoemText) -> Bool {
+  @poem == other.poem and @language != other.language
+}
+
 pub data TextIndexes { poem: store.Index<(Text, Text)> }
 
 pub TextIndexes is store.Indexes<(Text, Text), Private<PoemText>> {
@@ -89,6 +93,8 @@ pub NoteIndexes is store.Indexes<(Text, Text), Private<Note>> {
   }
 }
 
+pub data Link {}
+
 // Says that a layer is done on a text.
 pub data Finished {}
 
@@ -111,6 +117,9 @@ pub type State {
     store.Table(),
 
   pub notes: store.Table<(Text, Text), Private<Note>, store.InMemory, NoteIndexes> = store.Table(),
+
+  // By project, a note's text, that note and its counterpart. A link has a row for each end.
+  pub links: store.Table<(Text, Text, Text, Text), Private<Link>> = store.Table(),
 
   // By project, layer and text.
   pub finished: store.Table<(Text, Text, Text), Private<Finished>> = store.Table(),
@@ -180,4 +189,20 @@ pub fn State.quote(self, reader: Reader, note: Note) -> Text {
   key = (reader.owner, note.text, note.revision)
   @revisions.read(key, stored => copy rows.open(reader, stored).quote(note.span))
     else panic("a revision is kept for as long as its text's notes")
+}
+
+// Returns the ids of a note's counterparts.
+pub fn State.links_of(self, reader: Reader, text: Str, note: Str) -> List<Text> {
+  @links.all().under((reader.owner, text, note)).map(row => row.key().3)
+}
+
+pub fn State.unlink(edit self, reader: Reader, note: Str, other: Str) {
+  @links.remove((reader.owner, @note(reader, note).text, note, other))
+  @links.remove((reader.owner, @note(reader, other).text, other, note))
+}
+
+// Removes a note and its links.
+pub fn State.remove_note(edit self, reader: Reader, id: Str) {
+  for other in @links_of(reader, @note(reader, id).text, id) { @unlink(reader, id, other) }
+  @notes.remove((reader.owner, id))
 }

@@ -9,10 +9,15 @@ fn sample() -> State {
   seat(edit state, "p", "cy", :reader)
   add_layer(edit state, "line", none)
   add_layer(edit state, "image", "line")
+  free = Layer { fields: [], may_overlap: true, nests_in: none, must_cover: false }
+  state.layers.put(("p", "free"), Private("p", free))
   add_poem(edit state, "poem")
   add_text(edit state, "ko", "달이 밝다")
   add_note(edit state, "line", "line", 0, 2)
   add_note(edit state, "moon", "image", 0, 1)
+  add_text(edit state, "en", "the moon", language: "en")
+  add_english_note(edit state, "en-moon")
+  link(edit state, "en-moon")
   state
 }
 
@@ -34,8 +39,8 @@ fn add_poem(edit state: State, id: Str) {
   state.poems.put(("p", id), Private("p", Poem { title: "Moon", poet: none }))
 }
 
-fn add_text(edit state: State, id: Str, body: Str) {
-  text = PoemText { poem: "poem", language: "ko", label: none, revision: 1 }
+fn add_text(edit state: State, id: Str, body: Str, language: Language = "ko") {
+  text = PoemText { poem: "poem", language, label: none, revision: 1 }
   state.texts.put(("p", id), Private("p", text))
   state.revisions.put(("p", id, 1), Private("p", Verse(body)))
 }
@@ -44,6 +49,17 @@ fn add_note(edit state: State, id: Str, layer: Str, start: Size, end: Size) {
   span = Span { start, end }
   note = Note { text: "ko", layer, revision: 1, span, values: Map(), author: "bo" }
   state.notes.put(("p", id), Private("p", note))
+}
+
+fn add_english_note(edit state: State, id: Str) {
+  add_note(edit state, id, "free", 4, 8)
+  edit_note(edit state, id, note => note.text = "en")
+}
+
+// Links the Korean line to an English note.
+fn link(edit state: State, english: Str) {
+  state.links.put(("p", "ko", "line", english), Private("p", Link {}))
+  state.links.put(("p", "en", english, "line"), Private("p", Link {}))
 }
 
 fn edit_note(edit state: State, id: Str, change: fn(edit Note)) {
@@ -98,7 +114,7 @@ test "spans follow their layer's rules" {
   expect not is_allowed("ann", state => add_note(edit state, "new", "line", 3, 6))
   expect not is_allowed("ann", state => add_note(edit state, "new", "line", 1, 3))
   expect not is_allowed("ann", state => add_note(edit state, "new", "image", 1, 3))
-  expect not is_allowed("ann", state => state.notes.remove(("p", "line")))
+  expect not is_allowed("ann", state => state.remove_note(private_rows.read_as("p"), "line"))
   expect not is_allowed("ann", state => {
     add_layer(edit state, "empty", none)
     add_layer(edit state, "image", "empty")
@@ -139,13 +155,6 @@ test "a finished layer exists, and has no gaps if it must cover its text" {
 test "a text has at most 5,000 notes" {
   over = each(0, 1)
   expect (over == 0) == is_allowed("ann", state => {
-    state.layers.put(("p", "free"), Private("p", Layer {
-      fields: [],
-      may_overlap: true,
-      nests_in: none,
-      must_cover: false,
-    }))
-
     for i in 2..5000 + over { add_note(edit state, "{i}", "free", 0, 1) }
   })
 }
@@ -164,7 +173,7 @@ test "projects and members have quotas" {
 test "layers, poems and texts have quotas" {
   over = each(0, 1)
   expect (over == 0) == is_allowed("ann", state => {
-    for i in 2..100 + over { add_layer(edit state, "{i}", none) }
+    for i in 3..100 + over { add_layer(edit state, "{i}", none) }
   })
 
   expect (over == 0) == is_allowed("ann", state => {
@@ -172,11 +181,34 @@ test "layers, poems and texts have quotas" {
   })
 
   expect (over == 0) == is_allowed("ann", state => {
-    for i in 1..20 + over { add_text(edit state, "{i}", "해") }
+    for i in 2..20 + over { add_text(edit state, "{i}", "해") }
   })
 
   longest = Private("p", Verse("a".repeat(100_000)))
   expect (over == 0) == is_allowed("ann", state => {
     for i in 1..200 + over { state.revisions.put(("p", "ko", 1 + i), longest) }
+  })
+}
+
+test "a link has two ends, in two languages of one poem, and goes when its note does" {
+  reader = private_rows.read_as("p")
+  expect is_allowed("bo", state => state.remove_note(reader, "en-moon"))
+  expect not is_allowed("cy", state => state.unlink(reader, "line", "en-moon"))
+  expect not is_allowed("bo", state => state.notes.remove(("p", "en-moon")))
+  expect not is_allowed("bo", state => state.links.remove(("p", "ko", "line", "en-moon")))
+  expect not is_allowed("bo", state => link(edit state, "none"))
+  expect not is_allowed("bo", state => {
+    state.links.put(("p", "ko", "line", "moon"), Private("p", Link {}))
+    state.links.put(("p", "ko", "moon", "line"), Private("p", Link {}))
+  })
+}
+
+test "a note has at most 50 links" {
+  over = each(0, 1)
+  expect (over == 0) == is_allowed("bo", state => {
+    for i in 1..50 + over {
+      add_english_note(edit state, "{i}")
+      link(edit state, "{i}")
+    }
   })
 }
