@@ -19,6 +19,7 @@ import ./poems
 import ./progress
 import ./projects
 import ./revisions
+import ./search
 import ./state { database }
 
 // A project's rows can only be read for its members, whichever route asks. That takes this claim
@@ -39,6 +40,7 @@ fn add_routes(edit router: http.Router<Text>) {
   progress.add_routes(edit router)
   revisions.add_routes(edit router)
   links.add_routes(edit router)
+  search.add_routes(edit router)
   router.health("/healthz", () => true)
 }
 

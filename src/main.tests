@@ -66,11 +66,13 @@ fn set_up_customer(name: Str) -> Customer {
   expect helper.put("{original}/layers/line/finished", "").status() == 204
   revision = json.object().put("replaces", 1).put("body", "The sun of {name}").finish()
   expect owner.post("{translation}/revisions", revision).int_at("flagged.size") == 2
+  query = `{"find":{"with":[{"relation":"linked","note":{}}],"without":[{"relation":"inside","note":{"layer":"image"}}]}}`
+  expect reader.post("{project}/search", query).int_at("items.size") == 1
 
   Customer {
     people: [owner, helper, reader],
     leavers: [(spare, owner.new_request("DELETE", spare_seat, ""))],
-    refused: [(reader, "POST PUT DELETE /projects/:project/*")],
+    refused: [(reader, "POST PUT DELETE /projects/:project/* except /projects/:project/search")],
   }
 }
 

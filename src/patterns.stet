@@ -2,12 +2,13 @@
 import json { Json }
 import ./fields { Value }
 import ./spans { Span }
+import ./verse { Language }
 
 // A note matches if it passes every test that's given. For each clause in `having` there must be
 // such a note, and for each in `without` there mustn't.
 pub data Pattern {
   layer: Text? = none,
-  language: Text? = none,
+  language: Language? = none,
   text: Text? = none,
   fields: Map<Text, Value> = Map(),
   flagged: Bool? = none,

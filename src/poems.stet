@@ -6,8 +6,8 @@ import server/private_rows { Private }
 import server/verbs { Verbs }
 import ./access
 import ./rows { Listing, Paging }
-import ./state { database, Language, Poem, PoemText, Title }
-import ./verse { Body, Verse }
+import ./state { database, Poem, PoemText, Title }
+import ./verse { Body, Language, Verse }
 
 // Room for the longest body, even if JSON writes each byte as a six-byte escape.
 pub const with_body = http.Options { max_body: 1 << 20 }

@@ -9,7 +9,7 @@ import ./fields { Field, Value }
 import ./placement { Breach, Sheet }
 import ./rows
 import ./spans { Span }
-import ./verse { Verse }
+import ./verse { Language, Verse }
 
 pub type Title = Text
   where not it.is_blank() and it.char_count() <= 200, "must have 1 to 200 characters"
@@ -34,10 +34,6 @@ pub SeatIndexes is store.Indexes<(Text, Text), Private<Seat>> {
 pub data Layer { fields: List<Field>, may_overlap: Bool, nests_in: Text?, must_cover: Bool }
 
 pub data Poem { title: Title, poet: Title? }
-
-pub type Language = Text
-  where 2 <= it.size <= 3 and it.bytes.all(byte => byte is 'a'..='z'),
-    "must be a language code, such as ko or en"
 
 // The original of a poem, or one translation. `label` may name the edition or the translator.
 pub data PoemText { poem: Text, language: Language, label: Title?, revision: Int }

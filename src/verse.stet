@@ -5,6 +5,10 @@ import server/store
 import ./hangul
 import ./spans { Span }
 
+pub type Language = Text
+  where 2 <= it.size <= 3 and it.bytes.all(byte => byte is 'a'..='z'),
+    "must be a language code, such as ko or en"
+
 pub type Body = Text
   where not it.is_blank() and it.size <= 100_000, "must have 1 to 100,000 bytes, and not be blank"
 
@@ -54,4 +58,28 @@ pub fn Verse.nonblank_positions(self) -> List<Size> {
 
 pub fn is_line_break(character: Str) -> Bool {
   character is "\n" | "\r\n" | "\r" | "\u{B}" | "\u{C}" | "\u{85}" | "\u{2028}" | "\u{2029}"
+}
+
+// The shortest span that crosses each line break, in order. To cross one, a span needs more than
+// spaces on both sides of it, so a line's note may take in the break at its end.
+pub type LineBreaks { crossings: List<Span> }
+
+pub fn Verse.line_breaks(self) -> LineBreaks {
+  var crossings = List<Span>()
+  positions = @nonblank_positions()
+  for i in 1..positions.size {
+    (left, right) = (positions[i - 1], positions[i])
+    for at in left + 1..right {
+      if not is_line_break(@character(at)) { continue }
+      crossings.push(Span { start: left, end: right + 1 })
+      break
+    }
+  }
+
+  LineBreaks { crossings }
+}
+
+pub fn LineBreaks.are_crossed_by(self, span: Span) -> Bool {
+  first = @crossings.partition_point(crossing => crossing.start < span.start)
+  @crossings.get(first) is some(crossing) and span.contains(crossing)
 }

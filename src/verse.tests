@@ -103,3 +103,17 @@ test "the characters of any text add up to it" (body: Body) {
 }
 
 expect Verse(" 달\u{3000}이\r\n.").nonblank_positions() == [1, 3, 5]
+
+type Piece = syllable | space | line_feed | windows_break | line_separator
+
+test "a span crosses a line break if it has words on two lines" (pieces: List<Piece>) {
+  shown = pieces.first_items(12).map(piece => ["달", " ", "\n", "\r\n", "\u{2028}"][Int(piece)])
+  verse = Verse(shown.join("") + "끝")
+  for start in 0..verse.size() {
+    for end in start + 1..=verse.size() {
+      span = Span { start, end }
+      lines = verse.quote(span).replace("\u{2028}", "\n").lines().count(line => not line.is_blank())
+      expect verse.line_breaks().are_crossed_by(span) == (lines >= 2)
+    }
+  }
+}
