@@ -18,6 +18,7 @@ import ./notes
 import ./poems
 import ./progress
 import ./projects
+import ./removal
 import ./revisions
 import ./search
 import ./state { database }
@@ -41,6 +42,7 @@ fn add_routes(edit router: http.Router<Text>) {
   revisions.add_routes(edit router)
   links.add_routes(edit router)
   search.add_routes(edit router)
+  removal.add_routes(edit router)
   router.health("/healthz", () => true)
 }
 

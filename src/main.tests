@@ -69,6 +69,14 @@ fn set_up_customer(name: Str) -> Customer {
   query = `{"find":{"with":[{"relation":"linked","note":{}}],"without":[{"relation":"inside","note":{"layer":"image"}}]}}`
   expect reader.post("{project}/search", query).int_at("items.size") == 1
 
+  // These can be deleted.
+  _ = (add_poem(owner, project), add_project(owner))
+  for unused in ["rhyme", "meter"] {
+    expect owner.put("{project}/layers/{unused}", `{}`).status() == 201
+  }
+
+  expect owner.delete("{project}/layers/rhyme").status() == 204
+
   Customer {
     people: [owner, helper, reader],
     leavers: [(spare, owner.new_request("DELETE", spare_seat, ""))],

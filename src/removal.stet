@@ -1,0 +1,75 @@
+// The routes that delete a text, a poem, a layer or a project. Only a text takes notes with it. The
+// others have to be emptied first, which also keeps each change small.
+import error
+import unicode
+import server/http { Request, Response, SignedIn }
+import server/verbs { Verbs }
+import ./access
+import ./state { database }
+
+pub fn add_routes(edit router: http.Router<Text>) {
+  router.write("DELETE /projects/:project/texts/:text", delete_text)
+  router.write("DELETE /projects/:project/poems/:poem", delete_poem)
+  router.write("DELETE /projects/:project/layers/:layer", delete_layer)
+  router.write("DELETE /projects/:project", delete_project)
+}
+
+fn delete_text(caller: SignedIn<Text>, request: Request, project: Str, text: Str) -> Response {
+  database.write(request, caller, (state, tx) => {
+    reader = access.to_change(state, tx, project, :manage)
+    _ = state.text(reader, text)
+    for key in state.notes.all_with_key(it => it.text, (project, text)).keys() {
+      state.remove_note(reader, key.1)
+    }
+
+    for key in state.layers.all().under(project).keys() {
+      state.finished.remove((project, key.1, text))
+    }
+
+    _ = state.revisions.remove_range(:under((project, text)))
+    state.texts.remove((project, text))
+    http.empty(204)
+  })
+}
+
+fn delete_poem(caller: SignedIn<Text>, request: Request, project: Str, poem: Str) -> Response {
+  database.write(request, caller, (state, tx) => {
+    reader = access.to_change(state, tx, project, :manage)
+    _ = state.poem(reader, poem)
+    if not state.texts_of(reader, poem).is_empty() { fail in_use("delete the poem's texts first") }
+    state.poems.remove((project, poem))
+    http.empty(204)
+  })
+}
+
+fn delete_layer(caller: SignedIn<Text>, request: Request, project: Str, layer: Str) -> Response {
+  name = unicode.nfc(layer)
+  database.write(request, caller, (state, tx) => {
+    reader = access.to_change(state, tx, project, :manage)
+    _ = state.layer(reader, name)
+    if state.layers_in(reader).any((_, other) => other.nests_in == name) {
+      fail in_use("another layer nests in this one")
+    }
+
+    if state.notes.all_by(it => it.sheet).under((project, name)).count() > 0 {
+      fail in_use("delete the layer's notes first")
+    }
+
+    _ = state.finished.remove_range(:under((project, name)))
+    state.layers.remove((project, name))
+    http.empty(204)
+  })
+}
+
+fn delete_project(caller: SignedIn<Text>, request: Request, project: Str) -> Response {
+  database.write(request, caller, (state, tx) => {
+    _ = access.to_change(state, tx, project, :manage)
+    if state.poems.count_under(project) > 0 { fail in_use("delete the project's poems first") }
+    _ = state.layers.remove_range(:under(project))
+    _ = state.seats.remove_range(:under(project))
+    state.projects.remove(project)
+    http.empty(204)
+  })
+}
+
+fn in_use(take reason: error.Sentence) -> error.Error { error.conflict(reason, code: "in_use") }
