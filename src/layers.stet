@@ -14,8 +14,12 @@ import ./rows { Listing, Paging }
 import ./state { database, Layer, State }
 
 pub fn add_routes(edit router: http.Router<Text>) {
-  router.write("PUT /projects/:project/layers/:layer", define)
   router.read("GET /projects/:project/layers", list)
+
+  // A new definition is tested against each of the layer's notes, on every text.
+  router.with(http.Options { cpu: 5s }, group => {
+    group.write("PUT /projects/:project/layers/:layer", define)
+  })
 }
 
 data Definition is Json {

@@ -9,7 +9,7 @@ import ./access
 import ./fields { Value }
 import ./rows { Listing, Paging }
 import ./spans { Span }
-import ./state { database, Flag, Layer, Note, PoemText, State }
+import ./state { database, Flag, Layer, LayerBreach, Note, PoemText, State, with_nested }
 
 pub fn add_routes(edit router: http.Router<Text>) {
   router.write("POST /projects/:project/texts/:text/notes", create)
@@ -110,7 +110,7 @@ fn move(
     span = span_of(new.start, new.end)
     moved = Note { ..current, revision: new.revision, span, flag: none }
     state.notes.put((project, note), Private(project, moved))
-    check_spans(state, reader, state.layers_in(reader), current.layer, current.text)
+    check_former_place(state, reader, current)
     http.json_of(200, view(state, reader, note))
   })
 }
@@ -139,7 +139,7 @@ fn delete(caller: SignedIn<Text>, request: Request, project: Str, note: Str) -> 
     reader = access.to_change(state, tx, project, :annotate)
     removed = state.note(reader, note)
     state.remove_note(reader, note)
-    check_spans(state, reader, state.layers_in(reader), removed.layer, removed.text)
+    check_former_place(state, reader, removed)
     http.empty(204)
   })
 }
@@ -163,12 +163,23 @@ fn span_of(start: Int, end: Int) -> Span {
   fail error.bad_request("start must be at least 0, and less than end", code: "bad_span")
 }
 
-// Call this after editing a layer or its notes on a text. If it fails, the edit isn't saved.
+// Call this after editing a layer, or adding to it, on a text. If it fails, the edit isn't saved.
 pub fn check_spans(state: State, reader: Reader, layers: Map<Text, Layer>, layer: Str, text: Str) {
-  found = state.breach_around(reader, layers, layer, text) else return
-  fail match found.breach {
+  found = state.first_breach(reader, layers, [copy layer], text) else return
+  fail error_for(found, layer)
+}
+
+// The same, after a note has been moved or deleted.
+fn check_former_place(state: State, reader: Reader, note: Note) {
+  layers = state.layers_in(reader)
+  found = state.first_breach(reader, layers, with_nested(layers, note.layer), note.text) else return
+  fail error_for(found, note.layer)
+}
+
+fn error_for(found: LayerBreach, edited_layer: Str) -> error.Error {
+  match found.breach {
     :past_end => error.bad_request("the span goes past the end of the text", code: "bad_span")
-    :not_nested if found.layer != layer =>
+    :not_nested if found.layer != edited_layer =>
       error.conflict("a note that nests in this one would be left outside", code: "has_nested")
     :not_nested =>
       error.conflict("each note must be inside one of the outer layer's", code: "not_nested")

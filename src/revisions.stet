@@ -7,6 +7,7 @@ import ./access
 import ./alignment { Alignment }
 import ./notes
 import ./poems
+import ./spans { Span }
 import ./state { database, Note, PoemText, State }
 import ./verse { Body, Verse }
 
@@ -20,7 +21,7 @@ pub fn add_routes(edit router: http.Router<Text>) {
 data NewRevision is Json { replaces: Int, body: Body }
 
 // `flagged` has the ids of the notes that this revision flagged.
-data Revised is Json { revision: Int, kept: Int = 0, flagged: List<Text> = [] }
+data Revised is Json { revision: Int, kept: Int, flagged: List<Text> }
 
 fn create(
   caller: SignedIn<Text>,
@@ -49,11 +50,12 @@ fn revise(edit state: State, reader: Reader, text: Str, take verse: Verse) -> Re
 
   // Outer layers go first, so that the notes inside them are tested against what was kept.
   layers = state.layers_in(reader)
-  var revised = Revised { revision }
+  var flagged = List<Text>(), kept = Map<Text, List<Span>>()
   for name in layers.keys()
       .sorted_by(name => state.depth(reader, name) else panic("layers form a tree")) {
     state.finished.remove((project, name, text))
-    containers = layers[name].nests_in.map(outer => state.spans(reader, outer, text))
+    kept[name] = []
+    containers = layers[name].nests_in.map(outer => copy kept[outer])
     for key in state.notes.all_with_key(it => it.sheet, (project, name, text)).keys() {
       var note = state.note(reader, key.1)
 
@@ -66,10 +68,10 @@ fn revise(edit state: State, reader: Reader, text: Str, take verse: Verse) -> Re
         :changed => note.flag = :changed
       }
 
-      if note.flag is none { revised.kept += 1 } else { revised.flagged.push(key.1) }
+      if note.flag is none { kept[name].push(note.span) } else { flagged.push(key.1) }
       state.notes.put(key, Private(project, note))
     }
   }
 
-  revised
+  Revised { revision, kept: kept.values().sum(spans => spans.size), flagged }
 }

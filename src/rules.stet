@@ -94,13 +94,17 @@ fn guard_notes(before: State, after: State, edit tx: Tx, reader_for: fn(Str) -> 
   for project in projects {
     reader = reader_for(project)
     layers = after.layers_in(reader)
-    var touched = Set<(Text, Text)>()  // by layer and text
+    var touched = Touched {}
 
     notes_fit = after.notes.all_changes(before.notes, (key, old_row, new_row) => {
       if key.0 != project { return true }
-      if old_row is some(stored) { touched.add(rows.open(reader, stored).sheet()) }
+      if old_row is some(stored) {
+        former = rows.open(reader, stored)
+        for name in with_nested(layers, former.layer) { touched.add(name, former.text) }
+      }
+
       note = rows.open(reader, new_row else return true)
-      touched.add(note.sheet())
+      touched.add(note.layer, note.text)
       layers.get(note.layer) is some(layer)
         and fields.misfit(layer.fields, note.values) is none
         and after.revisions.has((project, note.text, note.revision))
@@ -109,7 +113,7 @@ fn guard_notes(before: State, after: State, edit tx: Tx, reader_for: fn(Str) -> 
 
     layers_fit = after.layers.all_changes(before.layers, ((owner, name), _, _) => {
       if owner != project { return true }
-      for text in after.texts_marked_in(reader, name) { touched.add((name, text)) }
+      for text in after.texts_marked_in(reader, name) { touched.add(name, text) }
       after.all_values_fit(reader, name, layers.get(name))
     })
 
@@ -117,26 +121,33 @@ fn guard_notes(before: State, after: State, edit tx: Tx, reader_for: fn(Str) -> 
       before.finished,
       ((owner, layer, text), _, row) => {
         if owner != project or row is none { return true }
-        touched.add((layer, text))
+        touched.add(layer, text)
         layers.has(layer) and after.texts.has((project, text))
       },
     )
 
     tx.guard_rule("what's finished is a layer on a text", finished_exists)
     tx.guard_rule("a note has a text, and a layer that its fields fit", notes_fit and layers_fit)
-    tx.guard_rule("a finished layer has no flagged notes", touched.all(((layer, text)) => {
-      not after.finished.has((project, layer, text))
-        or after.flagged_count(reader, layer, text) == 0
+    tx.guard_rule("a finished layer has no flagged notes", touched.layers.all((text, names) => {
+      names.all(name => {
+        not after.finished.has((project, name, text))
+          or after.flagged_count(reader, name, text) == 0
+      })
     }))
 
     tx.guard_rule(
       "spans follow their layer's rules",
-      touched.all(((layer, text)) => after.breach_around(reader, layers, layer, text) is none),
+      touched.layers.all(
+        (text, names) => after.first_breach(reader, layers, names.keys(), text) is none
+      ),
     )
   }
 }
 
-fn Note.sheet(self) -> (Text, Text) { (@layer, @text) }
+// The layers that a change affects on each text.
+type Touched { layers: Map<Text, Set<Text>> = Map() }
+
+fn Touched.add(edit self, layer: Str, text: Str) { @layers.get_or_insert(text, Set()).add(layer) }
 
 fn guard_revisions(before: State, after: State, edit tx: Tx, reader_for: fn(Str) -> Reader) {
   is_fixed = after.revisions.all_changes(before.revisions, ((project, text, _), old_row, row) => {

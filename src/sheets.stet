@@ -38,25 +38,45 @@ pub fn State.flagged_count(self, reader: Reader, layer: Str, text: Str) -> Int {
 // A broken rule, and the layer whose rule it is.
 pub data LayerBreach { layer: Text, breach: Breach }
 
-// Tests one layer on one text, and the layers that nest in it, since a change to its notes can
-// leave theirs outside. `layers` is all of the project's.
-pub fn State.breach_around(
+// Returns a layer's name, and then those of the layers that nest in it. When one of its notes is
+// moved or deleted, theirs may be left outside.
+pub fn with_nested(layers: Map<Text, Layer>, outer: Str) -> List<Text> {
+  var names: List<Text> = [outer]
+  for name, layer in layers {
+    if layer.nests_in == outer { names.push(name) }
+  }
+
+  names
+}
+
+// Tests the named layers on one text. `layers` is all of the project's.
+pub fn State.first_breach(
   self,
   reader: Reader,
   layers: Map<Text, Layer>,
-  changed: Str,
+  names: [Text],
   text: Str,
 ) -> LayerBreach? {
   verse = try @latest_verse(reader, text)
-  for name, layer in layers {
-    if name != changed and layer.nests_in != changed { continue }
+
+  // Many layers may need the same containers or positions, so each is worked out only once.
+  var spans = Map<Text, List<Span>>(), nonblank = List<Size>()
+  for name in names {
+    layer = layers.get(name) else continue  // It has been deleted.
+    if not spans.has(name) { spans[name] = @spans(reader, name, text) }
+    if layer.nests_in is some(outer) and not spans.has(outer) {
+      spans[outer] = @spans(reader, outer, text)
+    }
+
     must_cover = layer.must_cover and @finished.has((reader.owner, name, text))
+    if must_cover and nonblank.is_empty() { nonblank = verse.nonblank_positions() }
+
     sheet = Sheet {
       size: verse.size(),
-      spans: @spans(reader, name, text),
+      spans: spans[name],
       may_overlap: layer.may_overlap,
-      containers: layer.nests_in.map(outer => @spans(reader, outer, text)),
-      to_cover: if must_cover { verse.nonblank_positions() } else { [] },
+      containers: layer.nests_in.map(outer => copy spans[outer]),
+      to_cover: if must_cover { copy nonblank } else { [] },
     }
 
     if sheet.breach() is some(breach) { return LayerBreach { layer: name, breach } }
