@@ -96,3 +96,97 @@ test "whatever fails, a revision and its notes are saved together, and only once
     expect keyed.revise(desk.ko, 1, "밤\n" + korean).int_at("revision") == 2
   })
 }
+
+// The test below sends generated edits to the real server. It judges only what the server replies,
+// by the rules in NOTES.md.
+type Small = Int where 0 <= it < 8
+type Piece = moon | river | space | line_break
+
+type Step =
+  | add(LayerName, Small, Small)
+  | move(Small, Small, Small)
+  | delete(Small)
+  | splice(Small, Small, List<Piece>, Bool)
+
+type LayerName = line | word | image
+
+data Seen is Json {
+  id: Text,
+  layer: Text,
+  revision: Int,
+  start: Int,
+  end: Int,
+  quote: Text,
+  flag: Text?,
+}
+
+data SeenPage is Json { items: List<Seen> }
+
+fn notes_on(desk: scenes.Desk) -> List<Seen> {
+  json.decode<SeenPage>(desk.ann.get("{desk.ko}/notes").body).items
+}
+
+fn expect_sound(seen: [Seen], revision: Int, characters: [Text]) {
+  placed = seen.filter(note => note.flag is none)
+  for note in placed {
+    expect note.revision == revision
+    expect unicode.nfc(note.quote) == characters[note.start..note.end].join("")
+    if note.layer == "word" {
+      expect placed.any(
+        line => line.layer == "line" and line.start <= note.start and note.end <= line.end
+      )
+    }
+
+    for other in placed {
+      if other.id == note.id or other.layer != note.layer or note.layer == "image" { continue }
+      expect other.end <= note.start or note.end <= other.start
+    }
+  }
+}
+
+test "no history of edits changes what a note covers, or breaks a layer's rules" (steps: List<Step>)
+    with scenarios {
+  set_time_limit(5m)
+  at_desk(desk => {
+    var characters = korean.char_list().map(char => "{char}"), revision = 1
+    for (layer, start, end) in [("line", 0, 5), ("line", 6, 13), ("word", 0, 2), ("word", 6, 8)] {
+      _ = desk.note(desk.ko, layer, start, end)
+    }
+
+    for step in steps.first_items(20) {
+      before = notes_on(desk)
+      paths = before.map(note => "{desk.project}/notes/{note.id}")
+      match step {
+        :add(layer, start, size) => expect mark(
+          desk.ann,
+          desk.ko,
+          layer.name,
+          start,
+          start + size,
+          revision: revision,
+        ).status() < 500
+        :move(note, start, size) => expect desk.move(
+          paths.get(note) else continue,
+          start,
+          start + size,
+          revision,
+        ).status() < 500
+        :delete(note) => expect desk.ann.delete(paths.get(note) else continue).status() is 204 | 409
+        :splice(at, removed, pieces, is_decomposed) => {
+          from = min(at, characters.size - 1)
+          added = pieces.first_items(4).map(piece => copy ["달", "강", " ", "\n"][Int(piece)])
+          characters =
+            characters[..from] + added + characters[min(from + removed, characters.size - 1)..]
+          body = if is_decomposed { unicode.nfd(characters.join("")) } else { characters.join("") }
+          revision = desk.revise(desk.ko, revision, body).int_at("revision")
+
+          // Even a flagged note still shows what it covered.
+          expect notes_on(desk).map(note => unicode.nfc(note.quote))
+            == before.map(note => unicode.nfc(note.quote))
+        }
+      }
+
+      expect_sound(notes_on(desk), revision, characters)
+    }
+  })
+}
