@@ -1,13 +1,26 @@
-// Runs the built server, for what a simulation can't show: real sockets and files.
+// Runs the built server, for what a simulation can't show: real sockets and files, and the longest
+// text with as many notes as it may have.
 import exec
 import json { Json }
 import settings
+import unicode
 import unix
 import web
 
 data Login is Json { name: Text, password: Text }
 data Joined is Json { token: Text }
-data Project is Json { title: Text }
+data Made is Json { id: Text }
+data NewText is Json { language: Text, body: Text }
+data NewNote is Json { layer: Text, revision: Int, start: Int, end: Int }
+data NewRevision is Json { replaces: Int, body: Text }
+data Revised is Json { kept: Int }
+data Hit is Json { quote: Text }
+data Hits is Json { items: List<Hit> }
+
+const line_count = 5000
+const layer_count = 20
+
+fn syllable(n: Int) -> Char { Char.of(u32(0xAC00 + n % 100)) else panic("not a syllable") }
 
 // Starts the server, and waits until it says that it's ready.
 fn start() -> exec.Child {
@@ -24,8 +37,50 @@ fn main() {
   login = Login { name: "ann", password: "a long password" }
   token = api.post_json<Joined>("/join", json.encode(login)).token
   api.auth = web.bearer_from_secret(copy token, url)
-  project = Project { title: "김소월" }
-  if api.post_json<Project>("/projects", json.encode(project)) != project { panic("wrong title") }
+  project = api.post_json<Made>("/projects", `{"title":"김소월"}`).id
+  poem = api.post_json<Made>("/projects/{project}/poems", `{"title":"진달래꽃"}`).id
+
+  // Each line is 20 bytes, and six characters.
+  lines =
+    List.filled_by(line_count, i => unicode.nfd("달") + "{syllable(i)}{syllable(i / 100)}月 \n")
+  body = lines.join("")
+  if body.size != 100_000 { panic("the text has {body.size} bytes") }
+  new_text = json.encode(NewText { language: "ko", body })
+  text = api.post_json<Made>("/projects/{project}/poems/{poem}/texts", new_text).id
+
+  for layer in 0..layer_count {
+    definition = web.Request { method: "PUT", body: :json(`{"may_overlap":false}`) }
+    _ = api.request("/projects/{project}/layers/{layer}", definition)
+  }
+
+  for line in 0..line_count {
+    note = NewNote {
+      layer: "{line % layer_count}",
+      revision: 1,
+      start: line * 6,
+      end: line * 6 + 4,
+    }
+
+    _ = api.post_json<Made>("/projects/{project}/texts/{text}/notes", json.encode(note))
+  }
+
+  // This drops the first line, and changes the encoding of the rest.
+  revision = NewRevision { replaces: 1, body: unicode.nfc(lines[1..].join("")) }
+  revised =
+    api.post_json<Revised>("/projects/{project}/texts/{text}/revisions", json.encode(revision))
+  if revised.kept != line_count - 1 { panic("the revision kept {revised.kept} notes") }
+
+  // It's all really on the disk.
+  _ = exec.stop(server, :kill, 0s)
+  server = start()
+  flagged = api.post_json<Hits>("/projects/{project}/search", `{"find":{"flagged":true}}`).items
+  if flagged != [Hit { quote: unicode.trim(lines[0]) }] { panic("the wrong notes are flagged") }
+
+  // This compares every pair of notes.
+  overlapping = `{"find":{"with":[{"relation":"overlaps","note":{}}]}}`
+  if not api.post_json<Hits>("/projects/{project}/search", overlapping).items.is_empty() {
+    panic("notes overlap after the revision")
+  }
 
   // On Windows, :term is a kill.
   stopped = exec.stop(server, :term, 10s)
