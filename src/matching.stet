@@ -91,31 +91,53 @@ fn ends_token(character: Str, level: Level) -> Bool {
   }
 }
 
-// Returns the pairs of positions that a diff finds both from the front and from the back.
+// Returns the pairs of positions that a diff finds, apart from any that it could as well have made
+// with an equal token nearby.
 fn sure_pairs(before: [Text], after: [Text]) -> List<(Size, Size)> {
-  var from_back = Set<(Int, Int)>(), pairs = List<(Size, Size)>()
-  if before.is_empty() or after.is_empty() { return pairs }
-  for change in diff.items(before.reversed(), after.reversed()) {
-    if change is :same(i, j) { from_back.add((before.size - 1 - i, after.size - 1 - j)) }
+  changes = diff.items(before, after)
+  var doubtful = doubtful_pairs(changes, before, after)
+  doubtful.add_all(doubtful_pairs(changes.reversed(), before, after))
+  changes.filter_map(change => {
+    if change is :same(i, j) and not doubtful.has(i) { (i, j) } else { none }
+  })
+}
+
+// Returns the old position of each pair that could slide back to a token that's unmatched. Once it
+// could, its own tokens are free for the next pair.
+fn doubtful_pairs(changes: [diff.ItemChange], before: [Text], after: [Text]) -> Set<Size> {
+  var doubtful = Set<Size>(), unmatched = Set<Text>()
+  for change in changes {
+    match change {
+      :removed(i) => unmatched.add(before[i])
+      :added(j) => unmatched.add(after[j])
+      :same(i, _) if unmatched.has(before[i]) => doubtful.add(i)
+      :same(_, _) => unmatched = Set()
+    }
   }
 
-  for change in diff.items(before, after) {
-    if change is :same(i, j) and from_back.has((i, j)) { pairs.push((i, j)) }
-  }
-
-  pairs
+  doubtful
 }
 
 // Matches what two parts begin and end with, as in 달이 and 달은. A character that could belong to
 // either end is left out.
 fn match_ends(edit runs: List<Run>, before: Part, after: Part) {
   (old_size, new_size) = (before.characters.size, after.characters.size)
+  (old_reversed, new_reversed) = (before.characters.reversed(), after.characters.reversed())
   prefix = common_prefix(before.characters, after.characters)
-  suffix = common_prefix(before.characters.reversed(), after.characters.reversed())
+  suffix = common_prefix(old_reversed, new_reversed)
   in_both = max(prefix + suffix - min(old_size, new_size), 0)
-  add_run(edit runs, before.at, after.at, prefix - in_both)
-  size = suffix - in_both
-  add_run(edit runs, before.at + old_size - size, after.at + new_size - size, size)
+  head = min(prefix - in_both, room_before_repeat(before.characters, after.characters))
+  tail = min(suffix - in_both, room_before_repeat(old_reversed, new_reversed))
+  add_run(edit runs, before.at, after.at, head)
+  add_run(edit runs, before.at + old_size - tail, after.at + new_size - tail, tail)
+}
+
+// If both parts begin with the same whole word, it was left unmatched because it's a repeat. This
+// returns where it starts, or else the size of `before`.
+fn room_before_repeat(before: [Text], after: [Text]) -> Size {
+  (old_words, new_words) = (tokens(before, :words), tokens(after, :words))
+  if old_words.first() is some(word) and new_words.first() == word { return word.span.start }
+  before.size
 }
 
 fn common_prefix(a: [Text], b: [Text]) -> Size {

@@ -52,3 +52,16 @@ test "the runs are in order, and have the same characters in both texts" (a: [Pi
     expect before[run.before..old_done] == after[run.after..new_done]
   }
 }
+
+test "a repeat isn't matched just because it's at the end of a text that changed" {
+  expect kept("x\n얄리\n얄리", "y\n얄리") == "......."
+  expect kept("x la la", "y la") == "......."
+  expect kept("la la x", "la y") == "......."
+}
+
+test "deleting one of two equal stanzas matches neither, whatever else changed" {
+  (first, last) = (each("", "a\n", "b\n"), each("", "\na", "\nb"))
+  stanza = "얄리 얄리\n얄라셩"
+  before = each("", "a\n") + stanza + each("\n", "\n\n") + stanza + each("", "\na")
+  expect not kept(before, first + stanza + last).contains("얄")
+}
