@@ -25,3 +25,28 @@
 6. A search finds all of the notes that match, and no others. A note that has a link is never
    reported as having no counterpart.
 7. Only a project's members see it, and readers can't change it.
+
+## Other rules
+
+- A revision is matched by lines, then words, then the ends of what's left. A note may be flagged
+  when lines change places, or when nothing says which of two repeats it's on now.
+- A flagged note doesn't count toward nesting, overlap or coverage, and later revisions leave it
+  alone. In a search it fails every test of position, but its fields and links still count.
+- A revision reopens every finished layer of its text. Earlier revisions are kept.
+- A span crosses a line break only if it has more than spaces on both sides of it.
+- A note in a poem that has no translation yet has no counterpart.
+- A search that names a layer, a text or a field's value that can't exist is refused. Hits come in
+  the order that poems, texts and notes were added, and a page ends early at about 4 MB.
+- A layer can be redefined only in ways that its notes already follow. It can't be renamed, or be
+  deleted while another nests in it.
+- Names of layers and fields have 1 to 60 letters, digits, `-` or `_`. They and fields' values are
+  stored in NFC. A text's body is kept just as it was sent.
+- Stand-alone letters that could spell a syllable count as one character, even if they weren't meant
+  to.
+- Any collaborator may change any note. A note keeps its author's name after they leave.
+- A project has one owner, who can't leave it, and who adds people without asking them.
+- Sizes: a body has up to 100,000 bytes, and a title 200 characters. A layer has up to 30 fields, a
+  field 200 choices of 60 characters, a note 4,000 bytes of text, and a search 8 clauses.
+- Quotas, which get 409: 50 projects for an owner. In a project, 1,000 members, 100 layers, 5,000
+  poems, 100,000 notes, 100,000 links, and 100,000 revisions with 20 MB in all. 20 texts for a poem,
+  5,000 notes and 10,000 links for a text, and 50 links for a note.
