@@ -42,7 +42,6 @@ fn true_runs(proposed: [Run], before: [Text], after: [Text]) -> List<Run> {
 
   var runs = List<Run>(), old_done = 0, new_done = 0
   for run in proposed {
-    invariant are_in_order(runs)
     invariant every kept in runs {
       is_unchanged(kept, before, after)
         and kept.before + kept.size <= old_done

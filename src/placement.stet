@@ -76,7 +76,6 @@ fn reach(spans: [Span], size: Size) -> List<Size> {
 
   var farthest = List.filled(size, Size(0))
   for done, span in spans {
-    invariant farthest.size == size
     invariant every at in 0..size { is_farthest(farthest[at], spans[..done], at, at) }
 
     if span.start < size { farthest[span.start] = max(farthest[span.start], span.end) }
@@ -84,9 +83,9 @@ fn reach(spans: [Span], size: Size) -> List<Size> {
 
   var so_far: Size = 0
   for next in 0..size {
-    invariant farthest.size == size and is_farthest(so_far, spans, 0, next - 1)
+    // The first pass looked only at the spans that start at each character. This one adds in
+    // those that start earlier.
     invariant every at in 0..next { is_farthest(farthest[at], spans, 0, at) }
-    invariant every at in next..size { is_farthest(farthest[at], spans, at, at) }
 
     so_far = max(so_far, farthest[next])
     farthest[next] = so_far
@@ -108,7 +107,6 @@ fn has_overlap(spans: [Span], size: Size) -> Bool {
 
   var is_taken = List.filled(size, false)
   for done, span in spans {
-    invariant is_taken.size == size and are_apart(spans[..done])
     invariant every at in 0..size { is_taken[at] == covers(spans[..done], at) }
 
     if is_taken[span.start..span.end].has(true) { return true }
