@@ -35,6 +35,7 @@ table Level | finer: Level? {
   words     | none
 }
 
+// allow(may-not-terminate): each call is at a finer level, and there are only two.
 fn match_parts(edit runs: List<Run>, before: Part, after: Part, level: Level?) {
   if before.characters == after.characters {
     return add_run(edit runs, before.at, after.at, before.characters.size)

@@ -52,6 +52,7 @@ fn clause_count(pattern: Pattern) -> Int {
 
 // Puts a pattern's names and values in NFC, and refuses any that the project doesn't have. A
 // misspelling in a `without` would otherwise report that nothing has a counterpart.
+// allow(may-not-terminate): it goes down the pattern, which has at most `max_clauses` levels.
 fn resolve(edit pattern: Pattern, state: State, reader: Reader, layers: Map<Text, Layer>) {
   pattern.layer = pattern.layer.map(name => unicode.nfc(name))
   if pattern.layer is some(name) and not layers.has(name) { fail notes.unknown_layer() }
