@@ -48,3 +48,18 @@ test "a link that races the deletion of its note doesn't outlive it" {
     expect desk.ann.get(moon).int_at("links.size") == 0
   })
 }
+
+test "a link over the quota gets 409 and saves neither end, until another is removed" {
+  at_desk(desk => {
+    moon = desk.note(desk.ko, "image", 0, 1)
+    counterparts = List.filled_by(51, _ => desk.note(desk.en, "image", 38, 42))
+    for other in counterparts[..50] { expect desk.link(other, moon).status() == 204 }
+
+    refused = desk.link(counterparts[50], moon)
+    expect refused.status() == 409 and refused.contains("at most 50 links")
+    expect desk.ann.get(counterparts[50]).int_at("links.size") == 0
+    expect desk.link(counterparts[0], moon).status() == 204  // It's there already.
+    expect desk.ann.delete(counterparts[0]).status() == 204
+    expect desk.link(counterparts[50], moon).status() == 204
+  })
+}

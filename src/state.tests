@@ -68,13 +68,17 @@ fn edit_note(edit state: State, id: Str, change: fn(edit Note)) {
   state.notes.put(("p", id), Private("p", note))
 }
 
-// Returns whether the rules let `user` make this edit to the sample.
-fn is_allowed(user: Str, make_edit: fn(edit State)) -> Bool {
-  before = sample()
+// Returns the message of the rule that this edit breaks, or its name if it has no message.
+fn broken_rule(before: State, user: Str, make_edit: fn(edit State)) -> Text? {
   var after = copy before, tx = saved_state.fake_tx(user, Moment.epoch())
   make_edit(edit after)
   saved_state.run_rules(before, after, edit tx)
-  tx.broken_rule is none
+  tx.broken_rule.map(problem => "{problem.text()}")
+}
+
+// Returns whether the rules let `user` make this edit to the sample.
+fn is_allowed(user: Str, make_edit: fn(edit State)) -> Bool {
+  broken_rule(sample(), user, make_edit) is none
 }
 
 test "only its owner can change a project, its members, its layers or its poems" {
@@ -211,4 +215,76 @@ test "a note has at most 50 links" {
       link(edit state, "{i}")
     }
   })
+}
+
+// Expects that `add` works for the last of a quota, and gets this message for one more. The rules
+// only count the rows that were there before, so those needn't be sound.
+fn expect_room_for_one(nearly_full: State, message: Str, add: fn(edit State, Int)) {
+  expect broken_rule(nearly_full, "ann", state => add(edit state, 1)) is none
+  expect broken_rule(nearly_full, "ann", state => {
+    add(edit state, 1)
+    add(edit state, 2)
+  }) == message
+}
+
+const too_many_links = "A note can have at most 50 links, a text 10,000, and a project 100,000."
+
+fn add_linked_note(edit state: State, number: Int) {
+  add_english_note(edit state, "new {number}")
+  link(edit state, "new {number}")
+}
+
+test "a text has at most 10,000 links" {
+  text = each("ko", "en")
+  var nearly_full = sample()
+  for i in 2..10_000 {
+    nearly_full.links.put(("p", text, "{i}", "other"), Private("p", Link {}))
+  }
+
+  expect_room_for_one(nearly_full, too_many_links, (state, i) => add_linked_note(edit state, i))
+}
+
+test "a project has at most 100,000 links, whatever other projects have" {
+  set_time_limit(120s)
+  var nearly_full = sample()
+  nearly_full.links.put(("q", "ko", "one", "other"), Private("q", Link {}))
+  for i in 2..100_000 {
+    for text in ["a", "b"] {
+      nearly_full.links.put(("p", text, "{i}", ""), Private("p", Link {}))
+    }
+  }
+
+  expect_room_for_one(nearly_full, too_many_links, (state, i) => add_linked_note(edit state, i))
+}
+
+test "a project has at most 100,000 notes, whatever other projects have" {
+  set_time_limit(120s)
+  var nearly_full = sample()
+  elsewhere = Note { ..nearly_full.note(private_rows.read_as("p"), "moon"), text: "elsewhere" }
+  nearly_full.notes.put(("q", "moon"), Private("q", elsewhere))
+  for i in 4..100_000 { nearly_full.notes.put(("p", "{i}"), Private("p", elsewhere)) }
+  expect_room_for_one(
+    nearly_full,
+    "A text can have at most 5,000 notes, and a project 100,000.",
+    (state, number) => add_english_note(edit state, "new {number}"),
+  )
+}
+
+const too_much_text = "A project can have at most 100,000 revisions, with 20 MB of text in all."
+
+test "a project has at most 100,000 revisions, whatever other projects have" {
+  set_time_limit(120s)
+  var nearly_full = sample()
+  nearly_full.revisions.put(("q", "ko", 1), Private("q", Verse("a")))
+  short = Private("p", Verse("a"))
+  for i in 3..100_000 { nearly_full.revisions.put(("p", "elsewhere", i), short) }
+  expect_room_for_one(nearly_full, too_much_text, (state, i) => add_text(edit state, "{i}", "a"))
+}
+
+test "a project has at most 20 MB of text, to the byte" {
+  var nearly_full = sample()
+  longest = Private("p", Verse("a".repeat(100_000)))
+  for i in 1..200 { nearly_full.revisions.put(("p", "elsewhere", i), longest) }
+  add_text(edit nearly_full, "rest", "a".repeat(99_999 - "달이 밝다".size - "the moon".size))
+  expect_room_for_one(nearly_full, too_much_text, (state, i) => add_text(edit state, "{i}", "a"))
 }
