@@ -28,8 +28,19 @@ spec fn are_in_order(runs: [Run]) -> Bool {
   }
 }
 
+spec fn are_true(runs: [Run], before: [Text], after: [Text]) -> Bool {
+  are_in_order(runs) and every run in runs { is_unchanged(run, before, after) }
+}
+
 pub fn Alignment.new(take before: List<Text>, take after: List<Text>) -> Alignment {
   claim result.before == old before and result.after == old after
+
+  // A revision that changes no character, as from NFC to NFD, matches every span.
+  claim if old before == old after {
+    every span: Span {
+      if span.end <= result.before.size { result.is_matched(span) }
+    }
+  }
 
   runs = true_runs(matching.unchanged_runs(before, after), before, after)
   Alignment { before, after, runs }
@@ -39,9 +50,16 @@ pub fn Alignment.new(take before: List<Text>, take after: List<Text>) -> Alignme
 fn true_runs(proposed: [Run], before: [Text], after: [Text]) -> List<Run> {
   claim every run in result { is_unchanged(run, before, after) }
   claim are_in_order(result)
+  claim if are_true(proposed, before, after) { result == proposed }
 
   var runs = List<Run>(), old_done = 0, new_done = 0
-  for run in proposed {
+  for done, run in proposed {
+    invariant if are_true(proposed, before, after) {
+      runs == proposed[..done] and every later in done..proposed.size {
+        old_done <= proposed[later].before and new_done <= proposed[later].after
+      }
+    }
+
     invariant every kept in runs {
       is_unchanged(kept, before, after)
         and kept.before + kept.size <= old_done
@@ -67,9 +85,18 @@ pub fn Alignment.carry(self, span: Span) -> Span? {
     any run in @runs { moves(run, span, moved) }
   }
 
+  claim (result is not none) == @is_matched(span)
+
   run = try @runs.get(@runs.partition_point(run => run.before <= span.start) - 1)
   if span.start < run.before or span.end > run.before + run.size { return none }
   Span { start: span.start - run.before + run.after, end: span.end - run.before + run.after }
+}
+
+// Whether all of the span is in one of the parts that matching.stet found unchanged.
+pub spec fn Alignment.is_matched(self, span: Span) -> Bool {
+  any run in @runs {
+    run.before <= span.start and span.end <= run.before + run.size
+  }
 }
 
 spec fn moves(run: Run, span: Span, moved: Span) -> Bool {
@@ -102,6 +129,13 @@ pub fn Alignment.fate(self, span: Span, containers: [Span]?) -> Fate {
   claim if result is :kept(moved) | :stranded(moved) { @is_same(span, moved) }
   claim if result is :kept(moved) and containers is some(outers) {
     any outer in outers { outer.start <= moved.start and moved.end <= outer.end }
+  }
+
+  // A note isn't flagged without cause.
+  claim (result is :changed) == not @is_matched(span)
+  claim if result is :stranded(moved) {
+    containers is some(outers)
+      and every outer in outers { moved.start < outer.start or outer.end < moved.end }
   }
 
   moved = @carry(span) else return :changed

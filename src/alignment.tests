@@ -1,4 +1,4 @@
-// The claims would also hold if every note were flagged, so these show that notes are kept.
+// The claims say that a span is kept if it was matched. These show what gets matched.
 import unicode
 import ./verse { Verse }
 

@@ -13,6 +13,10 @@ pub data Run { before: Size, after: Size, size: Size }
 
 // Each text is a list of characters. The runs are in order, and as long as they can be.
 pub fn unchanged_runs(before: [Text], after: [Text]) -> List<Run> {
+  claim if before == after and not before.is_empty() {
+    result == [Run { before: 0, after: 0, size: before.size }]
+  }
+
   var runs = List<Run>()
   match_parts(
     edit runs,
@@ -37,6 +41,12 @@ table Level | finer: Level? {
 
 // allow(may-not-terminate): each call is at a finer level, and there are only two.
 fn match_parts(edit runs: List<Run>, before: Part, after: Part, level: Level?) {
+  claim if (old runs).is_empty()
+      and before.characters == after.characters
+      and not before.characters.is_empty() {
+    runs == [Run { before: before.at, after: after.at, size: before.characters.size }]
+  }
+
   if before.characters == after.characters {
     return add_run(edit runs, before.at, after.at, before.characters.size)
   }
