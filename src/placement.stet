@@ -14,11 +14,7 @@ pub data Sheet {
 pub type Breach = past_end | not_nested | overlaps | leaves_gap
 
 pub fn Sheet.breach(self) -> Breach? {
-  claim (result is none)
-    == (ends_by(@spans, @size)
-      and (if @containers is some(containers) { nests(@spans, containers) })
-      and (@may_overlap or are_apart(@spans))
-      and every at in @to_cover { at < @size and covers(@spans, at) })
+  claim (result is none) == @is_sound()
 
   if @spans.any(span => span.end > @size) { return :past_end }
   if @containers is some(containers) and not all_inside(@spans, containers, @size) {
@@ -30,21 +26,28 @@ pub fn Sheet.breach(self) -> Breach? {
   none
 }
 
-spec fn ends_by(spans: [Span], size: Int) -> Bool {
+pub spec fn Sheet.is_sound(self) -> Bool {
+  ends_by(@spans, @size)
+    and (if @containers is some(containers) { nests(@spans, containers) })
+    and (@may_overlap or are_apart(@spans))
+    and every at in @to_cover { at < @size and covers(@spans, at) }
+}
+
+pub spec fn ends_by(spans: [Span], size: Int) -> Bool {
   every span in spans { span.end <= size }
 }
 
-spec fn covers(spans: [Span], at: Int) -> Bool {
+pub spec fn covers(spans: [Span], at: Int) -> Bool {
   any span in spans { span.start <= at < span.end }
 }
 
-spec fn nests(spans: [Span], containers: [Span]) -> Bool {
+pub spec fn nests(spans: [Span], containers: [Span]) -> Bool {
   every span in spans {
     any outer in containers { outer.start <= span.start and span.end <= outer.end }
   }
 }
 
-spec fn are_apart(spans: [Span]) -> Bool {
+pub spec fn are_apart(spans: [Span]) -> Bool {
   every later in 0..spans.size {
     every earlier in 0..later {
       spans[earlier].end <= spans[later].start or spans[later].end <= spans[earlier].start

@@ -23,8 +23,35 @@ pub fn State.all_values_fit(self, reader: Reader, name: Str, layer: read Layer?)
 
 // Returns the spans of a layer's notes on one text. A flagged note has no place there.
 pub fn State.spans(self, reader: Reader, layer: Str, text: Str) -> List<Span> {
-  notes = @notes.all_with_key(it => it.sheet, (reader.owner, layer, text))
-  notes.filter_map(row => rows.open(reader, row.value()).current_span())
+  claim @are_spans(reader.owner, layer, text, result)
+
+  var found = List<Span>()
+  spec var ids = List<Text>()
+  for row in @notes.all_with_key(it => it.sheet, (reader.owner, layer, text)) {
+    invariant ids.size == found.size
+    invariant every i in 0..ids.size {
+      @span_at(reader.owner, layer, text, ids[i]) == found[i]
+        and not _rest.rows_left().has((reader.owner, ids[i]))
+    }
+
+    invariant every later in 0..ids.size {
+      every earlier in 0..later { ids[earlier] != ids[later] }
+    }
+
+    invariant every id: Text {
+      if @span_at(reader.owner, layer, text, id) is not none {
+        _rest.rows_left().has((reader.owner, id)) or ids.has(id)
+      }
+    }
+
+    prove row.key().0 == reader.owner
+    span = rows.open(reader, row.value()).current_span() else continue
+    prove @span_at(reader.owner, layer, text, row.key().1) == span
+    found.push(span)
+    spec ids = ids + [row.key().1]
+  }
+
+  found
 }
 
 pub fn Note.current_span(self) -> Span? {
@@ -57,11 +84,28 @@ pub fn State.first_breach(
   names: [Text],
   text: Str,
 ) -> LayerBreach? {
+  claim (result is none) == every name in names {
+    if layers.get(name) is some(layer) and @latest_at(reader.owner, text) is some(verse) {
+      @follows(reader.owner, name, layer, text, verse)
+    }
+  }
+
   verse = try @latest_verse(reader, text)
 
   // Many layers may need the same containers or positions, so each is worked out only once.
   var spans = Map<Text, List<Span>>(), nonblank = List<Size>()
-  for name in names {
+  for done, name in names {
+    invariant every known: Text {
+      if spans.get(known) is some(found) { @are_spans(reader.owner, known, text, found) }
+    }
+
+    invariant nonblank.is_empty() or verse.are_nonblank(nonblank)
+    invariant every i in 0..done {
+      if layers.get(names[i]) is some(layer) {
+        @follows(reader.owner, names[i], layer, text, verse)
+      }
+    }
+
     layer = layers.get(name) else continue  // It has been deleted.
     if not spans.has(name) { spans[name] = @spans(reader, name, text) }
     if layer.nests_in is some(outer) and not spans.has(outer) {
@@ -79,13 +123,54 @@ pub fn State.first_breach(
       to_cover: if must_cover { copy nonblank } else { [] },
     }
 
+    proof sheet_is_faithful(self, reader.owner, name, layer, text, verse, sheet)
     if sheet.breach() is some(breach) { return LayerBreach { layer: name, breach } }
   }
 
   none
 }
 
+// A Sheet that has just the stored spans is sound exactly when the stored notes are.
+proof fn sheet_is_faithful(
+  state: State,
+  project: Str,
+  name: Str,
+  layer: Layer,
+  text: Str,
+  verse: Verse,
+  sheet: Sheet,
+) {
+  require sheet.size == verse.length() and sheet.may_overlap == layer.may_overlap
+  require state.are_spans(project, name, text, sheet.spans)
+  require if layer.nests_in is some(outer) {
+    sheet.containers is some(containers) and state.are_spans(project, outer, text, containers)
+  } else {
+    sheet.containers is none
+  }
+
+  require if layer.must_cover and state.finished.row((project, name, text)) is not none {
+    verse.are_nonblank(sheet.to_cover)
+  } else {
+    sheet.to_cover.is_empty()
+  }
+
+  claim sheet.is_sound() == state.follows(project, name, layer, text, verse)
+
+  prove placement.ends_by(sheet.spans, sheet.size)
+    == state.ends_by(project, name, text, verse.length())
+  prove if layer.nests_in is some(outer) and sheet.containers is some(containers) {
+    placement.nests(sheet.spans, containers) == state.nests(project, name, text, outer)
+  }
+
+  prove if verse.are_nonblank(sheet.to_cover) {
+    (every at in sheet.to_cover { at < sheet.size and placement.covers(sheet.spans, at) })
+      == state.covers(project, name, text, verse)
+  }
+}
+
 fn State.latest_verse(self, reader: Reader, text: Str) -> Verse? {
+  claim identical(result, @latest_at(reader.owner, text))
+
   revision = rows.open(reader, try @texts.get((reader.owner, text))).revision
   copy rows.open(reader, try @revisions.get((reader.owner, text, revision)))
 }

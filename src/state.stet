@@ -1,6 +1,6 @@
 // The stored data. Rows are kept in memory, and each change is synced to a log on disk before its
 // response is sent. rules.stet has what every change has to follow.
-part rules, sheets
+part rules, sheets, soundness
 
 import server/private_rows { Private, Reader }
 import server/saved_state { Tx }
@@ -139,8 +139,21 @@ pub fn State.layer(self, reader: Reader, name: Str) -> Layer {
 }
 
 pub fn State.layers_in(self, reader: Reader) -> Map<Text, Layer> {
+  claim every name: Text { identical(result.get(name), @layer_at(reader.owner, name)) }
+
   var layers = Map<Text, Layer>()
   for row in @layers.all().under(reader.owner) {
+    invariant every name: Text {
+      identical(
+        layers.get(name),
+        if _rest.rows_left().has((reader.owner, name)) {
+          none
+        } else {
+          @layer_at(reader.owner, name)
+        },
+      )
+    }
+
     layers[row.key().1] = rows.open(reader, row.value())
   }
 

@@ -33,6 +33,12 @@ pub fn Verse.new(body: Body) -> Verse {
 // The number of characters.
 pub fn Verse.size(self) -> Size { @edges.size - 1 }
 
+pub spec fn Verse.length(self) -> Int { @edges.size - 1 }
+
+pub spec fn Verse.is_blank_at(self, at: Int) -> Bool {
+  0 <= at < @length() and unicode.trim(@character(at)).is_empty()
+}
+
 pub fn Verse.character(self, at: Size) -> Str { @quote(Span { start: at, end: at + 1 }) }
 
 pub fn Verse.characters(self) -> List<Text> { List.filled_by(@size(), at => copy @character(at)) }
@@ -48,12 +54,19 @@ pub fn Verse.quote(self, span: Span) -> Str {
 
 // Returns the position of each character that isn't a space or a line break.
 pub fn Verse.nonblank_positions(self) -> List<Size> {
+  claim @are_nonblank(result)
+
   var positions = List<Size>()
   for at in 0..@size() {
     if not unicode.trim(@character(at)).is_empty() { positions.push(at) }
   }
 
   positions
+}
+
+pub spec fn Verse.are_nonblank(self, positions: [Size]) -> Bool {
+  (every at in positions { at < @length() and not @is_blank_at(at) })
+    and every at in 0..@length() { @is_blank_at(at) or positions.has(at) }
 }
 
 pub fn is_line_break(character: Str) -> Bool {
