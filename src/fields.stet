@@ -67,15 +67,28 @@ pub fn Field.accepts(self, value: Value) -> Bool {
   }
 }
 
+// Rule 5, for one note: each required field is there, and each value is of its field's type.
+pub spec fn fit(fields: [Field], values: Map<Text, Value>) -> Bool {
+  (every field in fields {
+    if field.required { values.has(field.name) }
+  })
+    and every name, value in values {
+      any field in fields { field.name == name and is_of_type(value, field) }
+    }
+}
+
+spec fn is_of_type(value: Value, field: Field) -> Bool {
+  match field.kind {
+    :text => value is :text(_)
+    :integer => value is :integer(_)
+    :boolean => value is :boolean(_)
+    :choice => value is :text(choice) and field.choices.has(choice)
+  }
+}
+
 // Returns the name of a field that's missing, unknown or given a value that it doesn't accept.
 pub fn misfit(fields: [Field], values: Map<Text, Value>) -> Text? {
-  claim (result is none)
-    == ((every field in fields {
-      if field.required { values.has(field.name) }
-    })
-      and every name, value in values {
-        any field in fields { field.name == name and field.accepts(value) }
-      })
+  claim (result is none) == fit(fields, values)
 
   for name, value in values {
     if not fields.any(field => field.name == name and field.accepts(value)) { return name }
@@ -86,6 +99,8 @@ pub fn misfit(fields: [Field], values: Map<Text, Value>) -> Text? {
 
 // Fails with 400 unless the values fit.
 pub fn check_values(fields: [Field], values: Map<Text, Value>) {
+  claim succeeds == fit(fields, values)
+
   name = misfit(fields, values) else return
   fail bad_field(
     "fields.{name}",

@@ -3,15 +3,56 @@ part of state
 
 // Returns the ids of the texts that have a note in this layer, or on which it's finished.
 pub fn State.texts_marked_in(self, reader: Reader, layer: Str) -> Set<Text> {
-  notes = @notes.all_by(it => it.sheet).under((reader.owner, layer))
-  var texts = Set.of(notes.map(row => rows.open(reader, row.value()).text))
-  texts.extend(@finished.all().under((reader.owner, layer)).map(row => row.key().2))
+  claim every id: Text {
+    if @note_at(reader.owner, id) is some(note) and note.layer == layer { result.has(note.text) }
+  }
+
+  claim every text: Text {
+    if @finished.row((reader.owner, layer, text)) is not none { result.has(text) }
+  }
+
+  var texts = Set<Text>()
+  for row in @notes.all_by(it => it.sheet).under((reader.owner, layer)) {
+    invariant every id: Text {
+      if @note_at(reader.owner, id) is some(note) and note.layer == layer {
+        _rest.rows_left().has((reader.owner, id)) or texts.has(note.text)
+      }
+    }
+
+    texts.add(rows.open(reader, row.value()).text)
+  }
+
+  spec with_notes = texts
+  for row in @finished.all().under((reader.owner, layer)) {
+    invariant every text in with_notes { texts.has(text) }
+    invariant every text: Text {
+      if @finished.row((reader.owner, layer, text)) is not none {
+        _rest.rows_left().has((reader.owner, layer, text)) or texts.has(text)
+      }
+    }
+
+    texts.add(row.key().2)
+  }
+
   texts
 }
 
 // Whether the notes in a layer fit this definition of it. Without one, there mustn't be any.
 pub fn State.all_values_fit(self, reader: Reader, name: Str, layer: read Layer?) -> Bool {
+  claim every id: Text {
+    if result and @note_at(reader.owner, id) is some(note) and note.layer == name {
+      layer is some(definition) and fields.fit(definition.fields, note.values)
+    }
+  }
+
   for row in @notes.all_by(it => it.sheet).under((reader.owner, name)) {
+    invariant every id: Text {
+      if @note_at(reader.owner, id) is some(note) and note.layer == name {
+        _rest.rows_left().has((reader.owner, id))
+          or (layer is some(definition) and fields.fit(definition.fields, note.values))
+      }
+    }
+
     definition = layer else return false
     if fields.misfit(definition.fields, rows.open(reader, row.value()).values) is not none {
       return false
