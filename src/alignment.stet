@@ -81,10 +81,7 @@ fn true_runs(proposed: [Run], before: [Text], after: [Text]) -> List<Run> {
 // Returns the span's place in the new revision, or none if anything in it changed.
 pub fn Alignment.carry(self, span: Span) -> Span? {
   claim if result is some(moved) { @is_same(span, moved) }
-  claim if result is some(moved) {
-    any run in @runs { moves(run, span, moved) }
-  }
-
+  claim if result is some(moved) { @takes(span, moved) }
   claim (result is not none) == @is_matched(span)
 
   run = try @runs.get(@runs.partition_point(run => run.before <= span.start) - 1)
@@ -97,6 +94,10 @@ pub spec fn Alignment.is_matched(self, span: Span) -> Bool {
   any run in @runs {
     run.before <= span.start and span.end <= run.before + run.size
   }
+}
+
+pub spec fn Alignment.takes(self, span: Span, moved: Span) -> Bool {
+  any run in @runs { moves(run, span, moved) }
 }
 
 spec fn moves(run: Run, span: Span, moved: Span) -> Bool {
@@ -126,7 +127,10 @@ pub type Fate = kept(Span) | stranded(Span) | changed
 
 // If the note's layer nests in another, `containers` is what was kept of that one.
 pub fn Alignment.fate(self, span: Span, containers: [Span]?) -> Fate {
-  claim if result is :kept(moved) | :stranded(moved) { @is_same(span, moved) }
+  claim if result is :kept(moved) | :stranded(moved) {
+    @is_same(span, moved) and @takes(span, moved)
+  }
+
   claim if result is :kept(moved) and containers is some(outers) {
     any outer in outers { outer.start <= moved.start and moved.end <= outer.end }
   }

@@ -5,10 +5,11 @@ import server/private_rows { Private, Reader }
 import server/verbs { Verbs }
 import ./access
 import ./alignment { Alignment }
+import ./carrying { Change, Revised }
 import ./notes
 import ./poems
 import ./spans { Span }
-import ./state { database, Note, PoemText, State }
+import ./state { database, PoemText, State }
 import ./verse { Body, Verse }
 
 pub fn add_routes(edit router: http.Router<Text>) {
@@ -19,9 +20,6 @@ pub fn add_routes(edit router: http.Router<Text>) {
 
 // `replaces` is the revision that its author was editing.
 data NewRevision is Json { replaces: Int, body: Body }
-
-// `flagged` has the ids of the notes that this revision flagged.
-data Revised is Json { revision: Int, kept: Int, flagged: List<Text> }
 
 fn create(
   caller: SignedIn<Text>,
@@ -39,6 +37,10 @@ fn create(
 }
 
 fn revise(edit state: State, reader: Reader, text: Str, take verse: Verse) -> Revised {
+  claim if succeeds and (old state).notes_are_sound() {
+    state.keeps_notes(old state, reader.owner, text)
+  }
+
   project = reader.owner
   current = state.text(reader, text)
   before = state.verse(reader, text, current.revision)
@@ -47,31 +49,21 @@ fn revise(edit state: State, reader: Reader, text: Str, take verse: Verse) -> Re
   revision = current.revision + 1
   state.texts.put((project, text), Private(project, PoemText { ..current, revision }))
   state.revisions.insert((project, text, revision), Private(project, verse))
-
-  // Outer layers go first, so that the notes inside them are tested against what was kept.
-  layers = state.layers_in(reader)
-  var flagged = List<Text>(), kept = Map<Text, List<Span>>()
-  for name in layers.keys()
-      .sorted_by(name => state.depth(reader, name) else panic("layers form a tree")) {
-    state.finished.remove((project, name, text))
-    kept[name] = []
-    containers = layers[name].nests_in.map(outer => copy kept[outer])
-    for key in state.notes.all_with_key(it => it.sheet, (project, name, text)).keys() {
-      var note = state.note(reader, key.1)
-
-      // A note that's waiting for review stays in the revision where it was flagged.
-      if note.flag is not none { continue }
-
-      match alignment.fate(note.span, containers) {
-        :kept(span) => note = Note { ..note, revision, span }
-        :stranded(span) => note = Note { ..note, revision, span, flag: :stranded }
-        :changed => note.flag = :changed
-      }
-
-      if note.flag is none { kept[name].push(note.span) } else { flagged.push(key.1) }
-      state.notes.put(key, Private(project, note))
+  change = Change { alignment, revision }
+  revised = carrying.carry_notes(edit state, reader, text, change)
+  prove identical(state.verse_at(project, text, revision - 1), some(before))
+  prove identical(state.verse_at(project, text, revision), some(old verse))
+  prove every was: Span {
+    every now: Span {
+      if change.alignment.is_same(was, now) { before.has_same(was, old verse, now) }
     }
   }
 
-  Revised { revision, kept: kept.values().sum(spans => spans.size), flagged }
+  prove every id: Text {
+    if (old state).notes_are_sound() and (old state).placed_at(project, text, id) is some(was) {
+      state.note_at(project, id) is some(now) and change.carries(was, now)
+    }
+  }
+
+  revised
 }

@@ -26,10 +26,16 @@ pub spec fn State.note_at(self, project: Str, id: Str) -> Note? {
   opened(project, @notes.row((project, id)))
 }
 
-// The span of a note, if it's in this layer on this text, and isn't flagged.
-pub spec fn State.span_at(self, project: Str, layer: Str, text: Str, id: Str) -> Span? {
+// A note, if it's on this text and isn't flagged.
+pub spec fn State.placed_at(self, project: Str, text: Str, id: Str) -> Note? {
   note = try @note_at(project, id)
-  if note.layer == layer and note.text == text and note.flag is none { note.span } else { none }
+  if note.text == text and note.flag is none { note } else { none }
+}
+
+// Its span, if it's also in this layer.
+pub spec fn State.span_at(self, project: Str, layer: Str, text: Str, id: Str) -> Span? {
+  note = try @placed_at(project, text, id)
+  if note.layer == layer { note.span } else { none }
 }
 
 spec fn State.ends_by(self, project: Str, layer: Str, text: Str, size: Int) -> Bool {
@@ -38,15 +44,21 @@ spec fn State.ends_by(self, project: Str, layer: Str, text: Str, size: Int) -> B
   }
 }
 
+spec fn State.has_around(self, project: Str, layer: Str, text: Str, inner: Span) -> Bool {
+  any id: Text {
+    @span_at(project, layer, text, id) is some(span)
+      and span.start <= inner.start
+      and inner.end <= span.end
+  }
+}
+
+pub spec fn State.is_nested(self, project: Str, layer: Layer, text: Str, span: Span) -> Bool {
+  if layer.nests_in is some(outer) { @has_around(project, outer, text, span) }
+}
+
 spec fn State.nests(self, project: Str, layer: Str, text: Str, outer: Str) -> Bool {
   every id: Text {
-    if @span_at(project, layer, text, id) is some(span) {
-      any other: Text {
-        @span_at(project, outer, text, other) is some(around)
-          and around.start <= span.start
-          and span.end <= around.end
-      }
-    }
+    if @span_at(project, layer, text, id) is some(span) { @has_around(project, outer, text, span) }
   }
 }
 
@@ -89,13 +101,53 @@ pub spec fn State.follows(
     })
 }
 
-// Whether `spans` has one item for each of those notes.
-spec fn State.are_spans(self, project: Str, layer: Str, text: Str, spans: [Span]) -> Bool {
+// Whether `spans` has the span of each of those notes, and no others.
+pub spec fn State.has_spans(self, project: Str, layer: Str, text: Str, spans: [Span]) -> Bool {
   (every span in spans {
     any id: Text { @span_at(project, layer, text, id) == span }
   })
-    and (every id: Text {
+    and every id: Text {
       if @span_at(project, layer, text, id) is some(span) { spans.has(span) }
-    })
+    }
+}
+
+// The same, and it has a span twice only if two notes do.
+spec fn State.are_spans(self, project: Str, layer: Str, text: Str, spans: [Span]) -> Bool {
+  @has_spans(project, layer, text, spans)
     and placement.are_apart(spans) == @are_apart(project, layer, text)
+}
+
+// Each note fits its layer, which is rule 5. It's within a revision of its text, and that's the
+// latest unless the note is flagged.
+pub spec fn State.notes_are_sound(self) -> Bool {
+  every project: Text {
+    every id: Text {
+      if @note_at(project, id) is some(note) { @note_is_sound(project, note) }
+    }
+  }
+}
+
+pub spec fn State.note_is_sound(self, project: Str, note: Note) -> Bool {
+  @layer_at(project, note.layer) is some(layer)
+    and fields.fit(layer.fields, note.values)
+    and @verse_at(project, note.text, note.revision) is some(verse)
+    and note.span.end <= verse.length()
+    and @text_at(project, note.text) is some(text)
+    and (note.flag is not none or note.revision == text.revision)
+}
+
+// Rule 2, for one text. Each note that it had is still there, with the same layer, fields and
+// author, and covers the same characters. That's in the latest revision, unless it's flagged.
+pub spec fn State.keeps_notes(self, before: State, project: Str, text: Str) -> Bool {
+  every id: Text {
+    if before.note_at(project, id) is some(was) and was.text == text {
+      @note_at(project, id) is some(now)
+        and identical(now, Note { ..was, revision: now.revision, span: now.span, flag: now.flag })
+        and before.verse_at(project, text, was.revision) is some(old_verse)
+        and @verse_at(project, text, now.revision) is some(verse)
+        and old_verse.has_same(was.span, verse, now.span)
+        and (now.flag is not none
+          or (was.flag is none and @text_at(project, text)?.revision == now.revision))
+    }
+  }
 }

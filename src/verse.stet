@@ -35,8 +35,32 @@ pub fn Verse.size(self) -> Size { @edges.size - 1 }
 
 pub spec fn Verse.length(self) -> Int { @edges.size - 1 }
 
+spec fn Verse.character_at(self, at: Int) -> Str? {
+  if 0 <= at < @length() { @body.slice(@edges[at], @edges[at + 1]) } else { none }
+}
+
 pub spec fn Verse.is_blank_at(self, at: Int) -> Bool {
-  0 <= at < @length() and unicode.trim(@character(at)).is_empty()
+  @character_at(at) is some(character) and unicode.trim(character).is_empty()
+}
+
+pub spec fn Verse.canonical_at(self, at: Int) -> [u8] {
+  unicode.nfc_spec(@character_at(at) else "")
+}
+
+// Whether `moved` in the other verse has exactly the characters of `span` in this one. Two that
+// Unicode calls canonically equivalent are the same.
+pub spec fn Verse.has_same(self, span: Span, other: Verse, moved: Span) -> Bool {
+  span.end <= @length()
+    and moved.end <= other.length()
+    and moved.end - moved.start == span.end - span.start
+    and every at in span.start..span.end {
+      @canonical_at(at) == other.canonical_at(at - span.start + moved.start)
+    }
+}
+
+pub spec fn Verse.are_canonical(self, characters: [Text]) -> Bool {
+  characters.size == @length()
+    and every at in 0..characters.size { characters[at].bytes == @canonical_at(at) }
 }
 
 pub fn Verse.character(self, at: Size) -> Str { @quote(Span { start: at, end: at + 1 }) }
@@ -45,6 +69,8 @@ pub fn Verse.characters(self) -> List<Text> { List.filled_by(@size(), at => copy
 
 // The characters in NFC, for comparing texts that may be encoded differently.
 pub fn Verse.canonical_characters(self) -> List<Text> {
+  claim @are_canonical(result)
+
   List.filled_by(@size(), at => unicode.nfc(@character(at)))
 }
 
