@@ -3,9 +3,10 @@
 import error
 import unicode
 import server/http { Request, Response, SignedIn }
+import server/private_rows { Reader }
 import server/verbs { Verbs }
 import ./access
-import ./state { database }
+import ./state { database, State }
 
 pub fn add_routes(edit router: http.Router<Text>) {
   router.write("DELETE /projects/:project/texts/:text", delete_text)
@@ -17,19 +18,55 @@ pub fn add_routes(edit router: http.Router<Text>) {
 fn delete_text(caller: SignedIn<Text>, request: Request, project: Str, text: Str) -> Response {
   database.write(request, caller, (state, tx) => {
     reader = access.to_change(state, tx, project, :manage)
-    _ = state.text(reader, text)
-    for key in state.notes.all_with_key(it => it.text, (project, text)).keys() {
-      state.remove_note(reader, key.1)
-    }
-
-    for key in state.layers.all().under(project).keys() {
-      state.finished.remove((project, key.1, text))
-    }
-
-    _ = state.revisions.remove_range(:under((project, text)))
-    state.texts.remove((project, text))
+    remove_text(edit state, reader, text)
     http.empty(204)
   })
+}
+
+fn remove_text(edit state: State, reader: Reader, text: Str) {
+  claim if succeeds and (old state).is_sound() { state.is_sound() }
+
+  project = reader.owner
+  _ = state.text(reader, text)
+  remove_notes(edit state, reader, text)
+  for key in state.layers.all().under(project).keys() {
+    state.finished.remove((project, key.1, text))
+  }
+
+  _ = state.revisions.remove_range(:under((project, text)))
+  state.texts.remove((project, text))
+}
+
+fn remove_notes(edit state: State, reader: Reader, text: Str) {
+  claim identical(state, State { ..old state, notes: state.notes, links: state.links })
+  claim if succeeds {
+    every key: (Text, Text) {
+      if key.0 == reader.owner and (old state).note_at(key.0, key.1)?.text == text {
+        state.notes.row(key) is none
+      } else {
+        identical(state.notes.row(key), (old state).notes.row(key))
+      }
+    }
+  }
+
+  keys = state.notes.all_with_key(it => it.text, (reader.owner, text)).keys()
+  prove every key in keys {
+    key.0 == reader.owner and if state.note_at(key.0, key.1) is some(note) { note.text == text }
+  }
+
+  prove every id: Text {
+    if state.note_at(reader.owner, id)?.text == text { keys.has((reader.owner, id)) }
+  }
+
+  for done, key in keys {
+    invariant every i in 0..done { state.notes.row(keys[i]) is none }
+    invariant every other: (Text, Text) {
+      identical(state.notes.row(other), (old state).notes.row(other))
+        or (other.0 == reader.owner and (old state).note_at(other.0, other.1)?.text == text)
+    }
+
+    state.remove_note(reader, key.1)
+  }
 }
 
 fn delete_poem(caller: SignedIn<Text>, request: Request, project: Str, poem: Str) -> Response {
@@ -51,7 +88,7 @@ fn delete_layer(caller: SignedIn<Text>, request: Request, project: Str, layer: S
       fail in_use("another layer nests in this one")
     }
 
-    if state.notes.all_by(it => it.sheet).under((project, name)).count() > 0 {
+    if not state.all_values_fit(reader, name, none) {
       fail in_use("delete the layer's notes first")
     }
 

@@ -41,6 +41,8 @@ fn revise(edit state: State, reader: Reader, text: Str, take verse: Verse) -> Re
     state.keeps_notes(old state, reader.owner, text)
   }
 
+  claim if succeeds and (old state).is_sound() { state.is_sound() }
+
   project = reader.owner
   current = state.text(reader, text)
   before = state.verse(reader, text, current.revision)

@@ -20,6 +20,11 @@ pub State is saved_state.Stored {
       finished: _,
     } = after
 
+    // This is proved of every route, and never runs. soundness.stet says what it means.
+    if not tx.skips_proof {
+      proved require if before.is_sound() { after.is_sound() }
+    }
+
     guard_roles(before, after, edit tx)
     guard_layers(before, after, edit tx, project => private_rows.read_as(project))
     guard_notes(before, after, edit tx, project => private_rows.read_as(project))
@@ -92,56 +97,74 @@ fn guard_notes(before: State, after: State, edit tx: Tx, reader_for: fn(Str) -> 
   projects.add_all(changed_projects(before.layers, after.layers, key => key.0))
   projects.add_all(changed_projects(before.finished, after.finished, key => key.0))
   for project in projects {
-    reader = reader_for(project)
-    layers = after.layers_in(reader)
-    var touched = Touched {}
-
-    notes_fit = after.notes.all_changes(before.notes, (key, old_row, new_row) => {
-      if key.0 != project { return true }
-      if old_row is some(stored) {
-        former = rows.open(reader, stored)
-        for name in with_nested(layers, former.layer) { touched.add(name, former.text) }
-      }
-
-      note = rows.open(reader, new_row else return true)
-      touched.add(note.layer, note.text)
-      layers.get(note.layer) is some(layer)
-        and fields.misfit(layer.fields, note.values) is none
-        and after.revisions.has((project, note.text, note.revision))
-        and after.is_current_or_flagged(reader, note)
-    })
-
-    layers_fit = after.layers.all_changes(before.layers, ((owner, name), _, _) => {
-      if owner != project { return true }
-      for text in after.texts_marked_in(reader, name) { touched.add(name, text) }
-      after.all_values_fit(reader, name, layers.get(name))
-    })
-
-    finished_exists = after.finished.all_changes(
-      before.finished,
-      ((owner, layer, text), _, row) => {
-        if owner != project or row is none { return true }
-        touched.add(layer, text)
-        layers.has(layer) and after.texts.has((project, text))
-      },
-    )
-
-    tx.guard_rule("what's finished is a layer on a text", finished_exists)
-    tx.guard_rule("a note has a text, and a layer that its fields fit", notes_fit and layers_fit)
-    tx.guard_rule("a finished layer has no flagged notes", touched.layers.all((text, names) => {
-      names.all(name => {
-        not after.finished.has((project, name, text))
-          or after.flagged_count(reader, name, text) == 0
-      })
-    }))
-
-    tx.guard_rule(
-      "spans follow their layer's rules",
-      touched.layers.all(
-        (text, names) => after.first_breach(reader, layers, names.keys(), text) is none
-      ),
-    )
+    guard_project_notes(before, after, edit tx, reader_for(project))
   }
+}
+
+fn guard_project_notes(before: State, after: State, edit tx: Tx, reader: Reader) {
+  project = reader.owner
+  layers = after.layers_in(reader)
+  notes_fit = after.notes.all_changes(before.notes, (key, _, row) => {
+    if key.0 != project { return true }
+    note = rows.open(reader, row else return true)
+    layers.get(note.layer) is some(layer)
+      and fields.misfit(layer.fields, note.values) is none
+      and after.revisions.has((project, note.text, note.revision))
+      and after.is_current_or_flagged(reader, note)
+  })
+
+  layers_fit = after.layers.all_changes(before.layers, ((owner, name), _, _) => {
+    owner != project or after.all_values_fit(reader, name, layers.get(name))
+  })
+
+  finished_exists = after.finished.all_changes(before.finished, ((owner, layer, text), _, row) => {
+    owner != project or row is none or (layers.has(layer) and after.texts.has((project, text)))
+  })
+
+  tx.guard_rule("what's finished is a layer on a text", finished_exists)
+  tx.guard_rule("a note has a text, and a layer that its fields fit", notes_fit and layers_fit)
+
+  touched = touched_by(before, after, reader, layers)
+  tx.guard_rule("a finished layer has no flagged notes", touched.layers.all((text, names) => {
+    names.all(name => {
+      not after.finished.has((project, name, text)) or after.flagged_count(reader, name, text) == 0
+    })
+  }))
+
+  tx.guard_rule(
+    "spans follow their layer's rules",
+    touched.layers.all(
+      (text, names) => after.first_breach(reader, layers, names.keys(), text) is none
+    ),
+  )
+}
+
+fn touched_by(before: State, after: State, reader: Reader, layers: Map<Text, Layer>) -> Touched {
+  var touched = Touched {}
+  _ = after.notes.all_changes(before.notes, (key, old_row, new_row) => {
+    if key.0 != reader.owner { return true }
+    if old_row is some(stored) {
+      former = rows.open(reader, stored)
+      for name in with_nested(layers, former.layer) { touched.add(name, former.text) }
+    }
+
+    note = rows.open(reader, new_row else return true)
+    touched.add(note.layer, note.text)
+    true
+  })
+
+  _ = after.layers.all_changes(before.layers, ((project, name), _, _) => {
+    if project != reader.owner { return true }
+    for text in after.texts_marked_in(reader, name) { touched.add(name, text) }
+    true
+  })
+
+  _ = after.finished.all_changes(before.finished, ((project, layer, text), _, row) => {
+    if project == reader.owner and row is not none { touched.add(layer, text) }
+    true
+  })
+
+  touched
 }
 
 // The layers that a change affects on each text.

@@ -151,3 +151,16 @@ pub spec fn State.keeps_notes(self, before: State, project: Str, text: Str) -> B
     }
   }
 }
+
+pub spec fn State.is_sound(self) -> Bool { @notes_are_sound() and @texts_are_sound() }
+
+// Each text has a poem.
+pub spec fn State.texts_are_sound(self) -> Bool {
+  every project: Text {
+    every id: Text {
+      if @text_at(project, id) is some(text) { @poems.row((project, text.poem)) is not none }
+    }
+  }
+}
+
+pub proof fn new_state_is_sound() { claim State {}.is_sound() }

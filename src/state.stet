@@ -182,7 +182,11 @@ pub fn State.text(self, reader: Reader, id: Str) -> PoemText {
 
 // Returns the ids of a poem's texts, oldest first.
 pub fn State.texts_of(self, reader: Reader, poem: Str) -> List<Text> {
-  @texts.all_with_key(it => it.poem, (reader.owner, poem)).map(row => row.key().1)
+  claim every id: Text {
+    if @text_at(reader.owner, id)?.poem == poem { result.has(id) }
+  }
+
+  @texts.all_with_key(it => it.poem, (reader.owner, poem)).keys().map(key => key.1)
 }
 
 pub fn State.verse(self, reader: Reader, text: Str, revision: Int) -> Verse {
@@ -212,6 +216,13 @@ pub fn State.unlink(edit self, reader: Reader, note: Str, other: Str) {
 
 // Removes a note and its links.
 pub fn State.remove_note(edit self, reader: Reader, id: Str) {
+  claim identical(self, State { ..old self, notes: @notes, links: @links })
+  claim if succeeds { (old self).note_at(reader.owner, id) is not none }
+  claim if succeeds {
+    @notes.row((reader.owner, id)) is none
+      and @notes.differs_only_at(old @notes, (reader.owner, id))
+  }
+
   for other in @links_of(reader, @note(reader, id).text, id) { @unlink(reader, id, other) }
   @notes.remove((reader.owner, id))
 }
