@@ -122,6 +122,17 @@ pub proof fn order_is_kept(alignment: Alignment, first: Span, second: Span) {
   }
 }
 
+// The same, for any two spans that were carried.
+pub proof fn Alignment.keeps_apart(self) {
+  claim every first: (Span, Span) {
+    every second: (Span, Span) {
+      if @takes(first.0, first.1) and @takes(second.0, second.1) and first.0.end <= second.0.start {
+        first.1.end <= second.1.start
+      }
+    }
+  }
+}
+
 // A `stranded` note has its characters, but nothing to nest in.
 pub type Fate = kept(Span) | stranded(Span) | changed
 

@@ -61,19 +61,35 @@ fn define(
   database.write(request, caller, (state, tx) => {
     reader = access.to_change(state, tx, project, :manage)
     is_new = not state.layers.has((project, name))
-    state.layers.put((project, name), Private(project, new))
-    if state.depth(reader, name) is none {
-      problem = error.bad_request("must be a layer that isn't inside this one", code: "bad_nesting")
-      fail error.with_field(problem, "nests_in")
-    }
-
-    check_notes(state, reader, name)
+    put(edit state, reader, name, new)
     http.json_of(if is_new { 201 } else { 200 }, layer_view(name, new))
   })
 }
 
+fn put(edit state: State, reader: Reader, name: Str, layer: Layer) {
+  claim if succeeds and (old state).is_sound() { state.is_sound() }
+
+  state.layers.put((reader.owner, name), Private(reader.owner, layer))
+  if state.depth(reader, name) is none {
+    problem = error.bad_request("must be a layer that isn't inside this one", code: "bad_nesting")
+    fail error.with_field(problem, "nests_in")
+  }
+
+  check_notes(state, reader, name)
+}
+
 // A layer can only be changed in ways that its notes already follow.
 fn check_notes(state: State, reader: Reader, name: Str) {
+  claim every id: Text {
+    if succeeds and state.note_at(reader.owner, id) is some(note) and note.layer == name {
+      state.layer_at(reader.owner, name) is some(layer) and fields.fit(layer.fields, note.values)
+    }
+  }
+
+  claim every text: Text {
+    if succeeds { state.sheet_is_sound(reader.owner, name, text) }
+  }
+
   layers = state.layers_in(reader)
   if not state.all_values_fit(reader, name, layers.get(name)) {
     fail error.conflict("a note in this layer wouldn't fit those fields", code: "notes_misfit")

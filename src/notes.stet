@@ -9,7 +9,10 @@ import ./access
 import ./fields { Value }
 import ./rows { Listing, Paging }
 import ./spans { Span }
-import ./state { database, Flag, Layer, LayerBreach, Note, PoemText, State, with_nested }
+import ./state {
+  database, Flag, Layer, LayerBreach, Note, PoemText, State, with_nested, is_checked_edit,
+  note_edit_is_sound,
+}
 
 pub fn add_routes(edit router: http.Router<Text>) {
   router.write("POST /projects/:project/texts/:text/notes", create)
@@ -87,10 +90,26 @@ fn create(
     author = error.found(tx.members.get(tx.user_id)).name
     span = span_of(new.start, new.end)
     note = Note { text, layer: name, revision: new.revision, span, values, author }
-    state.notes.insert((project, id), Private(project, note))
-    check_spans(state, reader, layers, name, text)
+    add(edit state, reader, layers, id, note)
     Created(view(state, reader, id)).respond()
   })
+}
+
+fn add(edit state: State, reader: Reader, layers: Map<Text, Layer>, id: Str, note: Note) {
+  proved require state.has_layers(reader.owner, layers)
+  proved require layers.get(note.layer) is some(layer) and fields.fit(layer.fields, note.values)
+  proved require state.text_at(reader.owner, note.text)?.revision == note.revision
+    and note.flag is none
+  claim if succeeds and (old state).is_sound() { state.is_sound() }
+
+  state.notes.insert((reader.owner, id), Private(reader.owner, note))
+  check_spans(state, reader, layers, note.layer, note.text)
+  prove if (old state).is_sound() and state.note_at(reader.owner, id) is some(saved) {
+    state.note_is_sound(reader.owner, saved)
+  }
+
+  prove if (old state).is_sound() { is_checked_edit(old state, state, reader.owner, id) }
+  proof note_edit_is_sound(old state, state, reader.owner, id)
 }
 
 data NewSpan is Json { revision: Int, start: Int, end: Int }
@@ -105,14 +124,26 @@ fn move(
 ) -> Response {
   database.write(request, caller, (state, tx) => {
     reader = access.to_change(state, tx, project, :annotate)
-    current = state.note(reader, note)
-    check_revision(state.text(reader, current.text), new.revision)
-    span = span_of(new.start, new.end)
-    moved = Note { ..current, revision: new.revision, span, flag: none }
-    state.notes.put((project, note), Private(project, moved))
-    check_former_place(state, reader, current)
+    place(edit state, reader, note, new)
     http.json_of(200, view(state, reader, note))
   })
+}
+
+fn place(edit state: State, reader: Reader, id: Str, new: NewSpan) {
+  claim if succeeds and (old state).is_sound() { state.is_sound() }
+
+  current = state.note(reader, id)
+  check_revision(state.text(reader, current.text), new.revision)
+  span = span_of(new.start, new.end)
+  moved = Note { ..current, revision: new.revision, span, flag: none }
+  state.notes.put((reader.owner, id), Private(reader.owner, moved))
+  check_former_place(state, reader, current)
+  prove if (old state).is_sound() and state.note_at(reader.owner, id) is some(saved) {
+    state.note_is_sound(reader.owner, saved)
+  }
+
+  prove if (old state).is_sound() { is_checked_edit(old state, state, reader.owner, id) }
+  proof note_edit_is_sound(old state, state, reader.owner, id)
 }
 
 data NewValues is Json { fields: Map<Text, Value> }
@@ -127,21 +158,45 @@ fn set_fields(
   values = fields.normalized(new.fields)
   database.write(request, caller, (state, tx) => {
     reader = access.to_change(state, tx, project, :annotate)
-    current = state.note(reader, note)
-    fields.check_values(state.layer(reader, current.layer).fields, values)
-    state.notes.put((project, note), Private(project, Note { ..current, values }))
+    replace_values(edit state, reader, note, values)
     http.json_of(200, view(state, reader, note))
   })
+}
+
+fn replace_values(edit state: State, reader: Reader, id: Str, values: Map<Text, Value>) {
+  claim if succeeds and (old state).is_sound() { state.is_sound() }
+
+  current = state.note(reader, id)
+  fields.check_values(state.layer(reader, current.layer).fields, values)
+  state.notes.put((reader.owner, id), Private(reader.owner, Note { ..current, values }))
+  prove if (old state).is_sound() and state.note_at(reader.owner, id) is some(saved) {
+    state.note_is_sound(reader.owner, saved)
+  }
+
+  prove if (old state).is_sound() { is_checked_edit(old state, state, reader.owner, id) }
+  proof note_edit_is_sound(old state, state, reader.owner, id)
 }
 
 fn delete(caller: SignedIn<Text>, request: Request, project: Str, note: Str) -> Response {
   database.write(request, caller, (state, tx) => {
     reader = access.to_change(state, tx, project, :annotate)
-    removed = state.note(reader, note)
-    state.remove_note(reader, note)
-    check_former_place(state, reader, removed)
+    remove(edit state, reader, note)
     http.empty(204)
   })
+}
+
+fn remove(edit state: State, reader: Reader, id: Str) {
+  claim if succeeds and (old state).is_sound() { state.is_sound() }
+
+  removed = state.note(reader, id)
+  state.remove_note(reader, id)
+  check_former_place(state, reader, removed)
+  prove if (old state).is_sound() and state.note_at(reader.owner, id) is some(saved) {
+    state.note_is_sound(reader.owner, saved)
+  }
+
+  prove if (old state).is_sound() { is_checked_edit(old state, state, reader.owner, id) }
+  proof note_edit_is_sound(old state, state, reader.owner, id)
 }
 
 pub fn unknown_layer() -> error.Error {
@@ -165,12 +220,22 @@ fn span_of(start: Int, end: Int) -> Span {
 
 // Call this after editing a layer, or adding to it, on a text. If it fails, the edit isn't saved.
 pub fn check_spans(state: State, reader: Reader, layers: Map<Text, Layer>, layer: Str, text: Str) {
+  proved require state.has_layers(reader.owner, layers)
+  claim succeeds == state.sheet_is_sound(reader.owner, layer, text)
+
   found = state.first_breach(reader, layers, [copy layer], text) else return
   fail error_for(found, layer)
 }
 
 // The same, after a note has been moved or deleted.
 fn check_former_place(state: State, reader: Reader, note: Note) {
+  claim every name: Text {
+    if succeeds
+        and (name == note.layer or state.layer_at(reader.owner, name)?.nests_in == note.layer) {
+      state.sheet_is_sound(reader.owner, name, note.text)
+    }
+  }
+
   layers = state.layers_in(reader)
   found = state.first_breach(reader, layers, with_nested(layers, note.layer), note.text) else return
   fail error_for(found, note.layer)

@@ -2,11 +2,11 @@
 import format
 import json { Json }
 import server/http { Created, Reply, Request, Response, SignedIn }
-import server/private_rows { Private }
+import server/private_rows { Private, Reader }
 import server/verbs { Verbs }
 import ./access
 import ./rows { Listing, Paging }
-import ./state { database, Poem, PoemText, Title }
+import ./state { database, Poem, PoemText, sheet_stays_sound, State, Title }
 import ./verse { Body, Language, Verse }
 
 // Room for the longest body, even if JSON writes each byte as a six-byte escape.
@@ -68,13 +68,28 @@ fn create_text(
   verse = Verse(new.body)
   database.write(request, caller, (state, tx) => {
     reader = access.to_change(state, tx, project, :manage)
-    _ = state.poem(reader, poem)
     id = tx.new_id()
     text = PoemText { poem, language: new.language, label: new.label, revision: 1 }
-    state.texts.insert((project, id), Private(project, text))
-    state.revisions.insert((project, id, 1), Private(project, verse))
+    insert_text(edit state, reader, id, text, verse)
     Created(text_view(id, text)).respond()
   })
+}
+
+fn insert_text(edit state: State, reader: Reader, id: Str, text: PoemText, take verse: Verse) {
+  claim if succeeds and (old state).is_sound() { state.is_sound() }
+
+  project = reader.owner
+  _ = state.poem(reader, text.poem)
+  state.texts.insert((project, id), Private(project, text))
+  state.revisions.insert((project, id, text.revision), Private(project, verse))
+  prove if (old state).is_sound() { state.texts_are_sound() and state.notes_are_sound() }
+  prove every sheet: (Text, Text, Text) {
+    if (old state).is_sound() { state.sheet_is_sound(sheet.0, sheet.1, sheet.2) }
+  } by {
+    if sheet.0 != project or sheet.2 != id {
+      sheet_stays_sound(old state, state, sheet.0, sheet.1, sheet.2)
+    }
+  }
 }
 
 // A span's `start` and `end` are positions in `characters`.

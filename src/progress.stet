@@ -60,15 +60,21 @@ fn finish(
   name = unicode.nfc(layer)
   database.write(request, caller, (state, tx) => {
     reader = access.to_change(state, tx, project, :annotate)
-    _ = (state.text(reader, text), state.layer(reader, name))
-    if state.flagged_count(reader, name, text) > 0 {
-      fail error.conflict("some of the layer's notes are flagged", code: "needs_review")
-    }
-
-    state.finished.put((project, name, text), Private(project, Finished {}))
-    notes.check_spans(state, reader, state.layers_in(reader), name, text)
+    declare_finished(edit state, reader, name, text)
     http.empty(204)
   })
+}
+
+fn declare_finished(edit state: State, reader: Reader, layer: Str, text: Str) {
+  claim if succeeds and (old state).is_sound() { state.is_sound() }
+
+  _ = (state.text(reader, text), state.layer(reader, layer))
+  if state.flagged_count(reader, layer, text) > 0 {
+    fail error.conflict("some of the layer's notes are flagged", code: "needs_review")
+  }
+
+  state.finished.put((reader.owner, layer, text), Private(reader.owner, Finished {}))
+  notes.check_spans(state, reader, state.layers_in(reader), layer, text)
 }
 
 fn reopen(

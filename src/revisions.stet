@@ -9,7 +9,7 @@ import ./carrying { Change, Revised }
 import ./notes
 import ./poems
 import ./spans { Span }
-import ./state { database, PoemText, State }
+import ./state { database, PoemText, State, sheet_stays_sound }
 import ./verse { Body, Verse }
 
 pub fn add_routes(edit router: http.Router<Text>) {
@@ -64,6 +64,25 @@ fn revise(edit state: State, reader: Reader, text: Str, take verse: Verse) -> Re
   prove every id: Text {
     if (old state).notes_are_sound() and (old state).placed_at(project, text, id) is some(was) {
       state.note_at(project, id) is some(now) and change.carries(was, now)
+    }
+  }
+
+  prove if (old state).is_sound() { state.texts_are_sound() and state.notes_are_sound() }
+  prove every sheet: (Text, Text, Text) {
+    if (old state).is_sound() { state.sheet_is_sound(sheet.0, sheet.1, sheet.2) }
+  } by {
+    if sheet.0 != project or sheet.2 != text {
+      sheet_stays_sound(old state, state, sheet.0, sheet.1, sheet.2)
+    } else {
+      prove every id: Text {
+        if state.span_at(project, sheet.1, text, id) is some(now) {
+          (old state).span_at(project, sheet.1, text, id) is some(was)
+            and change.alignment.takes(was, now)
+            and now.end <= (old verse).length()
+        }
+      }
+
+      change.alignment.keeps_apart()
     }
   }
 

@@ -109,6 +109,10 @@ pub data LayerBreach { layer: Text, breach: Breach }
 // Returns a layer's name, and then those of the layers that nest in it. When one of its notes is
 // moved or deleted, theirs may be left outside.
 pub fn with_nested(layers: Map<Text, Layer>, outer: Str) -> List<Text> {
+  claim result.has(outer) and every name, layer in layers {
+    if layer.nests_in == outer { result.has(name) }
+  }
+
   var names: List<Text> = [outer]
   for name, layer in layers {
     if layer.nests_in == outer { names.push(name) }

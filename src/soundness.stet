@@ -10,6 +10,10 @@ pub spec fn State.layer_at(self, project: Str, name: Str) -> Layer? {
   opened(project, @layers.row((project, name)))
 }
 
+pub spec fn State.has_layers(self, project: Str, layers: Map<Text, Layer>) -> Bool {
+  every name: Text { identical(layers.get(name), @layer_at(project, name)) }
+}
+
 pub spec fn State.text_at(self, project: Str, id: Str) -> PoemText? {
   opened(project, @texts.row((project, id)))
 }
@@ -152,15 +156,35 @@ pub spec fn State.keeps_notes(self, before: State, project: Str, text: Str) -> B
   }
 }
 
-pub spec fn State.is_sound(self) -> Bool { @notes_are_sound() and @texts_are_sound() }
+pub spec fn State.is_sound(self) -> Bool {
+  @notes_are_sound() and @sheets_are_sound() and @texts_are_sound()
+}
 
-// Each text has a poem.
-pub spec fn State.texts_are_sound(self) -> Bool {
-  every project: Text {
-    every id: Text {
-      if @text_at(project, id) is some(text) { @poems.row((project, text.poem)) is not none }
-    }
+// Rules 3 and 4, for every layer on every text.
+pub spec fn State.sheets_are_sound(self) -> Bool {
+  every sheet: (Text, Text, Text) { @sheet_is_sound(sheet.0, sheet.1, sheet.2) }
+}
+
+pub spec fn State.sheet_is_sound(self, project: Str, name: Str, text: Str) -> Bool {
+  if @layer_at(project, name) is some(layer) and @latest_at(project, text) is some(verse) {
+    @follows(project, name, layer, text, verse)
   }
+}
+
+// Each text has a poem and its latest revision, and what's finished is a layer on a text.
+pub spec fn State.texts_are_sound(self) -> Bool {
+  (every project: Text {
+    every id: Text {
+      if @text_at(project, id) is some(text) {
+        @poems.row((project, text.poem)) is not none and @latest_at(project, id) is not none
+      }
+    }
+  })
+    and every key: (Text, Text, Text) {
+      if @finished.row(key) is not none {
+        @layer_at(key.0, key.1) is not none and @text_at(key.0, key.2) is not none
+      }
+    }
 }
 
 pub proof fn new_state_is_sound() { claim State {}.is_sound() }

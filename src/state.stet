@@ -1,6 +1,6 @@
 // The stored data. Rows are kept in memory, and each change is synced to a log on disk before its
 // response is sent. rules.stet has what every change has to follow.
-part rules, sheets, soundness
+part rules, sheets, soundness, lemmas
 
 import server/private_rows { Private, Reader }
 import server/saved_state { Tx }
@@ -135,11 +135,13 @@ pub fn State.role(self, project: Str, member: Str) -> Role? {
 // The lookups below are in the reader's project. Those for one row fail with 404 if it isn't there.
 
 pub fn State.layer(self, reader: Reader, name: Str) -> Layer {
+  claim if succeeds { identical(@layer_at(reader.owner, name), some(result)) }
+
   rows.found(reader, @layers.get((reader.owner, name)))
 }
 
 pub fn State.layers_in(self, reader: Reader) -> Map<Text, Layer> {
-  claim every name: Text { identical(result.get(name), @layer_at(reader.owner, name)) }
+  claim @has_layers(reader.owner, result)
 
   var layers = Map<Text, Layer>()
   for row in @layers.all().under(reader.owner) {
@@ -177,6 +179,8 @@ pub fn State.poem(self, reader: Reader, id: Str) -> Poem {
 }
 
 pub fn State.text(self, reader: Reader, id: Str) -> PoemText {
+  claim if succeeds { identical(@text_at(reader.owner, id), some(result)) }
+
   rows.found(reader, @texts.get((reader.owner, id)))
 }
 
@@ -190,10 +194,16 @@ pub fn State.texts_of(self, reader: Reader, poem: Str) -> List<Text> {
 }
 
 pub fn State.verse(self, reader: Reader, text: Str, revision: Int) -> Verse {
+  claim if succeeds {
+    identical(@verse_at(reader.owner, text, revision), some(result))
+  }
+
   rows.found(reader, @revisions.get((reader.owner, text, revision)))
 }
 
 pub fn State.note(self, reader: Reader, id: Str) -> Note {
+  claim if succeeds { identical(@note_at(reader.owner, id), some(result)) }
+
   rows.found(reader, @notes.get((reader.owner, id)))
 }
 

@@ -1,0 +1,70 @@
+// Why the common edits keep the rules in soundness.stet.
+part of state
+
+// A layer's rules still hold on a text if its own spans are the same, and its containers are all
+// still there.
+pub proof fn sheet_stays_sound(before: State, after: State, project: Str, name: Str, text: Str) {
+  require before.sheet_is_sound(project, name, text)
+  require identical(after.layer_at(project, name), before.layer_at(project, name))
+  require identical(after.latest_at(project, text), before.latest_at(project, text))
+  require identical(
+    after.finished.row((project, name, text)),
+    before.finished.row((project, name, text)),
+  )
+  require every id: Text {
+    after.span_at(project, name, text, id) == before.span_at(project, name, text, id)
+  }
+
+  require every id: Text {
+    if before.layer_at(project, name)?.nests_in is some(outer)
+        and before.span_at(project, outer, text, id) is some(span) {
+      after.span_at(project, outer, text, id) == span
+    }
+  }
+
+  claim after.sheet_is_sound(project, name, text)
+}
+
+// After one note is added, edited or removed, it's enough to test that note and the sheets that
+// its edit could have broken.
+pub proof fn note_edit_is_sound(before: State, after: State, project: Str, id: Str) {
+  claim if before.is_sound() and is_checked_edit(before, after, project, id) { after.is_sound() }
+
+  if not before.is_sound() or not is_checked_edit(before, after, project, id) { return }
+  prove every sheet: (Text, Text, Text) { after.sheet_is_sound(sheet.0, sheet.1, sheet.2) } by {
+    if sheet.0 != project or not is_at_risk(before, after, project, id, sheet.1, sheet.2) {
+      sheet_stays_sound(before, after, sheet.0, sheet.1, sheet.2)
+    }
+  }
+
+  prove after.texts_are_sound()
+  prove after.notes_are_sound()
+}
+
+pub spec fn is_checked_edit(before: State, after: State, project: Str, id: Str) -> Bool {
+  identical(after, State { ..before, notes: after.notes, links: after.links })
+    and after.notes.differs_only_at(before.notes, (project, id))
+    and (if after.note_at(project, id) is some(note) { after.note_is_sound(project, note) })
+    and every name: Text {
+      every text: Text {
+        if is_at_risk(before, after, project, id, name, text) {
+          after.sheet_is_sound(project, name, text)
+        }
+      }
+    }
+}
+
+// Whether the note's span changed in this layer, or left the one that this layer nests in.
+pub spec fn is_at_risk(
+  before: State,
+  after: State,
+  project: Str,
+  id: Str,
+  name: Str,
+  text: Str,
+) -> Bool {
+  after.span_at(project, name, text, id) != before.span_at(project, name, text, id)
+    or (before.layer_at(project, name)?.nests_in is some(outer)
+      and before.span_at(project, outer, text, id) is some(span)
+      and after.span_at(project, outer, text, id) != span)
+}
