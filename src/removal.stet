@@ -6,7 +6,7 @@ import server/http { Request, Response, SignedIn }
 import server/private_rows { Reader }
 import server/verbs { Verbs }
 import ./access
-import ./state { database, State }
+import ./state { database, sheet_stays_sound, State }
 
 pub fn add_routes(edit router: http.Router<Text>) {
   router.write("DELETE /projects/:project/texts/:text", delete_text)
@@ -24,17 +24,48 @@ fn delete_text(caller: SignedIn<Text>, request: Request, project: Str, text: Str
 }
 
 fn remove_text(edit state: State, reader: Reader, text: Str) {
-  claim if succeeds and (old state).is_sound() { state.is_sound() }
+  claim if succeeds and (old state).is_sound() {
+    state.is_sound() and state.revises_soundly(old state)
+  }
 
   project = reader.owner
   _ = state.text(reader, text)
   remove_notes(edit state, reader, text)
-  for key in state.layers.all().under(project).keys() {
-    state.finished.remove((project, key.1, text))
-  }
-
+  reopen_layers(edit state, project, text)
   _ = state.revisions.remove_range(:under((project, text)))
   state.texts.remove((project, text))
+
+  prove if (old state).is_sound() { state.texts_are_sound() and state.notes_are_sound() }
+  prove every sheet: (Text, Text, Text) {
+    if (old state).is_sound() { state.sheet_is_sound(sheet.0, sheet.1, sheet.2) }
+  } by {
+    if sheet.0 != project or sheet.2 != text {
+      sheet_stays_sound(old state, state, sheet.0, sheet.1, sheet.2)
+    }
+  }
+}
+
+fn reopen_layers(edit state: State, project: Str, text: Str) {
+  claim identical(state, State { ..old state, finished: state.finished })
+  claim every key: (Text, Text, Text) {
+    if key.0 == project and key.2 == text and state.layers.row((project, key.1)) is not none {
+      state.finished.row(key) is none
+    } else {
+      identical(state.finished.row(key), (old state).finished.row(key))
+    }
+  }
+
+  keys = state.layers.all().under(project).keys()
+  prove every key in keys { state.layers.row((project, key.1)) is not none }
+  for done, key in keys {
+    invariant every i in 0..done { state.finished.row((project, keys[i].1, text)) is none }
+    invariant every other: (Text, Text, Text) {
+      (other.0 == project and other.2 == text and state.layers.row((project, other.1)) is not none)
+        or identical(state.finished.row(other), (old state).finished.row(other))
+    }
+
+    state.finished.remove((project, key.1, text))
+  }
 }
 
 fn remove_notes(edit state: State, reader: Reader, text: Str) {

@@ -41,7 +41,20 @@ fn revise(edit state: State, reader: Reader, text: Str, take verse: Verse) -> Re
     state.keeps_notes(old state, reader.owner, text)
   }
 
-  claim if succeeds and (old state).is_sound() { state.is_sound() }
+  claim if succeeds and (old state).is_sound() {
+    state.is_sound() and state.revises_soundly(old state)
+  }
+
+  // A revision that changes no character, as from NFC to NFD, flags no note as changed.
+  claim every id: Text {
+    if succeeds
+        and (old state).is_sound()
+        and (old state).latest_at(reader.owner, text) is some(latest)
+        and latest.is_equivalent(old verse)
+        and (old state).placed_at(reader.owner, text, id) is not none {
+      state.note_at(reader.owner, id) is some(now) and now.flag != :changed
+    }
+  }
 
   project = reader.owner
   current = state.text(reader, text)

@@ -20,9 +20,10 @@ pub State is saved_state.Stored {
       finished: _,
     } = after
 
-    // This is proved of every route, and never runs. soundness.stet says what it means.
+    // These are proved of every route, and never run. soundness.stet says what they mean.
     if not tx.skips_proof {
       proved require if before.is_sound() { after.is_sound() }
+      proved require if before.is_sound() { after.revises_soundly(before) }
     }
 
     guard_roles(before, after, edit tx)

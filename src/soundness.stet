@@ -156,6 +156,23 @@ pub spec fn State.keeps_notes(self, before: State, project: Str, text: Str) -> B
   }
 }
 
+// Rule 2, for any change. A text that's still there has all of its revisions, just as they were,
+// and if it's at a new one then it has kept its notes.
+pub spec fn State.revises_soundly(self, before: State) -> Bool {
+  (every key: (Text, Text, Int) {
+    if before.revisions.row(key) is not none and @text_at(key.0, key.1) is not none {
+      identical(@revisions.row(key), before.revisions.row(key))
+    }
+  })
+    and every key: (Text, Text) {
+      if before.text_at(key.0, key.1) is some(was)
+          and @text_at(key.0, key.1) is some(now)
+          and now.revision != was.revision {
+        @keeps_notes(before, key.0, key.1)
+      }
+    }
+}
+
 pub spec fn State.is_sound(self) -> Bool {
   @notes_are_sound() and @sheets_are_sound() and @texts_are_sound()
 }

@@ -58,6 +58,11 @@ pub spec fn Verse.has_same(self, span: Span, other: Verse, moved: Span) -> Bool 
     }
 }
 
+pub spec fn Verse.is_equivalent(self, other: Verse) -> Bool {
+  @length() == other.length()
+    and every at in 0..@length() { @canonical_at(at) == other.canonical_at(at) }
+}
+
 pub spec fn Verse.are_canonical(self, characters: [Text]) -> Bool {
   characters.size == @length()
     and every at in 0..characters.size { characters[at].bytes == @canonical_at(at) }
