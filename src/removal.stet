@@ -70,6 +70,7 @@ fn reopen_layers(edit state: State, project: Str, text: Str) {
 
 fn remove_notes(edit state: State, reader: Reader, text: Str) {
   claim identical(state, State { ..old state, notes: state.notes, links: state.links })
+  claim state.has_other_links(old state, reader.owner)
   claim if succeeds {
     every key: (Text, Text) {
       if key.0 == reader.owner and (old state).note_at(key.0, key.1)?.text == text {

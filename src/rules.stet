@@ -24,6 +24,7 @@ pub State is saved_state.Stored {
     if not tx.skips_proof {
       proved require if before.is_sound() { after.is_sound() }
       proved require if before.is_sound() { after.revises_soundly(before) }
+      proved require after.respects_roles(before, tx.user_id)
     }
 
     guard_roles(before, after, edit tx)

@@ -204,4 +204,54 @@ pub spec fn State.texts_are_sound(self) -> Bool {
     }
 }
 
+pub spec fn State.role_at(self, project: Str, member: Str) -> Role? {
+  opened(project, @seats.row((project, member)))?.role
+}
+
+// The second half of rule 7. In a project that exists, a collaborator changes only notes, links and
+// what's finished, and nobody else but the owner changes anything. Anyone may leave.
+spec fn State.respects_roles(self, before: State, user: Str) -> Bool {
+  every project: Text {
+    if before.projects.row(project) is not none and before.role_at(project, user) != :owner {
+      @has_same_poems(before, project)
+        and (before.role_at(project, user) == :collaborator or @has_same_notes(before, project))
+        and every member: Text {
+          identical(@seats.row((project, member)), before.seats.row((project, member)))
+            or (member == user and @seats.row((project, member)) is none)
+        }
+    }
+  }
+}
+
+spec fn State.has_same_poems(self, before: State, project: Str) -> Bool {
+  identical(@projects.row(project), before.projects.row(project))
+    and (every id: Text {
+      identical(@layers.row((project, id)), before.layers.row((project, id)))
+        and identical(@poems.row((project, id)), before.poems.row((project, id)))
+        and identical(@texts.row((project, id)), before.texts.row((project, id)))
+    })
+    and every key: (Text, Text, Int) {
+      key.0 != project or identical(@revisions.row(key), before.revisions.row(key))
+    }
+}
+
+spec fn State.has_same_notes(self, before: State, project: Str) -> Bool {
+  (every key: (Text, Text) {
+    key.0 != project or identical(@notes.row(key), before.notes.row(key))
+  })
+    and (every key: (Text, Text, Text, Text) {
+      key.0 != project or identical(@links.row(key), before.links.row(key))
+    })
+    and every key: (Text, Text, Text) {
+      key.0 != project or identical(@finished.row(key), before.finished.row(key))
+    }
+}
+
+// Whether the links of every other project are as they were.
+pub spec fn State.has_other_links(self, before: State, project: Str) -> Bool {
+  every key: (Text, Text, Text, Text) {
+    key.0 == project or identical(@links.row(key), before.links.row(key))
+  }
+}
+
 pub proof fn new_state_is_sound() { claim State {}.is_sound() }

@@ -128,6 +128,8 @@ pub const database = saved_state.Database<State>.new()
 // Returns none for someone who isn't in the project. It can't take a Reader, since it's what
 // decides who gets one.
 pub fn State.role(self, project: Str, member: Str) -> Role? {
+  claim result == @role_at(project, member)
+
   stored = try @seats.get((project, member))
   stored.read(private_rows.read_as(project))?.role
 }
@@ -227,6 +229,7 @@ pub fn State.unlink(edit self, reader: Reader, note: Str, other: Str) {
 // Removes a note and its links.
 pub fn State.remove_note(edit self, reader: Reader, id: Str) {
   claim identical(self, State { ..old self, notes: @notes, links: @links })
+  claim @has_other_links(old self, reader.owner)
   claim if succeeds { (old self).note_at(reader.owner, id) is not none }
   claim if succeeds {
     @notes.row((reader.owner, id)) is none
