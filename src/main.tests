@@ -39,6 +39,7 @@ test "the owner chooses the members, and they may leave" with scenarios {
 }
 
 // Makes a project with one of everything, for the tests below, which find each route by themselves.
+// They copy its requests, so those have each type of value, and ask for a search's second page.
 fn set_up_customer(name: Str) -> Customer {
   (owner, helper) = (sign_up(name), sign_up("{name}-helper"))
   (reader, spare) = (sign_up("{name}-reader"), sign_up("{name}-spare"))
@@ -50,17 +51,22 @@ fn set_up_customer(name: Str) -> Customer {
   expect owner.put("{project}/layers/line", `{"may_overlap":false,"must_cover":true}`).status()
     == 201
   image = `{"nests_in":"line","fields":[{"name":"sense","type":"choice","choices":["sight"]},`
-    + `{"name":"weight","type":"integer","required":true},{"name":"literal","type":"boolean"}]}`
-  values = `{"sense":"sight","weight":1,"literal":true}`
+    + `{"name":"weight","type":"integer","required":true},{"name":"literal","type":"boolean"},`
+    + `{"name":"why","type":"text"}]}`
+  values = `{"weight":1,"sense":"sight","literal":true,"why":"Seen by ` + name + `"}`
   expect owner.put("{project}/layers/image", image).status() == 201
+  sound = `{"fields":[{"name":"beats","type":"integer"}]}`
+  expect owner.put("{project}/layers/sound", sound).status() == 201
 
   poem = add_poem(owner, project)
   original = "{project}/texts/" + add_text(owner, poem, "ko", "달이 밝다 {name}")
   translation = "{project}/texts/" + add_text(owner, poem, "en", "The moon of {name}")
+  expect mark(helper, original, "sound", 3, 5, `{"beats":2}`).status() == 201
   expect mark(helper, original, "line", 0, 6 + name.size).status() == 201
   expect mark(helper, translation, "line", 0, 12 + name.size).status() == 201
   moon = "{project}/notes/" + mark(helper, original, "image", 0, 1, values).text_at("id")
   expect helper.put("{moon}/fields", `{"fields":{"weight":2}}`).status() == 200
+  expect helper.put("{moon}/fields", "\{\"fields\":{values}}").status() == 200
   english_moon = mark(helper, translation, "image", 4, 8, values).text_at("id")
   expect helper.put("{moon}/links/{english_moon}", "").status() == 204
   expect helper.put("{original}/layers/line/finished", "").status() == 204
@@ -68,6 +74,15 @@ fn set_up_customer(name: Str) -> Customer {
   expect owner.post("{translation}/revisions", revision).int_at("flagged.size") == 2
   query = `{"find":{"with":[{"relation":"linked","note":{}}],"without":[{"relation":"inside","note":{"layer":"image"}}]}}`
   expect reader.post("{project}/search", query).int_at("items.size") == 1
+  images = `{"find":{"fields":` + values + `},"limit":1`
+  next = reader.post("{project}/search", images + "}").json_at("next")
+  expect reader.post("{project}/search", images + ",\"from\":{next}}").int_at("items.size") == 1
+
+  literal = `{"literal":true,"weight":3}`
+  bright = "{project}/notes/" + mark(helper, original, "image", 3, 5, literal).text_at("id")
+  expect helper.put("{bright}/fields", "\{\"fields\":{literal}}").status() == 200
+  found = reader.post("{project}/search", "\{\"find\":\{\"fields\":{literal}}}")
+  expect found.int_at("items.size") == 1
 
   // These can be deleted.
   _ = (add_poem(owner, project), add_project(owner))
