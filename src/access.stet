@@ -20,6 +20,7 @@ table may(role: Role, action: Action) -> Bool {
 pub fn to_read(state: State, caller: http.SignedIn<Text>, project: Str) -> Reader {
   claim succeeds == (state.role(project, caller.id) is not none)
   claim if succeeds { result.owner == project }
+  claim if fails error.Error(refusal) { identical(refusal, error.not_found()) }
 
   _ = error.found(state.role(project, caller.id))
   private_rows.read_as(project)
@@ -33,6 +34,11 @@ pub fn to_change(state: State, tx: Tx, project: Str, action: Action) -> Reader {
 
   claim if succeeds and action != :see { state.role(project, tx.user_id) != :reader }
   claim if succeeds and action == :manage { state.role(project, tx.user_id) == :owner }
+  claim if state.role(project, tx.user_id) == :owner { succeeds }
+  claim if state.role(project, tx.user_id) == :collaborator and action != :manage { succeeds }
+  claim if state.role(project, tx.user_id) is none and fails error.Error(refusal) {
+    identical(refusal, error.not_found())
+  }
 
   role = error.found(state.role(project, tx.user_id))
   if not may(role, action) {
