@@ -1,0 +1,337 @@
+// A slow, plain model of one project, written from NOTES.md, which shares no code with the server.
+// The claims say that no bad edit is saved. This also shows that every good one is.
+import json { Json }
+import random { Rng }
+import server/scenarios { kill, Reply, start, TestClient }
+import ./scenes { add_poem, add_project, add_text, id_of, mark, sign_up, with_server }
+
+// Whether a layer has the field `weight`.
+type Weight = absent | optional | required
+
+data Layer {
+  weight: Weight = :optional,
+  may_overlap: Bool = true,
+  outer: Int? = none,
+  must_cover: Bool = false,
+}
+
+// No character but a space or a line break is used twice, so it's plain what a revision changed.
+pub data PoemText {
+  id: Text,
+  poem: Text,
+  language: Text,
+  characters: List<Text>,
+  revision: Int = 1,
+}
+
+// `text` and `layer` are positions in the model's lists. A layer's name is its position.
+pub data Note {
+  id: Text = "",
+  text: Int,
+  layer: Int,
+  start: Int,
+  end: Int,
+  revision: Int,
+  quote: Text,
+  weight: Int?,
+  flag: Text? = none,
+}
+
+pub type Model {
+  pub readonly ann: TestClient,
+  pub readonly project: Text,
+  pub readonly texts: List<PoemText>,
+  pub readonly notes: List<Note> = [],
+  layers: List<Layer>,
+  links: List<(Text, Text)> = [],
+  finished: Set<(Int, Int)> = Set(),  // by layer and text
+  unused_syllable: Int = 0xB098,
+}
+
+pub const layer_count = 3
+
+pub fn Note.has(self, at: Int) -> Bool { @start <= at < @end }
+
+pub fn Model.are_linked(self, a: Note, b: Note) -> Bool {
+  @links.has((a.id, b.id)) or @links.has((b.id, a.id))
+}
+
+fn Model.placed(self, layer: Int, text: Int) -> List<Note> {
+  @notes.filter(note => note.layer == layer and note.text == text and note.flag is none)
+}
+
+fn Model.is_nested(self, note: Note) -> Bool {
+  outer = @layers[note.layer].outer else return true
+  @placed(outer, note.text).any(other => other.has(note.start) and other.has(note.end - 1))
+}
+
+fn Model.follows_rules(self) -> Bool {
+  for note in @notes {
+    layer = @layers[note.layer]
+    if layer.weight == (if note.weight is none { Weight.required } else { :absent }) {
+      return false
+    }
+
+    if note.flag is not none {
+      if @finished.has((note.layer, note.text)) { return false }
+    } else if note.end > @texts[note.text].characters.size or not @is_nested(note) {
+      return false
+    }
+  }
+
+  for number, layer in @layers {
+    var outer = layer.outer
+    for _ in 0..layer_count { outer = @layers[outer else break].outer }
+    if outer is not none { return false }
+
+    for text in 0..@texts.size {
+      placed = @placed(number, text)
+      must_cover = layer.must_cover and @finished.has((number, text))
+      for at, character in @texts[text].characters {
+        depth = placed.count(note => note.has(at))
+        if depth > 1 and not layer.may_overlap { return false }
+        if depth == 0 and must_cover and not character.is_blank() { return false }
+      }
+    }
+  }
+
+  true
+}
+
+// Two poems. The second one's text is added between those of the first.
+pub fn Model.new() -> Model {
+  ann = sign_up("ann")
+  project = add_project(ann)
+  poems = [add_poem(ann, project), add_poem(ann, project)]
+  var texts = List<PoemText>()
+  for (poem, language, body) in [
+    (0, "ko", "가각\n간 갈"),
+    (1, "en", "a\nb"),
+    (0, "en", "c d\ne"),
+    (0, "ko", "감\n"),
+  ] {
+    id = add_text(ann, poems[poem], language, body)
+    characters = body.char_list().map(char => "{char}")
+    texts.push(PoemText { id, poem: id_of(poems[poem]), language, characters })
+  }
+
+  layers: List<Layer> = [
+    Layer { must_cover: true },
+    Layer { outer: 0, may_overlap: false },
+    Layer {},
+  ]
+  model = Model { ann, project, texts, layers }
+  for number in 0..layer_count { expect model.send_layer(number).status() == 201 }
+  model
+}
+
+fn Model.send_layer(self, number: Int) -> Reply {
+  layer = @layers[number]
+  field = `{"name":"weight","type":"integer","required":` + "{layer.weight is :required}}"
+  fields = if layer.weight is :absent { "" } else { field }
+  outer = layer.outer.map(other => "\"{other}\"") else "null"
+  flags = "\"may_overlap\":{layer.may_overlap},\"must_cover\":{layer.must_cover}"
+  @ann.put("{@project}/layers/{number}", "\{\"fields\":[{fields}],\"nests_in\":{outer},{flags}}")
+}
+
+pub fn values(weight: Int?) -> Text { weight.map(it => "\{\"weight\":{it}}") else `{}` }
+
+fn Model.text_path(self, text: Int) -> Text { "{@project}/texts/{@texts[text].id}" }
+fn Model.note_path(self, note: Int) -> Text { "{@project}/notes/{@notes[note].id}" }
+
+// Puts a note somewhere in its text's latest revision, or now and then just past the end.
+fn Model.placed_anew(self, note: Note, edit rng: Rng) -> Note {
+  text = @texts[note.text]
+  size = text.characters.size
+  start = if rng.below(3) == 0 { 0 } else { rng.below(size) }
+  end = if rng.below(20) == 0 { size + 1 } else { start + 1 + rng.below(size - start) }
+  quote = text.characters[start..min(end, size)].join("")
+  Note { ..note, start, end, quote, revision: text.revision, flag: none }
+}
+
+type Edit = add | move | weigh | delete | link | unlink | define | finish | reopen
+
+// Makes the edit whether or not it's allowed, and sends it to the server too.
+fn Model.attempt(edit self, kind: Edit, edit rng: Rng) -> Reply? {
+  (text, layer) = (rng.below(@texts.size), rng.below(layer_count))
+  weight: Int? = if rng.below(4) == 0 { none } else { rng.below(2) }
+  at = rng.below(max(@notes.size, 1))
+  if @notes.is_empty() and kind is :move | :weigh | :delete | :link { return none }
+  match kind {
+    :add => {
+      blank = Note { text, layer, start: 0, end: 0, revision: 0, quote: "", weight }
+      note = @placed_anew(blank, edit rng)
+      path = @text_path(text)
+      reply = mark(@ann, path, "{layer}", note.start, note.end, values(weight), note.revision)
+      @notes.push(Note { ..note, id: if reply.status() == 201 { reply.text_at("id") } else { "" } })
+      reply
+    }
+    :move => {
+      note = @placed_anew(@notes[at], edit rng)
+      @notes[at] = note
+      span = json.object().put("revision", note.revision).put("start", note.start)
+      @ann.put("{@note_path(at)}/span", span.put("end", note.end).finish())
+    }
+    :weigh => {
+      @notes[at].weight = weight
+      @ann.put("{@note_path(at)}/fields", "\{\"fields\":{values(weight)}}")
+    }
+    :delete => {
+      reply = @ann.delete(@note_path(at))
+      id = @notes.remove(at).id
+      @links.retain(((a, b)) => a != id and b != id)
+      reply
+    }
+    :link => {
+      from = @texts[@notes[at].text]
+      others = @notes.filter(
+        note => @texts[note.text].poem == from.poem and @texts[note.text].language != from.language
+      )
+      other = try rng.choice(others)
+      @links.push((@notes[at].id, other.id))
+      @ann.put("{@note_path(at)}/links/{other.id}", "")
+    }
+    :unlink => {
+      (a, b) = copy try rng.choice(@links)
+      @links.retain(link => link != (a, b) and link != (b, a))
+      @ann.delete("{@project}/notes/{b}/links/{a}")
+    }
+    :define => {
+      match rng.below(4) {
+        0 => @layers[layer].weight = Weight.all[rng.below(3)]
+        1 => @layers[layer].may_overlap = not @layers[layer].may_overlap
+        2 => @layers[layer].must_cover = not @layers[layer].must_cover
+        else => @layers[layer].outer = if weight is none { none } else { rng.below(layer_count) }
+      }
+
+      @send_layer(layer)
+    }
+    :finish => {
+      @finished.add((layer, text))
+      @ann.put("{@text_path(text)}/layers/{layer}/finished", "")
+    }
+    :reopen => {
+      @finished.retain(sheet => sheet != (layer, text))
+      @ann.delete("{@text_path(text)}/layers/{layer}/finished")
+    }
+  }
+}
+
+// Puts a new syllable in a text, before a character or in its place. Just the notes around it are
+// flagged as changed, and then those that are left with nothing to nest in are stranded.
+fn Model.revise(edit self, edit rng: Rng) {
+  number = rng.below(@texts.size)
+  var text = copy @texts[number]
+  (at, removed) = (rng.below(text.characters.size), rng.below(2))
+  text.characters.remove_range(at, at + removed)
+  text.characters.insert(at, "{Char.of(u32(@unused_syllable)) else panic("not a syllable")}")
+  @unused_syllable += 1
+  new = json.object().put("replaces", text.revision).put("body", text.characters.join(""))
+  reply = @ann.post("{@text_path(number)}/revisions", new.finish())
+  text.revision += 1
+
+  var carried = List<Size>()
+  for i, edit note in @notes {
+    if note.text != number or note.flag is not none { continue }
+    carried.push(i)
+    if note.start < at + removed and at < note.end {
+      note.flag = "changed"
+    } else {
+      shift = if note.start >= at { 1 - removed } else { 0 }
+      note = Note {
+        ..note,
+        start: note.start + shift,
+        end: note.end + shift,
+        revision: text.revision,
+      }
+    }
+  }
+
+  while @notes.find_where(note => note.flag is none and not @is_nested(note)) is some(i) {
+    @notes[i].flag = "stranded"
+  }
+
+  flagged = carried.filter(i => @notes[i].flag is not none).map(i => copy @notes[i].id)
+  expect json.decode<List<Text>>(reply.json_at("flagged")).sorted() == flagged
+  expect reply.int_at("kept") == carried.size - flagged.size
+  @finished.retain(((_, on)) => on != number)
+  @texts[number] = text
+}
+
+const edits: List<Edit> = [:add, :add, :add, :move, :link] + Edit.all
+
+// Makes a random edit, which the server has to accept exactly when the rules still hold after it.
+pub fn Model.step(edit self, edit rng: Rng) {
+  if rng.below(12) == 0 { return @revise(edit rng) }
+  var next = copy self
+  reply = next.attempt(edits[rng.below(edits.size)], edit rng) else return
+  if next.follows_rules() {
+    expect reply.status() is 200 | 201 | 204
+    self = next
+  } else {
+    expect reply.status() is 400 | 409
+  }
+}
+
+// A note as the server shows it.
+pub data Shown is Json {
+  id: Text,
+  poem: Text,
+  text: Text,
+  language: Text,
+  layer: Text,
+  revision: Int,
+  start: Int,
+  end: Int,
+  quote: Text,
+  fields: Map<Text, Int>,
+  flag: Text?,
+  links: List<Text>,
+}
+
+pub fn Model.shown(self, note: Note) -> Shown {
+  text = @texts[note.text]
+  Shown {
+    id: note.id,
+    poem: text.poem,
+    text: text.id,
+    language: text.language,
+    layer: "{note.layer}",
+    revision: note.revision,
+    start: note.start,
+    end: note.end,
+    quote: note.quote,
+    fields: json.decode<Map<Text, Int>>(values(note.weight)),
+    flag: note.flag,
+    links: @notes.filter(other => @are_linked(note, other)).map(other => copy other.id),
+  }
+}
+
+fn Model.expect_same_notes(self) {
+  for text in 0..@texts.size {
+    listed = @ann.get("{@text_path(text)}/notes?limit=200").json_at("items")
+    expected = @notes.filter(note => note.text == text).map(note => @shown(note))
+    expect json.decode<List<Shown>>(listed) == expected
+    for layer in 0..layer_count {
+      progress = @ann.get("{@text_path(text)}/layers/{layer}")
+      expect progress.json_at("finished") == "{@finished.has((layer, text))}"
+      expect progress.int_at("flagged")
+        == expected.count(note => note.layer == "{layer}" and note.flag is not none)
+    }
+  }
+}
+
+test "the server accepts and saves just the edits that the model does" (seed: u32) with scenarios {
+  set_time_limit(5m)
+  with_server(() => {
+    var model = Model(), rng = random.new(seed)
+    for _ in 0..4 {
+      for _ in 0..40 { model.step(edit rng) }
+      model.expect_same_notes()
+    }
+
+    kill()
+    start([])
+    model.expect_same_notes()
+  })
+}
