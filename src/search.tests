@@ -1,5 +1,10 @@
+import random { Rng }
 import server/scenarios
-import ./scenes { add_member, add_poem, add_text, at_desk, Desk, id_of, refusal, sign_up }
+import ./model { layer_count, Model, Note, Shown }
+import ./patterns { Clause, Relation }
+import ./scenes {
+  add_member, add_poem, add_text, at_desk, Desk, id_of, refusal, sign_up, with_server,
+}
 
 with scenarios
 
@@ -104,6 +109,166 @@ test "a search that can't mean what it says is refused" {
     for depth in [8, 9, 1000] {
       deep = `{"with":[{"relation":"linked","note":`.repeat(depth) + `{}` + `}]}`.repeat(depth)
       expect ask(desk, deep).status() == if depth == 8 { 200 } else { 400 }
+    }
+  })
+}
+
+// Returns the ids on each page of a search.
+fn pages_of(desk: Desk, pattern: Str, limit: Int) -> List<List<Text>> {
+  var pages = List<List<Text>>(), from = "null"
+  loop {
+    page = json.decode<Page>(ask(desk, pattern, ",\"limit\":{limit},\"from\":{from}").body)
+    pages.push(page.items.map(hit => copy hit.note.value.id))
+    from = json.quote(page.next else return pages)
+  }
+}
+
+data ShownHit is Json { note: format.Flat<Shown>, counterparts: List<Shown> }
+data Page is Json { items: List<ShownHit>, next: Text? }
+
+test "a page ends early at 4 MB, and the next one goes on from there" {
+  set_time_limit(120s)
+  at_desk(desk => {
+    long = "{desk.project}/texts/" + add_text(desk.ann, desk.poem, "ko", "달".repeat(33_333))
+    short = desk.note(desk.en, "image", 0, 3)
+    ids = List.filled_by(45, _ => copy id_of(desk.note(long, "image", 0, 33_333)))
+
+    // Each hit is a little over 100,000 bytes.
+    expect pages_of(desk, `{"language":"ko"}`, 200) == [copy ids[..40], copy ids[40..]]
+
+    // Counterparts count too, and a hit that's too large by itself still gets a page.
+    for id in ids { expect desk.link(short, id).status() == 204 }
+    expect pages_of(desk, `{}`, 200) == [[copy id_of(short)], copy ids[..40], copy ids[40..]]
+  })
+}
+
+test "a search goes on from where it was, even if the last hit or its text has been deleted" {
+  at_desk(desk => {
+    last_hit = desk.note(desk.ko, "image", 0, 1)
+    _ = desk.note(desk.ko, "image", 6, 7)
+    _ = desk.note(desk.en, "image", 0, 3)
+    from = ",\"from\":" + ask(desk, `{}`, `,"limit":1`).json_at("next")
+    expect desk.ann.delete(last_hit).status() == 204
+    expect quotes_in(ask(desk, `{}`, from)) == ["강", "She"]
+    expect desk.ann.delete(desk.ko).status() == 204
+    expect quotes_in(ask(desk, `{}`, from)) == ["She"]
+  })
+}
+
+// The rest of this file searches the model in model.tests, one note and one character at a time.
+
+fn relates(project: Model, relation: Relation, a: Note, b: Note) -> Bool {
+  if relation is :linked { return project.are_linked(a, b) }
+  if a.id == b.id or a.text != b.text or b.flag is not none { return false }
+  positions = List.filled_by(max(a.end, b.end), at => at)
+  both = positions.any(at => a.has(at) and b.has(at))
+  only_a = positions.any(at => a.has(at) and not b.has(at))
+  only_b = positions.any(at => b.has(at) and not a.has(at))
+  match relation {
+    :overlaps => both
+    :inside => not only_a
+    :contains => not only_b
+    :same_span => not only_a and not only_b
+    else => both and only_a and only_b
+  }
+}
+
+fn is_hit(project: Model, pattern: Pattern, note: Note) -> Bool {
+  (text, is_flagged) = (project.texts[note.text], note.flag is not none)
+  crosses = note.quote.lines().count(line => not line.is_blank()) > 1
+  if pattern.layer is some(layer) and layer != "{note.layer}" { return false }
+  if pattern.language is some(language) and language != text.language { return false }
+  if pattern.text is some(id) and id != text.id { return false }
+  if pattern.flagged == not is_flagged { return false }
+  if pattern.crosses_line_break is some(wanted) and (is_flagged or wanted != crosses) {
+    return false
+  }
+
+  if pattern.fields.get("weight") is some(:integer(weight)) and note.weight != weight {
+    return false
+  }
+
+  for at, clause in pattern.having + pattern.without {
+    if is_flagged and clause.relation is not :linked { return false }
+    exists = project.notes.any(
+      other => relates(project, clause.relation, note, other)
+        and is_hit(project, clause.note, other)
+    )
+    if exists != (at < pattern.having.size) { return false }
+  }
+
+  true
+}
+
+// Each test is used seldom, so that most patterns match something.
+fn random_pattern(project: Model, edit rng: Rng, depth: Int) -> Pattern {
+  var pattern = Pattern {}
+  if rng.below(4) == 0 { pattern.layer = "{rng.below(layer_count)}" }
+  if rng.below(6) == 0 {
+    pattern.language = if rng.below(2) == 0 { "ko" } else { "en" }
+  }
+
+  if rng.below(8) == 0 {
+    pattern.text = project.texts[rng.below(project.texts.size)].id
+  }
+
+  if rng.below(6) == 0 { pattern.flagged = rng.below(2) == 0 }
+  if rng.below(5) == 0 { pattern.crosses_line_break = rng.below(2) == 0 }
+
+  // A value that no note could have would be refused.
+  is_weighed = project.notes.any(
+    note => note.weight is not none and (pattern.layer is none or pattern.layer == "{note.layer}")
+  )
+  if is_weighed and rng.below(5) == 0 { pattern.fields["weight"] = :integer(rng.below(2)) }
+
+  for _ in 0..rng.below(depth + 1) {
+    relation = if rng.below(3) == 0 { Relation.linked } else { Relation.all[rng.below(6)] }
+    clause = Clause { relation, note: random_pattern(project, edit rng, depth - 1) }
+    if rng.below(2) == 0 { pattern.having.push(clause) } else { pattern.without.push(clause) }
+  }
+
+  pattern
+}
+
+test "each page of a search has just the stored notes that the model finds" (seed: u32) {
+  set_time_limit(5m)
+  with_server(() => {
+    var project = Model(), rng = random.new(seed)
+    for _ in 0..100 { project.step(edit rng) }
+
+    poems = [copy project.texts[0].poem, copy project.texts[1].poem]
+    in_order =
+      project.notes.sorted_by(note => (project.texts[note.text].poem == poems[1], note.text))
+    for _ in 0..25 {
+      find = random_pattern(project, edit rng, 2)
+      var query = Query {
+        find,
+        poem: poems.get(rng.below(6)),
+        from: none,
+        limit: 1 + rng.below(12),
+      }
+
+      hits = in_order
+        .filter(
+          note => (query.poem is none or query.poem == project.texts[note.text].poem)
+            and is_hit(project, find, note)
+        )
+        .map(note => {
+          linked = project.notes.filter(other => project.are_linked(note, other))
+          ShownHit {
+            note: format.Flat(project.shown(note)),
+            counterparts: linked.map(other => project.shown(other)),
+          }
+        })
+
+      for done in 0..max(hits.size, 1) by query.limit {
+        page = json.decode<Page>(
+          project.ann.post("{project.project}/search", json.encode_deep(query)).body
+        )
+        expect page.items == hits[done..].first_items(query.limit)
+        expect (page.next is none) == (done + query.limit >= hits.size)
+        query.from = page.next
+      }
     }
   })
 }
