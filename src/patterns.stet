@@ -69,13 +69,24 @@ pub data Entry {
 
 pub data Place { span: Span, crosses_line_break: Bool }
 
-// Says for each of a poem's entries whether it matches. Those of one text must be together. Values
-// can be large, so an entry doesn't hold them, and `has_values` is asked by its id.
+// Says for each of a poem's entries whether it matches. Values can be large, so an entry doesn't
+// hold them, and `has_values` is asked by its id.
 pub fn Pattern.matches(
   self,
   entries: [Entry],
   has_values: fn(Str, Map<Text, Value>) -> Bool,
 ) -> List<Bool> {
+  claim result.size == entries.size
+  claim every at in 0..entries.size { result[at] == @is_hit(entries, at, has_values) }
+
+  // A note that has a link is never reported as having no counterpart, even if either is flagged.
+  claim every at in 0..entries.size {
+    if result[at]
+        and @without.any(clause => clause.relation is :linked and clause.note.is_blank()) {
+      every other in 0..entries.size { not relates(entries, at, :linked, other) }
+    }
+  }
+
   var found = entries.map(entry => {
     @describes(entry) and (@fields.is_empty() or has_values(entry.id, @fields))
   })
@@ -108,28 +119,137 @@ fn narrow(
   others: [Bool],
   wanted: Bool,
 ) {
+  proved require found.size == entries.size and others.size == entries.size
+  claim found.size == entries.size
+  claim every at in 0..entries.size {
+    found[at] == ((old found)[at] and passes(entries, at, relation, others, wanted))
+  }
+
   if relation is :linked {
     for at, entry in entries {
+      invariant every i in 0..entries.size {
+        found[i] == ((old found)[i] and (i >= at or passes(entries, i, relation, others, wanted)))
+      }
+
       found[at] = found[at] and entry.links.any(other => others[other]) == wanted
     }
 
     return
   }
 
-  var first = 0
-  for in_text in entries.chunks_by(entry => entry.text[..]) {
-    var neighbors = List<(Int, Span)>()
-    for at, entry in in_text {
-      if others[first + at] and entry.place is some(place) { neighbors.push((at, place.span)) }
+  neighbors = placed_by_text(entries, others)
+  for at, entry in entries {
+    invariant every i in 0..entries.size {
+      found[i] == ((old found)[i] and (i >= at or passes(entries, i, relation, others, wanted)))
     }
 
-    for at, entry in in_text {
-      found[first + at] = found[first + at]
-        and entry.place is some(place)
-        and neighbors.any(((other, span)) => relation.holds(place.span, span) and other != at)
-          == wanted
-    }
-
-    first += in_text.size
+    found[at] = found[at]
+      and entry.place is some(place)
+      and (neighbors.get(entry.text) is some(spans)
+          and spans.any(((other, span)) => relation.holds(place.span, span) and other != at))
+        == wanted
   }
+}
+
+// Returns the position and span of each chosen entry that isn't flagged, under its text's id.
+fn placed_by_text(entries: [Entry], is_chosen: [Bool]) -> Map<Text, List<(Size, Span)>> {
+  proved require is_chosen.size == entries.size
+  claim has_placed(result, entries, is_chosen, entries.size)
+
+  var placed = Map<Text, List<(Size, Span)>>()
+  for at, entry in entries {
+    invariant has_placed(placed, entries, is_chosen, at)
+
+    if is_chosen[at] and entry.place is some(place) {
+      placed.get_or_insert(entry.text, []).push((at, place.span))
+    }
+  }
+
+  placed
+}
+
+spec fn has_placed(
+  placed: Map<Text, List<(Size, Span)>>,
+  entries: [Entry],
+  is_chosen: [Bool],
+  done: Int,
+) -> Bool {
+  done <= entries.size
+    and done <= is_chosen.size
+    and (every text, spans in placed {
+      every item in spans {
+        item.0 < done
+          and is_chosen[item.0]
+          and entries[item.0].text == text
+          and entries[item.0].place?.span == item.1
+      }
+    })
+    and every at in 0..done {
+      if is_chosen[at] and entries[at].place is not none {
+        placed.get(entries[at].text) is some(spans) and any item in spans { item.0 == at }
+      }
+    }
+}
+
+// Whether the entry at `at` passes a clause, given which entries match the clause's own pattern.
+spec fn passes(
+  entries: [Entry],
+  at: Int,
+  relation: Relation,
+  others: [Bool],
+  wanted: Bool,
+) -> Bool {
+  can_ask(entries, at, relation)
+    and wanted
+      == any other in 0..others.size { others[other] and relates(entries, at, relation, other) }
+}
+
+spec fn can_ask(entries: [Entry], at: Int, relation: Relation) -> Bool {
+  relation is :linked or entries.get(at)?.place is not none
+}
+
+spec fn relates(entries: [Entry], at: Int, relation: Relation, other: Int) -> Bool {
+  a = entries.get(at) else return false
+  b = entries.get(other) else return false
+  if relation is :linked {
+    return any link in a.links { link == other }
+  }
+
+  at != other
+    and a.text == b.text
+    and a.place is some(here)
+    and b.place is some(there)
+    and relation.holds(here.span, there.span)
+}
+
+spec fn Pattern.is_blank(self) -> Bool { identical(self, Pattern {}) }
+
+// Rule 6: whether the entry at `at` matches.
+spec fn Pattern.is_hit(
+  self,
+  entries: [Entry],
+  at: Int,
+  has_values: fn(Str, Map<Text, Value>) -> Bool,
+) -> Bool {
+  entry = entries.get(at) else return false
+  (if @layer is some(layer) { entry.layer == layer })
+    and (if @language is some(language) { entry.language == language })
+    and (if @text is some(text) { entry.text == text })
+    and (if @flagged is some(flagged) { flagged != (entry.place is not none) })
+    and (if @crosses_line_break is some(crosses) {
+      entry.place is some(place) and place.crosses_line_break == crosses
+    })
+    and (@fields.is_empty() or has_values(entry.id, @fields))
+    and (every clause in @having {
+      can_ask(entries, at, clause.relation) and any other in 0..entries.size {
+        relates(entries, at, clause.relation, other)
+          and clause.note.is_hit(entries, other, has_values)
+      }
+    })
+    and every clause in @without {
+      can_ask(entries, at, clause.relation) and not any other in 0..entries.size {
+        relates(entries, at, clause.relation, other)
+          and clause.note.is_hit(entries, other, has_values)
+      }
+    }
 }
