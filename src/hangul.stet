@@ -45,3 +45,30 @@ fn opens_filled_syllable(letters: [Letter], start: Int) -> Bool {
     and letters.get(start + 2) == :vowel
     and letters.get(start + 3) is some(:consonant | :filler)
 }
+
+// Rule 1, for a syllable that's spelled out from `start` up to `end`, whatever is around it.
+pub proof fn spelled_syllable_is_whole(letters: [Letter], start: Size, end: Size) {
+  require start < end <= letters.size
+  require is_typed(letters, start, end) or is_filled(letters, start, end)
+  claim every at in start + 1..end { continues_syllable(letters, at) }
+}
+
+// A consonant, one or two vowels, and up to two more consonants. If a vowel came after those, a
+// keyboard would give it the last of them.
+spec fn is_typed(letters: [Letter], start: Int, end: Int) -> Bool {
+  letters.get(start) == :consonant and any vowels in 1..=2 {
+    finals = start + 1 + vowels
+    finals <= end <= finals + 2
+      and (every at in start + 1..finals { letters.get(at) == :vowel })
+      and (every at in finals..end { letters.get(at) == :consonant })
+      and (end == finals or letters.get(end) != :vowel)
+  }
+}
+
+spec fn is_filled(letters: [Letter], start: Int, end: Int) -> Bool {
+  end == start + 4
+    and letters.get(start) == :filler
+    and letters.get(start + 1) == :consonant
+    and letters.get(start + 2) == :vowel
+    and (letters.get(start + 3) == :consonant or letters.get(start + 3) == :filler)
+}
