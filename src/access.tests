@@ -2,7 +2,7 @@
 // secret, and fail if an outsider is sent anything different, even a refusal or a count.
 import server/scenarios { Reply, TestClient }
 import server/two_worlds
-import ./scenes { add_poem, add_project, add_text, mark, sign_up, with_server }
+import ./scenes { add_member, at_desk, add_poem, add_project, add_text, mark, sign_up, with_server }
 
 with scenarios
 
@@ -81,5 +81,21 @@ test "an outsider's searches are answered the same once a project is gone" {
     }
 
     expect search_replies(bo, [own, hidden], secret) == with_secret
+  })
+}
+
+test "someone who has lost their place can't read a quote by repeating an earlier write" {
+  at_desk(desk => {
+    bo = sign_up("bo").with_header("idempotency-key", "k")
+    seat = add_member(desk.ann, desk.project, "bo", "collaborator")
+    for _ in 0..2 {
+      expect mark(bo, desk.ko, "image", 0, 5).text_at("quote") == "달이 밝은"
+    }
+
+    whole_project: List<Text> = [desk.ko, desk.en, desk.poem, desk.project]
+    removed: List<Text> = each([seat], whole_project)
+    for path in removed { expect desk.ann.delete(path).status() == 204 }
+    repeated = mark(bo, desk.ko, "image", 0, 5)
+    expect repeated.status() == 409 and not repeated.contains("달이 밝은")
   })
 }

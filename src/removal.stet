@@ -135,7 +135,12 @@ fn delete_project(caller: SignedIn<Text>, request: Request, project: Str) -> Res
     _ = access.to_change(state, tx, project, :manage)
     if state.poems.count_under(project) > 0 { fail in_use("delete the project's poems first") }
     _ = state.layers.remove_range(:under(project))
-    _ = state.seats.remove_range(:under(project))
+
+    // As when one member is removed. The owner may still need to repeat this request.
+    for ((_, member), _) in state.seats.remove_range(:under(project)) {
+      if member != tx.user_id { tx.withhold_stored_responses(member) }
+    }
+
     state.projects.remove(project)
     http.empty(204)
   })
