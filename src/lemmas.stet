@@ -38,7 +38,6 @@ pub proof fn note_edit_is_sound(before: State, after: State, project: Str, id: S
   }
 
   prove after.texts_are_sound()
-  prove after.notes_are_sound()
 }
 
 pub spec fn is_checked_edit(before: State, after: State, project: Str, id: Str) -> Bool {

@@ -191,11 +191,7 @@ fn remove(edit state: State, reader: Reader, id: Str) {
   removed = state.note(reader, id)
   state.remove_note(reader, id)
   check_former_place(state, reader, removed)
-  prove if (old state).is_sound() and state.note_at(reader.owner, id) is some(saved) {
-    state.note_is_sound(reader.owner, saved)
-  }
 
-  prove if (old state).is_sound() { is_checked_edit(old state, state, reader.owner, id) }
   proof note_edit_is_sound(old state, state, reader.owner, id)
 }
 

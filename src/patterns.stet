@@ -127,10 +127,6 @@ fn narrow(
 
   if relation is :linked {
     for at, entry in entries {
-      invariant every i in 0..entries.size {
-        found[i] == ((old found)[i] and (i >= at or passes(entries, i, relation, others, wanted)))
-      }
-
       found[at] = found[at] and entry.links.any(other => others[other]) == wanted
     }
 

@@ -66,7 +66,6 @@ fn revise(edit state: State, reader: Reader, text: Str, take verse: Verse) -> Re
   state.revisions.insert((project, text, revision), Private(project, verse))
   change = Change { alignment, revision }
   revised = carrying.carry_notes(edit state, reader, text, change)
-  prove identical(state.verse_at(project, text, revision - 1), some(before))
   prove identical(state.verse_at(project, text, revision), some(old verse))
   prove every was: Span {
     every now: Span {

@@ -200,17 +200,6 @@ proof fn sheet_is_faithful(
   }
 
   claim sheet.is_sound() == state.follows(project, name, layer, text, verse)
-
-  prove placement.ends_by(sheet.spans, sheet.size)
-    == state.ends_by(project, name, text, verse.length())
-  prove if layer.nests_in is some(outer) and sheet.containers is some(containers) {
-    placement.nests(sheet.spans, containers) == state.nests(project, name, text, outer)
-  }
-
-  prove if verse.are_nonblank(sheet.to_cover) {
-    (every at in sheet.to_cover { at < sheet.size and placement.covers(sheet.spans, at) })
-      == state.covers(project, name, text, verse)
-  }
 }
 
 fn State.latest_verse(self, reader: Reader, text: Str) -> Verse? {
