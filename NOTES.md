@@ -45,6 +45,8 @@
   to.
 - Any collaborator may change any note. A note keeps its author's name after they leave.
 - A project has one owner, who can't leave it, and who adds people without asking them.
+- Once someone's role is changed or taken away, or another's project that they're in is deleted,
+  repeating any of their earlier writes with its `idempotency-key` gets 409 and not the first reply.
 - Sizes: a body has up to 100,000 bytes, and a title 200 characters. A layer has up to 30 fields, a
   field 200 choices of 60 characters, a note 4,000 bytes of text, and a search 8 clauses.
 - Quotas, which get 409: 50 projects for an owner. In a project, 1,000 members, 100 layers, 5,000

@@ -99,23 +99,50 @@ note that it nested in was flagged. It still shows its old quote, until someone 
 
 ## How far it's checked
 
-**Proved, for every input:**
-- The function that decides a note's fate in a revision gives it a new place only if the characters
-  there are the same, and keeps a nested note only inside one of the containers that it's given.
-  Notes that were apart stay apart and in order. That unchanged notes are kept and not flagged, and
-  the code that normalizes the characters and saves the answers, are only tested.
-- The test of a layer's spans passes exactly when they're within the text, and nest, don't overlap
-  and cover as asked. Gathering the stored spans for it is only tested.
-- The test of a note's values passes exactly when each required field is there and each value has a
-  field that accepts it. What each type of field accepts is only tested.
-- Each of a search's five relations between spans means what it says about their characters.
-- A stored row is opened only for a member of its project, apart from the look-up of roles and the
-  store's own checks. This trusts sign-in and the store, and doesn't hide ids or counts.
+The numbers are those of the rules in NOTES.md.
 
-**Checked on every write** (src/rules.stet), which saves nothing if one fails: the writer's role,
-nesting, overlap, coverage, fields, links, quotas, and that each note is in its text's latest
-revision or flagged.
+**Proved of every route that writes,** including any that's added later. src/soundness.stet states
+these for the stored rows:
+- (2) A revision loses no note, and leaves each one's layer, fields and author alone. Each covers
+  the same characters as before, and is in the new revision unless it's flagged. An earlier revision
+  never changes.
+- (3, 4) A note that isn't flagged is within its text, is inside a note of the layer that it nests
+  in, and overlaps no other in a layer that forbids that. A finished layer that must cover the poem
+  has no gaps.
+- (5) Each note has its layer's required fields, and each value has a field of its type.
+- (7) Nobody but a project's owner and collaborators changes its rows, except to leave it. A
+  collaborator changes only notes, links and what's finished.
 
-**Only tested:** that syllables stay whole (all 11,172 in eight encodings, and samples of Old
-Hangul); search results, against a slow model; generated histories of edits; racing requests;
-crashes and disk faults; and that no route leaks from one project to another.
+These trust sign-in, the store, and Unicode's tables. Rules 2 to 5 are proved to hold for an empty
+store, and to be kept by each change. Data that was saved before those proofs isn't read again.
+
+**Proved of one function, for every input:**
+- (1) The test that joins stand-alone letters never parts a consonant, one or two vowels and up to
+  two finals, unless a vowel follows the finals, nor a syllable that's written with a filler.
+  Telling which letter is which, and dividing a text by that test, are only tested.
+- (2) A revision flags a note as changed only if it isn't within a part that was matched, which
+  never happens if no character changed. It strands one only if no kept note is around it. Notes
+  that were apart stay apart and in order. Which parts of a changed text match is only tested.
+- (3 to 5) The tests of a layer's stored spans and of a note's values refuse only what breaks a
+  rule. That the routes accept every other edit is only tested.
+- (6) Given a list of a poem's notes, a pattern matches exactly those that it describes, however its
+  clauses nest. A search for notes with no link to any other never matches one that has a link.
+  Each of the five relations between spans means what it says about their characters. Making that
+  list from the stored notes, finding line breaks, comparing fields and paging are only tested.
+- (7) A stored row is opened only for a member of its project, apart from the look-up of roles and
+  the store's own checks. The check that lets members in gives everyone else the same 404. Rows'
+  ids and counts aren't covered, and that no reply gives them away is only tested.
+
+**Checked on every write** (src/rules.stet), which saves nothing if one fails. These aren't proved:
+the quotas; that a link has two ends, in two languages of one poem, and goes with its note; that
+layers never nest in a circle; and that a finished layer has no flagged notes. Roles, nesting,
+overlap, coverage, fields, and that each note is current or flagged, are checked there as well.
+
+**Only tested:**
+- (1) That syllables stay whole: all 11,172 in eight encodings, and samples of Old Hangul.
+- (2 to 6) The whole server against a plain model (src/model.tests), on generated edits: which are
+  accepted, which notes a revision flags, and each page of a search. Scenes cover a page that ends
+  at 4 MB.
+- (7) That no route leaks from one project to another, and that an outsider gets the same replies
+  whether or not a project exists. Timing isn't compared, and an id shows when it was made.
+- Each quota at its limit, racing requests, crashes and disk faults.
