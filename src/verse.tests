@@ -92,6 +92,21 @@ test "an Old Hangul syllable is one character, with its tone mark" {
   expect characters_of("말{syllable}글") == ["말", syllable, "글"]
 }
 
+test "a syllable is one character when its letters are mixed, clustered or invisibly joined" {
+  syllable = each(
+    "하\u{1102}",  // ㅎㅏㄴ after NFKC
+    "ㅎ\u{119E}ㄴ",
+    "ㅎㅏ\u{11AB}",
+    "ㄱㄱㅗㅊ",
+    "ㅂㅅㄱㅜㄹ",
+    "ㄱㅗㅏㅣㄴ",
+    "ㄷㅏㄹㄱㅅ",
+    "\u{1112}\u{200D}\u{1161}\u{2060}\u{11AB}",
+  )
+
+  expect characters_of("말{syllable}.") == ["말", syllable, "."]
+}
+
 test "other characters are graphemes" {
   expect characters_of("e\u{301}\r\n🇰🇷月") == ["e\u{301}", "\r\n", "🇰🇷", "月"]
   expect characters_of("아ㅋㅋ ㅠㅠ") == ["아", "ㅋ", "ㅋ", " ", "ㅠ", "ㅠ"]
