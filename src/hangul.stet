@@ -53,15 +53,19 @@ pub proof fn spelled_syllable_is_whole(letters: [Letter], start: Size, end: Size
   claim every at in start + 1..end { continues_syllable(letters, at) }
 }
 
-// A consonant, one or two vowels, and up to two more consonants. If a vowel came after those, a
-// keyboard would give it the last of them.
+// One to three consonants, one to three vowels, and up to three more consonants. A keyboard would
+// give the last of those to a vowel after it, and the first of several to a syllable before it.
 spec fn is_typed(letters: [Letter], start: Int, end: Int) -> Bool {
-  letters.get(start) == :consonant and any vowels in 1..=2 {
-    finals = start + 1 + vowels
-    finals <= end <= finals + 2
-      and (every at in start + 1..finals { letters.get(at) == :vowel })
-      and (every at in finals..end { letters.get(at) == :consonant })
-      and (end == finals or letters.get(end) != :vowel)
+  any initials in 1..=3 {
+    any vowels in 1..=3 {
+      finals = start + initials + vowels
+      finals <= end <= finals + 3
+        and (every at in start..start + initials { letters.get(at) == :consonant })
+        and (every at in start + initials..finals { letters.get(at) == :vowel })
+        and (every at in finals..end { letters.get(at) == :consonant })
+        and (initials == 1 or letters.get(start - 1) is not some(:consonant | :vowel))
+        and (end == finals or letters.get(end) != :vowel)
+    }
   }
 }
 

@@ -107,6 +107,59 @@ test "a syllable is one character when its letters are mixed, clustered or invis
   expect characters_of("말{syllable}.") == ["말", syllable, "."]
 }
 
+type Form = conjoining | full_width | half_width | after_nfkc
+type Joiner = nothing | zero_width | word | grapheme
+type Extra = Int where 0 <= it <= 2
+
+// One letter of a syllable, in any form. It's taken from the syllable with this number.
+data Drawn { number: Syllable, form: Form, joiner: Joiner }
+
+// `part` is 0 for the initial, 1 for the vowel and 2 for the final.
+fn Drawn.letter(self, part: Int) -> Text {
+  ways = encodings(if @number % 28 == 0 { @number + 1 } else { @number })
+  alone = "{ways[3].char_list()[part]}"
+  match @form {
+    :conjoining => "{ways[1].char_list()[part]}"
+    :full_width => alone
+    :half_width => in_half_width(alone)
+    :after_nfkc => unicode.nfkc(alone)
+  }
+}
+
+fn Drawn.conjoins(self) -> Bool { @form is :conjoining | :after_nfkc }
+
+test "a syllable of any length is one character, whatever form each letter has" (
+  drawn: [Drawn; 9],
+  extra: (Extra, Extra, Extra),
+  has_final: Bool,
+) {
+  first_vowel = 1 + extra.0
+  first_final = first_vowel + 1 + extra.1
+  (initial, vowel) = (drawn[first_vowel - 1], drawn[first_vowel])
+  is_block = initial.conjoins() and vowel.conjoins() and vowel.joiner is :nothing
+
+  var syllable = ""
+  for at, letter in drawn[..first_final + if has_final { 1 + extra.2 } else { 0 }] {
+    // A stand-alone letter beside a block, as in 아ㅋ, isn't part of it. NOTES.md asks about that.
+    if is_block and not letter.conjoins() { continue }
+    if not syllable.is_empty() {
+      syllable += ["", "\u{200D}", "\u{2060}", "\u{34F}"][Int(letter.joiner)]
+    }
+
+    syllable += letter.letter(if at < first_vowel { 0 } else if at < first_final { 1 } else { 2 })
+  }
+
+  for written in [copy syllable, unicode.nfc(syllable)] {
+    expect characters_of("({written})") == ["(", written, ")"]
+  }
+}
+
+test "stand-alone letters don't join the blocks beside them" {
+  (block, letter) =
+    (each("아", "달", unicode.nfd("아"), unicode.nfd("달")), each("ㅋ", "ㅠ", "\u{3164}"))
+  expect characters_of(letter + block + letter + block) == [letter, block, letter, block]
+}
+
 test "other characters are graphemes" {
   expect characters_of("e\u{301}\r\n🇰🇷月") == ["e\u{301}", "\r\n", "🇰🇷", "月"]
   expect characters_of("아ㅋㅋ ㅠㅠ") == ["아", "ㅋ", "ㅋ", " ", "ㅠ", "ㅠ"]
