@@ -7,6 +7,11 @@
   none, and no change may open one while it's finished. Spaces and line breaks needn't be covered.
 - **Is a re-encoded syllable "the same characters"?** Here it is, if Unicode calls the two
   canonically equivalent. So converting a text from NFC to NFD flags nothing.
+- **Where does a syllable end when its spelling doesn't say?** Here a stand-alone letter beside a
+  whole block is a character of its own, which suits 아ㅋㅋ but parts 하ㄴ and ㅅ곳. Between two
+  spelled-out vowels, only the last consonant begins the second syllable, as on a keyboard, so
+  ㅇㅓㄱㄱㅐ is 억개 and not 어깨. Joining these instead would make whole words one character.
+  Old Hangul in a font's private-use code points isn't recognized.
 - **What happens to a note whose own characters survive a revision, but whose container's don't?**
   Here it's flagged too, since it no longer nests in anything. Someone has to confirm each one.
 - **Who are the readers?** Here they're people whom the translator has added to a project. Nothing
@@ -41,8 +46,10 @@
   deleted while another nests in it.
 - Names of layers and fields have 1 to 60 letters, digits, `-` or `_`. They and fields' values are
   stored in NFC. A text's body is kept just as it was sent.
-- Stand-alone letters that could spell a syllable count as one character, even if they weren't meant
-  to.
+- Stand-alone letters or loose jamo that could spell a syllable count as one character, even if they
+  weren't meant to. So do a block with no final and a next one with two conjoining initials.
+- A revision keeps the characters that it was divided into when it was saved. If the next one is
+  divided differently, the notes there are flagged.
 - Any collaborator may change any note. A note keeps its author's name after they leave.
 - A project has one owner, who can't leave it, and who adds people without asking them.
 - Once someone's role is changed or taken away, or another's project that they're in is deleted,

@@ -86,8 +86,9 @@ A refusal is `{"error": CODE, "message": …}`, such as 409 `not_nested`, `overl
 for a choice its `choices`.
 
 **Spans.** `start` and `end` are positions in the text's `characters`, from 0, and `end` isn't
-included. They don't count bytes or code points. A Korean syllable is always one character, whether
-it's precomposed, in conjoining jamo (NFD or Old Hangul), or spelled out as ㅎㅏㄴ.
+included. They don't count bytes or code points. A Korean syllable is one character, whether it's
+precomposed, in conjoining jamo (NFD or Old Hangul), or spelled out as ㅎㅏㄴ. NOTES.md has the
+spellings that can be read in two ways.
 
 **Flags.** A revision flags a note as `changed` if its characters changed, or as `stranded` if the
 note that it nested in was flagged. It still shows its old quote, until someone places or deletes it.
@@ -117,9 +118,10 @@ These trust sign-in, the store, and Unicode's tables. Rules 2 to 5 are proved to
 store, and to be kept by each change. Data that was saved before those proofs isn't read again.
 
 **Proved of one function, for every input:**
-- (1) The test that joins stand-alone letters never parts a consonant, one or two vowels and up to
-  two finals, unless a vowel follows the finals, nor a syllable that's written with a filler.
-  Telling which letter is which, and dividing a text by that test, are only tested.
+- (1) The test that joins letters never parts a syllable of up to three initials, three vowels and
+  three finals, unless a vowel follows its finals or several initials follow another letter. Nor
+  does it part one that's written with a filler. Telling which letter is which, and dividing a text
+  by that test, are only tested.
 - (2) A revision flags a note as changed only if it isn't within a part that was matched, which
   never happens if no character changed. It strands one only if no kept note is around it. Notes
   that were apart stay apart and in order. Which parts of a changed text match is only tested.
@@ -139,7 +141,8 @@ layers never nest in a circle; and that a finished layer has no flagged notes. R
 overlap, coverage, fields, and that each note is current or flagged, are checked there as well.
 
 **Only tested:**
-- (1) That syllables stay whole: all 11,172 in eight encodings, and samples of Old Hangul.
+- (1) That syllables stay whole: all 11,172 in eight encodings, generated ones that mix forms of
+  letters and joiners, and samples of Old Hangul.
 - (2 to 6) The whole server against a plain model (src/model.tests), on generated edits: which are
   accepted, which notes a revision flags, and each page of a search. Scenes cover a page that ends
   at 4 MB.

@@ -19,10 +19,10 @@ pub Verse is store.Row
 
 pub fn Verse.new(body: Body) -> Verse {
   graphemes = unicode.graphemes(body).list()
-  letters = graphemes.map(grapheme => hangul.letter_in(grapheme))
+  continues = hangul.continuations(graphemes)
   var edges = List<u32>(), offset = 0
   for at, grapheme in graphemes {
-    if not hangul.continues_syllable(letters, at) { edges.push(u32(offset)) }
+    if not continues[at] { edges.push(u32(offset)) }
     offset += grapheme.size
   }
 
