@@ -65,3 +65,9 @@ test "deleting one of two equal stanzas matches neither, whatever else changed" 
   before = each("", "a\n") + stanza + each("\n", "\n\n") + stanza + each("", "\na")
   expect not kept(before, first + stanza + last).contains("얄")
 }
+
+test "lines or words that change places aren't matched with each other" {
+  expect kept("pale moon\nand\nso\nred moon", "red moon\nand\nso\npale moon")
+    == "..........and\nso\n........"
+  expect kept("달이 또 그 별이", "별이 또 그 달이") == "...또 그..."
+}
