@@ -71,3 +71,22 @@ test "lines or words that change places aren't matched with each other" {
     == "..........and\nso\n........"
   expect kept("달이 또 그 별이", "별이 또 그 달이") == "...또 그..."
 }
+
+type Place = Int where 0 <= it < 6
+
+test "however lines or words are reordered, a match stays with its own" (swaps: [(Place, Place)]) {
+  // Each is three characters, and begins and ends like some of the others.
+  (middle, separator) = each((" ", "\n"), ("빛", " "))
+  units = List.filled_by(6, i => ["달", "별"][i % 2] + middle + ["이", "은", "도"][i / 2])
+  var order = List.filled_by(6, i => i)
+  for (i, j) in swaps { order.swap(i, j) }
+
+  before = verse.Verse(units.join(separator)).characters()
+  after = verse.Verse(order.map(i => copy units[i]).join(separator)).characters()
+  for run in unchanged_runs(before, after) {
+    for offset in 0..run.size {
+      (from, to) = (run.before + offset, run.after + offset)
+      if before[from] != separator { expect from == order[to / 4] * 4 + to % 4 }
+    }
+  }
+}
