@@ -14,6 +14,9 @@
   Old Hangul in a font's private-use code points isn't recognized.
 - **What happens to a note whose own characters survive a revision, but whose container's don't?**
   Here it's flagged too, since it no longer nests in anything. Someone has to confirm each one.
+- **Is a word in a rewritten line still the same word?** Here it is, so its note is kept. But a line
+  that's both moved and changed looks like a rewrite of the one whose place it takes, and a note
+  there may land on an equal word. The alternative is to flag every note in a line that changed.
 - **Who are the readers?** Here they're people whom the translator has added to a project. Nothing
   is public, since translations are often unpublished or in copyright.
 
@@ -34,7 +37,7 @@
 ## Other rules
 
 - A revision is matched by lines, then words, then the ends of what's left. A note may be flagged
-  when lines change places, or when nothing says which of two repeats it's on now.
+  when lines or words change places, or when nothing says which of two repeats it's on now.
 - A flagged note doesn't count toward nesting, overlap or coverage, and later revisions leave it
   alone. In a search it fails every test of position, but its fields and links still count.
 - A revision reopens every finished layer of its text. Earlier revisions are kept.

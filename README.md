@@ -106,7 +106,7 @@ The numbers are those of the rules in NOTES.md.
 these for the stored rows:
 - (2) A revision loses no note, and leaves each one's layer, fields and author alone. Each covers
   the same characters as before, and is in the new revision unless it's flagged. An earlier revision
-  never changes.
+  never changes. "The same" means equal: that a note stays on its own line or refrain is only tested.
 - (3, 4) A note that isn't flagged is within its text, is inside a note of the layer that it nests
   in, and overlaps no other in a layer that forbids that. A finished layer that must cover the poem
   has no gaps.

@@ -3,6 +3,7 @@
 //
 // Poems repeat themselves. If one of two refrains is deleted, nothing says which, so neither is
 // matched. A note that's flagged for nothing costs less than one that slips to another refrain.
+// Likewise, a line or a word that moved isn't compared with whatever took its place.
 import diff
 import unicode
 import ./spans { Span }
@@ -53,15 +54,16 @@ fn match_parts(edit runs: List<Run>, before: Part, after: Part, level: Level?) {
 
   unit = level else return match_ends(edit runs, before, after)
   (old_tokens, new_tokens) = (tokens(before.characters, unit), tokens(after.characters, unit))
-  var old_done: Size = 0, new_done: Size = 0
-  for (i, j) in sure_pairs(old_tokens.map(token => token.key), new_tokens.map(token => token.key)) {
+  (old_keys, new_keys) = (old_tokens.map(token => token.key), new_tokens.map(token => token.key))
+  changes = diff.items(old_keys, new_keys)
+  moved = moved_keys(changes, old_keys, new_keys)
+  var old_done: Size = 0, new_done: Size = 0, old_next: Size = 0, new_next: Size = 0
+  for (i, j) in sure_pairs(changes, old_keys, new_keys) {
     (from, to) = (old_tokens[i].span, new_tokens[j].span)
-    match_parts(
-      edit runs,
-      before.between(old_done, from.start),
-      after.between(new_done, to.start),
-      unit.finer,
-    )
+    if not has_any(old_keys[old_next..i], moved) and not has_any(new_keys[new_next..j], moved) {
+      old_gap = before.between(old_done, from.start)
+      match_parts(edit runs, old_gap, after.between(new_done, to.start), unit.finer)
+    }
 
     // Two equal lines may still end in different line breaks.
     size =
@@ -69,8 +71,11 @@ fn match_parts(edit runs: List<Run>, before: Part, after: Part, level: Level?) {
     add_run(edit runs, before.at + from.start, after.at + to.start, size)
     old_done = from.start + size
     new_done = to.start + size
+    old_next = i + 1
+    new_next = j + 1
   }
 
+  if has_any(old_keys[old_next..], moved) or has_any(new_keys[new_next..], moved) { return }
   old_rest = before.between(old_done, before.characters.size)
   match_parts(edit runs, old_rest, after.between(new_done, after.characters.size), unit.finer)
 }
@@ -102,10 +107,23 @@ fn ends_token(character: Str, level: Level) -> Bool {
   }
 }
 
+// Returns the tokens that were removed in one place and added in another. A blank line has nothing
+// that could be mistaken for another's, so it doesn't count.
+fn moved_keys(changes: [diff.ItemChange], before: [Text], after: [Text]) -> Set<Text> {
+  var removed = Set<Text>(), added = Set<Text>()
+  for change in changes {
+    if change is :removed(i) and not before[i].is_blank() { removed.add(before[i]) }
+    if change is :added(j) { added.add(after[j]) }
+  }
+
+  removed.intersection(added)
+}
+
+fn has_any(keys: [Text], wanted: Set<Text>) -> Bool { keys.any(key => wanted.has(key)) }
+
 // Returns the pairs of positions that a diff finds, apart from any that it could as well have made
 // with an equal token nearby.
-fn sure_pairs(before: [Text], after: [Text]) -> List<(Size, Size)> {
-  changes = diff.items(before, after)
+fn sure_pairs(changes: [diff.ItemChange], before: [Text], after: [Text]) -> List<(Size, Size)> {
   var doubtful = doubtful_pairs(changes, before, after)
   doubtful.add_all(doubtful_pairs(changes.reversed(), before, after))
   changes.filter_map(change => {

@@ -90,3 +90,7 @@ test "however lines or words are reordered, a match stays with its own" (swaps: 
     }
   }
 }
+
+test "moving a stanza break leaves the words of a changed line beside it matched" {
+  expect kept("pale moon\n\na\nb\nc", "red moon\na\nb\n\nc").contains("moon")
+}
