@@ -32,3 +32,16 @@ test "a text needs a poem, a language code, a body and the project's owner" {
     expect bo.post(texts, `{"language":"ko","body":"달"}`).status() == 403
   })
 }
+
+test "a title may have 200 syllables, in NFC or NFD" {
+  with_server(() => {
+    ann = sign_up("ann")
+    poems = add_project(ann) + "/poems"
+    for syllable in [unicode.nfc("달"), unicode.nfd("달")] {
+      for (count, status) in [(200, 201), (201, 400)] {
+        new = json.object().put("title", syllable.repeat(count)).finish()
+        expect ann.post(poems, new).status() == status
+      }
+    }
+  })
+}
