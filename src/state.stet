@@ -2,6 +2,7 @@
 // response is sent. rules.stet has what every change has to follow.
 part rules, sheets, soundness, lemmas
 
+import unicode
 import server/private_rows { Private, Reader }
 import server/saved_state { Tx }
 import server/store
@@ -11,8 +12,10 @@ import ./rows
 import ./spans { Span }
 import ./verse { Language, Verse }
 
+// NFC counts a Korean syllable once, but lengthens some other letters, so either count may fit.
 pub type Title = Text
-  where not it.is_blank() and it.char_count() <= 200, "must have 1 to 200 characters"
+  where not it.is_blank() and (it.char_count() <= 200 or unicode.nfc(it).char_count() <= 200),
+    "must have 1 to 200 characters"
 
 pub data Project { title: Title }
 
