@@ -31,6 +31,33 @@ fn start() -> exec.Child {
   server
 }
 
+fn define(api: web.Client, project: Str, layer: Int, definition: Str) {
+  request = web.Request { method: "PUT", body: :json(definition) }
+  _ = api.request("/projects/{project}/layers/{layer}", request)
+}
+
+// Fills a project with the largest layers, and returns the best time for a small edit to another.
+fn time_beside_large_layers(api: web.Client, are_nested: Bool) -> Duration {
+  project = api.post_json<Made>("/projects", `{"title":"Layers"}`).id
+  choices = json.encode(List.filled_by(200, i => "{i}"))
+  fields = List
+    .filled_by(30, i => "\{\"name\":\"{i}\",\"type\":\"choice\",\"choices\":{choices}}")
+    .join(",")
+  for layer in 0..99 {
+    outer = if are_nested and layer > 0 { "\"{layer - 1}\"" } else { "null" }
+    define(api, project, layer, "\{\"fields\":[{fields}],\"nests_in\":{outer}}")
+  }
+
+  var best = 1h
+  for turn in 0..10 {
+    began = Clock.monotonic()
+    define(api, project, 99, "\{\"may_overlap\":{turn % 2 == 0}}")
+    best = min(best, Clock.monotonic() - began)
+  }
+
+  best
+}
+
 fn main() {
   url = settings.url("URL") else panic("URL isn't set")
   var api = web.Client { site: web.site(url) }, server = start()
@@ -48,10 +75,7 @@ fn main() {
   new_text = json.encode(NewText { language: "ko", body })
   text = api.post_json<Made>("/projects/{project}/poems/{poem}/texts", new_text).id
 
-  for layer in 0..layer_count {
-    definition = web.Request { method: "PUT", body: :json(`{"may_overlap":false}`) }
-    _ = api.request("/projects/{project}/layers/{layer}", definition)
-  }
+  for layer in 0..layer_count { define(api, project, layer, `{"may_overlap":false}`) }
 
   for line in 0..line_count {
     note = NewNote {
@@ -80,6 +104,12 @@ fn main() {
   overlapping = `{"find":{"with":[{"relation":"overlaps","note":{}}]}}`
   if not api.post_json<Hits>("/projects/{project}/search", overlapping).items.is_empty() {
     panic("notes overlap after the revision")
+  }
+
+  // Every project's writers wait for an edit, so deep nesting mustn't multiply its time.
+  (flat, nested) = (time_beside_large_layers(api, false), time_beside_large_layers(api, true))
+  if nested > flat * 3 {
+    panic("an edit takes {nested} if layers nest, and {flat} if they don't")
   }
 
   // On Windows, :term is a kill.
