@@ -172,8 +172,10 @@ pub fn State.layers_in(self, reader: Reader) -> Map<Text, Layer> {
 pub fn State.depth(self, reader: Reader, layer: Str) -> Int? {
   var name = copy layer
   for depth in 0..@layers.count_under(reader.owner) {
-    stored = try @layers.get((reader.owner, name))
-    name = rows.open(reader, stored).nests_in else return depth
+    // `get` would copy the layer's fields, with up to 6,000 choices.
+    outer =
+      try @layers.read((reader.owner, name), stored => copy rows.open(reader, stored).nests_in)
+    name = outer else return depth
   }
 
   none
