@@ -19,6 +19,17 @@
   there may land on an equal word. The alternative is to flag every note in a line that changed.
 - **Who are the readers?** Here they're people whom the translator has added to a project. Nothing
   is public, since translations are often unpublished or in copyright.
+- **Can everyone who signs up be trusted?** Here anyone may sign up, and only the quotas hold them
+  back. Those let one account store over 20 GB, more than a server's memory, after which nobody can
+  add anything. Redefining a layer of 50,000 notes with 30 choices each holds up all writers for 2
+  seconds, and a search with 8 clauses over a poem with that many takes 4. The alternatives are
+  invitations, or smaller quotas.
+- **Should people be asked before they're added to a project?** Here they aren't. So a stranger can
+  fill someone's list of projects, and by adding them twice can turn their retries in other
+  projects into 409s, though no write is lost or done twice.
+- **Should a search refuse a language that the project doesn't have?** Here any two or three letters
+  will do, and `eng` isn't `en`. So asking for notes with no link to `eng` finds them all, and
+  `ko` may be linked to `kor`. Refusing would also stop that search before the first translation.
 
 ## What must always hold
 
@@ -55,10 +66,11 @@
   divided differently, the notes there are flagged.
 - Any collaborator may change any note. A note keeps its author's name after they leave.
 - A project has one owner, who can't leave it, and who adds people without asking them.
-- Once someone's role is changed or taken away, or another's project that they're in is deleted,
+- Once someone's role is set again or taken away, or another's project that they're in is deleted,
   repeating any of their earlier writes with its `idempotency-key` gets 409 and not the first reply.
 - Sizes: a body has up to 100,000 bytes, and a title 200 characters. A layer has up to 30 fields, a
-  field 200 choices of 60 characters, a note 4,000 bytes of text, and a search 8 clauses.
+  field 200 choices of 60 characters, a note 4,000 bytes of text, and a search 8 clauses. A request
+  with no text's body has up to 64 KiB, or gets 413, so a layer can't reach all its limits at once.
 - Quotas, which get 409: 50 projects for an owner. In a project, 1,000 members, 100 layers, 5,000
   poems, 100,000 notes, 100,000 links, and 100,000 revisions with 20 MB in all. 20 texts for a poem,
   5,000 notes and 10,000 links for a text, and 50 links for a note.
