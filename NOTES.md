@@ -2,31 +2,11 @@
 
 ## Open questions
 
-- **When must a layer cover the whole poem?** Notes arrive one at a time, so the first one can't.
-  Here a layer may have gaps while it's being marked. It can't be *finished* on a text until it has
-  none, and no change may open one while it's finished. Spaces and line breaks needn't be covered.
-- **Is a re-encoded syllable "the same characters"?** Here it is, if Unicode calls the two
-  canonically equivalent. So converting a text from NFC to NFD flags nothing.
-- **Where does a syllable end when its spelling doesn't say?** Here a stand-alone letter beside a
-  whole block is a character of its own, which suits 아ㅋㅋ but parts 하ㄴ and ㅅ곳. Between two
-  spelled-out vowels, only the last consonant begins the second syllable, as on a keyboard, so
-  ㅇㅓㄱㄱㅐ is 억개 and not 어깨. Joining these instead would make whole words one character.
-  Old Hangul in a font's private-use code points isn't recognized.
-- **What happens to a note whose own characters survive a revision, but whose container's don't?**
-  Here it's flagged too, since it no longer nests in anything. Someone has to confirm each one.
 - **Is a word in a rewritten line still the same word?** Here it is, so its note is kept. But a line
   that's both moved and changed looks like a rewrite of the one whose place it takes, and a note
   there may land on an equal word. The alternative is to flag every note in a line that changed.
 - **Who are the readers?** Here they're people whom the translator has added to a project. Nothing
   is public, since translations are often unpublished or in copyright.
-- **Can everyone who signs up be trusted?** Here anyone may sign up, and only the quotas hold them
-  back. Those let one account store over 20 GB, more than a server's memory, after which nobody can
-  add anything. Redefining a layer of 50,000 notes with 30 choices each holds up all writers for 2
-  seconds, and a search with 8 clauses over a poem with that many takes 4. The alternatives are
-  invitations, or smaller quotas.
-- **Should people be asked before they're added to a project?** Here they aren't. So a stranger can
-  fill someone's list of projects, and by adding them twice can turn their retries in other
-  projects into 409s, though no write is lost or done twice.
 - **Should a search refuse a language that the project doesn't have?** Here any two or three letters
   will do, and `eng` isn't `en`. So asking for notes with no link to `eng` finds them all, and
   `ko` may be linked to `kor`. Refusing would also stop that search before the first translation.
@@ -44,13 +24,20 @@
 6. A search finds all of the notes that match, and no others. A note that has a link is never
    reported as having no counterpart.
 7. Only a project's members see it, and readers can't change it.
+8. While `JOIN_CODE` is set, nobody gets an account without it.
 
 ## Other rules
 
 - A revision is matched by lines, then words, then the ends of what's left. A note may be flagged
   when lines or words change places, or when nothing says which of two repeats it's on now.
+- Characters are the same if Unicode calls them canonically equivalent, so converting a text from
+  NFC to NFD flags nothing.
+- A note whose container is flagged is flagged too, unless another one is still around it. Someone
+  has to confirm each one.
 - A flagged note doesn't count toward nesting, overlap or coverage, and later revisions leave it
   alone. In a search it fails every test of position, but its fields and links still count.
+- Coverage binds once a layer is finished on a text. It may have gaps until then, can't be finished
+  with any, and no change may open one afterwards. Spaces and line breaks needn't be covered.
 - A revision reopens every finished layer of its text. Earlier revisions are kept.
 - A span crosses a line break only if it has more than spaces on both sides of it.
 - A note in a poem that has no translation yet has no counterpart.
@@ -66,6 +53,7 @@
   divided differently, the notes there are flagged.
 - Any collaborator may change any note. A note keeps its author's name after they leave.
 - A project has one owner, who can't leave it, and who adds people without asking them.
+- Readers are members whom the owner has added. Nothing is public.
 - Once someone's role is set again or taken away, or another's project that they're in is deleted,
   repeating any of their earlier writes with its `idempotency-key` gets 409 and not the first reply.
 - Sizes: a body has up to 100,000 bytes, and a title 200 characters. A layer has up to 30 fields, a

@@ -87,8 +87,12 @@ for a choice its `choices`.
 
 **Spans.** `start` and `end` are positions in the text's `characters`, from 0, and `end` isn't
 included. They don't count bytes or code points. A Korean syllable is one character, whether it's
-precomposed, in conjoining jamo (NFD or Old Hangul), or spelled out as ㅎㅏㄴ. NOTES.md has the
-spellings that can be read in two ways.
+precomposed, in conjoining jamo (NFD or Old Hangul), or spelled out as ㅎㅏㄴ.
+
+That has a limit where a spelling can be read in two ways. A stand-alone letter beside a whole block
+is a character of its own, which suits 아ㅋㅋ but parts 하ㄴ and ㅅ곳. Between two spelled-out vowels,
+only the last consonant begins the second syllable, as on a keyboard, so ㅇㅓㄱㄱㅐ is 억개 and not
+어깨. Old Hangul in a font's private-use code points isn't recognized.
 
 **Flags.** A revision flags a note as `changed` if its characters changed, or as `stranded` if the
 note that it nested in was flagged. It still shows its old quote, until someone places or deletes it.

@@ -140,7 +140,7 @@ test "a syllable of any length is one character, whatever form each letter has" 
 
   var syllable = ""
   for at, letter in drawn[..first_final + if has_final { 1 + extra.2 } else { 0 }] {
-    // A stand-alone letter beside a block, as in 아ㅋ, isn't part of it. NOTES.md asks about that.
+    // A stand-alone letter beside a block, as in 아ㅋ, isn't part of it. README.md gives that limit.
     if is_block and not letter.conjoins() { continue }
     if not syllable.is_empty() {
       syllable += ["", "\u{200D}", "\u{2060}", "\u{34F}"][Int(letter.joiner)]
