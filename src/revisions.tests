@@ -1,7 +1,7 @@
 import tasks
 import unicode
 import server/scenarios
-import ./scenes { at_desk, korean, mark, refusal }
+import ./scenes { add_poem, add_text, at_desk, korean, mark, refusal }
 
 test "a revision moves the notes that it leaves alone, and flags the others" with scenarios {
   at_desk(desk => {
@@ -62,6 +62,50 @@ test "a note whose container is flagged waits for it, and the layer is reopened"
     expect desk.move(first, 0, 7, revision: 2).status() == 200
     expect desk.move(moon, 2, 4, revision: 2).status() == 200
     expect desk.ann.put("{desk.ko}/layers/word/finished", "").status() == 204
+  })
+}
+
+// Returns the path of a new poem's only text.
+fn new_text(desk: scenes.Desk, body: Str) -> Text {
+  "{desk.project}/texts/" + add_text(desk.ann, add_poem(desk.ann, desk.project), "en", body)
+}
+
+// Marks one span of a new text, revises the text, and says where the note is.
+fn after_revision(desk: scenes.Desk, before: Str, start: Int, end: Int, after: Str) -> Text {
+  text = new_text(desk, before)
+  note = desk.note(text, "image", start, end)
+  expect desk.revise(text, 1, after).status() == 201
+  unicode.nfc(desk.place_of(note))
+}
+
+const two_moons = "the pale moon,\nthe red moon."
+
+test "lines that swap places, but not their capitals or punctuation, don't swap notes"
+    with scenarios {
+  at_desk(desk => {
+    swapped = "the red moon,\nthe pale moon."
+    expect after_revision(desk, two_moons, 9, 13, swapped) is `moon at 9 in 1, "changed"`
+      | "moon at 23 in 2, null"
+    expect after_revision(desk, two_moons, 23, 27, swapped) is `moon at 23 in 1, "changed"`
+      | "moon at 8 in 2, null"
+    expect after_revision(
+      desk,
+      "Pale moon\nred moon",
+      5,
+      9,
+      "Red moon\npale moon",
+    ) is `moon at 5 in 1, "changed"` | "moon at 14 in 2, null"
+  })
+}
+
+test "a line that's edited where it stands keeps its notes" with scenarios {
+  at_desk(desk => {
+    repunctuated = "The pale moon;\nthe red moon!"
+    expect after_revision(desk, two_moons, 9, 13, repunctuated) == "moon at 9 in 2, null"
+    expect after_revision(desk, two_moons, 23, 27, repunctuated) == "moon at 23 in 2, null"
+    reworded = "the white moon,\nthe red moon."
+    expect after_revision(desk, two_moons, 9, 13, reworded) == "moon at 10 in 2, null"
+    expect after_revision(desk, two_moons, 23, 27, reworded) == "moon at 24 in 2, null"
   })
 }
 
