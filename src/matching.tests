@@ -91,6 +91,65 @@ test "however lines or words are reordered, a match stays with its own" (swaps: 
   }
 }
 
+// The lines of the poems below, which share most of their words.
+const wordings: List<Text> = [
+  "the pale moon", "the red moon", "the pale sun", "über the red 달", "über the pale 달",
+  "the moon",
+]
+
+type Capitals = lower | first | upper
+type Gap = space | wide | hyphen | nothing
+type Mark = nothing | comma | stop | dash | tilde | space
+
+// How a line is set. In verse, that goes with its place in the poem, and not with its words.
+data Setting { capitals: Capitals, is_quoted: Bool, gap: Gap, mark: Mark }
+
+fn Setting.write(self, wording: Str) -> Text {
+  initial = unicode.first_graphemes(wording, 1)
+  words = match @capitals {
+    :lower => copy wording
+    :first => unicode.upper(initial) + wording[initial.size..]
+    :upper => unicode.upper(wording)
+  }
+
+  line = words.replace(" ", [" ", "\u{3000} ", "-", ""][Int(@gap)])
+    + ["", ",", ".", " —", "~", " "][Int(@mark)]
+  if @is_quoted { "“{line}”\n" } else { "{line}\n" }
+}
+
+// Returns a poem's characters, and which of the wordings each one belongs to.
+fn poem(lines: [Int], settings: [Setting]) -> (List<Text>, List<Int>) {
+  var characters = List<Text>(), owners = List<Int>()
+  for place, line in lines {
+    characters += verse.Verse(settings[place].write(wordings[line])).characters()
+    owners.grow_to(characters.size, line)
+  }
+
+  (characters, owners)
+}
+
+test "a line is never matched with another, wherever it goes and however it's set there" (
+  swaps: [(Place, Place)],
+  settings: [Setting; 6],
+  new_settings: [Setting; 6]?,
+  left_out: (Place, Place),
+) {
+  var order = List.filled_by(6, i => i)
+  old_lines = copy order[left_out.0..]
+  for (i, j) in swaps { order.swap(i, j) }
+  new_lines = order[left_out.1..]
+
+  (before, old_owners) = poem(old_lines, settings)
+  (after, new_owners) = poem(new_lines, new_settings else settings)
+  for run in unchanged_runs(before, after) {
+    for offset in 0..run.size {
+      (from, to) = (old_owners[run.before + offset], new_owners[run.after + offset])
+      is_reworded = not new_lines.has(from) and not old_lines.has(to)
+      expect from == to or is_reworded
+    }
+  }
+}
+
 test "moving a stanza break leaves the words of a changed line beside it matched" {
   expect kept("pale moon\n\na\nb\nc", "red moon\na\nb\n\nc").contains("moon")
 }
