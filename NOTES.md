@@ -2,11 +2,6 @@
 
 ## Open questions
 
-- **Is a word in a rewritten line still the same word?** Here it is, so its note is kept. But a line
-  that's both moved and changed looks like a rewrite of the one whose place it takes, and a note
-  there may land on an equal word. The alternative is to flag every note in a line that changed.
-- **Who are the readers?** Here they're people whom the translator has added to a project. Nothing
-  is public, since translations are often unpublished or in copyright.
 - **Should a search refuse a language that the project doesn't have?** Here any two or three letters
   will do, and `eng` isn't `en`. So asking for notes with no link to `eng` finds them all, and
   `ko` may be linked to `kor`. Refusing would also stop that search before the first translation.
@@ -30,6 +25,9 @@
 
 - A revision is matched by lines, then words, then the ends of what's left. A note may be flagged
   when lines or words change places, or when nothing says which of two repeats it's on now.
+- A line is known by its wording, which leaves out case, spaces, invisible characters, punctuation
+  and signs such as ~, but not accents or pictures. If one copy of a refrain moves while another is
+  reworded, nothing says which moved, so the notes of both may be flagged.
 - Characters are the same if Unicode calls them canonically equivalent, so converting a text from
   NFC to NFD flags nothing.
 - A note whose container is flagged is flagged too, unless another one is still around it. Someone

@@ -97,6 +97,12 @@ only the last consonant begins the second syllable, as on a keyboard, so ㅇㅓ�
 **Flags.** A revision flags a note as `changed` if its characters changed, or as `stranded` if the
 note that it nested in was flagged. It still shows its old quote, until someone places or deletes it.
 
+A line that changes places has moved, even if its capitals, punctuation or spaces changed too. A note
+on it goes with it or is flagged, and never lands on another line. The limit is a line that's both
+moved and reworded. That looks like a rewrite of the line whose place it takes, so a note may land on
+an equal word there. And lines with the same words are copies of one refrain, which only the lines
+around them tell apart.
+
 **Search.** `find` is a pattern, and a note has to pass each test in it: `layer`, `language`, `text`,
 `fields`, `flagged`, `crosses_line_break`, `with` and `without`. The last two are lists of clauses,
 `{"relation": …, "note": PATTERN}`, about some other note. The relation is `overlaps`, `inside`,

@@ -3,7 +3,7 @@
 //
 // Poems repeat themselves. If one of two refrains is deleted, nothing says which, so neither is
 // matched. A note that's flagged for nothing costs less than one that slips to another refrain.
-// Likewise, a line or a word that moved isn't compared with whatever took its place.
+// Likewise, a line or a word that moved isn't matched with whatever took its place.
 import diff
 import unicode
 import ./spans { Span }
@@ -25,7 +25,70 @@ pub fn unchanged_runs(before: [Text], after: [Text]) -> List<Run> {
     Part { at: 0, characters: after },
     :lines,
   )
-  runs
+  if before == after { runs } else { on_own_lines(runs, before, after) }
+}
+
+// Cuts out of the runs whatever they take from one line to another. A line is known by its wording,
+// so two that differ in that are the same line only if both may have been reworded.
+fn on_own_lines(runs: [Run], before: [Text], after: [Text]) -> List<Run> {
+  (old_lines, new_lines) = (tokens(before, :lines), tokens(after, :lines))
+  old_wordings = old_lines.map(line => wording(line.key))
+  new_wordings = new_lines.map(line => wording(line.key))
+  (is_gone, is_new) = reworded_lines(old_wordings, new_wordings)
+
+  var kept = List<Run>()
+  for run in runs {
+    var done: Size = 0
+    while done < run.size {
+      (from, to) = (run.before + done, run.after + done)
+      i = old_lines.partition_point(line => line.span.end <= from)
+      j = new_lines.partition_point(line => line.span.end <= to)
+      size = min(run.size - done, min(old_lines[i].span.end - from, new_lines[j].span.end - to))
+      if (is_gone[i] and is_new[j]) or old_wordings[i] == new_wordings[j] {
+        add_run(edit kept, from, to, size)
+      }
+
+      done += size
+    }
+  }
+
+  kept
+}
+
+// What's left of a line without its capitals, punctuation and spaces.
+fn wording(line: Str) -> Text {
+  var kept = ""
+  for char in line.chars {
+    if not is_space_or_punctuation(char) { kept.push_char(char) }
+  }
+
+  // Turkish pairs I with ı, and İ with i, which folding doesn't.
+  unicode.fold_full(kept.replace("ı", "i").replace("İ", "i"))
+}
+
+// Signs such as ~ are used as punctuation, but a picture is part of what a line says.
+fn is_space_or_punctuation(char: Char) -> Bool {
+  char.is_space()
+    or unicode.is_default_ignorable(char)
+    or (unicode.is_punctuation_or_symbol(char) and unicode.category(char) is not :other_symbol)
+}
+
+// Says for each line of either text whether the other may have no line with its wording. One that
+// has no wording can't be recognized, so it always may.
+fn reworded_lines(before: [Text], after: [Text]) -> (List<Bool>, List<Bool>) {
+  changes = diff.items(before, after)
+  (removed, added) = unmatched_keys(changes, before, after)
+  var is_gone = before.map(key => key.is_empty() or (removed.has(key) and not added.has(key)))
+  var is_new = after.map(key => key.is_empty() or (added.has(key) and not removed.has(key)))
+
+  // One refrain may have come or gone while the others stayed.
+  for (i, j) in sure_pairs(changes, before, after) {
+    if before[i].is_empty() { continue }
+    is_gone[i] = false
+    is_new[j] = false
+  }
+
+  (is_gone, is_new)
 }
 
 // Some of a text, from position `at` on.
@@ -110,13 +173,25 @@ fn ends_token(character: Str, level: Level) -> Bool {
 // Returns the tokens that were removed in one place and added in another. A blank line has nothing
 // that could be mistaken for another's, so it doesn't count.
 fn moved_keys(changes: [diff.ItemChange], before: [Text], after: [Text]) -> Set<Text> {
+  (removed, added) = unmatched_keys(changes, before, after)
+  var moved = removed.intersection(added)
+  moved.retain(key => not key.is_blank())
+  moved
+}
+
+// Returns the tokens that a diff removed, and those that it added.
+fn unmatched_keys(
+  changes: [diff.ItemChange],
+  before: [Text],
+  after: [Text],
+) -> (Set<Text>, Set<Text>) {
   var removed = Set<Text>(), added = Set<Text>()
   for change in changes {
-    if change is :removed(i) and not before[i].is_blank() { removed.add(before[i]) }
+    if change is :removed(i) { removed.add(before[i]) }
     if change is :added(j) { added.add(after[j]) }
   }
 
-  removed.intersection(added)
+  (removed, added)
 }
 
 fn has_any(keys: [Text], wanted: Set<Text>) -> Bool { keys.any(key => wanted.has(key)) }

@@ -153,3 +153,23 @@ test "a line is never matched with another, wherever it goes and however it's se
 test "moving a stanza break leaves the words of a changed line beside it matched" {
   expect kept("pale moon\n\na\nb\nc", "red moon\na\nb\n\nc").contains("moon")
 }
+
+test "a line that's edited where it stands is matched, even beside lines that moved" {
+  expect kept("Pale moon,\nred moon.\nA dark night", "Red moon,\npale moon.\nA black night")
+    .ends_with("k night")
+  expect kept("Pale moon,\nand so\nred moon.", "Red moon,\nand so\npale moon.").contains("and so\n")
+}
+
+test "rewording one refrain leaves the rest of it matched, however the other is set" {
+  other = each("la di.", "La di!")
+  expect kept("la di,\nso\nla di.", "lo di,\nso\n{other}").starts_with("l. di,\nso\n")
+}
+
+test "a refrain isn't matched with a new line that takes its place" {
+  expect kept("The moon,\nso\nThe moon,", "The sun;\nthe moon.\nso").starts_with("....moon")
+}
+
+test "a line's wording is the same in any capitals, and keeps its accents and pictures" {
+  expect wording("Işık, İpek!") == wording("ışık ipek") and wording("STRASSE") == wording("Straße")
+  expect wording("là") != wording("la") and wording("🌙 rises") != wording("🌞 rises")
+}
