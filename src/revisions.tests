@@ -109,6 +109,53 @@ test "a line that's edited where it stands keeps its notes" with scenarios {
   })
 }
 
+test "a note that would end up inside another word is flagged, but can be placed there"
+    with scenarios {
+  at_desk(desk => {
+    text = new_text(desk, "as he goes")
+    (he, goes) = (desk.note(text, "image", 3, 5), desk.note(text, "image", 6, 10))
+    expect desk.revise(text, 1, "as she goes").status() == 201
+    expect desk.place_of(he) == `he at 3 in 1, "changed"`
+    expect desk.place_of(goes) == "goes at 7 in 2, null"
+
+    expect desk.move(he, 4, 6, revision: 2).status() == 200
+    expect desk.place_of(he) == "he at 4 in 2, null"
+    expect after_revision(desk, "to me", 3, 5, "to home") == `me at 3 in 1, "changed"`
+  })
+}
+
+test "a line that would end inside a word is flagged, and strands its words" with scenarios {
+  (revised, line_place, word_place) = each(
+    ("I shed a teardrop", `I shed a tear at 0 in 1, "changed"`, `shed at 2 in 2, "stranded"`),
+    ("I shed a tear.", "I shed a tear at 0 in 2, null", "shed at 2 in 2, null"),
+  )
+
+  at_desk(desk => {
+    text = new_text(desk, "I shed a tear")
+    (line, word) = (desk.note(text, "line", 0, 13), desk.note(text, "word", 2, 6))
+    expect desk.revise(text, 1, revised).status() == 201
+    expect desk.place_of(line) == line_place and desk.place_of(word) == word_place
+  })
+}
+
+test "a syllable's note is flagged only for an edge that's newly inside a word" with scenarios {
+  at_desk(desk => {
+    (kept, flagged) = ("달 at 0 in 2, null", `달 at 0 in 1, "changed"`)
+    for (before, after, place) in [
+      ("달이 뜬다", "달은 뜬다", kept),
+      ("달이 뜬다", "달 뜬다", kept),
+      ("달이 뜬다", "반달이 뜬다", flagged),
+      ("달 뜬다", "달이 뜬다", flagged),
+    ] {
+      for first in [unicode.nfc(before), unicode.nfd(before)] {
+        for second in [unicode.nfc(after), unicode.nfd(after)] {
+          expect after_revision(desk, first, 0, 1, second) == place
+        }
+      }
+    }
+  })
+}
+
 test "a note that races a revision is carried or refused, and one of two revisions wins"
     with scenarios {
   at_desk(desk => {
