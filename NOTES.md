@@ -10,7 +10,8 @@
 
 1. A note never begins or ends in the middle of a Korean syllable, however the syllable was encoded.
 2. After a text is revised, each of its notes covers exactly the same characters as before, or is
-   flagged for review. No note is lost.
+   flagged for review. No note is lost. A revision never leaves a note's edge unflagged inside a word
+   unless it was inside one before.
 3. A note that must nest inside another layer always does, unless it's flagged. A change that would
    break that, to the note, its container or the layer, is refused.
 4. Notes never overlap in a layer that forbids it, and a finished layer that must cover the poem

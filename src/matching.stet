@@ -166,7 +166,7 @@ fn tokens(characters: [Text], level: Level) -> List<Token> {
 fn ends_token(character: Str, level: Level) -> Bool {
   match level {
     :lines => verse.is_line_break(character)
-    :words => not character.chars.any(char => unicode.is_letter(char) or unicode.is_digit(char))
+    :words => not verse.is_letter_or_digit(character)
   }
 }
 

@@ -141,7 +141,8 @@ pub spec fn State.note_is_sound(self, project: Str, note: Note) -> Bool {
 }
 
 // Rule 2, for one text. Each note that it had is still there, with the same layer, fields and
-// author, and covers the same characters. That's in the latest revision, unless it's flagged.
+// author, and covers the same characters. Unless it's flagged, that's in the latest revision, with
+// no edge inside a word that wasn't inside one before.
 pub spec fn State.keeps_notes(self, before: State, project: Str, text: Str) -> Bool {
   every id: Text {
     if before.note_at(project, id) is some(was) and was.text == text {
@@ -152,6 +153,7 @@ pub spec fn State.keeps_notes(self, before: State, project: Str, text: Str) -> B
         and old_verse.has_same(was.span, verse, now.span)
         and (now.flag is not none
           or (was.flag is none and @text_at(project, text)?.revision == now.revision))
+        and (now.flag is not none or old_verse.keeps_edges(was.span, verse, now.span))
     }
   }
 }

@@ -58,6 +58,22 @@ pub spec fn Verse.has_same(self, span: Span, other: Verse, moved: Span) -> Bool 
     }
 }
 
+// Whether each edge of `moved` in the other verse is inside a word only if that of `span` is here.
+pub spec fn Verse.keeps_edges(self, span: Span, other: Verse, moved: Span) -> Bool {
+  (if other.is_inside_word(moved.start) { @is_inside_word(span.start) })
+    and (if other.is_inside_word(moved.end) { @is_inside_word(span.end) })
+}
+
+pub spec fn Verse.is_inside_word(self, edge: Int) -> Bool {
+  0 < edge < @length() and @has_letter_or_digit_at(edge - 1) and @has_letter_or_digit_at(edge)
+}
+
+spec fn Verse.has_letter_or_digit_at(self, at: Int) -> Bool {
+  any character: Text {
+    character.bytes == @canonical_at(at) and is_letter_or_digit(character)
+  }
+}
+
 pub spec fn Verse.is_equivalent(self, other: Verse) -> Bool {
   @length() == other.length()
     and every at in 0..@length() { @canonical_at(at) == other.canonical_at(at) }
@@ -98,6 +114,11 @@ pub fn Verse.nonblank_positions(self) -> List<Size> {
 pub spec fn Verse.are_nonblank(self, positions: [Size]) -> Bool {
   (every at in positions { at < @length() and not @is_blank_at(at) })
     and every at in 0..@length() { @is_blank_at(at) or positions.has(at) }
+}
+
+// Unicode calls every form of jamo a letter, so a syllable is one however it's encoded.
+pub fn is_letter_or_digit(character: Str) -> Bool {
+  character.chars.any(char => unicode.is_letter(char) or unicode.is_digit(char))
 }
 
 pub fn is_line_break(character: Str) -> Bool {

@@ -58,6 +58,7 @@ test "every syllable is one character in every encoding, even beside another" {
     for way, syllable in encodings(number) {
       neighbor = neighbors[way]
       expect characters_of(syllable + neighbor + syllable) == [syllable, neighbor, syllable]
+      expect is_letter_or_digit(unicode.nfc(syllable))
     }
   }
 }
@@ -140,7 +141,8 @@ test "a syllable of any length is one character, whatever form each letter has" 
 
   var syllable = ""
   for at, letter in drawn[..first_final + if has_final { 1 + extra.2 } else { 0 }] {
-    // A stand-alone letter beside a block, as in 아ㅋ, isn't part of it. README.md gives that limit.
+    // A stand-alone letter beside a block, as in 아ㅋ, isn't part of it. README.md gives that
+    // limit.
     if is_block and not letter.conjoins() { continue }
     if not syllable.is_empty() {
       syllable += ["", "\u{200D}", "\u{2060}", "\u{34F}"][Int(letter.joiner)]
@@ -169,6 +171,12 @@ test "the characters of any text add up to it" (body: Body) {
   characters = characters_of(body)
   expect characters.join("") == body and characters.all(character => not character.is_empty())
 }
+
+expect is_letter_or_digit(
+  each("a", "q\u{301}", "7", "٣", "月", "कि", "ㅋ", "\u{1112}\u{119E}\u{302E}")
+)
+
+expect not is_letter_or_digit(each(" ", "\r\n", "'", "-", "_", "。", "🌙"))
 
 expect Verse(" 달\u{3000}이\r\n.").nonblank_positions() == [1, 3, 5]
 
