@@ -97,6 +97,11 @@ only the last consonant begins the second syllable, as on a keyboard, so ㅇㅓ�
 **Flags.** A revision flags a note as `changed` if its characters changed, or as `stranded` if the
 note that it nested in was flagged. It still shows its old quote, until someone places or deletes it.
 
+A note is also `changed` if the revision would put either edge inside a word, when that edge wasn't
+inside one before, as from "he" to "she". An edge is inside a word if it has a letter or digit on
+both sides, and a Korean syllable is a letter. So adding a particle, as from 달 to 달이, flags a note
+on 달. You can still mark part of a word, or place a note there.
+
 A line that changes places has moved, even if its capitals, punctuation or spaces changed too. A note
 on it goes with it or is flagged, and never lands on another line. The limit is a line that's both
 moved and reworded. That looks like a rewrite of the line whose place it takes, so a note may land on

@@ -3,6 +3,7 @@
 // it covers.
 import ./matching { Run }
 import ./spans { Span }
+import ./verse
 
 // Two revisions, as lists of characters, and the runs that they have in common.
 pub type Alignment {
@@ -35,10 +36,10 @@ spec fn are_true(runs: [Run], before: [Text], after: [Text]) -> Bool {
 pub fn Alignment.new(take before: List<Text>, take after: List<Text>) -> Alignment {
   claim result.before == old before and result.after == old after
 
-  // A revision that changes no character, as from NFC to NFD, matches every span.
+  // A revision that changes no character, as from NFC to NFD, keeps every span.
   claim if old before == old after {
     every span: Span {
-      if span.end <= result.before.size { result.is_matched(span) }
+      if span.end <= result.before.size { result.survives(span) }
     }
   }
 
@@ -90,7 +91,7 @@ pub fn Alignment.carry(self, span: Span) -> Span? {
 }
 
 // Whether all of the span is in one of the parts that matching.stet found unchanged.
-pub spec fn Alignment.is_matched(self, span: Span) -> Bool {
+spec fn Alignment.is_matched(self, span: Span) -> Bool {
   any run in @runs {
     run.before <= span.start and span.end <= run.before + run.size
   }
@@ -133,13 +134,33 @@ pub proof fn Alignment.keeps_apart(self) {
   }
 }
 
+// Whether taking an edge from `from` to `to` puts it inside a word, when it wasn't inside one.
+fn Alignment.enters_word(self, from: Size, to: Size) -> Bool {
+  is_inside_word(@after, to) and not is_inside_word(@before, from)
+}
+
+fn is_inside_word(characters: [Text], edge: Size) -> Bool {
+  0 < edge < characters.size
+    and verse.is_letter_or_digit(characters[edge - 1])
+    and verse.is_letter_or_digit(characters[edge])
+}
+
+pub fn Alignment.keeps_edges(self, span: Span, moved: Span) -> Bool {
+  not @enters_word(span.start, moved.start) and not @enters_word(span.end, moved.end)
+}
+
+// Whether the span was matched, and neither of its edges enters a word.
+pub spec fn Alignment.survives(self, span: Span) -> Bool {
+  any moved: Span { @takes(span, moved) and @keeps_edges(span, moved) }
+}
+
 // A `stranded` note has its characters, but nothing to nest in.
 pub type Fate = kept(Span) | stranded(Span) | changed
 
 // If the note's layer nests in another, `containers` is what was kept of that one.
 pub fn Alignment.fate(self, span: Span, containers: [Span]?) -> Fate {
   claim if result is :kept(moved) | :stranded(moved) {
-    @is_same(span, moved) and @takes(span, moved)
+    @is_same(span, moved) and @takes(span, moved) and @keeps_edges(span, moved)
   }
 
   claim if result is :kept(moved) and containers is some(outers) {
@@ -147,13 +168,14 @@ pub fn Alignment.fate(self, span: Span, containers: [Span]?) -> Fate {
   }
 
   // A note isn't flagged without cause.
-  claim (result is :changed) == not @is_matched(span)
+  claim (result is :changed) == not @survives(span)
   claim if result is :stranded(moved) {
     containers is some(outers)
       and every outer in outers { moved.start < outer.start or outer.end < moved.end }
   }
 
   moved = @carry(span) else return :changed
+  if not @keeps_edges(span, moved) { return :changed }
   if containers is some(outers) and not outers.any(outer => outer.contains(moved)) {
     return :stranded(moved)
   }

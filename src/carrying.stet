@@ -202,16 +202,17 @@ fn Change.carry(self, note: Note, containers: [Span]?) -> Note {
   }
 }
 
-// Whether a note moved with its characters, or was flagged where it was because they didn't match.
+// Whether a note moved with its characters, or was flagged where it was because it didn't survive.
 pub spec fn Change.carries(self, was: Note, now: Note) -> Bool {
   opaque
   identical(now, Note { ..was, revision: now.revision, span: now.span, flag: now.flag })
     and if now.flag == :changed {
-      now.revision == was.revision and now.span == was.span and not @alignment.is_matched(was.span)
+      now.revision == was.revision and now.span == was.span and not @alignment.survives(was.span)
     } else {
       now.revision == @revision
         and @alignment.is_same(was.span, now.span)
         and @alignment.takes(was.span, now.span)
+        and @alignment.keeps_edges(was.span, now.span)
     }
 }
 

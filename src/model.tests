@@ -217,8 +217,13 @@ fn Model.attempt(edit self, kind: Edit, edit rng: Rng) -> Reply? {
   }
 }
 
-// Puts a new syllable in a text, before a character or in its place. Just the notes around it are
-// flagged as changed, and then those that are left with nothing to nest in are stranded.
+fn PoemText.is_inside_word(self, edge: Int) -> Bool {
+  [edge - 1, edge].all(at => @characters.get(at) is some(character) and not character.is_blank())
+}
+
+// Puts a new syllable in a text, before a character or in its place. Just the notes around it, and
+// those with an edge that's newly inside a word, are flagged as changed. Then those that are left
+// with nothing to nest in are stranded.
 fn Model.revise(edit self, edit rng: Rng) {
   number = rng.below(@texts.size)
   var text = copy @texts[number]
@@ -234,10 +239,14 @@ fn Model.revise(edit self, edit rng: Rng) {
   for i, edit note in @notes {
     if note.text != number or note.flag is not none { continue }
     carried.push(i)
-    if note.start < at + removed and at < note.end {
+    shift = if note.start >= at { 1 - removed } else { 0 }
+    enters_word = [note.start, note.end].any(edge => {
+      text.is_inside_word(edge + shift) and not @texts[number].is_inside_word(edge)
+    })
+
+    if (note.start < at + removed and at < note.end) or enters_word {
       note.flag = "changed"
     } else {
-      shift = if note.start >= at { 1 - removed } else { 0 }
       note = Note {
         ..note,
         start: note.start + shift,

@@ -66,10 +66,17 @@ fn revise(edit state: State, reader: Reader, text: Str, take verse: Verse) -> Re
   state.revisions.insert((project, text, revision), Private(project, verse))
   change = Change { alignment, revision }
   revised = carrying.carry_notes(edit state, reader, text, change)
+  prove state.text_at(project, text)?.revision == revision
   prove identical(state.verse_at(project, text, revision), some(old verse))
   prove every was: Span {
     every now: Span {
       if change.alignment.is_same(was, now) { before.has_same(was, old verse, now) }
+    }
+  }
+
+  prove every was: Span {
+    every now: Span {
+      if change.alignment.keeps_edges(was, now) { before.keeps_edges(was, old verse, now) }
     }
   }
 

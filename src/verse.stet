@@ -60,6 +60,7 @@ pub spec fn Verse.has_same(self, span: Span, other: Verse, moved: Span) -> Bool 
 
 // Whether each edge of `moved` in the other verse is inside a word only if that of `span` is here.
 pub spec fn Verse.keeps_edges(self, span: Span, other: Verse, moved: Span) -> Bool {
+  opaque
   (if other.is_inside_word(moved.start) { @is_inside_word(span.start) })
     and (if other.is_inside_word(moved.end) { @is_inside_word(span.end) })
 }
