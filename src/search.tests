@@ -3,7 +3,7 @@ import server/scenarios
 import ./model { layer_count, Model, Note, Shown }
 import ./patterns { Clause, Relation }
 import ./scenes {
-  add_member, add_poem, add_text, at_desk, Desk, id_of, refusal, sign_up, with_server,
+  add_member, add_poem, add_project, add_text, at_desk, Desk, id_of, refusal, sign_up, with_server,
 }
 
 with scenarios
@@ -110,6 +110,40 @@ test "a search that can't mean what it says is refused" {
       deep = `{"with":[{"relation":"linked","note":`.repeat(depth) + `{}` + `}]}`.repeat(depth)
       expect ask(desk, deep).status() == if depth == 8 { 200 } else { 400 }
     }
+  })
+}
+
+fn unlinked_to(language: Str) -> Text {
+  `{"without":[{"relation":"linked","note":{"language":"` + language + `"}}]}`
+}
+
+test "a search is refused if it names a language that the project doesn't have" {
+  at_desk(desk => {
+    annotate(desk)
+    _ = add_text(desk.ann, add_poem(desk.ann, desk.project), "ko", "꽃")
+    _ = add_text(desk.ann, add_poem(desk.ann, add_project(desk.ann)), "fr", "la lune")
+    outsider = Desk { ..desk, ann: sign_up("cy") }
+    for pattern in [unlinked_to("eng"), unlinked_to("fr"), `{"language":"kr"}`] {
+      expect refusal(ask(desk, pattern)) == "400 unknown_language"
+      hidden = ask(outsider, pattern)
+      expect hidden.status() == 404 and hidden.body == ask(outsider, `{}`).body
+    }
+  })
+}
+
+test "a search of one poem may name any language that the project now has" {
+  at_desk(desk => {
+    annotate(desk)
+    poem = add_poem(desk.ann, desk.project)
+    text = "{desk.project}/texts/" + add_text(desk.ann, poem, "ko", "꽃 길")
+    _ = (desk.note(text, "image", 0, 1), desk.note(text, "image", 2, 3))
+    in_poem = ",\"poem\":\"{id_of(poem)}\""
+    expect quotes_in(ask(desk, unlinked_to("en"), in_poem)) == ["꽃", "길"]
+
+    expect desk.ann.delete(desk.en).status() == 204
+    expect refusal(ask(desk, unlinked_to("en"), in_poem)) == "400 unknown_language"
+    unlinked = `{"without":[{"relation":"linked","note":{}}]}`
+    expect quotes_in(ask(desk, unlinked, in_poem)) == ["꽃", "길"]
   })
 }
 
