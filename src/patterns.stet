@@ -218,6 +218,13 @@ spec fn relates(entries: [Entry], at: Int, relation: Relation, other: Int) -> Bo
     and relation.holds(here.span, there.span)
 }
 
+// Whether the pattern has a test for this language, at any depth.
+pub spec fn Pattern.names(self, language: Str) -> Bool {
+  @language == language
+    or (any clause in @having { clause.note.names(language) })
+    or any clause in @without { clause.note.names(language) }
+}
+
 spec fn Pattern.is_blank(self) -> Bool { identical(self, Pattern {}) }
 
 // Rule 6: whether the entry at `at` matches.

@@ -95,6 +95,11 @@ fn page_of_hits(
   after: Cursor,
   limit: PageSize,
 ) -> Listing<Hit> {
+  // A search never answers for a language that the project doesn't have.
+  proved require every language: Text {
+    if pattern.names(language) { state.has_text_in(reader.owner, language) }
+  }
+
   var hits = List<Hit>(), bytes = 0, last = copy after
   for poem in poems {
     entries = entries_of(state, reader, poem)

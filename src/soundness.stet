@@ -18,6 +18,10 @@ pub spec fn State.text_at(self, project: Str, id: Str) -> PoemText? {
   opened(project, @texts.row((project, id)))
 }
 
+pub spec fn State.has_text_in(self, project: Str, language: Str) -> Bool {
+  any id: Text { @text_at(project, id)?.language == language }
+}
+
 pub spec fn State.verse_at(self, project: Str, text: Str, revision: Int) -> Verse? {
   opened(project, @revisions.row((project, text, revision)))
 }
