@@ -2,9 +2,7 @@
 
 ## Open questions
 
-- **Should a search refuse a language that the project doesn't have?** Here any two or three letters
-  will do, and `eng` isn't `en`. So asking for notes with no link to `eng` finds them all, and
-  `ko` may be linked to `kor`. Refusing would also stop that search before the first translation.
+None.
 
 ## What must always hold
 
@@ -18,7 +16,8 @@
    has no gaps.
 5. A note's fields always fit its layer.
 6. A search finds all of the notes that match, and no others. A note that has a link is never
-   reported as having no counterpart.
+   reported as having no counterpart. A search never answers for a language that the project doesn't
+   have.
 7. Only a project's members see it, and readers can't change it.
 8. While `JOIN_CODE` is set, nobody gets an account without it.
 
@@ -42,6 +41,8 @@
 - A note in a poem that has no translation yet has no counterpart.
 - A search that names a layer, a text or a field's value that can't exist is refused. Hits come in
   the order that poems, texts and notes were added, and a page ends early at about 4 MB.
+- A language is any two or three small letters, so `ko` and `kor` are different ones. Anything else,
+  such as `English`, makes a request malformed, and its 400 isn't `unknown_language`.
 - A layer can be redefined only in ways that its notes already follow. It can't be renamed, or be
   deleted while another nests in it.
 - Names of layers and fields have 1 to 60 letters, digits, `-` or `_`. They and fields' values are

@@ -113,6 +113,10 @@ around them tell apart.
 `{"relation": …, "note": PATTERN}`, about some other note. The relation is `overlaps`, `inside`,
 `contains`, `same_span`, `straddles` (overlaps only in part) or `linked`.
 
+A search that names a language, at any depth, gets 400 `unknown_language` unless some text of the
+project now has it. The whole project counts, even if you search one `poem`. Before the first
+translation, `"note": {}` in the clause still asks for notes with no link at all.
+
 ## How far it's checked
 
 The numbers are those of the rules in NOTES.md.

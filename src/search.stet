@@ -35,6 +35,7 @@ fn search(caller: SignedIn<Text>, request: Request, project: Str, query: Query) 
     reader = access.to_read(state, caller, project)
     var pattern = copy query.find
     resolve(edit pattern, state, reader, state.layers_in(reader))
+    check_languages(pattern, state, reader)
     var poems = state.poems.all().under(project).from((project, after.poem)).map(row => row.key().1)
     if query.poem is some(only) {
       _ = state.poem(reader, only)
@@ -73,6 +74,20 @@ fn resolve(edit pattern: Pattern, state: State, reader: Reader, layers: Map<Text
 
   for edit clause in pattern.having { resolve(edit clause.note, state, reader, layers) }
   for edit clause in pattern.without { resolve(edit clause.note, state, reader, layers) }
+}
+
+// Refuses a pattern just if it names a language that none of the project's texts has.
+fn check_languages(pattern: Pattern, state: State, reader: Reader) {
+  claim succeeds == every language: Text {
+    if pattern.names(language) { state.has_text_in(reader.owner, language) }
+  }
+
+  if pattern.language is some(language) and not state.has_language(reader, language) {
+    fail error.bad_request("the project has no text in that language", code: "unknown_language")
+  }
+
+  for clause in pattern.having { check_languages(clause.note, state, reader) }
+  for clause in pattern.without { check_languages(clause.note, state, reader) }
 }
 
 // A hit's place in the results. It's made of ids, so it still works if that note is deleted.

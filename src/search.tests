@@ -131,6 +131,18 @@ test "a search is refused if it names a language that the project doesn't have" 
   })
 }
 
+test "an unknown language is refused at any depth, and a known one isn't" {
+  at_desk(desk => {
+    var pattern = `{"language":"en"}`
+    for depth in 0..max_clauses {
+      clause = "\{\"relation\":\"{Relation.all[depth % 6].name}\",\"note\":{pattern}}"
+      pattern = "\{\"{["with", "without"][depth % 2]}\":[{clause}]}"
+      expect ask(desk, pattern).status() == 200
+      expect refusal(ask(desk, pattern.replace(`"en"`, `"eng"`))) == "400 unknown_language"
+    }
+  })
+}
+
 test "a search of one poem may name any language that the project now has" {
   at_desk(desk => {
     annotate(desk)

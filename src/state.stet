@@ -45,11 +45,12 @@ pub fn PoemText.may_link_to(self, other: PoemText) -> Bool {
   @poem == other.poem and @language != other.language
 }
 
-pub data TextIndexes { poem: store.Index<(Text, Text)> }
+pub data TextIndexes { poem: store.Index<(Text, Text)>, language: store.Index<(Text, Text)> }
 
 pub TextIndexes is store.Indexes<(Text, Text), Private<PoemText>> {
   fn add_keys(edit self, key: (Text, Text), text: Private<PoemText>) {
     @poem.add((key.0, text.read_for_index(@poem).poem))
+    @language.add((key.0, text.read_for_index(@language).language))
   }
 }
 
@@ -198,6 +199,24 @@ pub fn State.texts_of(self, reader: Reader, poem: Str) -> List<Text> {
   }
 
   @texts.all_with_key(it => it.poem, (reader.owner, poem)).keys().map(key => key.1)
+}
+
+pub fn State.has_language(self, reader: Reader, language: Str) -> Bool {
+  claim result == @has_text_in(reader.owner, language)
+
+  for row in @texts.all_with_key(it => it.language, (reader.owner, language)) {
+    invariant every id: Text {
+      if @text_at(reader.owner, id)?.language == language {
+        _rest.rows_left().has((reader.owner, id))
+      }
+    }
+
+    text = rows.open(reader, row.value())
+    prove @text_at(reader.owner, row.key().1)?.language == text.language
+    if text.language == language { return true }
+  }
+
+  false
 }
 
 pub fn State.verse(self, reader: Reader, text: Str, revision: Int) -> Verse {
