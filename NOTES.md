@@ -2,7 +2,9 @@
 
 ## Open questions
 
-None.
+- **Should wrong guesses at `JOIN_CODE` be limited?** Here each one gets 403, however many there are,
+  so a short code can be guessed. A limit for each address would mean a 429 in place of that, and
+  for the right code too.
 
 ## What must always hold
 
@@ -53,6 +55,8 @@ None.
   divided differently, the notes there are flagged.
 - Any collaborator may change any note. A note keeps its author's name after they leave.
 - A project has one owner, who can't leave it, and who adds people without asking them.
+- `JOIN_CODE` is compared exactly, before the name or the password is looked at. While sign-up is
+  open, a `code` is ignored.
 - Readers are members whom the owner has added. Nothing is public.
 - Once someone's role is set again or taken away, or another's project that they're in is deleted,
   repeating any of their earlier writes with its `idempotency-key` gets 409 and not the first reply.

@@ -12,6 +12,11 @@ and align.
 It listens on http://127.0.0.1:8080, and saves to data/. The variables `HOST`, `PORT` and `DATA`
 change that, and `HOSTS` lists the names that it answers to when it's deployed.
 
+**Set `JOIN_CODE` on a server that strangers can reach,** since one account can fill the server and
+stop everyone's work. `POST /join` then needs a `code` that equals it, or gets 403 `wrong_code`.
+Logging in doesn't. Choose a long, random code, because wrong guesses aren't limited. If it's unset
+or empty, anyone may join.
+
 ## An example
 
 ```sh
@@ -136,6 +141,10 @@ these for the stored rows:
 These trust sign-in, the store, and Unicode's tables. Rules 2 to 5 are proved to hold for an empty
 store, and to be kept by each change. Data that was saved before those proofs isn't read again.
 
+**Proved of every route** (8), in src/main.stet: signing up by name only follows a check that admitted
+that same request, and no route signs up a guest, signs anyone up through another site, or adds an
+account itself. That the check admits just those who send `JOIN_CODE` is only tested.
+
 **Proved of one function, for every input:**
 - (1) The test that joins letters never parts a syllable of up to three initials, three vowels and
   three finals, unless a vowel follows its finals or several initials follow another letter. Nor
@@ -167,4 +176,5 @@ overlap, coverage, fields, and that each note is current or flagged, are checked
   at 4 MB.
 - (7) That no route leaks from one project to another, and that an outsider gets the same replies
   whether or not a project exists. Timing isn't compared, and an id shows when it was made.
+- (8) That the code is in no reply or log.
 - Each quota at its limit, racing requests, crashes and disk faults.

@@ -4,6 +4,7 @@
 import cores
 import settings
 import system
+import server/account
 import server/auth
 import server/config
 import server/http
@@ -32,6 +33,17 @@ claim never uses private_rows.read_as except [
   state.State.rules,
 ]
 
+// Nobody gets an account unless their request was admitted, whichever route it came to.
+claim before members.sign_up_by_name(joining, _) {
+  accounts.SignUp.admits(_, joining) returned true
+}
+
+// These are the library's other ways for a request to make one.
+claim never uses account.sign_up_with_rules except [members.sign_up_by_name]
+claim never uses members.add_account except [members.sign_up_by_name]
+claim never uses members.sign_up_as_guest
+claim never uses members.sign_up_with_identity
+
 fn add_routes(edit router: http.Router<Text>) {
   accounts.add_routes(edit router)
   projects.add_routes(edit router)
@@ -50,7 +62,8 @@ fn sign_in(request: http.SignInRequest) -> auth.SignIn<Text> {
   members.identify_caller(request, database.members())
 }
 
-// HOSTS lists the names that the server answers to, and DATA is the folder for its data.
+// HOSTS lists the names that the server answers to, DATA is the folder for its data, and JOIN_CODE
+// closes sign-up to those who don't know it.
 pub fn main() {
   system.private_file_modes()  // so that this machine's other users can't read what it saves
   host = settings.host("HOST") else "127.0.0.1"
@@ -59,7 +72,8 @@ pub fn main() {
 
   // Check the settings first, since opening the data may upgrade it, and that can't be undone.
   http_config.validate(host)
-  with saved_state.Store = database.open() {
+  sign_up = accounts.SignUp.from_settings()
+  with saved_state.Store = database.open(), settings.Given = settings.give(sign_up) {
     cores.each(config.core_count(port), _ => {
       http.serve(
         host,
