@@ -17,7 +17,8 @@ data Revised is Json { kept: Int }
 data Hit is Json { quote: Text }
 data Hits is Json { items: List<Hit> }
 
-const line_count = 5000
+const max_notes = 5000
+const line_count = max_notes
 const layer_count = 20
 
 fn syllable(n: Int) -> Char { Char.of(u32(0xAC00 + n % 100)) else panic("not a syllable") }
@@ -56,6 +57,22 @@ fn time_beside_large_layers(api: web.Client, are_nested: Bool) -> Duration {
   }
 
   best
+}
+
+// Any number of marks on a comma make one character, so it can be nearly as long as a text.
+fn revise_beside_long_character(api: web.Client, project: Str, poem: Str) {
+  define(api, project, layer_count, `{}`)
+  new_text = json.encode(NewText { language: "en", body: "moon" })
+  text = api.post_json<Made>("/projects/{project}/poems/{poem}/texts", new_text).id
+  note = json.encode(NewNote { layer: "{layer_count}", revision: 1, start: 0, end: 4 })
+  for _ in 0..max_notes {
+    _ = api.post_json<Made>("/projects/{project}/texts/{text}/notes", note)
+  }
+
+  body = "," + "\u{301}".repeat(49_990) + "moon"
+  revision = json.encode(NewRevision { replaces: 1, body })
+  revised = api.post_json<Revised>("/projects/{project}/texts/{text}/revisions", revision)
+  if revised.kept != max_notes { panic("the revision kept {revised.kept} notes") }
 }
 
 fn main() {
@@ -105,6 +122,8 @@ fn main() {
   if not api.post_json<Hits>("/projects/{project}/search", overlapping).items.is_empty() {
     panic("notes overlap after the revision")
   }
+
+  revise_beside_long_character(api, project, poem)
 
   // Every project's writers wait for an edit, so deep nesting mustn't multiply its time.
   (flat, nested) = (time_beside_large_layers(api, false), time_beside_large_layers(api, true))
