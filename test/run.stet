@@ -59,8 +59,9 @@ fn time_beside_large_layers(api: web.Client, are_nested: Bool) -> Duration {
   best
 }
 
-// Any number of marks on a comma make one character, so it can be nearly as long as a text.
-fn revise_beside_long_character(api: web.Client, project: Str, poem: Str) {
+// One character can be nearly as long as a text. However many notes are beside it, and on whichever
+// side, a revision has time to carry them all.
+fn revise_beside_long_characters(api: web.Client, project: Str, poem: Str) {
   define(api, project, layer_count, `{}`)
   new_text = json.encode(NewText { language: "en", body: "moon" })
   text = api.post_json<Made>("/projects/{project}/poems/{poem}/texts", new_text).id
@@ -69,10 +70,14 @@ fn revise_beside_long_character(api: web.Client, project: Str, poem: Str) {
     _ = api.post_json<Made>("/projects/{project}/texts/{text}/notes", note)
   }
 
-  body = "," + "\u{301}".repeat(49_990) + "moon"
-  revision = json.encode(NewRevision { replaces: 1, body })
-  revised = api.post_json<Revised>("/projects/{project}/texts/{text}/revisions", revision)
-  if revised.kept != max_notes { panic("the revision kept {revised.kept} notes") }
+  accents = "\u{301}".repeat(49_990)
+  moons = "🌙\u{200D}".repeat(14_000) + "🌙"
+  bodies = [",{accents}moon", "moon,{accents}", "{moons}moon", "moon{moons}"]
+  for at, body in bodies {
+    revision = json.encode(NewRevision { replaces: at + 1, body })
+    revised = api.post_json<Revised>("/projects/{project}/texts/{text}/revisions", revision)
+    if revised.kept != max_notes { panic("revision {at + 2} kept {revised.kept} notes") }
+  }
 }
 
 fn main() {
@@ -123,7 +128,7 @@ fn main() {
     panic("notes overlap after the revision")
   }
 
-  revise_beside_long_character(api, project, poem)
+  revise_beside_long_characters(api, project, poem)
 
   // Every project's writers wait for an edit, so deep nesting mustn't multiply its time.
   (flat, nested) = (time_beside_large_layers(api, false), time_beside_large_layers(api, true))
