@@ -10,9 +10,18 @@ pub type Alignment {
   pub readonly before: List<Text>,
   pub readonly after: List<Text>,
   runs: List<Run>,
+  // Which characters are letters or digits. One can be very long, so it isn't read for each note.
+  old_letters: List<Bool>,
+  new_letters: List<Bool>,
 }
   claim every run in @runs { is_unchanged(run, @before, @after) }
   claim are_in_order(@runs)
+  claim are_letters(@old_letters, @before) and are_letters(@new_letters, @after)
+
+spec fn are_letters(letters: [Bool], characters: [Text]) -> Bool {
+  letters.size == characters.size
+    and every at in 0..letters.size { letters[at] == verse.is_letter_or_digit(characters[at]) }
+}
 
 spec fn is_unchanged(run: Run, before: [Text], after: [Text]) -> Bool {
   run.before + run.size <= before.size
@@ -44,7 +53,14 @@ pub fn Alignment.new(take before: List<Text>, take after: List<Text>) -> Alignme
   }
 
   runs = true_runs(matching.unchanged_runs(before, after), before, after)
-  Alignment { before, after, runs }
+  (old_letters, new_letters) = (letters_in(before), letters_in(after))
+  Alignment { before, after, runs, old_letters, new_letters }
+}
+
+fn letters_in(characters: [Text]) -> List<Bool> {
+  claim are_letters(result, characters)
+
+  characters.map(character => verse.is_letter_or_digit(character))
 }
 
 // Leaves out any run that's out of order, or whose characters differ.
@@ -136,13 +152,11 @@ pub proof fn Alignment.keeps_apart(self) {
 
 // Whether taking an edge from `from` to `to` puts it inside a word, when it wasn't inside one.
 fn Alignment.enters_word(self, from: Size, to: Size) -> Bool {
-  is_inside_word(@after, to) and not is_inside_word(@before, from)
+  is_inside_word(@new_letters, to) and not is_inside_word(@old_letters, from)
 }
 
-fn is_inside_word(characters: [Text], edge: Size) -> Bool {
-  0 < edge < characters.size
-    and verse.is_letter_or_digit(characters[edge - 1])
-    and verse.is_letter_or_digit(characters[edge])
+fn is_inside_word(letters: [Bool], edge: Size) -> Bool {
+  0 < edge < letters.size and letters[edge - 1] and letters[edge]
 }
 
 pub fn Alignment.keeps_edges(self, span: Span, moved: Span) -> Bool {
