@@ -53,8 +53,9 @@ api POST $p/search '{"find": {"flagged": true}}'
 ## Routes
 
 `POST /join` and `POST /login` take a `name` and a `password`, and return a bearer token, which
-`POST /logout` ends. `POST /projects` takes a `title`, and `GET /projects` lists yours. The rest are
-under `/projects/:project`. Any member may use a GET or search. A `?` marks an optional field.
+`POST /logout` ends. If `JOIN_CODE` is set, joining also takes a `code`. `POST /projects` takes a
+`title`, and `GET /projects` lists yours. The rest are under `/projects/:project`. Any member may
+use a GET or search. A `?` marks an optional field.
 
 | The owner may also | With |
 |-|-|
@@ -131,6 +132,8 @@ these for the stored rows:
 - (2) A revision loses no note, and leaves each one's layer, fields and author alone. Each covers
   the same characters as before, and is in the new revision unless it's flagged. An earlier revision
   never changes. "The same" means equal: that a note stays on its own line or refrain is only tested.
+- (2) A note that a revision leaves unflagged has no edge inside a word, unless that edge was inside
+  one before. Telling which characters are letters or digits is only tested.
 - (3, 4) A note that isn't flagged is within its text, is inside a note of the layer that it nests
   in, and overlaps no other in a layer that forbids that. A finished layer that must cover the poem
   has no gaps.
@@ -150,15 +153,18 @@ account itself. That the check admits just those who send `JOIN_CODE` is only te
   three finals, unless a vowel follows its finals or several initials follow another letter. Nor
   does it part one that's written with a filler. Telling which letter is which, and dividing a text
   by that test, are only tested.
-- (2) A revision flags a note as changed only if it isn't within a part that was matched, which
-  never happens if no character changed. It strands one only if no kept note is around it. Notes
-  that were apart stay apart and in order. Which parts of a changed text match is only tested.
+- (2) A revision flags a note as changed only if it isn't within a part that was matched, or if an
+  edge would enter a word. Neither happens if no character changed. It strands one only if no kept
+  note is around it. Notes that were apart stay apart and in order. Which parts of a changed text
+  match is only tested.
 - (3 to 5) The tests of a layer's stored spans and of a note's values refuse only what breaks a
   rule. That the routes accept every other edit is only tested.
 - (6) Given a list of a poem's notes, a pattern matches exactly those that it describes, however its
   clauses nest. A search for notes with no link to any other never matches one that has a link.
   Each of the five relations between spans means what it says about their characters. Making that
   list from the stored notes, finding line breaks, comparing fields and paging are only tested.
+- (6) A search looks for hits only if each language that it names, at any depth, is that of one of
+  the project's texts. The check of languages refuses no other search.
 - (7) A stored row is opened only for a member of its project, apart from the look-up of roles and
   the store's own checks. The check that lets members in gives everyone else the same 404. Rows'
   ids and counts aren't covered, and that no reply gives them away is only tested.
