@@ -2,9 +2,9 @@
 
 ## Open questions
 
-- **Should wrong guesses at `JOIN_CODE` be limited?** Here each one gets 403, however many there are,
-  so a short code can be guessed. A limit for each address would mean a 429 in place of that, and
-  for the right code too.
+- **Should a note of several lines be offered a place if a line in its middle changed places with one
+  outside it?** Here it is, as `reworded`, since a stanza is still where it was. If that happens to its
+  first or last line, it has no suggestion.
 
 ## What must always hold
 
@@ -22,6 +22,12 @@
    have.
 7. Only a project's members see it, and readers can't change it.
 8. While `JOIN_CODE` is set, nobody gets an account without it.
+9. A review is saved whole or not at all, and never leaves a layer's rules broken. A note that's
+   accepted or placed keeps its id, layer, fields, author and links.
+10. `accept_unchanged` never puts a note on other characters than it had. Reading suggestions changes
+    nothing.
+11. No suggestion is empty, blank, or has an edge newly inside a word. A note on a line that moved is
+    never offered the line that took its place, within the limits in README.md.
 
 ## Other rules
 
@@ -33,9 +39,16 @@
 - Characters are the same if Unicode calls them canonically equivalent, so converting a text from
   NFC to NFD flags nothing.
 - A note whose container is flagged is flagged too, unless another one is still around it. Someone
-  has to confirm each one.
+  has to confirm each one, which a review can do for all of them at once.
 - A flagged note doesn't count toward nesting, overlap or coverage, and later revisions leave it
   alone. In a search it fails every test of position, but its fields and links still count.
+- A line break belongs to the line that it ends. So a note that takes in its line's break isn't
+  offered `moved` if that line now ends differently, or ends the text.
+- A note on nothing but spaces has no suggestion while they're still there, so it has to be placed.
+- A `reworded` edge never reaches out over a line that came from elsewhere in the text, even if the
+  note's own line was deleted and not moved.
+- A review's end result includes what `accept_unchanged` accepts, so that can supply a container too.
+  If the result breaks the rules of several layers, the refusal is about an outermost one.
 - Coverage binds once a layer is finished on a text. It may have gaps until then, can't be finished
   with any, and no change may open one afterwards. Spaces and line breaks needn't be covered.
 - A revision reopens every finished layer of its text. Earlier revisions are kept.
@@ -56,13 +69,14 @@
 - Any collaborator may change any note. A note keeps its author's name after they leave.
 - A project has one owner, who can't leave it, and who adds people without asking them.
 - `JOIN_CODE` is compared exactly, before the name or the password is looked at. While sign-up is
-  open, a `code` is ignored.
+  open, a `code` is ignored. Wrong guesses aren't limited: each gets 403, however many there are.
 - Readers are members whom the owner has added. Nothing is public.
 - Once someone's role is set again or taken away, or another's project that they're in is deleted,
   repeating any of their earlier writes with its `idempotency-key` gets 409 and not the first reply.
 - Sizes: a body has up to 100,000 bytes, and a title 200 characters. A layer has up to 30 fields, a
   field 200 choices of 60 characters, a note 4,000 bytes of text, and a search 8 clauses. A request
   with no text's body has up to 64 KiB, or gets 413, so a layer can't reach all its limits at once.
+  A review has up to 1 MiB.
 - Quotas, which get 409: 50 projects for an owner. In a project, 1,000 members, 100 layers, 5,000
   poems, 100,000 notes, 100,000 links, and 100,000 revisions with 20 MB in all. 20 texts for a poem,
   5,000 notes and 10,000 links for a text, and 50 links for a note.
