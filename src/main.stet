@@ -20,6 +20,7 @@ import ./poems
 import ./progress
 import ./projects
 import ./removal
+import ./review
 import ./revisions
 import ./search
 import ./state { database }
@@ -52,6 +53,7 @@ fn add_routes(edit router: http.Router<Text>) {
   notes.add_routes(edit router)
   progress.add_routes(edit router)
   revisions.add_routes(edit router)
+  review.add_routes(edit router)
   links.add_routes(edit router)
   search.add_routes(edit router)
   removal.add_routes(edit router)

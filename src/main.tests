@@ -72,6 +72,7 @@ fn set_up_customer(name: Str) -> Customer {
   expect helper.put("{original}/layers/line/finished", "").status() == 204
   revision = json.object().put("replaces", 1).put("body", "The sun of {name}").finish()
   expect owner.post("{translation}/revisions", revision).int_at("flagged.size") == 2
+  expect reader.get("{translation}/review").int_at("items.size") == 2
   query = `{"find":{"with":[{"relation":"linked","note":{}}],"without":[{"relation":"inside","note":{"layer":"image"}}]}}`
   expect reader.post("{project}/search", query).int_at("items.size") == 1
   images = `{"find":{"fields":` + values + `},"limit":1`

@@ -31,20 +31,16 @@ pub fn unchanged_runs(before: [Text], after: [Text]) -> List<Run> {
 // Cuts out of the runs whatever they take from one line to another. A line is known by its wording,
 // so two that differ in that are the same line only if both may have been reworded.
 fn on_own_lines(runs: [Run], before: [Text], after: [Text]) -> List<Run> {
-  (old_lines, new_lines) = (tokens(before, :lines), tokens(after, :lines))
-  old_wordings = old_lines.map(line => wording(line.key))
-  new_wordings = new_lines.map(line => wording(line.key))
-  (is_gone, is_new) = reworded_lines(old_wordings, new_wordings)
-
+  (old_lines, new_lines) = compare_lines(before, after)
   var kept = List<Run>()
   for run in runs {
     var done: Size = 0
     while done < run.size {
       (from, to) = (run.before + done, run.after + done)
-      i = old_lines.partition_point(line => line.span.end <= from)
-      j = new_lines.partition_point(line => line.span.end <= to)
-      size = min(run.size - done, min(old_lines[i].span.end - from, new_lines[j].span.end - to))
-      if (is_gone[i] and is_new[j]) or old_wordings[i] == new_wordings[j] {
+      was = old_lines[old_lines.partition_point(line => line.span.end <= from)]
+      now = new_lines[new_lines.partition_point(line => line.span.end <= to)]
+      size = min(run.size - done, min(was.span.end - from, now.span.end - to))
+      if (was.may_be_reworded and now.may_be_reworded) or was.wording == now.wording {
         add_run(edit kept, from, to, size)
       }
 
@@ -53,6 +49,27 @@ fn on_own_lines(runs: [Run], before: [Text], after: [Text]) -> List<Run> {
   }
 
   kept
+}
+
+// `span` has the line's break, and `key`, which is its characters, doesn't. It may be reworded if
+// the other revision may have no line with its wording.
+pub data Line { span: Span, key: Text, wording: Text, may_be_reworded: Bool = false }
+
+pub fn compare_lines(before: [Text], after: [Text]) -> (List<Line>, List<Line>) {
+  var old_lines = lines_of(before), new_lines = lines_of(after)
+  (is_gone, is_new) = reworded_lines(
+    old_lines.map(line => copy line.wording),
+    new_lines.map(line => copy line.wording),
+  )
+
+  for i, edit line in old_lines { line.may_be_reworded = is_gone[i] }
+  for j, edit line in new_lines { line.may_be_reworded = is_new[j] }
+  (old_lines, new_lines)
+}
+
+fn lines_of(characters: [Text]) -> List<Line> {
+  tokens(characters, :lines)
+    .map(line => Line { span: line.span, key: line.key, wording: wording(line.key) })
 }
 
 // What's left of a line without its capitals, punctuation and spaces.
