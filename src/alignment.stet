@@ -106,6 +106,19 @@ pub fn Alignment.carry(self, span: Span) -> Span? {
   Span { start: span.start - run.before + run.after, end: span.end - run.before + run.after }
 }
 
+// Returns the part of a span from the first character that was left alone to the last, and its
+// place in the new revision.
+pub fn Alignment.remains_of(self, span: Span) -> (Span, Span)? {
+  from = @runs.partition_point(run => run.before + run.size <= span.start)
+  to = @runs.partition_point(run => run.before < span.end)
+  if from >= to { return none }
+
+  (first, last) = (@runs[from], @runs[to - 1])
+  (start, end) = (max(span.start, first.before), min(span.end, last.before + last.size))
+  moved = Span { start: start - first.before + first.after, end: end - last.before + last.after }
+  (Span { start, end }, moved)
+}
+
 // Whether all of the span is in one of the parts that matching.stet found unchanged.
 spec fn Alignment.is_matched(self, span: Span) -> Bool {
   any run in @runs {
@@ -151,7 +164,7 @@ pub proof fn Alignment.keeps_apart(self) {
 }
 
 // Whether taking an edge from `from` to `to` puts it inside a word, when it wasn't inside one.
-fn Alignment.enters_word(self, from: Size, to: Size) -> Bool {
+pub fn Alignment.enters_word(self, from: Size, to: Size) -> Bool {
   is_inside_word(@new_letters, to) and not is_inside_word(@old_letters, from)
 }
 

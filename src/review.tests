@@ -1,4 +1,5 @@
 import json { Json }
+import unicode
 import server/scenarios
 import ./scenes { add_member, add_poem, add_project, add_text, Desk, id_of, sign_up, with_server }
 
@@ -52,6 +53,58 @@ test "a note on a line that moved isn't offered the line that took its place" {
     _ = desk.note(desk.en, "image", 17, 27)
     _ = desk.revise(desk.en, 1, "Green hill\nblue sea\nRed sky")
     expect desk.ann.get("{desk.en}/review").json_at("items.0.suggestion") == "null"
+  })
+}
+
+// Marks a stanza, its two lines and three words, revises "pale", and returns the notes' paths.
+fn Desk.whiten_the_moon(self) -> List<Text> {
+  notes = [
+    ("stanza", 0, 26),
+    ("line", 0, 13),
+    ("line", 14, 26),
+    ("word", 4, 8),
+    ("word", 9, 13),
+    ("word", 14, 19),
+  ].map(((layer, start, end)) => @note(@en, layer, start, end))
+  expect @link(notes[3], @note(@ko, "image", 0, 3)).status() == 204
+  expect @revise(@en, 1, "the white moon\nrises slowly").int_at("flagged.size") == 6
+  notes
+}
+
+const pale_moon = "the pale moon\nrises slowly"
+
+test "any member is offered a place for each flagged note" {
+  with_text(pale_moon, desk => {
+    _ = desk.whiten_the_moon()
+    (bo, cy) = (sign_up("bo"), sign_up("cy"))
+    _ = add_member(desk.ann, desk.project, "bo", "reader")
+    before = bo.get("{desk.en}/notes").body
+    expect Desk { ..desk, ann: bo }.offers() == [
+      "reworded 0 to 27 in 2: the white moon\nrises slowly",
+      "reworded 0 to 14 in 2: the white moon",
+      "same 15 to 27 in 2: rises slowly",
+      "reworded 4 to 9 in 2: white",
+      "same 10 to 14 in 2: moon",
+      "same 15 to 20 in 2: rises",
+    ]
+
+    expect bo.get("{desk.en}/notes").body == before
+    expect cy.get("{desk.en}/review").status() == 404
+  })
+}
+
+test "a note whose word grew is offered all of it, and one whose word is gone is offered nothing" {
+  (before, start, end, after, offer) = each(
+    ("as he goes", 3, 5, "as she goes", "reworded 3 to 6 in 2: she"),
+    ("달 뜬다", 0, 1, "달이 뜬다", "reworded 0 to 2 in 2: 달이"),
+    ("the pale moon", 4, 8, "the moon", "null"),
+  )
+
+  is_decomposed = each(false, true)
+  with_text(before, desk => {
+    _ = desk.note(desk.en, "image", start, end)
+    _ = desk.revise(desk.en, 1, if is_decomposed { unicode.nfd(after) } else { after })
+    expect desk.offers().map(found => unicode.nfc(found)) == [offer]
   })
 }
 

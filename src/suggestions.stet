@@ -4,7 +4,7 @@ import ./lines { Lines }
 import ./spans { Span }
 import ./verse { Verse }
 
-pub type Kind = same | moved
+pub type Kind = same | moved | reworded
 
 pub data Suggestion { kind: Kind, span: Span }
 
@@ -30,7 +30,8 @@ fn Comparison.suggest(self, span: Span) -> Suggestion? {
 
 fn Comparison.first_kind(self, span: Span) -> Suggestion? {
   if @alignment.fate(span, none) is :kept(same) { return Suggestion { kind: :same, span: same } }
-  Suggestion { kind: :moved, span: try @moved(span) }
+  if @moved(span) is some(moved) { return Suggestion { kind: :moved, span: moved } }
+  Suggestion { kind: :reworded, span: try @reworded(span) }
 }
 
 fn Comparison.has_nonblank(self, span: Span) -> Bool {
@@ -48,4 +49,58 @@ fn Comparison.moved(self, span: Span) -> Span? {
   }
 
   moved
+}
+
+fn Comparison.reworded(self, span: Span) -> Span? {
+  (start, end) = (try @new_start(span.start), try @new_end(span.end))
+  if start >= end { return none }
+  guess = Span { start, end }
+  if @takes_another_line(span, guess) { none } else { guess }
+}
+
+// An edge follows the character just inside it if it can, and otherwise the one just outside.
+fn Comparison.new_start(self, edge: Size) -> Size? {
+  if @character(edge) is some(inside) and not @alignment.enters_word(edge, inside.start) {
+    return inside.start
+  }
+
+  if edge == 0 { 0 } else { @character(edge - 1)?.end }
+}
+
+fn Comparison.new_end(self, edge: Size) -> Size? {
+  if @character(edge - 1) is some(inside) and not @alignment.enters_word(edge, inside.end) {
+    return inside.end
+  }
+
+  if edge == @alignment.before.size { @alignment.after.size } else { @character(edge)?.start }
+}
+
+// Returns a character's new place, if the revision left it alone.
+fn Comparison.character(self, at: Size) -> Span? {
+  @alignment.carry(Span { start: at, end: at + 1 })
+}
+
+// An edge that follows the character outside it trades what the span had at that end for whatever
+// is there now. That's no rewording if a line moved in, or if one moved out and was replaced.
+fn Comparison.takes_another_line(self, span: Span, guess: Span) -> Bool {
+  trades: List<(Span?, Span?)> = if @alignment.remains_of(span) is some((was, now)) {
+    [
+      (between(span.start, was.start), between(guess.start, now.start)),
+      (between(was.end, span.end), between(now.end, guess.end)),
+    ]
+  } else {
+    [(span, guess)]
+  }
+
+  trades.any(((lost, gained)) => {
+    gained is some(new_part)
+      and (@new_lines.has_line_from_outside(new_part, @old_lines, span)
+        or (lost is some(old_part)
+          and @old_lines.has_line_from_outside(old_part, @new_lines, guess)
+          and @new_lines.has_reworded_line(new_part)))
+  })
+}
+
+fn between(start: Size, end: Size) -> Span? {
+  if start < end { Span { start, end } } else { none }
 }

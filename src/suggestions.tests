@@ -43,3 +43,180 @@ test "nothing blank is offered" {
   expect offer("a \u{3000}b", 1, 3, "a \u{3000}b") == "nothing"
   expect offer(colors, 3, 4, "blue sea\ngreen hill\nred sky") == "nothing"
 }
+
+test "an edge follows the character inside it, or else the one outside" {
+  expect offer("the pale moon", 4, 8, "the white moon") == "reworded at 4: white"
+  expect offer("the pale moon", 4, 8, "the grim moon") == "reworded at 4: grim"
+  expect offer("the pale moon", 4, 13, "the very pale, cold moon now")
+    == "reworded at 9: pale, cold moon"
+  expect offer("to me", 3, 5, "to home") == "reworded at 3: home"
+  expect offer("a tear falls", 0, 6, "a teardrop falls") == "reworded at 0: a teardrop"
+}
+
+test "the text's start and end count as characters that were left alone" {
+  expect offer("pale moon", 0, 4, "dim moon") == "reworded at 0: dim"
+  expect offer("pale moon", 5, 9, "pale star") == "reworded at 5: star"
+  expect offer("moon", 0, 4, "star") == "reworded at 0: star"
+}
+
+test "a guess needs both edges, and isn't empty, blank or newly inside a word" {
+  expect offer("a moon b", 3, 6, "a star b") == "nothing"
+  expect offer("a moon b", 2, 5, "a star b") == "nothing"
+  expect offer("a(moon)b", 2, 6, "a()b") == "nothing"
+  expect offer("a(moon)b", 2, 6, "a( )b") == "nothing"
+  expect offer("x a-b y", 3, 4, "x acb y") == "nothing"
+  expect offer("x abc y", 3, 4, "x adc y") == "reworded at 3: d"
+}
+
+test "a line that's edited where it stands is offered, however much of it changed" {
+  expect offer(colors, 17, 27, "red sky\nblue sea\nGreen hill") == "reworded at 17: Green hill"
+  expect offer(colors, 8, 16, "red sky\ndark woods\ngreen hill") == "reworded at 8: dark woods"
+  expect offer("la di\nso\nla di", 0, 5, "ho hum\nso\nla di") == "reworded at 0: ho hum"
+}
+
+test "a line that moved isn't offered the one in its place, whether that moved or is new" {
+  expect offer(colors, 0, 7, "Green hill\nblue sea\nRed sky") == "nothing"
+  expect offer(colors, 17, 27, "Green hill\nred sky\nblue sea\ndark woods") == "nothing"
+  expect offer(colors, 17, 27, "red sky\nGreen hill\nblue sea\n* * *") == "nothing"
+  expect offer("a b\n\nc d", 0, 3, "C d\n\nA b") == "nothing"
+}
+
+test "a stanza is offered its place if its lines were reordered, or some came or went" {
+  expect offer("e\n\na\nb\nc\nd", 3, 10, "e\n\nd\nb\nc\na") == "reworded at 3: d\nb\nc\na"
+  expect offer("a\nb\nc\n\nd", 0, 5, "b\nc\n\nd\na") == "reworded at 0: b\nc"
+  expect offer("a\nb\nc\n\nd\ne", 0, 5, "a\ne\nb\nc\n\nd") == "reworded at 0: a\ne\nb\nc"
+  expect offer("a\nb\nc\n\nd\ne", 0, 5, "e\nb\nc\n\nd\na") == "nothing"
+}
+
+type Piece = moon | river | space | comma | line_break | windows_line_break
+
+fn verse_of(pieces: [Piece]) -> Verse {
+  Verse(
+    pieces.first_items(12)
+        .map(piece => copy ["달", "강", " ", ",", "\n", "\r\n"][Int(piece)])
+        .join("")
+      + "달"
+  )
+}
+
+fn is_in_word(characters: [Text], edge: Int) -> Bool {
+  [edge - 1, edge].all(at => characters.get(at) is some("달" | "강"))
+}
+
+// A slow model of `moved`: the starts of the places that have these characters as whole lines.
+fn whole_places(characters: [Text], lines: [Text]) -> List<Int> {
+  var places = List<Int>()
+  for start in 0..characters.size {
+    end = start + lines.size
+    if end > characters.size or characters[start..end] != lines { continue }
+    if [start - 1, end].all(at => characters.get(at) is none | some("\n" | "\r\n")) {
+      places.push(start)
+    }
+  }
+
+  places
+}
+
+fn plainly_moved(before: [Text], span: Span, after: [Text]) -> Span? {
+  var start = span.start, end = span.end - 1
+  while start > 0 and before[start - 1] is not "\n" | "\r\n" { start -= 1 }
+  while end < before.size and before[end] is not "\n" | "\r\n" { end += 1 }
+  [_] = whole_places(before, before[start..end]) else return none
+  [there] = whole_places(after, before[start..end]) else return none
+  moved = Span { start: span.start - start + there, end: span.end - start + there }
+  if after[moved.start..].first_items(span.end - span.start) != before[span.start..span.end] {
+    return none
+  }
+
+  moved
+}
+
+test "every span's suggestion is of the first kind that applies, and none is harmful" (
+  a: [Piece],
+  b: [Piece],
+  shared: [Piece],
+) {
+  (old_verse, new_verse) =
+    (verse_of(shared.first_items(6) + a), verse_of(b.first_items(6) + shared))
+  (before, after) = (old_verse.characters(), new_verse.characters())
+  comparison = Comparison(old_verse, new_verse)
+  for start in 0..before.size {
+    for end in start + 1..=before.size {
+      span = Span { start, end }
+      found = comparison.suggest(span)
+      if found is some(Suggestion { kind, span: now }) {
+        expect not new_verse.quote(now).is_blank()
+        expect is_in_word(before, start) or not is_in_word(after, now.start)
+        expect is_in_word(before, end) or not is_in_word(after, now.end)
+        expect kind is :reworded or new_verse.quote(now) == old_verse.quote(span)
+      }
+
+      if old_verse.quote(span).is_blank() { continue }
+      if comparison.alignment.fate(span, none) is :kept(same) {
+        expect found == Suggestion { kind: :same, span: same }
+      } else if plainly_moved(before, span, after) is some(moved) {
+        expect found == Suggestion { kind: :moved, span: moved }
+      } else {
+        expect found?.kind is none | some(:reworded)
+      }
+    }
+  }
+}
+
+const wordings: List<Text> = [
+  "the pale moon", "the red moon", "the pale sun", "über the red 달", "blue sea", "so",
+]
+
+type Place = Int where 0 <= it < 6
+type Setting = plain | capitals | comma | quoted
+
+// Returns a poem, and which of the wordings each of its characters belongs to.
+fn poem(lines: [Int], settings: [Setting]) -> (Verse, List<Int>) {
+  var body = "", owners = List<Int>()
+  for place, line in lines {
+    if place > 0 { body += "\n" }
+    owners.grow_to(body.char_count(), lines[max(place - 1, 0)])
+    body += match settings[place] {
+      :plain => copy wordings[line]
+      :capitals => unicode.upper(wordings[line])
+      :comma => "{wordings[line]},"
+      :quoted => "“{wordings[line]}”"
+    }
+
+    owners.grow_to(body.char_count(), line)
+  }
+
+  (Verse(body), owners)
+}
+
+test "however lines move and are set, a note on one is never offered another in its place" (
+  swaps: [(Place, Place)],
+  settings: ([Setting; 6], [Setting; 6]),
+  left_out: (Place, Place),
+) {
+  var order = List.filled_by(6, i => i)
+  old_lines = copy order[left_out.0..]
+  for (i, j) in swaps { order.swap(i, j) }
+  new_lines = order[left_out.1..]
+
+  (before, old_owners) = poem(old_lines, settings.0)
+  (after, new_owners) = poem(new_lines, settings.1)
+  comparison = Comparison(before, after)
+  for start in 0..before.size() {
+    line = old_owners[start]
+    for end in start + 1..=before.size() {
+      if old_owners[end - 1] != line { break }
+      span = (comparison.suggest(Span { start, end }) else continue).span
+      offered = new_owners[span.start..span.end]
+
+      if new_lines.has(line) {
+        // A new line may be taken in, but only beside the note's own.
+        expect offered.has(line) and offered.all(other => other == line or not old_lines.has(other))
+      } else {
+        // The words of a line that's gone may be found in two new ones, with any others between.
+        expect not old_lines.has(new_owners[span.start])
+          and not old_lines.has(new_owners[span.end - 1])
+      }
+    }
+  }
+}
