@@ -240,12 +240,13 @@ fn check_former_place(state: State, reader: Reader, note: Note) {
 fn error_for(found: LayerBreach, edited_layer: Str) -> error.Error {
   match found.breach {
     :past_end => error.bad_request("the span goes past the end of the text", code: "bad_span")
-    :not_nested if found.layer != edited_layer =>
+    :not_nested(_) if found.layer != edited_layer =>
       error.conflict("a note that nests in this one would be left outside", code: "has_nested")
-    :not_nested =>
+    :not_nested(_) =>
       error.conflict("each note must be inside one of the outer layer's", code: "not_nested")
-    :overlaps => error.conflict("this layer's notes may not overlap", code: "overlaps")
-    :leaves_gap => error.conflict("a finished layer must cover the whole text", code: "leaves_gap")
+    :overlaps(_) => error.conflict("this layer's notes may not overlap", code: "overlaps")
+    :leaves_gap(_) =>
+      error.conflict("a finished layer must cover the whole text", code: "leaves_gap")
   }
 }
 

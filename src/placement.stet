@@ -11,19 +11,28 @@ pub data Sheet {
   to_cover: List<Size> = [],       // The characters that must be in a span.
 }
 
-pub type Breach = past_end | not_nested | overlaps | leaves_gap
+// Each has a span that's at fault. A gap's is a run of characters that should be covered.
+pub type Breach = past_end | not_nested(Span) | overlaps(Span) | leaves_gap(Span)
 
 pub fn Sheet.breach(self) -> Breach? {
   claim (result is none) == @is_sound()
 
   if @spans.any(span => span.end > @size) { return :past_end }
-  if @containers is some(containers) and not all_inside(@spans, containers, @size) {
-    return :not_nested
+  if @containers is some(containers) and first_outside(@spans, containers, @size) is some(span) {
+    return :not_nested(span)
   }
 
-  if not @may_overlap and has_overlap(@spans, @size) { return :overlaps }
-  if not uncovered(@to_cover, @spans, @size).is_empty() { return :leaves_gap }
-  none
+  if not @may_overlap and first_overlap(@spans, @size) is some(span) { return :overlaps(span) }
+  :leaves_gap(try first_run(uncovered(@to_cover, @spans, @size)))
+}
+
+fn first_run(positions: [Size]) -> Span? {
+  claim (result is none) == positions.is_empty()
+
+  start = try positions.first()
+  var size: Size = 1
+  while positions.get(size) == start + size { size += 1 }
+  Span { start, end: start + size }
 }
 
 pub spec fn Sheet.is_sound(self) -> Bool {
@@ -64,12 +73,12 @@ pub fn uncovered(positions: [Size], spans: [Span], size: Size) -> List<Size> {
   positions.filter(at => at >= size or farthest[at] <= at)
 }
 
-fn all_inside(spans: [Span], containers: [Span], size: Size) -> Bool {
+fn first_outside(spans: [Span], containers: [Span], size: Size) -> Span? {
   proved require ends_by(spans, size)
-  claim result == nests(spans, containers)
+  claim (result is none) == nests(spans, containers)
 
   farthest = reach(containers, size)
-  spans.all(span => span.end <= farthest[span.start])
+  spans.first_where(span => span.end > farthest[span.start])
 }
 
 // Returns, for each character, the farthest end of any span that starts at or before it.
@@ -104,17 +113,18 @@ spec fn is_farthest(end: Int, spans: [Span], first: Int, last: Int) -> Bool {
   }) and (end == 0 or any span in spans { first <= span.start <= last and span.end == end })
 }
 
-fn has_overlap(spans: [Span], size: Size) -> Bool {
+// Returns the first span that overlaps an earlier one.
+fn first_overlap(spans: [Span], size: Size) -> Span? {
   proved require ends_by(spans, size)
-  claim result == not are_apart(spans)
+  claim (result is none) == are_apart(spans)
 
   var is_taken = List.filled(size, false)
   for done, span in spans {
     invariant every at in 0..size { is_taken[at] == covers(spans[..done], at) }
 
-    if is_taken[span.start..span.end].has(true) { return true }
+    if is_taken[span.start..span.end].has(true) { return span }
     is_taken[span.start..span.end].fill(true)
   }
 
-  false
+  none
 }
