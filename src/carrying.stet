@@ -94,7 +94,7 @@ spec fn containers_in(kept: Map<Text, List<Span>>, layer: Layer) -> [Span]? {
 }
 
 // Outer layers go first, so that the notes inside them are tested against what was kept.
-fn outer_first(state: State, reader: Reader, layers: Map<Text, Layer>) -> List<Text> {
+pub fn outer_first(state: State, reader: Reader, layers: Map<Text, Layer>) -> List<Text> {
   claim every name: Text { result.has(name) == layers.has(name) }
   claim every later in 0..result.size {
     every earlier in 0..later { result[earlier] != result[later] }

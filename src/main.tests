@@ -85,6 +85,13 @@ fn set_up_customer(name: Str) -> Customer {
   found = reader.post("{project}/search", "\{\"find\":\{\"fields\":{literal}}}")
   expect found.int_at("items.size") == 1
 
+  sounds = List.filled_by(4, at => mark(helper, original, "sound", at, at + 1).json_at("id"))
+  placings = sounds[..2].map(id => `{"note":` + id + `,"start":0,"end":2}`).join(",")
+  addition = `{"layer":"sound","start":3,"end":4,"fields":{"beats":1}}`
+  review = "\{\"revision\":1,\"place\":[{placings}],\"add\":[{addition},{addition}],"
+    + "\"delete\":[{sounds[2..].join(",")}]}"
+  expect helper.post("{original}/review", review).int_at("added.size") == 2
+
   // These can be deleted.
   _ = (add_poem(owner, project), add_project(owner))
   for unused in ["rhyme", "meter"] {

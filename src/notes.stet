@@ -199,6 +199,10 @@ pub fn unknown_layer() -> error.Error {
   error.bad_request("the project has no layer with that name", code: "unknown_layer")
 }
 
+pub fn past_end() -> error.Error {
+  error.bad_request("the span goes past the end of the text", code: "bad_span")
+}
+
 // Positions that were counted in an earlier revision could mean other characters now.
 pub fn check_revision(text: PoemText, revision: Int) {
   if revision != text.revision {
@@ -206,7 +210,7 @@ pub fn check_revision(text: PoemText, revision: Int) {
   }
 }
 
-fn span_of(start: Int, end: Int) -> Span {
+pub fn span_of(start: Int, end: Int) -> Span {
   if Size.of(start) is some(from) and Size.of(end) is some(to) and from < to {
     return Span { start: from, end: to }
   }
@@ -237,9 +241,9 @@ fn check_former_place(state: State, reader: Reader, note: Note) {
   fail error_for(found, note.layer)
 }
 
-fn error_for(found: LayerBreach, edited_layer: Str) -> error.Error {
+pub fn error_for(found: LayerBreach, edited_layer: Str) -> error.Error {
   match found.breach {
-    :past_end => error.bad_request("the span goes past the end of the text", code: "bad_span")
+    :past_end => past_end()
     :not_nested(_) if found.layer != edited_layer =>
       error.conflict("a note that nests in this one would be left outside", code: "has_nested")
     :not_nested(_) =>

@@ -1,17 +1,25 @@
 // The routes for reviewing a text's flagged notes.
+import error
 import format
 import json { Json }
-import server/http { Request, SignedIn }
+import server/http { Request, Response, SignedIn }
 import server/verbs { Verbs }
 import ./access
 import ./notes { NoteView }
-import ./reviewing
+import ./reviewing { Review }
 import ./rows { Listing, Paging }
 import ./state { database, State }
 import ./suggestions { Kind, Suggestion }
 
 pub fn add_routes(edit router: http.Router<Text>) {
   router.read("GET /projects/:project/texts/:text/review", list)
+
+  // There's room to place all of a text's notes.
+  router.with(http.Options { max_body: 1 << 20 }, group => {
+    group.with_errors(with_place_at_fault, inner => {
+      inner.write("POST /projects/:project/texts/:text/review", submit)
+    })
+  })
 }
 
 data SuggestionView is Json { kind: Kind, revision: Int, start: Int, end: Int, quote: Text }
@@ -47,4 +55,32 @@ fn list(
 
     Listing { items, next: page.next }
   })
+}
+
+// `flagged` has the ids of the text's notes that still are.
+data Reviewed is Json { added: List<Text>, flagged: List<Text> }
+
+fn submit(
+  caller: SignedIn<Text>,
+  request: Request,
+  project: Str,
+  text: Str,
+  review: Review,
+) -> Response {
+  database.write(request, caller, (state, tx) => {
+    reader = access.to_change(state, tx, project, :annotate)
+    added = reviewing.apply(edit state, edit tx, reader, text, review)
+    http.json_of(200, Reviewed { added, flagged: reviewing.flagged_on(state, reader, text) })
+  })
+}
+
+data Refusal is Json { error: Text, message: Text }
+
+// Begins a refusal's message with the layer and the span that are at fault, if it has them.
+fn with_place_at_fault(_request: Request, failure: error.Error) -> Response {
+  (sentence, values) = failure.sentence() else fail failure
+  var place = sentence
+  for (name, value) in values { place = place.replace("\{{name}}", value) }
+  message = "{place}: {failure.public_message()}"
+  http.json(failure.status, json.encode(Refusal { error: failure.client_code(), message }))
 }

@@ -1,7 +1,10 @@
 import json { Json }
+import tasks
 import unicode
-import server/scenarios
-import ./scenes { add_member, add_poem, add_project, add_text, Desk, id_of, sign_up, with_server }
+import server/scenarios { Reply }
+import ./scenes {
+  add_member, add_poem, add_project, add_text, Desk, id_of, mark, refusal, sign_up, with_server,
+}
 
 with scenarios
 
@@ -131,5 +134,143 @@ test "a review lists just the flagged notes, as they're shown elsewhere, a page 
     expect last.text_at("items.0.id") == id_of(notes[3]) and last.json_at("next") == "null"
     expect desk.ann.get("{desk.ko}/review").body == `{"items":[],"next":null}`
     expect desk.ann.get("{desk.project}/texts/unknown/review").status() == 404
+  })
+}
+
+// Sends a review of the English text, whose other members are written by the functions below.
+fn Desk.review(self, revision: Int, members: [Text]) -> Reply {
+  @ann.post("{@en}/review", "\{" + (["\"revision\":{revision}"] + members).join(",") + "}")
+}
+
+fn place(placings: [(Text, Int, Int)]) -> Text {
+  items = placings.map(((note, start, end)) => {
+    json.object().put("note", id_of(note)).put("start", start).put("end", end).finish()
+  })
+
+  "\"place\":[{items.join(",")}]"
+}
+
+fn add(layer: Str, start: Int, end: Int, fields: Str = `{}`) -> Text {
+  "\"add\":[\{\"layer\":\"{layer}\",\"start\":{start},\"end\":{end},\"fields\":{fields}}]"
+}
+
+fn ids_of(notes: [Text]) -> Text { json.encode(notes.map(note => copy id_of(note))) }
+fn delete(notes: [Text]) -> Text { "\"delete\":{ids_of(notes)}" }
+
+// Expects that a review changes nothing, and returns its status and code.
+fn Desk.refused(self, revision: Int, members: [Text]) -> Text {
+  before = [@en, @ko].map(text => @ann.get("{text}/notes").body)
+  reply = @review(revision, members)
+  expect [@en, @ko].map(text => @ann.get("{text}/notes").body) == before
+  refusal(reply)
+}
+
+// Marks a stanza, a line and two words on "the moon rises", and finishes the lines.
+fn Desk.mark_one_line(self) -> (Text, Text) {
+  (stanza, line) = (@note(@en, "stanza", 0, 14), @note(@en, "line", 0, 14))
+  _ = (@note(@en, "word", 4, 8), @note(@en, "word", 9, 14))
+  expect @ann.put("{@en}/layers/line/finished", "").status() == 204
+  (stanza, line)
+}
+
+test "a line's note can be split, since only the end result is judged" {
+  with_text("the moon rises", desk => {
+    (stanza, line) = desk.mark_one_line()
+    expect desk.refused(1, [place([(line, 4, 8)]), add("line", 9, 14)]) == "409 leaves_gap"
+    expect desk.refused(1, [place([(line, 0, 8)]), add("line", 7, 14)]) == "409 overlaps"
+
+    split = desk.review(1, [place([(line, 0, 8)]), add("line", 9, 14)])
+    expect split.status() == 200 and split.int_at("added.size") == 1
+    new_line = "{desk.project}/notes/" + split.text_at("added.0")
+    expect desk.place_of(line) == "the moon at 0 in 1, null"
+    expect desk.place_of(new_line) == "rises at 9 in 1, null"
+    expect desk.ann.get("{desk.en}/layers/line").json_at("finished") == "true"
+
+    expect desk.refused(1, [delete([new_line])]) == "409 leaves_gap"
+    expect desk.refused(1, [delete([stanza])]) == "409 not_nested"
+  })
+}
+
+test "a refusal names the layer and a span at fault" {
+  with_text("the moon rises", desk => {
+    (stanza, line) = desk.mark_one_line()
+    expect desk.review(1, [place([(line, 4, 14)])]).text_at("message")
+      == "line, at 0 to 3: a finished layer must cover the whole text"
+    expect desk.review(1, [delete([stanza])]).text_at("message")
+      == "line, at 0 to 14: each note must be inside one of the outer layer's"
+
+    expect desk.define("sound", `{"may_overlap":false}`).status() == 201
+    _ = desk.note(desk.en, "sound", 4, 8)
+    expect desk.review(1, [add("sound", 7, 10)]).body
+      == `{"error":"overlaps","message":"sound, at 7 to 10: this layer's notes may not overlap"}`
+  })
+}
+
+test "a review with one bad part saves nothing, and is refused as that edit alone would be" {
+  with_text("the moon rises", desk => {
+    (moon, other) = (desk.note(desk.en, "image", 4, 8), desk.note(desk.ko, "image", 0, 3))
+    good = place([(moon, 0, 3)])
+    expect desk.refused(1, [good, delete([moon])]) == "400 repeated_note"
+    expect desk.refused(1, [place([(moon, 0, 3), (moon, 0, 3)])]) == "400 repeated_note"
+    expect desk.refused(1, [good, delete([each(other, "unknown")])]) == "404 not_found"
+    expect desk.refused(1, [place([(other, 0, 1)])]) == "404 not_found"
+    expect desk.refused(2, [good]) == "409 wrong_revision"
+    expect desk.refused(1, [good, add("rhyme", 4, 8)]) == "400 unknown_layer"
+    expect desk.refused(1, [good, add("image", 4, 8, `{"of":"x"}`)]) == "400 bad_field"
+    expect desk.review(1, [add("image", 0, 3, `{"of":"x"}`)]).body
+      == mark(desk.ann, desk.en, "image", 0, 3, `{"of":"x"}`).body
+    for (start, end) in [(9, 15), (-1, 1), (1, 1), (2, 1), (0, Int.max_value())] {
+      expect desk.refused(1, [place([(moon, start, end)])]) == "400 bad_span"
+      expect desk.refused(1, [good, add("image", start, end)]) == "400 bad_span"
+    }
+  })
+}
+
+test "a collaborator's new notes are theirs, and a note that they place stays its author's" {
+  with_text(pale_moon, desk => {
+    notes = desk.whiten_the_moon()
+    (bo, cy) = (Desk { ..desk, ann: sign_up("bo") }, Desk { ..desk, ann: sign_up("cy") })
+    _ = add_member(desk.ann, desk.project, "bo", "reader")
+    expect refusal(bo.review(2, [])) == "403 not_allowed" and cy.review(2, []).status() == 404
+
+    _ = add_member(desk.ann, desk.project, "bo", "collaborator")
+    inner_first =
+      `"add":[{"layer":"line","start":0,"end":14},{"layer":"stanza","start":0,"end":27}]`
+    reply = bo.review(2, [place([(notes[3], 4, 9)]), inner_first, delete(notes[..2])])
+    expect reply.json_at("flagged") == ids_of([notes[2], notes[4], notes[5]])
+    line = desk.ann.get("{desk.project}/notes/" + reply.text_at("added.0"))
+    expect line.text_at("layer") == "line" and line.text_at("author") == "bo"
+    expect desk.ann.get(notes[3]).text_at("author") == "ann"
+
+    korean = "{desk.project}/notes/" + desk.ann.get(notes[3]).text_at("links.0")
+    expect bo.review(2, [delete([notes[3]])]).status() == 200
+    expect desk.ann.get(korean).json_at("links") == "[]"
+  })
+}
+
+test "of two reviews that clash, just one is saved" {
+  with_text("the moon rises", desk => {
+    notes = [desk.note(desk.en, "image", 0, 3), desk.note(desk.en, "image", 9, 14)]
+    statuses = simulate(only: [], () => tasks.map_index(2, i => {
+      desk.review(1, [place([(notes[i], 4, 8)]), add("stanza", 0, 14)]).status()
+    }))
+
+    expect statuses.sorted() == [200, 409]
+    expect desk.ann.get("{desk.en}/notes").int_at("items.size") == 3
+  })
+}
+
+test "whatever fails, a review is saved whole or not at all, and only once" {
+  with_text("the moon rises", desk => {
+    (_, line) = desk.mark_one_line()
+    keyed = Desk { ..desk, ann: desk.ann.with_header("idempotency-key", "k") }
+    split = [place([(line, 0, 8)]), add("line", 9, 14)]
+    reply = simulate(() => keyed.review(1, split))
+
+    is_saved = desk.ann.get(line).int_at("end") == 8
+    if reply.end is :status(200) { expect is_saved }
+    expect desk.ann.get("{desk.en}/notes").int_at("items.size") == if is_saved { 5 } else { 4 }
+    expect keyed.review(1, split).int_at("added.size") == 1
+    expect desk.ann.get("{desk.en}/notes").int_at("items.size") == 5
   })
 }

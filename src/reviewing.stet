@@ -1,9 +1,113 @@
 // What a review does with a text's stored notes.
 import error
-import server/private_rows { Reader }
+import json { Json }
+import unicode
+import server/private_rows { Private, Reader }
+import server/saved_state { Tx }
+import ./carrying
+import ./fields { Value }
+import ./notes
+import ./rows
 import ./spans { Span }
-import ./state { Note, State }
+import ./state { Layer, Note, State }
 import ./suggestions { Suggestion }
+
+// Every position is in that `revision`, which has to be the latest.
+pub data Review is Json {
+  revision: Int,
+  place: List<Placing> = [],
+  add: List<Addition> = [],
+  delete: List<Text> = [],
+}
+
+pub data Placing { note: Text, start: Int, end: Int }
+pub data Addition { layer: Text, start: Int, end: Int, fields: Map<Text, Value> = Map() }
+
+// Makes all of a review's edits, and only then tests the layers' rules. It returns the new notes'
+// ids. If it fails, none of the edits are saved.
+pub fn apply(
+  edit state: State,
+  edit tx: Tx,
+  reader: Reader,
+  text: Str,
+  review: Review,
+) -> List<Text> {
+  current = state.text(reader, text)
+  check_names(state, reader, text, review.place.map(placing => copy placing.note) + review.delete)
+  notes.check_revision(current, review.revision)
+  size = state.verse(reader, text, review.revision).size()
+  layers = state.layers_in(reader)
+
+  for id in review.delete { state.remove_note(reader, id) }
+  for placing in review.place {
+    place(
+      edit state,
+      reader,
+      placing.note,
+      review.revision,
+      span_within(size, placing.start, placing.end),
+    )
+  }
+
+  author = error.found(tx.members.get(tx.user_id)).name
+  var added = List<Text>()
+  for new in review.add {
+    (layer, values) = (unicode.nfc(new.layer), fields.normalized(new.fields))
+    fields.check_values((layers.get(layer) else fail notes.unknown_layer()).fields, values)
+    span = span_within(size, new.start, new.end)
+    note = Note { text, layer, revision: review.revision, span, values, author }
+    id = tx.new_id()
+    state.notes.insert((reader.owner, id), Private(reader.owner, note))
+    added.push(id)
+  }
+
+  check_layers(state, reader, layers, carrying.outer_first(state, reader, layers), text)
+  added
+}
+
+// Each note that a review names has to be this text's, and be named only once.
+fn check_names(state: State, reader: Reader, text: Str, ids: [Text]) {
+  if Set.of(ids).size < ids.size {
+    fail error.bad_request("a review may name each note only once", code: "repeated_note")
+  }
+
+  for id in ids { _ = note_on(state, reader, text, id) }
+}
+
+fn span_within(size: Size, start: Int, end: Int) -> Span {
+  span = notes.span_of(start, end)
+  if span.end > size { fail notes.past_end() }
+  span
+}
+
+fn place(edit state: State, reader: Reader, id: Str, revision: Int, span: Span) {
+  placed = Note { ..state.note(reader, id), revision, span, flag: none }
+  state.notes.put((reader.owner, id), Private(reader.owner, placed))
+}
+
+// The layer's name goes in a sentence for the caller alone, since an error's reason is logged.
+fn check_layers(state: State, reader: Reader, layers: Map<Text, Layer>, names: [Text], text: Str) {
+  found = state.first_breach(reader, layers, names, text) else return
+  problem = notes.error_for(found, found.layer)
+  :not_nested(span) | :overlaps(span) | :leaves_gap(span) = found.breach else fail problem
+  values: List<(Text, Text)> = [
+    ("layer", found.layer),
+    ("start", "{span.start}"),
+    ("end", "{span.end}"),
+  ]
+
+  fail error.with_sentence(problem, `{layer}, at {start} to {end}`, values)
+}
+
+// Returns the ids of a text's flagged notes, oldest first.
+pub fn flagged_on(state: State, reader: Reader, text: Str) -> List<Text> {
+  var ids = List<Text>()
+  for row in state.notes.all_with_key(it => it.text, (reader.owner, text)) {
+    if rows.open(reader, row.value()).flag is not none { ids.push(row.key().1) }
+  }
+
+  ids
+}
 
 // Returns, by id, the suggestions of those notes that are flagged and have one. It fails with 404
 // if one isn't this text's.
