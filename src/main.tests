@@ -69,6 +69,8 @@ fn set_up_customer(name: Str) -> Customer {
   expect helper.put("{moon}/fields", "\{\"fields\":{values}}").status() == 200
   english_moon = mark(helper, translation, "image", 4, 8, values).text_at("id")
   expect helper.put("{moon}/links/{english_moon}", "").status() == 204
+  expect helper.put("{original}/layers/sound/finished", "").status() == 204
+  expect helper.delete("{original}/layers/sound/finished").status() == 204
   expect helper.put("{original}/layers/line/finished", "").status() == 204
   revision = json.object().put("replaces", 1).put("body", "The sun of {name}").finish()
   expect owner.post("{translation}/revisions", revision).int_at("flagged.size") == 2
@@ -91,6 +93,12 @@ fn set_up_customer(name: Str) -> Customer {
   review = "\{\"revision\":1,\"place\":[{placings}],\"add\":[{addition},{addition}],"
     + "\"delete\":[{sounds[2..].join(",")}]}"
   expect helper.post("{original}/review", review).int_at("added.size") == 2
+
+  second = "{project}/texts/" + add_text(owner, poem, "en", "A moon of {name}")
+  flagged = [6, 9].map(end => mark(helper, second, "sound", 0, end).json_at("id")).join(",")
+  expect owner.post("{second}/revisions", revision).int_at("flagged.size") == 2
+  accepting = "\{\"revision\":2,\"accept\":[{flagged}],\"accept_unchanged\":true}"
+  expect helper.post("{second}/review", accepting).json_at("flagged") == "[]"
 
   // These can be deleted.
   _ = (add_poem(owner, project), add_project(owner))

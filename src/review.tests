@@ -155,6 +155,8 @@ fn add(layer: Str, start: Int, end: Int, fields: Str = `{}`) -> Text {
 }
 
 fn ids_of(notes: [Text]) -> Text { json.encode(notes.map(note => copy id_of(note))) }
+fn accept(notes: [Text]) -> Text { "\"accept\":{ids_of(notes)}" }
+const accept_unchanged: Text = `"accept_unchanged":true`
 fn delete(notes: [Text]) -> Text { "\"delete\":{ids_of(notes)}" }
 
 // Expects that a review changes nothing, and returns its status and code.
@@ -272,5 +274,129 @@ test "whatever fails, a review is saved whole or not at all, and only once" {
     expect desk.ann.get("{desk.en}/notes").int_at("items.size") == if is_saved { 5 } else { 4 }
     expect keyed.review(1, split).int_at("added.size") == 1
     expect desk.ann.get("{desk.en}/notes").int_at("items.size") == 5
+  })
+}
+
+test "suggestions are accepted by name, or all at once if their characters are unchanged" {
+  with_text(pale_moon, desk => {
+    [stanza, first, _, pale, moon, _] = desk.whiten_the_moon() else panic("there are six")
+    expect desk.ann.put("{pale}/fields", `{"fields":{"of":"color"}}`).status() == 200
+    before = desk.ann.get(pale)
+    expect desk.refused(2, [accept([stanza, pale])]) == "409 not_nested"
+    expect desk.refused(2, [accept([stanza]), delete([stanza])]) == "400 repeated_note"
+    expect desk.offers().size == 6
+
+    expect desk.review(2, [accept([stanza]), accept_unchanged]).json_at("flagged")
+      == ids_of([first, pale, moon])
+    expect desk.review(2, [accept([pale, first]), accept_unchanged]).body
+      == `{"added":[],"flagged":[]}`
+    expect desk.place_of(pale) == "white at 4 in 2, null"
+    for member in ["id", "layer", "fields", "author", "links"] {
+      expect desk.ann.get(pale).json_at(member) == before.json_at(member)
+    }
+
+    expect before.int_at("links.size") == 1
+    expect desk.refused(2, [accept([pale])]) == "409 no_suggestion"
+  })
+}
+
+test "a note that moved is accepted as unchanged" {
+  with_text(colors, desk => {
+    sky = desk.note(desk.en, "image", 4, 7)
+    _ = desk.revise(desk.en, 1, "blue sea\ngreen hill\nred sky")
+    expect desk.review(2, [accept_unchanged]).json_at("flagged") == "[]"
+    expect desk.place_of(sky) == "sky at 24 in 2, null"
+  })
+}
+
+test "a guess is never accepted as unchanged" {
+  (before, start, end, after) = each(
+    ("as he goes", 3, 5, "as she goes"),
+    ("달 뜬다", 0, 1, "달이 뜬다"),
+    ("달 뜬다", 0, 1, unicode.nfd("달이 뜬다")),
+  )
+
+  with_text(before, desk => {
+    note = desk.note(desk.en, "image", start, end)
+    _ = desk.revise(desk.en, 1, after)
+    expect desk.review(2, [accept_unchanged]).json_at("flagged") == ids_of([note])
+  })
+}
+
+test "a note with no suggestion can't be accepted, but can be deleted" {
+  with_text("the pale moon", desk => {
+    pale = desk.note(desk.en, "image", 4, 8)
+    _ = desk.revise(desk.en, 1, "the moon")
+    expect desk.refused(2, [accept([pale])]) == "409 no_suggestion"
+    expect desk.review(2, [delete([pale])]).body == `{"added":[],"flagged":[]}`
+  })
+}
+
+test "an unchanged note stays flagged while another is in its place" {
+  with_text("the pale moon", desk => {
+    pale = desk.note(desk.en, "image", 4, 8)
+    _ = desk.revise(desk.en, 1, "the white moon")
+    _ = desk.revise(desk.en, 2, "O the pale moon")
+    expect desk.refused(2, [accept([pale])]) == "409 wrong_revision"
+
+    other = mark(desk.ann, desk.en, "image", 2, 10, revision: 3).text_at("id")
+    expect desk.refused(3, [accept([pale])]) == "409 overlaps"
+    expect desk.review(3, [accept_unchanged]).json_at("flagged") == ids_of([pale])
+    expect desk.review(3, [delete([other]), accept_unchanged]).json_at("flagged") == "[]"
+    expect desk.place_of(pale) == "pale at 6 in 3, null"
+  })
+}
+
+test "of two unchanged notes that would overlap, the earlier one is accepted" {
+  with_text("the pale moon", desk => {
+    earlier = desk.note(desk.en, "image", 4, 13)
+    _ = desk.revise(desk.en, 1, "the pale sun")
+    later = mark(desk.ann, desk.en, "image", 0, 8, revision: 2).text_at("id")
+    _ = desk.revise(desk.en, 2, "the red sun")
+    _ = desk.revise(desk.en, 3, "the pale moon")
+    expect desk.review(4, [accept_unchanged]).json_at("flagged") == ids_of([later])
+    expect desk.place_of(earlier) == "pale moon at 4 in 4, null"
+  })
+}
+
+test "a new note may rely on a container that's accepted as unchanged" {
+  with_text(pale_moon, desk => {
+    notes = desk.whiten_the_moon()
+    slowly = [accept([notes[0]]), add("word", 21, 27)]
+    expect desk.refused(2, slowly) == "409 not_nested"
+    expect desk.review(2, slowly + [accept_unchanged]).int_at("added.size") == 1
+  })
+}
+
+test "a repeated review gets its first reply, even once the text has been revised again" {
+  with_text(pale_moon, desk => {
+    members = [accept(desk.whiten_the_moon()[..1]), accept_unchanged]
+    keyed = Desk { ..desk, ann: desk.ann.with_header("idempotency-key", "k") }
+    first = keyed.review(2, members)
+    _ = desk.revise(desk.en, 2, "the sun")
+    expect first.status() == 200 and keyed.review(2, members).body == first.body
+  })
+}
+
+test "a review that races a revision or an edit never uses a stale suggestion" {
+  with_text(colors, desk => {
+    sky = desk.note(desk.en, "image", 4, 7)
+    _ = desk.revise(desk.en, 1, "blue sea\ngreen hill\nred sky")
+    (revision, is_revised) = each((2, true), (3, true), (2, false))
+    statuses = simulate(only: [], () => tasks.map_index(2, i => {
+      if i == 0 {
+        return desk.review(revision, [accept([sky]), accept_unchanged]).status()
+      }
+
+      if not is_revised { return desk.move(sky, 0, 4, revision: 2).status() }
+      desk.revise(desk.en, 2, "O\nblue sea\ngreen hill\nred sky").status()
+    }))
+
+    expect statuses[0] is 200 | 409 and statuses[1] is 200 | 201
+    expect desk.place_of(sky) == match (is_revised, statuses[0]) {
+      (false, _) => "blue at 0 in 2, null"
+      (true, 200) => "sky at 26 in 3, null"
+      (true, _) => `sky at 4 in 1, "changed"`
+    }
   })
 }

@@ -15,13 +15,29 @@ import ./suggestions { Suggestion }
 // Every position is in that `revision`, which has to be the latest.
 pub data Review is Json {
   revision: Int,
+  accept: List<Text> = [],
   place: List<Placing> = [],
   add: List<Addition> = [],
   delete: List<Text> = [],
+  accept_unchanged: Bool = false,
 }
 
 pub data Placing { note: Text, start: Int, end: Int }
 pub data Addition { layer: Text, start: Int, end: Int, fields: Map<Text, Value> = Map() }
+
+// Returns the suggestions that a review may accept. They stay right until the next revision, since
+// nothing else flags a note, or moves one that's still flagged.
+pub fn offers_for(
+  state: State,
+  reader: Reader,
+  text: Str,
+  review: Review,
+) -> Map<Text, Suggestion> {
+  check_names(state, reader, text, review)
+  var ids = copy review.accept
+  if review.accept_unchanged { ids = flagged_on(state, reader, text) }
+  if ids.is_empty() { Map() } else { suggestions_for(state, reader, text, ids) }
+}
 
 // Makes all of a review's edits, and only then tests the layers' rules. It returns the new notes'
 // ids. If it fails, none of the edits are saved.
@@ -31,14 +47,18 @@ pub fn apply(
   reader: Reader,
   text: Str,
   review: Review,
+  offered: Map<Text, Suggestion>,
 ) -> List<Text> {
-  current = state.text(reader, text)
-  check_names(state, reader, text, review.place.map(placing => copy placing.note) + review.delete)
-  notes.check_revision(current, review.revision)
+  check_names(state, reader, text, review)
   size = state.verse(reader, text, review.revision).size()
   layers = state.layers_in(reader)
 
   for id in review.delete { state.remove_note(reader, id) }
+  for id in review.accept {
+    if state.note(reader, id).flag is none { fail no_suggestion() }
+    place(edit state, reader, id, review.revision, (offered.get(id) else fail no_suggestion()).span)
+  }
+
   for placing in review.place {
     place(
       edit state,
@@ -61,17 +81,31 @@ pub fn apply(
     added.push(id)
   }
 
-  check_layers(state, reader, layers, carrying.outer_first(state, reader, layers), text)
+  names = carrying.outer_first(state, reader, layers)
+  if review.accept_unchanged {
+    for name in names {
+      accept_unchanged(edit state, reader, name, layers[name], text, review.revision, offered)
+    }
+  }
+
+  check_layers(state, reader, layers, names, text)
   added
 }
 
-// Each note that a review names has to be this text's, and be named only once.
-fn check_names(state: State, reader: Reader, text: Str, ids: [Text]) {
+// A review has to name the text's latest revision, and only its notes, each at most once.
+fn check_names(state: State, reader: Reader, text: Str, review: Review) {
+  current = state.text(reader, text)
+  ids = review.accept + review.place.map(placing => copy placing.note) + review.delete
   if Set.of(ids).size < ids.size {
     fail error.bad_request("a review may name each note only once", code: "repeated_note")
   }
 
   for id in ids { _ = note_on(state, reader, text, id) }
+  notes.check_revision(current, review.revision)
+}
+
+fn no_suggestion() -> error.Error {
+  error.conflict("only a flagged note that has a suggestion can be accepted", code: "no_suggestion")
 }
 
 fn span_within(size: Size, start: Int, end: Int) -> Span {
@@ -83,6 +117,31 @@ fn span_within(size: Size, start: Int, end: Int) -> Span {
 fn place(edit state: State, reader: Reader, id: Str, revision: Int, span: Span) {
   placed = Note { ..state.note(reader, id), revision, span, flag: none }
   state.notes.put((reader.owner, id), Private(reader.owner, placed))
+}
+
+// Accepts each of a layer's flagged notes that's offered its own characters, if it fits there.
+fn accept_unchanged(
+  edit state: State,
+  reader: Reader,
+  name: Str,
+  layer: Layer,
+  text: Str,
+  revision: Int,
+  offered: Map<Text, Suggestion>,
+) {
+  flagged = state.notes.all_with_key(it => it.flagged, (reader.owner, name, text)).keys()
+  if flagged.is_empty() { return }
+
+  containers = layer.nests_in.map(outer => state.spans(reader, outer, text))
+  var placed = state.spans(reader, name, text)
+  for (_, id) in flagged {
+    Suggestion { kind, span } = offered.get(id) else continue
+    if kind is not :same | :moved { continue }
+    if containers is some(outers) and not outers.any(outer => outer.contains(span)) { continue }
+    if not layer.may_overlap and placed.any(other => other.overlaps(span)) { continue }
+    place(edit state, reader, id, revision, span)
+    placed.push(span)
+  }
 }
 
 // The layer's name goes in a sentence for the caller alone, since an error's reason is logged.
