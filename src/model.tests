@@ -267,11 +267,132 @@ fn Model.revise(edit self, edit rng: Rng) {
   @texts[number] = text
 }
 
+data Offer is Json { kind: Text, revision: Int, start: Int, end: Int, quote: Text }
+data Flagged is Json { id: Text, quote: Text, suggestion: Offer? }
+
+// Returns the server's suggestions by note. suggestions.tests has the checks of where they are.
+fn Model.offers(self, text: Int) -> Map<Text, Offer> {
+  listed =
+    json.decode<List<Flagged>>(@ann.get("{@text_path(text)}/review?limit=200").json_at("items"))
+  expect listed.map(note => copy note.id) == @flagged_on(text)
+  var offers = Map<Text, Offer>()
+  for note in listed {
+    offer = note.suggestion else continue
+    expect offer.revision == @texts[text].revision
+    expect offer.quote == @texts[text].characters[offer.start..offer.end].join("")
+    expect offer.kind == "reworded" or offer.quote == note.quote
+    offers[note.id] = offer
+  }
+
+  offers
+}
+
+fn Model.flagged_on(self, text: Int) -> List<Text> {
+  @notes.filter(note => note.text == text and note.flag is not none).map(note => copy note.id)
+}
+
+fn Note.accepting(self, offer: Offer) -> Note {
+  Offer { revision, start, end, quote, .. } = offer
+  Note { ..self, revision, start, end, quote, flag: none }
+}
+
+fn Model.depth(self, layer: Int) -> Int {
+  var depth = 0, outer = @layers[layer].outer
+  while outer is some(number) {
+    depth += 1
+    outer = @layers[number].outer
+  }
+
+  depth
+}
+
+fn Model.accept_unchanged(edit self, offers: Map<Text, Offer>) {
+  for i in List.filled_by(@notes.size, i => i).sorted_by(i => @depth(@notes[i].layer)) {
+    offer = offers.get(@notes[i].id) else continue
+    if @notes[i].flag is none or offer.kind == "reworded" { continue }
+    note = @notes[i].accepting(offer)
+    overlaps =
+      @placed(note.layer, note.text).any(other => other.has(note.start) or note.has(other.start))
+    if @is_nested(note) and (@layers[note.layer].may_overlap or not overlaps) { @notes[i] = note }
+  }
+}
+
+data Placing is Json { note: Text, start: Int, end: Int }
+data Addition is Json { layer: Text, start: Int, end: Int, fields: Map<Text, Int> }
+
+data Review is Json {
+  revision: Int,
+  accept: List<Text> = [],
+  place: List<Placing> = [],
+  add: List<Addition> = [],
+  delete: List<Text> = [],
+  accept_unchanged: Bool,
+}
+
+// Sends a random review, which the server has to save exactly when its end result follows the
+// rules.
+fn Model.review(edit self, edit rng: Rng) {
+  text = rng.choice(@notes.filter(note => note.flag is not none))?.text else rng.below(@texts.size)
+  offers = @offers(text)
+  var review = Review { revision: @texts[text].revision, accept_unchanged: rng.below(2) == 0 }
+  var next = copy self, is_offered = true
+  for i, note in @notes {
+    if note.text != text { continue }
+    match rng.below(if note.flag is none { 30 } else { 10 }) {
+      0 | 3 | 4 if offers.get(note.id) is some(offer) => {
+        review.accept.push(note.id)
+        next.notes[i] = note.accepting(offer)
+      }
+      0 => {
+        review.accept.push(note.id)
+        is_offered = false
+      }
+      1 => {
+        next.notes[i] = @placed_anew(note, edit rng)
+        review.place.push(Placing {
+          note: note.id,
+          start: next.notes[i].start,
+          end: next.notes[i].end,
+        })
+      }
+      2 => review.delete.push(note.id)
+      else => {}
+    }
+  }
+
+  next.notes.retain(note => not review.delete.has(note.id))
+  next.links.retain(((a, b)) => not review.delete.has(a) and not review.delete.has(b))
+  for _ in 0..rng.below(3) {
+    layer = rng.below(layer_count)
+    weight: Int? = if @layers[layer].weight is :required { 1 } else { none }
+    note =
+      @placed_anew(Note { text, layer, start: 0, end: 0, revision: 0, quote: "", weight }, edit rng)
+    fields = json.decode<Map<Text, Int>>(values(weight))
+    review.add.push(Addition { layer: "{layer}", start: note.start, end: note.end, fields })
+    next.notes.push(note)
+  }
+
+  if review.accept_unchanged { next.accept_unchanged(offers) }
+  reply = @ann.post("{@text_path(text)}/review", json.encode(review))
+  if not is_offered or not next.follows_rules() {
+    expect reply.status() is 400 | 409
+    return
+  }
+
+  for at in 0..review.add.size {
+    next.notes[next.notes.size - review.add.size + at].id = reply.text_at("added.{at}")
+  }
+
+  expect json.decode<List<Text>>(reply.json_at("flagged")) == next.flagged_on(text)
+  self = next
+}
+
 const edits: List<Edit> = [:add, :add, :add, :move, :link] + Edit.all
 
 // Makes a random edit, which the server has to accept exactly when the rules still hold after it.
 pub fn Model.step(edit self, edit rng: Rng) {
   if rng.below(12) == 0 { return @revise(edit rng) }
+  if rng.below(10) == 0 { return @review(edit rng) }
   var next = copy self
   reply = next.attempt(edits[rng.below(edits.size)], edit rng) else return
   if next.follows_rules() {
