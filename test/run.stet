@@ -80,6 +80,51 @@ fn revise_beside_long_characters(api: web.Client, project: Str, poem: Str) {
   }
 }
 
+data Placing is Json { note: Text, start: Int, end: Int }
+data Addition is Json { layer: Text, start: Int, end: Int }
+data Reviewed is Json { added: List<Text>, flagged: List<Text> }
+
+data Review is Json {
+  revision: Int,
+  place: List<Placing> = [],
+  add: List<Addition> = [],
+  delete: List<Text> = [],
+  accept_unchanged: Bool = false,
+}
+
+// One review can add, accept or place all of a text's notes, and the quota is for its end result.
+fn review_every_note(api: web.Client, project: Str, poem: Str, lines: [Text]) {
+  new_text = json.encode(NewText { language: "ko", body: lines.join("") })
+  text = api.post_json<Made>("/projects/{project}/poems/{poem}/texts", new_text).id
+  additions = List.filled_by(max_notes, i => Addition { layer: "0", start: i * 6, end: i * 6 + 4 })
+  ids = review(api, project, text, Review { revision: 1, add: additions }).added
+
+  revise(api, project, text, 1, lines.reversed().join(""), keeps: 1)
+  accepted = review(api, project, text, Review { revision: 2, accept_unchanged: true })
+  if not accepted.flagged.is_empty() { panic("notes on lines that moved weren't accepted") }
+
+  revise(api, project, text, 2, "x".repeat(100_000), keeps: 0)
+  place = List.filled_by(max_notes, i => Placing { note: ids[i], start: i * 20, end: i * 20 + 20 })
+  placed = review(api, project, text, Review { revision: 3, place })
+  if not placed.flagged.is_empty() { panic("notes that were placed are still flagged") }
+
+  one_more = Review { revision: 3, add: [Addition { layer: "1", start: 0, end: 1 }] }
+  over = web.Request { method: "POST", body: :json(json.encode(one_more)) }
+  status = api.send("/projects/{project}/texts/{text}/review", over).status()
+  if status != 409 { panic("a note over the quota got {status}") }
+  _ = review(api, project, text, Review { ..one_more, delete: [ids[0]] })
+}
+
+fn review(api: web.Client, project: Str, text: Str, sent: Review) -> Reviewed {
+  api.post_json<Reviewed>("/projects/{project}/texts/{text}/review", json.encode(sent))
+}
+
+fn revise(api: web.Client, project: Str, text: Str, replaces: Int, body: Str, keeps: Int) {
+  revision = json.encode(NewRevision { replaces, body })
+  kept = api.post_json<Revised>("/projects/{project}/texts/{text}/revisions", revision).kept
+  if kept != keeps { panic("revision {replaces + 1} kept {kept} notes") }
+}
+
 fn main() {
   url = settings.url("URL") else panic("URL isn't set")
   var api = web.Client { site: web.site(url) }, server = start()
@@ -129,6 +174,7 @@ fn main() {
   }
 
   revise_beside_long_characters(api, project, poem)
+  review_every_note(api, project, poem, lines)
 
   // Every project's writers wait for an edit, so deep nesting mustn't multiply its time.
   (flat, nested) = (time_beside_large_layers(api, false), time_beside_large_layers(api, true))
