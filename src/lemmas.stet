@@ -67,3 +67,36 @@ pub spec fn is_at_risk(
       and before.span_at(project, outer, text, id) is some(span)
       and after.span_at(project, outer, text, id) != span)
 }
+
+// After any edits to one text's notes, it's enough to test the notes and that text's sheets.
+pub proof fn text_edit_is_sound(before: State, after: State, project: Str, text: Str) {
+  claim if before.is_sound() and is_checked_text(before, after, project, text) { after.is_sound() }
+
+  if not before.is_sound() or not is_checked_text(before, after, project, text) { return }
+  prove every sheet: (Text, Text, Text) { after.sheet_is_sound(sheet.0, sheet.1, sheet.2) } by {
+    if sheet.0 != project or sheet.2 != text {
+      sheet_stays_sound(before, after, sheet.0, sheet.1, sheet.2)
+    }
+  }
+
+  prove after.texts_are_sound()
+}
+
+pub spec fn is_checked_text(before: State, after: State, project: Str, text: Str) -> Bool {
+  identical(after, State { ..before, notes: after.notes, links: after.links })
+    and only_edits_text(before, after, project, text)
+    and (every id: Text {
+      if after.note_at(project, id) is some(note) { after.note_is_sound(project, note) }
+    })
+    and every name: Text { after.sheet_is_sound(project, name, text) }
+}
+
+// Whether every note that was added, edited or removed is on this text.
+pub spec fn only_edits_text(before: State, after: State, project: Str, text: Str) -> Bool {
+  every key: (Text, Text) {
+    identical(after.notes.row(key), before.notes.row(key))
+      or (key.0 == project
+        and (if before.note_at(project, key.1) is some(was) { was.text == text })
+        and (if after.note_at(project, key.1) is some(now) { now.text == text }))
+  }
+}

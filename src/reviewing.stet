@@ -9,7 +9,7 @@ import ./fields { Value }
 import ./notes
 import ./rows
 import ./spans { Span }
-import ./state { Layer, Note, State }
+import ./state { Layer, Note, only_edits_text, State, text_edit_is_sound }
 import ./suggestions { Suggestion }
 
 // Every position is in that `revision`, which has to be the latest.
@@ -33,6 +33,8 @@ pub fn offers_for(
   text: Str,
   review: Review,
 ) -> Map<Text, Suggestion> {
+  claim if succeeds { are_harmless(result, state, reader.owner, text) }
+
   check_names(state, reader, text, review)
   var ids = copy review.accept
   if review.accept_unchanged { ids = flagged_on(state, reader, text) }
@@ -49,51 +51,97 @@ pub fn apply(
   review: Review,
   offered: Map<Text, Suggestion>,
 ) -> List<Text> {
-  check_names(state, reader, text, review)
-  size = state.verse(reader, text, review.revision).size()
-  layers = state.layers_in(reader)
-
-  for id in review.delete { state.remove_note(reader, id) }
-  for id in review.accept {
-    if state.note(reader, id).flag is none { fail no_suggestion() }
-    place(edit state, reader, id, review.revision, (offered.get(id) else fail no_suggestion()).span)
+  spec project = reader.owner
+  spec before = old state
+  claim if succeeds {
+    identical(state, State { ..before, notes: state.notes, links: state.links })
   }
 
-  for placing in review.place {
-    place(
-      edit state,
-      reader,
-      placing.note,
-      review.revision,
-      span_within(size, placing.start, placing.end),
-    )
-  }
+  claim if succeeds { only_edits_text(before, state, project, text) }
+  claim if succeeds { keeps_links(before, state, project, review.delete) }
+  claim if succeeds and before.is_sound() { state.is_sound() }
 
-  author = error.found(tx.members.get(tx.user_id)).name
-  var added = List<Text>()
-  for new in review.add {
-    (layer, values) = (unicode.nfc(new.layer), fields.normalized(new.fields))
-    fields.check_values((layers.get(layer) else fail notes.unknown_layer()).fields, values)
-    span = span_within(size, new.start, new.end)
-    note = Note { text, layer, revision: review.revision, span, values, author }
-    id = tx.new_id()
-    state.notes.insert((reader.owner, id), Private(reader.owner, note))
-    added.push(id)
-  }
-
-  names = carrying.outer_first(state, reader, layers)
-  if review.accept_unchanged {
-    for name in names {
-      accept_unchanged(edit state, reader, name, layers[name], text, review.revision, offered)
+  // A note that isn't deleted changes only in its place and its flag. If the review doesn't name
+  // it, that takes `accept_unchanged`, and a suggestion that isn't a guess.
+  claim every id: Text {
+    if succeeds and before.note_at(project, id) is some(was) and not review.delete.has(id) {
+      state.note_at(project, id) is some(now)
+        and (identical(now, was)
+          or (is_placed(was, now, review.revision)
+            and (review.names(id) or (review.accept_unchanged and is_unchanged(offered, id, now)))))
     }
   }
 
+  check_names(state, reader, text, review)
+  size = state.verse(reader, text, review.revision).size()
+  layers = state.layers_in(reader)
+  names = carrying.outer_first(state, reader, layers)
+
+  place_named(edit state, reader, text, size, review, offered)
+  added = add_notes(edit state, edit tx, reader, text, size, layers, review)
+  delete_notes(edit state, reader, text, review.delete)
+  if review.accept_unchanged {
+    accept_unchanged(edit state, reader, text, review.revision, layers, names, offered)
+  }
+
   check_layers(state, reader, layers, names, text)
+  prove only_edits_text(before, state, project, text)
+  prove every id: Text {
+    if before.is_sound() and state.note_at(project, id) is some(note) {
+      state.note_is_sound(project, note)
+    }
+  }
+
+  proof text_edit_is_sound(before, state, project, text)
   added
+}
+
+spec fn Review.names(self, id: Str) -> Bool {
+  @accept.has(id) or any placing in @place { placing.note == id }
+}
+
+spec fn is_placed(was: Note, now: Note, revision: Int) -> Bool {
+  identical(now, Note { ..was, revision, span: now.span, flag: none })
+}
+
+spec fn is_unchanged(offered: Map<Text, Suggestion>, id: Str, now: Note) -> Bool {
+  offered.get(id) is some(found) and found.kind is not :reworded and found.span == now.span
+}
+
+// Whether no link has changed but those of these notes.
+spec fn keeps_links(before: State, after: State, project: Str, deleted: [Text]) -> Bool {
+  every key: (Text, Text, Text, Text) {
+    (key.0 == project and (deleted.has(key.2) or deleted.has(key.3)))
+      or identical(after.links.row(key), before.links.row(key))
+  }
+}
+
+// Whether nothing has changed but that some of a text's notes were placed, each as it `may_be`.
+spec fn only_places(
+  before: State,
+  after: State,
+  project: Str,
+  text: Str,
+  revision: Int,
+  may_be: fn(Text, Note) -> Bool,
+) -> Bool {
+  identical(after, State { ..before, notes: after.notes }) and every key: (Text, Text) {
+    identical(after.notes.row(key), before.notes.row(key))
+      or (key.0 == project
+        and before.note_at(project, key.1) is some(was)
+        and after.note_at(project, key.1) is some(now)
+        and was.text == text
+        and is_placed(was, now, revision)
+        and may_be(key.1, now))
+  }
 }
 
 // A review has to name the text's latest revision, and only its notes, each at most once.
 fn check_names(state: State, reader: Reader, text: Str, review: Review) {
+  claim if succeeds {
+    state.text_at(reader.owner, text)?.revision == review.revision
+  }
+
   current = state.text(reader, text)
   ids = review.accept + review.place.map(placing => copy placing.note) + review.delete
   if Set.of(ids).size < ids.size {
@@ -114,38 +162,204 @@ fn span_within(size: Size, start: Int, end: Int) -> Span {
   span
 }
 
-fn place(edit state: State, reader: Reader, id: Str, revision: Int, span: Span) {
-  placed = Note { ..state.note(reader, id), revision, span, flag: none }
+fn place_named(
+  edit state: State,
+  reader: Reader,
+  text: Str,
+  size: Size,
+  review: Review,
+  offered: Map<Text, Suggestion>,
+) {
+  claim if succeeds {
+    only_places(old state, state, reader.owner, text, review.revision, (id, _) => review.names(id))
+  }
+
+  for id in review.accept {
+    invariant only_places(
+      old state,
+      state,
+      reader.owner,
+      text,
+      review.revision,
+      (other, _) => review.names(other),
+    )
+
+    if state.note(reader, id).flag is none { fail no_suggestion() }
+    suggestion = offered.get(id) else fail no_suggestion()
+    place(edit state, reader, text, id, review.revision, suggestion.span)
+  }
+
+  for placing in review.place {
+    invariant only_places(
+      old state,
+      state,
+      reader.owner,
+      text,
+      review.revision,
+      (other, _) => review.names(other),
+    )
+
+    span = span_within(size, placing.start, placing.end)
+    place(edit state, reader, text, placing.note, review.revision, span)
+  }
+}
+
+fn place(edit state: State, reader: Reader, text: Str, id: Str, revision: Int, span: Span) {
+  claim if succeeds {
+    only_places(
+      old state,
+      state,
+      reader.owner,
+      text,
+      revision,
+      (other, now) => other == id and now.span == span,
+    )
+  }
+
+  placed = Note { ..note_on(state, reader, text, id), revision, span, flag: none }
   state.notes.put((reader.owner, id), Private(reader.owner, placed))
 }
 
-// Accepts each of a layer's flagged notes that's offered its own characters, if it fits there.
+fn add_notes(
+  edit state: State,
+  edit tx: Tx,
+  reader: Reader,
+  text: Str,
+  size: Size,
+  layers: Map<Text, Layer>,
+  review: Review,
+) -> List<Text> {
+  claim identical(state, State { ..old state, notes: state.notes })
+  claim if succeeds {
+    only_adds(old state, state, reader.owner, text, review.revision, layers)
+  }
+
+  author = error.found(tx.members.get(tx.user_id)).name
+  var added = List<Text>()
+  for new in review.add {
+    invariant only_adds(old state, state, reader.owner, text, review.revision, layers)
+
+    (name, values) = (unicode.nfc(new.layer), fields.normalized(new.fields))
+    layer = layers.get(name) else fail notes.unknown_layer()
+    fields.check_values(layer.fields, values)
+
+    id = tx.new_id()
+    span = span_within(size, new.start, new.end)
+    note = Note { text, layer: name, revision: review.revision, span, values, author }
+    state.notes.insert((reader.owner, id), Private(reader.owner, note))
+    added.push(id)
+  }
+
+  added
+}
+
+spec fn only_adds(
+  before: State,
+  after: State,
+  project: Str,
+  text: Str,
+  revision: Int,
+  layers: Map<Text, Layer>,
+) -> Bool {
+  every key: (Text, Text) {
+    identical(after.notes.row(key), before.notes.row(key))
+      or (key.0 == project
+        and before.notes.row(key) is none
+        and after.note_at(project, key.1) is some(note)
+        and note.text == text
+        and note.revision == revision
+        and note.flag is none
+        and layers.get(note.layer) is some(layer)
+        and fields.fit(layer.fields, note.values))
+  }
+}
+
+fn delete_notes(edit state: State, reader: Reader, text: Str, ids: [Text]) {
+  claim identical(state, State { ..old state, notes: state.notes, links: state.links })
+  claim if succeeds { only_deletes(old state, state, reader.owner, text, ids) }
+
+  for id in ids {
+    invariant only_deletes(old state, state, reader.owner, text, ids)
+
+    _ = note_on(state, reader, text, id)
+    state.remove_note(reader, id)
+  }
+}
+
+spec fn only_deletes(before: State, after: State, project: Str, text: Str, ids: [Text]) -> Bool {
+  keeps_links(before, after, project, ids) and every key: (Text, Text) {
+    identical(after.notes.row(key), before.notes.row(key))
+      or (key.0 == project
+        and ids.has(key.1)
+        and before.note_at(project, key.1)?.text == text
+        and after.notes.row(key) is none)
+  }
+}
+
+// Accepts each flagged note that's offered its own characters, if it fits there. It takes the
+// layers in the order of `names`.
 fn accept_unchanged(
   edit state: State,
   reader: Reader,
-  name: Str,
-  layer: Layer,
   text: Str,
   revision: Int,
+  layers: Map<Text, Layer>,
+  names: [Text],
   offered: Map<Text, Suggestion>,
 ) {
-  flagged = state.notes.all_with_key(it => it.flagged, (reader.owner, name, text)).keys()
-  if flagged.is_empty() { return }
+  spec project = reader.owner
+  claim if succeeds {
+    only_places(
+      old state,
+      state,
+      project,
+      text,
+      revision,
+      (id, now) => is_unchanged(offered, id, now),
+    )
+  }
 
-  containers = layer.nests_in.map(outer => state.spans(reader, outer, text))
-  var placed = state.spans(reader, name, text)
-  for (_, id) in flagged {
-    Suggestion { kind, span } = offered.get(id) else continue
-    if kind is not :same | :moved { continue }
-    if containers is some(outers) and not outers.any(outer => outer.contains(span)) { continue }
-    if not layer.may_overlap and placed.any(other => other.overlaps(span)) { continue }
-    place(edit state, reader, id, revision, span)
-    placed.push(span)
+  for name in names {
+    invariant only_places(
+      old state,
+      state,
+      project,
+      text,
+      revision,
+      (id, now) => is_unchanged(offered, id, now),
+    )
+
+    flagged = state.notes.all_with_key(it => it.flagged, (reader.owner, name, text)).keys()
+    if flagged.is_empty() { continue }
+
+    layer = layers[name]
+    containers = layer.nests_in.map(outer => state.spans(reader, outer, text))
+    var placed = state.spans(reader, name, text)
+    for key in flagged {
+      invariant only_places(
+        old state,
+        state,
+        project,
+        text,
+        revision,
+        (id, now) => is_unchanged(offered, id, now),
+      )
+
+      Suggestion { kind, span } = offered.get(key.1) else continue
+      if kind is not :same | :moved { continue }
+      if containers is some(outers) and not outers.any(outer => outer.contains(span)) { continue }
+      if not layer.may_overlap and placed.any(other => other.overlaps(span)) { continue }
+      place(edit state, reader, text, key.1, revision, span)
+      placed.push(span)
+    }
   }
 }
 
 // The layer's name goes in a sentence for the caller alone, since an error's reason is logged.
 fn check_layers(state: State, reader: Reader, layers: Map<Text, Layer>, names: [Text], text: Str) {
+  proved require state.has_layers(reader.owner, layers)
+  claim succeeds == every name in names { state.sheet_is_sound(reader.owner, name, text) }
+
   found = state.first_breach(reader, layers, names, text) else return
   problem = notes.error_for(found, found.layer)
   :not_nested(span) | :overlaps(span) | :leaves_gap(span) = found.breach else fail problem
@@ -176,9 +390,13 @@ pub fn suggestions_for(
   text: Str,
   ids: [Text],
 ) -> Map<Text, Suggestion> {
+  claim if succeeds { are_harmless(result, state, reader.owner, text) }
+
   // Comparing two revisions is the slow part, so it's done once for all the notes in each.
   var by_revision = Map<Int, List<(Text, Span)>>()
   for id in ids {
+    invariant are_grouped(by_revision, state, reader.owner)
+
     note = note_on(state, reader, text, id)
     if note.flag is not none {
       by_revision.get_or_insert(note.revision, []).push((id, note.span))
@@ -188,8 +406,12 @@ pub fn suggestions_for(
   latest = state.verse(reader, text, state.text(reader, text).revision)
   var offered = Map<Text, Suggestion>()
   for revision, flagged in by_revision {
+    invariant are_harmless(offered, state, reader.owner, text)
+
     spans = flagged.map(note => note.1)
     for at, found in suggestions.for_spans(spans, state.verse(reader, text, revision), latest) {
+      invariant are_harmless(offered, state, reader.owner, text)
+
       offered[flagged[at].0] = found else continue
     }
   }
@@ -197,7 +419,36 @@ pub fn suggestions_for(
   offered
 }
 
+spec fn are_grouped(by_revision: Map<Int, List<(Text, Span)>>, state: State, project: Str) -> Bool {
+  every revision, flagged in by_revision {
+    every entry in flagged {
+      state.note_at(project, entry.0) is some(note)
+        and note.revision == revision
+        and note.span == entry.1
+    }
+  }
+}
+
+// Rules 10 and 11, for each stored note that has a suggestion.
+spec fn are_harmless(
+  offered: Map<Text, Suggestion>,
+  state: State,
+  project: Str,
+  text: Str,
+) -> Bool {
+  every id, found in offered {
+    state.note_at(project, id) is some(note)
+      and state.verse_at(project, text, note.revision) is some(own)
+      and state.latest_at(project, text) is some(latest)
+      and found.is_harmless(own, note.span, latest)
+  }
+}
+
 fn note_on(state: State, reader: Reader, text: Str, id: Str) -> Note {
+  claim if succeeds {
+    identical(state.note_at(reader.owner, id), some(result)) and result.text == text
+  }
+
   note = state.note(reader, id)
   if note.text != text { fail error.not_found() }
   note

@@ -254,6 +254,10 @@ pub fn State.unlink(edit self, reader: Reader, note: Str, other: Str) {
 pub fn State.remove_note(edit self, reader: Reader, id: Str) {
   claim identical(self, State { ..old self, notes: @notes, links: @links })
   claim @has_other_links(old self, reader.owner)
+  claim every key: (Text, Text, Text, Text) {
+    key.2 == id or key.3 == id or identical(@links.row(key), (old self).links.row(key))
+  }
+
   claim if succeeds { (old self).note_at(reader.owner, id) is not none }
   claim if succeeds {
     @notes.row((reader.owner, id)) is none

@@ -10,20 +10,55 @@ pub data Suggestion { kind: Kind, span: Span }
 
 // Returns a suggestion, or none, for each of these spans of `before`.
 pub fn for_spans(spans: [Span], before: Verse, after: Verse) -> List<Suggestion?> {
+  claim result.size == spans.size
+  claim every i in 0..spans.size {
+    if result[i] is some(found) { found.is_harmless(before, spans[i], after) }
+  }
+
   comparison = Comparison(before, after)
+  prove every was: Span {
+    every now: Span {
+      if comparison.alignment.is_same(was, now) { before.has_same(was, after, now) }
+    }
+  }
+
+  prove every was: Span {
+    every now: Span {
+      if comparison.alignment.keeps_edges(was, now) { before.keeps_edges(was, after, now) }
+    }
+  }
+
   spans.map(span => comparison.suggest(span))
+}
+
+// Whether it has more than spaces, and no edge newly inside a word. Unless it's a guess, it also
+// has just the characters that `was` had.
+pub spec fn Suggestion.is_harmless(self, before: Verse, was: Span, after: Verse) -> Bool {
+  (any at in @span.start..@span.end { at < after.length() and not after.is_blank_at(at) })
+    and before.keeps_edges(was, after, @span)
+    and (@kind is :reworded or before.has_same(was, after, @span))
 }
 
 // `nonblank` has the positions of the later revision's characters that aren't spaces.
 data Comparison { alignment: Alignment, old_lines: Lines, new_lines: Lines, nonblank: List<Size> }
 
 fn Comparison.new(before: Verse, after: Verse) -> Comparison {
+  claim before.are_canonical(result.alignment.before)
+    and after.are_canonical(result.alignment.after)
+  claim after.are_nonblank(result.nonblank)
+
   alignment = Alignment(before.canonical_characters(), after.canonical_characters())
   (old_lines, new_lines) = lines.compare(alignment.before, alignment.after)
   Comparison { alignment, old_lines, new_lines, nonblank: after.nonblank_positions() }
 }
 
 fn Comparison.suggest(self, span: Span) -> Suggestion? {
+  claim if result is some(found) {
+    (any at in @nonblank { found.span.start <= at < found.span.end })
+      and @alignment.keeps_edges(span, found.span)
+      and (found.kind is :reworded or @alignment.is_same(span, found.span))
+  }
+
   found = try @first_kind(span)
   if @has_nonblank(found.span) and @alignment.keeps_edges(span, found.span) { found } else { none }
 }
@@ -40,6 +75,8 @@ fn Comparison.has_nonblank(self, span: Span) -> Bool {
 }
 
 fn Comparison.moved(self, span: Span) -> Span? {
+  claim if result is some(moved) { @alignment.is_same(span, moved) }
+
   moved = try @old_lines.place_in(@new_lines, span)
 
   // The span may take in the break at the end of its last line, which needn't have gone with it.
