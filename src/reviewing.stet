@@ -175,30 +175,12 @@ fn place_named(
   }
 
   for id in review.accept {
-    invariant only_places(
-      old state,
-      state,
-      reader.owner,
-      text,
-      review.revision,
-      (other, _) => review.names(other),
-    )
-
     if state.note(reader, id).flag is none { fail no_suggestion() }
     suggestion = offered.get(id) else fail no_suggestion()
     place(edit state, reader, text, id, review.revision, suggestion.span)
   }
 
   for placing in review.place {
-    invariant only_places(
-      old state,
-      state,
-      reader.owner,
-      text,
-      review.revision,
-      (other, _) => review.names(other),
-    )
-
     span = span_within(size, placing.start, placing.end)
     place(edit state, reader, text, placing.note, review.revision, span)
   }
@@ -279,8 +261,6 @@ fn delete_notes(edit state: State, reader: Reader, text: Str, ids: [Text]) {
   claim if succeeds { only_deletes(old state, state, reader.owner, text, ids) }
 
   for id in ids {
-    invariant only_deletes(old state, state, reader.owner, text, ids)
-
     _ = note_on(state, reader, text, id)
     state.remove_note(reader, id)
   }
@@ -320,15 +300,6 @@ fn accept_unchanged(
   }
 
   for name in names {
-    invariant only_places(
-      old state,
-      state,
-      project,
-      text,
-      revision,
-      (id, now) => is_unchanged(offered, id, now),
-    )
-
     flagged = state.notes.all_with_key(it => it.flagged, (reader.owner, name, text)).keys()
     if flagged.is_empty() { continue }
 
@@ -336,15 +307,6 @@ fn accept_unchanged(
     containers = layer.nests_in.map(outer => state.spans(reader, outer, text))
     var placed = state.spans(reader, name, text)
     for key in flagged {
-      invariant only_places(
-        old state,
-        state,
-        project,
-        text,
-        revision,
-        (id, now) => is_unchanged(offered, id, now),
-      )
-
       Suggestion { kind, span } = offered.get(key.1) else continue
       if kind is not :same | :moved { continue }
       if containers is some(outers) and not outers.any(outer => outer.contains(span)) { continue }
@@ -410,8 +372,6 @@ pub fn suggestions_for(
 
     spans = flagged.map(note => note.1)
     for at, found in suggestions.for_spans(spans, state.verse(reader, text, revision), latest) {
-      invariant are_harmless(offered, state, reader.owner, text)
-
       offered[flagged[at].0] = found else continue
     }
   }

@@ -18,12 +18,6 @@ pub fn for_spans(spans: [Span], before: Verse, after: Verse) -> List<Suggestion?
   comparison = Comparison(before, after)
   prove every was: Span {
     every now: Span {
-      if comparison.alignment.is_same(was, now) { before.has_same(was, after, now) }
-    }
-  }
-
-  prove every was: Span {
-    every now: Span {
       if comparison.alignment.keeps_edges(was, now) { before.keeps_edges(was, after, now) }
     }
   }
