@@ -48,6 +48,11 @@ api POST $p/search '{"find": {"layer": "image", "language": "ko",
 # Revising the translation flags its note.
 api POST $p/texts/$en/revisions '{"replaces": 1, "body": "azaleas from Mount Yak"}'
 api POST $p/search '{"find": {"flagged": true}}'
+
+# Where might it belong now? "azaleas from Mount Yak", which is a guess, so it's accepted by name.
+api GET $p/texts/$en/review
+note=$(api POST $p/texts/$en/review '{"revision": 2, "accept_unchanged": true}' | field flagged)
+api POST $p/texts/$en/review '{"revision": 2, "accept": '"$(echo $note | tr \' \")"'}'
 ```
 
 ## Routes
@@ -74,12 +79,14 @@ use a GET or search. A `?` marks an optional field.
 | `PUT /notes/:id/span` | `revision`, `start`, `end`. This also clears a flag |
 | `PUT /notes/:id/fields` | `fields`, which replace the old ones |
 | `DELETE /notes/:id` | |
+| `POST /texts/:id/review` | `revision`, `accept?`, `place?`, `add?`, `delete?`, `accept_unchanged?` |
 | `PUT` or `DELETE /notes/:id/links/:other` | The notes are in two languages of one poem |
 | `PUT` or `DELETE /texts/:id/layers/:name/finished` | Finishing is refused with gaps or flagged notes |
 
 | Any member may | For |
 |-|-|
 | `GET /members`, `/layers`, `/poems`, `/texts/:id/notes` | `items` and `next`. Pass `?from=NEXT&limit=200` |
+| `GET /texts/:id/review` | Its flagged notes, paged in the same way, each with a `suggestion` |
 | `GET /texts/:id` | Its `body` and `characters`. Pass `?revision=1` for an earlier one |
 | `GET /texts/:id/layers/:name` | `finished`, the number `flagged`, and any `gaps` |
 | `GET /notes/:id` | The note, with its `quote`, `flag` and `links` |
@@ -101,7 +108,8 @@ only the last consonant begins the second syllable, as on a keyboard, so ㅇㅓ�
 어깨. Old Hangul in a font's private-use code points isn't recognized.
 
 **Flags.** A revision flags a note as `changed` if its characters changed, or as `stranded` if the
-note that it nested in was flagged. It still shows its old quote, until someone places or deletes it.
+note that it nested in was flagged. It still shows its old quote, until someone accepts its
+suggestion, places it or deletes it.
 
 A note is also `changed` if the revision would put either edge inside a word, when that edge wasn't
 inside one before, as from "he" to "she". An edge is inside a word if it has a letter or digit on
@@ -113,6 +121,44 @@ on it goes with it or is flagged, and never lands on another line. The limit is 
 moved and reworded. That looks like a rewrite of the line whose place it takes, so a note may land on
 an equal word there. And lines with the same words are copies of one refrain, which only the lines
 around them tell apart.
+
+**Suggestions.** A flagged note's `suggestion` is `null`, or has a `kind`, and a `revision`, `start`,
+`end` and `quote` in the latest revision. That's compared directly with the note's own, however many
+came between. The first kind that applies wins:
+- `same`: where such a revision would keep the note, nesting aside.
+- `moved`: the whole lines that the note touches occur together exactly once in each revision, with
+  the same characters. It has the same place in them.
+- `reworded`: **this is a guess, so read its quote before you accept it.** Each edge follows the
+  character just inside it, if the revision left that alone and the edge wouldn't newly be inside a
+  word. Otherwise it follows the character just outside, if that was left alone, or the text's start
+  or end. Both edges must be found.
+
+No suggestion is empty, blank, or has an edge newly inside a word. A note on a line that moved is
+never offered the line that took its place, within the limits above. A note of several lines, such
+as a stanza, is judged by the lines at its ends.
+
+**Reviews.** `POST /texts/:id/review` makes many edits at once, in up to 1 MiB, and saves all or none:
+- `accept`: ids of flagged notes, each put at its suggestion. One that has none, or isn't flagged,
+  gets 409 `no_suggestion`.
+- `place`: a list of `note`, `start` and `end`, for any notes of the text.
+- `add`: a list of new notes, each with `layer`, `start`, `end` and `fields?`.
+- `delete`: ids of notes, whose links go too.
+- `accept_unchanged`: if true, it then accepts the other flagged notes whose suggestion is `same` or
+  `moved`, outer layers first, and then oldest first. One that would break nesting or overlap stays
+  flagged.
+
+Nesting, overlap, coverage and quotas are judged on the end result alone, so you can split a line's
+note by placing it and adding the other half. Finished layers stay finished. The reply has `added`,
+the new ids in the order sent, and `flagged`, the ids that still are.
+
+A refusal has the status and code that a single edit gets, except that any note left outside its
+container is `not_nested`. For nesting, overlap and coverage, the message begins with the layer and a
+span at fault, as in `line, at 0 to 3:`. Naming a note twice gets 400 `repeated_note`, and naming one
+that isn't this text's gets 404.
+
+Each earlier revision that still has flagged notes takes some 40 ms to compare with the longest text.
+So with many hundreds of those, `accept_unchanged` may get 503 after 30 s. Accept them by name, a
+page at a time.
 
 **Search.** `find` is a pattern, and a note has to pass each test in it: `layer`, `language`, `text`,
 `fields`, `flagged`, `crosses_line_break`, `with` and `without`. The last two are lists of clauses,
@@ -157,6 +203,15 @@ account itself. That the check admits just those who send `JOIN_CODE` is only te
   edge would enter a word. Neither happens if no character changed. It strands one only if no kept
   note is around it. Notes that were apart stay apart and in order. Which parts of a changed text
   match is only tested.
+- (9) A review changes no note but its own text's. One that it doesn't delete keeps its id, layer,
+  fields and author, and a link changes only if it's to a note that's deleted. That each edit lands
+  where it was asked to, and that every review that fits is accepted, are only tested.
+- (10) A note that a review doesn't name is changed only by `accept_unchanged`, which puts it at a
+  suggestion that's `same` or `moved`. Such a suggestion has exactly the note's characters. The route
+  finds suggestions just before it saves, and that they're still right by then is only tested. The
+  compiler checks that reading them saves nothing.
+- (11) A suggestion has a character that isn't a space, and no edge newly inside a word. Which place
+  is suggested, and that one is wherever it should be, are only tested.
 - (3 to 5) The tests of a layer's stored spans and of a note's values refuse only what breaks a
   rule. That the routes accept every other edit is only tested.
 - (6) Given a list of a poem's notes, a pattern matches exactly those that it describes, however its
@@ -178,8 +233,10 @@ overlap, coverage, fields, and that each note is current or flagged, are checked
 - (1) That syllables stay whole: all 11,172 in eight encodings, generated ones that mix forms of
   letters and joiners, and samples of Old Hangul.
 - (2 to 6) The whole server against a plain model (src/model.tests), on generated edits: which are
-  accepted, which notes a revision flags, and each page of a search. Scenes cover a page that ends
-  at 4 MB.
+  accepted, which notes a revision flags, what a review does, and each page of a search. Scenes cover
+  a page that ends at 4 MB.
+- (9) That a review is saved whole or not at all, through crashes, disk faults and races.
+- (11) That a note on a line that moved isn't offered another, on generated reorderings of lines.
 - (7) That no route leaks from one project to another, and that an outsider gets the same replies
   whether or not a project exists. Timing isn't compared, and an id shows when it was made.
 - (8) That the code is in no reply or log.
