@@ -2,9 +2,7 @@
 
 ## Open questions
 
-- **Should a note of several lines be offered a place if a line in its middle changed places with one
-  outside it?** Here it is, as `reworded`, since a stanza is still where it was. If that happens to its
-  first or last line, it has no suggestion.
+None.
 
 ## What must always hold
 
@@ -28,6 +26,8 @@
     nothing.
 11. No suggestion is empty, blank, or has an edge newly inside a word. A note on a line that moved is
     never offered the line that took its place, within the limits in README.md.
+12. A note that's marked by quote covers just what was quoted, at the occurrence asked for. A quote
+    that occurs several times is never placed by a guess.
 
 ## Other rules
 
@@ -47,6 +47,13 @@
 - A note on nothing but spaces has no suggestion while they're still there, so it has to be placed.
 - A `reworded` edge never reaches out over a line that came from elsewhere in the text, even if the
   note's own line was deleted and not moved.
+- A note of several lines, such as a stanza, is still offered `reworded` if a line in its middle
+  changed places with one outside it. If its first or last line did, it has no suggestion.
+- A quote occurs only where it begins and ends between characters. So 다 isn't in 달, nor e in é, nor
+  a line feed in CR LF, and such places aren't counted. A quote may be nothing but spaces.
+- Quotes are looked for right after `revision` is checked, so their refusals come before those about
+  layers, fields, positions and suggestions. A review names the first entry at fault, in `place` and
+  then in `add`. A `start`, `end`, `quote` or `occurrence` that's `null` counts as left out.
 - A review's end result includes what `accept_unchanged` accepts, so that can supply a container too.
   If the result breaks the rules of several layers, the refusal is about an outermost one.
 - Coverage binds once a layer is finished on a text. It may have gaps until then, can't be finished
@@ -76,7 +83,7 @@
 - Sizes: a body has up to 100,000 bytes, and a title 200 characters. A layer has up to 30 fields, a
   field 200 choices of 60 characters, a note 4,000 bytes of text, and a search 8 clauses. A request
   with no text's body has up to 64 KiB, or gets 413, so a layer can't reach all its limits at once.
-  A review has up to 1 MiB.
+  That includes a note's quote. A review has up to 1 MiB.
 - Quotas, which get 409: 50 projects for an owner. In a project, 1,000 members, 100 layers, 5,000
   poems, 100,000 notes, 100,000 links, and 100,000 revisions with 20 MB in all. 20 texts for a poem,
   5,000 notes and 10,000 links for a text, and 50 links for a note.
