@@ -87,6 +87,12 @@ fn set_up_customer(name: Str) -> Customer {
   found = reader.post("{project}/search", "\{\"find\":\{\"fields\":{literal}}}")
   expect found.int_at("items.size") == 1
 
+  by_quote = `{"layer":"sound","revision":1,"quote":"밝다","occurrence":1}`
+  quoted = "{project}/notes/" + helper.post("{original}/notes", by_quote).text_at("id")
+  for target in [`"start":0,"end":2`, `"quote":"밝다","occurrence":1`] {
+    expect helper.put("{quoted}/span", "\{\"revision\":1,{target}}").status() == 200
+  }
+
   sounds = List.filled_by(4, at => mark(helper, original, "sound", at, at + 1).json_at("id"))
   placings = sounds[..2].map(id => `{"note":` + id + `,"start":0,"end":2}`).join(",")
   addition = `{"layer":"sound","start":3,"end":4,"fields":{"beats":1}}`
@@ -107,6 +113,7 @@ fn set_up_customer(name: Str) -> Customer {
   }
 
   expect owner.delete("{project}/layers/rhyme").status() == 204
+  expect owner.delete(add_project(owner)).status() == 204
 
   Customer {
     people: [owner, helper, reader],

@@ -1,5 +1,6 @@
 // The routes for notes. A note is a span of one text, in one layer, with values for its fields.
 import error
+import format
 import json { Json }
 import unicode
 import server/http { Created, Reply, Request, Response, SignedIn }
@@ -7,6 +8,7 @@ import server/private_rows { Private, Reader }
 import server/verbs { Verbs }
 import ./access
 import ./fields { Value }
+import ./quotes { Target }
 import ./rows { Listing, Paging }
 import ./spans { Span }
 import ./state {
@@ -65,8 +67,7 @@ pub fn view(state: State, reader: Reader, id: Str) -> NoteView {
 data NewNote is Json {
   layer: Text,
   revision: Int,
-  start: Int,
-  end: Int,
+  target: format.Flat<Target>,
   fields: Map<Text, Value> = Map(),
 }
 
@@ -81,14 +82,14 @@ fn create(
   values = fields.normalized(new.fields)
   database.write(request, caller, (state, tx) => {
     reader = access.to_change(state, tx, project, :annotate)
-    check_revision(state.text(reader, text), new.revision)
+    (start, end) = positions_of(state, reader, text, new.revision, new.target.value)
     layers = state.layers_in(reader)
     layer = layers.get(name) else fail unknown_layer()
     fields.check_values(layer.fields, values)
 
     id = tx.new_id()
     author = error.found(tx.members.get(tx.user_id)).name
-    span = span_of(new.start, new.end)
+    span = span_of(start, end)
     note = Note { text, layer: name, revision: new.revision, span, values, author }
     add(edit state, reader, layers, id, note)
     Created(view(state, reader, id)).respond()
@@ -112,7 +113,7 @@ fn add(edit state: State, reader: Reader, layers: Map<Text, Layer>, id: Str, not
   proof note_edit_is_sound(old state, state, reader.owner, id)
 }
 
-data NewSpan is Json { revision: Int, start: Int, end: Int }
+data NewSpan is Json { revision: Int, target: format.Flat<Target> }
 
 // This is also how a flagged note is reviewed.
 fn move(
@@ -133,8 +134,8 @@ fn place(edit state: State, reader: Reader, id: Str, new: NewSpan) {
   claim if succeeds and (old state).is_sound() { state.is_sound() }
 
   current = state.note(reader, id)
-  check_revision(state.text(reader, current.text), new.revision)
-  span = span_of(new.start, new.end)
+  (start, end) = positions_of(state, reader, current.text, new.revision, new.target.value)
+  span = span_of(start, end)
   moved = Note { ..current, revision: new.revision, span, flag: none }
   state.notes.put((reader.owner, id), Private(reader.owner, moved))
   check_former_place(state, reader, current)
@@ -208,6 +209,19 @@ pub fn check_revision(text: PoemText, revision: Int) {
   if revision != text.revision {
     fail error.conflict("the text is at revision {text.revision}", code: "wrong_revision")
   }
+}
+
+// Checks the revision, and then returns the `start` and `end` that were sent, or the quote's.
+fn positions_of(
+  state: State,
+  reader: Reader,
+  text: Str,
+  revision: Int,
+  target: Target,
+) -> (Int, Int) {
+  check_revision(state.text(reader, text), revision)
+  if target.positions() is some(sent) { return sent }
+  quotes.locate([target], state.verse(reader, text, revision))[0].positions()
 }
 
 pub fn span_of(start: Int, end: Int) -> Span {

@@ -1,6 +1,8 @@
 import tasks
 import server/scenarios
-import ./scenes { add_text, at_desk, mark, refusal }
+import ./scenes {
+  add_member, add_text, at_desk, bad_targets, Desk, id_of, mark, quoting, refusal, sign_up,
+}
 
 with scenarios
 
@@ -124,5 +126,137 @@ test "when a container is deleted just as a note is put in it, only one of the t
     }))
 
     expect statuses == [204, 409] or statuses == [409, 201]
+  })
+}
+
+// Describes the note in a reply by its span and its quote.
+fn marked(reply: scenarios.Reply) -> Text {
+  "{reply.status()} {reply.int_at("start")} to {reply.int_at("end")}: " + reply.text_at("quote")
+}
+
+test "a note can be marked by quoting its words exactly" {
+  at_desk(desk => {
+    text = desk.text("the pale moon\nrises slowly")
+    expect marked(desk.mark_quote(text, "image", "pale moon")) == "201 4 to 13: pale moon"
+    expect marked(desk.mark_quote(text, "image", "moon\nrises")) == "201 9 to 19: moon\nrises"
+    for quote in ["Pale", "moon rises"] {
+      expect refusal(desk.mark_quote(text, "image", quote)) == "409 quote_not_found"
+    }
+
+    expect desk.ann.get("{text}/notes").int_at("items.size") == 2
+  })
+}
+
+test "a quote that occurs several times needs its occurrence" {
+  at_desk(desk => {
+    text = desk.text("as he goes, she goes")
+    ambiguous = desk.mark_quote(text, "image", "goes")
+    expect refusal(ambiguous) == "409 ambiguous_quote"
+    expect ambiguous.text_at("message") == "the quote occurs 2 times, so say which occurrence"
+    for (quote, occurrence) in [("goes", 3), ("she", 2), ("moon", 1), ("goes", Int.max_value())] {
+      expect refusal(desk.mark_quote(text, "image", quote, occurrence)) == "409 quote_not_found"
+    }
+
+    expect desk.ann.get("{text}/notes").int_at("items.size") == 0
+    expect marked(desk.mark_quote(text, "image", "goes", 2)) == "201 16 to 20: goes"
+    expect marked(desk.mark_quote(text, "image", "he", 2)) == "201 13 to 15: he"
+    expect marked(desk.mark_quote(text, "image", "she", 1)) == "201 12 to 15: she"
+    expect marked(desk.mark_quote(text, "image", "she")) == "201 12 to 15: she"
+    expect marked(desk.mark_quote(desk.text("la la la"), "image", "la la", 2))
+      == "201 3 to 8: la la"
+  })
+}
+
+fn in_form(words: Str, is_decomposed: Bool) -> Text {
+  if is_decomposed { unicode.nfd(words) } else { unicode.nfc(words) }
+}
+
+test "a quote finds a body in the other encoding, and is shown as the text has it" {
+  is_decomposed = each(true, false)
+  at_desk(desk => {
+    text = desk.text(in_form("달이 뜬다", is_decomposed))
+    for (quote, span) in [("달", "0 to 1"), ("뜬다", "3 to 5"), ("다", "4 to 5")] {
+      expect marked(desk.mark_quote(text, "image", in_form(quote, not is_decomposed)))
+        == "201 {span}: " + in_form(quote, is_decomposed)
+    }
+  })
+}
+
+fn Desk.move_to_quote(
+  self,
+  note: Str,
+  revision: Int,
+  quote: Str,
+  occurrence: Int? = none,
+) -> scenarios.Reply {
+  @ann.put("{note}/span", "\{\"revision\":{revision},{quoting(quote, occurrence)}}")
+}
+
+test "a flagged note can be placed by a quote from the latest revision" {
+  at_desk(desk => {
+    text = desk.text("the pale moon")
+    (pale, korean) = (desk.note(text, "image", 4, 8), desk.note(desk.ko, "image", 0, 1))
+    expect desk.link(pale, korean).status() == 204
+    _ = desk.revise(text, 1, "the white moon")
+    expect refusal(desk.move_to_quote(pale, 1, "pale")) == "409 wrong_revision"
+    expect refusal(desk.move_to_quote(pale, 3, "pale")) == "409 wrong_revision"
+    expect refusal(desk.mark_quote(text, "image", "sun")) == "409 wrong_revision"
+    expect refusal(desk.move_to_quote(pale, 2, "pale")) == "409 quote_not_found"
+    expect refusal(desk.move_to_quote(pale, 2, "o")) == "409 ambiguous_quote"
+    expect desk.place_of(pale) == `pale at 4 in 1, "changed"`
+
+    expect marked(desk.move_to_quote(pale, 2, "white")) == "200 4 to 9: white"
+    expect desk.place_of(pale) == "white at 4 in 2, null"
+    expect desk.ann.get(pale).text_at("links.0") == id_of(korean)
+    expect marked(desk.move_to_quote(pale, 2, "o", 2)) == "200 12 to 13: o"
+  })
+}
+
+test "once its quote is found, a note is refused as it would be by positions" {
+  at_desk(desk => {
+    text = desk.text("the moon rises")
+    line = desk.note(text, "line", 0, 8)
+    _ = desk.note(text, "word", 4, 8)
+    for (layer, code) in [
+      ("word", "not_nested"),
+      ("line", "overlaps"),
+      ("rhyme", "unknown_layer"),
+    ] {
+      refused = desk.mark_quote(text, layer, "moon rises")
+      expect refused.text_at("error") == code
+      expect refused.body == mark(desk.ann, text, layer, 4, 14).body
+    }
+
+    expect refusal(desk.move_to_quote(line, 1, "the")) == "409 has_nested"
+  })
+}
+
+test "a note needs either a quote or both positions" {
+  at_desk(desk => {
+    text = desk.text("the moon rises")
+    note = desk.note(text, "image", 0, 3)
+    for target in bad_targets {
+      expect desk.ann.post("{text}/notes", `{"layer":"image","revision":1` + target + "}").status()
+        == 400
+      expect desk.ann.put("{note}/span", `{"revision":1` + target + "}").status() == 400
+    }
+
+    nulls = `{"revision":1,"quote":"moon","occurrence":null,"start":null,"end":null}`
+    expect marked(desk.ann.put("{note}/span", nulls)) == "200 4 to 8: moon"
+  })
+}
+
+test "someone who may not mark a text isn't told whether it has a quote" {
+  at_desk(desk => {
+    text = desk.text("the moon rises")
+    note = desk.note(text, "image", 0, 3)
+    (reader, outsider) = (Desk { ..desk, ann: sign_up("bo") }, Desk { ..desk, ann: sign_up("cy") })
+    _ = add_member(desk.ann, desk.project, "bo", "reader")
+    for quote in ["moon", "sun", "o"] {
+      for (other, answer) in [(reader, "403 not_allowed"), (outsider, "404 not_found")] {
+        expect refusal(other.mark_quote(text, "image", quote)) == answer
+        expect refusal(other.move_to_quote(note, 1, quote)) == answer
+      }
+    }
   })
 }

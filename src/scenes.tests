@@ -49,6 +49,27 @@ pub fn mark(
   client.post("{text}/notes", "\{\"layer\":{json.quote(layer)},{place},\"fields\":{fields}}")
 }
 
+// Returns the members of a request that say where a note is by its words.
+pub fn quoting(quote: Str, occurrence: Int? = none) -> Text {
+  "\"quote\":{json.quote(quote)}" + (occurrence.map(it => ",\"occurrence\":{it}") else "")
+}
+
+// On "the moon rises", each of these gets 400. They're to go after another member.
+pub const bad_targets: List<Text> = [
+  `,"quote":"moon","start":4`,
+  `,"quote":"moon","end":8`,
+  `,"quote":"moon","start":4,"end":8`,
+  `,"start":4`,
+  `,"end":8`,
+  "",
+  `,"quote":null`,
+  `,"quote":""`,
+  `,"quote":"moon","occurrence":0`,
+  `,"quote":"moon","occurrence":-1`,
+  `,"start":4,"end":8,"occurrence":1`,
+  `,"occurrence":1`,
+]
+
 // Ann's project, with one poem in Korean and English. The Texts are paths.
 pub data Desk { ann: TestClient, project: Text, poem: Text, ko: Text, en: Text }
 
@@ -78,6 +99,15 @@ pub fn Desk.define(self, layer: Str, definition: Str) -> Reply {
 // Adds a note as Ann, and returns its path.
 pub fn Desk.note(self, text: Str, layer: Str, start: Int, end: Int, fields: Str = `{}`) -> Text {
   "{@project}/notes/" + mark(@ann, text, layer, start, end, fields).text_at("id")
+}
+
+// Adds an English text to the poem, and returns its path.
+pub fn Desk.text(self, body: Str) -> Text {
+  "{@project}/texts/" + add_text(@ann, @poem, "en", body)
+}
+
+pub fn Desk.mark_quote(self, text: Str, layer: Str, quote: Str, occurrence: Int? = none) -> Reply {
+  @ann.post("{text}/notes", "\{\"layer\":\"{layer}\",\"revision\":1,{quoting(quote, occurrence)}}")
 }
 
 pub fn Desk.move(self, note: Str, start: Int, end: Int, revision: Int = 1) -> Reply {
