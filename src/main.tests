@@ -87,11 +87,17 @@ fn set_up_customer(name: Str) -> Customer {
   found = reader.post("{project}/search", "\{\"find\":\{\"fields\":{literal}}}")
   expect found.int_at("items.size") == 1
 
-  by_quote = `{"layer":"sound","revision":1,"quote":"밝다","occurrence":1}`
-  quoted = "{project}/notes/" + helper.post("{original}/notes", by_quote).text_at("id")
-  for target in [`"start":0,"end":2`, `"quote":"밝다","occurrence":1`] {
-    expect helper.put("{quoted}/span", "\{\"revision\":1,{target}}").status() == 200
+  quote = `"quote":"밝다","occurrence":1`
+  quoted =
+    helper.post("{original}/notes", `{"layer":"sound","revision":1,` + quote + "}").text_at("id")
+  for target in [`"start":0,"end":2`, quote] {
+    span = "\{\"revision\":1,{target}}"
+    expect helper.put("{project}/notes/{quoted}/span", span).status() == 200
   }
+
+  by_quote = "\{\"revision\":1,\"place\":[\{\"note\":\"{quoted}\",{quote}}],"
+    + "\"add\":[\{\"layer\":\"sound\",{quote}}]}"
+  expect helper.post("{original}/review", by_quote).int_at("added.size") == 1
 
   sounds = List.filled_by(4, at => mark(helper, original, "sound", at, at + 1).json_at("id"))
   placings = sounds[..2].map(id => `{"note":` + id + `,"start":0,"end":2}`).join(",")

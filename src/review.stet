@@ -6,7 +6,7 @@ import server/http { Request, Response, SignedIn }
 import server/verbs { Verbs }
 import ./access
 import ./notes { NoteView }
-import ./reviewing { Review }
+import ./reviewing { Prepared, Review }
 import ./rows { Listing, Paging }
 import ./state { database, State }
 import ./suggestions { Kind, Suggestion }
@@ -67,20 +67,19 @@ fn submit(
   text: Str,
   review: Review,
 ) -> Response {
-  // Comparing many revisions takes seconds, so it's done first, where no other writer waits for it.
-  // A refusal is left to the write, which may have an earlier reply to repeat.
-  prepared: Map<Text, Suggestion>? = database.read(request, state => {
-    some(
-      reviewing.offers_for(state, access.to_read(state, caller, project), text, review)
-    ) catch _ {
+  // Comparing many revisions or finding many quotes takes seconds, so it's done first, where no
+  // other writer waits for it. A refusal is left to the write, which may have an earlier reply to
+  // repeat.
+  prepared: Prepared? = database.read(request, state => {
+    some(reviewing.prepare(state, access.to_read(state, caller, project), text, review)) catch _ {
       none
     }
   })
 
   database.write(request, caller, (state, tx) => {
     reader = access.to_change(state, tx, project, :annotate)
-    offered = prepared else reviewing.offers_for(state, reader, text, review)
-    added = reviewing.apply(edit state, edit tx, reader, text, review, offered)
+    ready = prepared else reviewing.prepare(state, reader, text, review)
+    added = reviewing.apply(edit state, edit tx, reader, text, review, ready.places, ready.offered)
     http.json_of(200, Reviewed { added, flagged: reviewing.flagged_on(state, reader, text) })
   })
 }

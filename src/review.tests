@@ -3,7 +3,8 @@ import tasks
 import unicode
 import server/scenarios { Reply }
 import ./scenes {
-  add_member, add_poem, add_project, add_text, Desk, id_of, mark, refusal, sign_up, with_server,
+  add_member, add_poem, add_project, add_text, at_desk, bad_targets, Desk, id_of, mark, quoting,
+  refusal, sign_up, with_server,
 }
 
 with scenarios
@@ -398,5 +399,91 @@ test "a review that races a revision or an edit never uses a stale suggestion" {
       (true, 200) => "sky at 26 in 3, null"
       (true, _) => `sky at 4 in 1, "changed"`
     }
+  })
+}
+
+fn place_on(note: Str, quote: Str, occurrence: Int? = none) -> Text {
+  "\"place\":[\{\"note\":\"{id_of(note)}\",{quoting(quote, occurrence)}}]"
+}
+
+// Adds a note for each layer and its target.
+fn add_each(additions: [(Text, Text)]) -> Text {
+  items = additions.map(((layer, target)) => "\{\"layer\":\"{layer}\",{target}}")
+  "\"add\":[{items.join(",")}]"
+}
+
+test "a review may place and add notes by quote, beside others by positions" {
+  at_desk(first => {
+    desk = Desk { ..first, en: first.text("the moon rises") }
+    line = desk.note(desk.en, "line", 0, 14)
+    moved = place_on(line, "the moon")
+    word: (Text, Text) = ("word", `"start":4,"end":8`)
+    rising = [moved, add_each([word, ("line", quoting("rising"))])]
+    expect desk.refused(1, rising) == "409 quote_not_found"
+    expect desk.review(1, rising).text_at("message") == "add[1]: the text doesn't have the quote"
+
+    reply = desk.review(1, [moved, add_each([word, ("line", quoting("rises"))])])
+    expect reply.status() == 200 and desk.place_of(line) == "the moon at 0 in 1, null"
+    expect [0, 1].map(i => desk.place_of("{desk.project}/notes/" + reply.text_at("added.{i}")))
+      == ["moon at 4 in 1, null", "rises at 9 in 1, null"]
+
+    for (layer, quote, answer) in [
+      ("word", "moon rises", "409 not_nested"),
+      ("line", "moon", "409 overlaps"),
+    ] {
+      expect desk.refused(1, [add_each([(layer, quoting(quote))])]) == answer
+      expect refusal(desk.mark_quote(desk.en, layer, quote)) == answer
+    }
+  })
+}
+
+test "a review checks its revision, and then names the first entry whose quote has no place" {
+  with_text("as he goes, she goes", desk => {
+    note = desk.note(desk.en, "image", 0, 2)
+    additions =
+      add_each([quoting("goes", 2), quoting("he"), quoting("goes", 3)].map(it => ("stanza", it)))
+    expect desk.refused(2, [additions]) == "409 wrong_revision"
+    expect desk.refused(1, [additions]) == "409 ambiguous_quote"
+    expect desk.review(1, [place_on(note, "she"), additions]).text_at("message")
+      == "add[1]: the quote occurs 2 times, so say which occurrence"
+    expect desk.review(1, [additions, place_on(note, "goes", 3)]).text_at("message")
+      == "place[0]: the quote's last occurrence is number 2"
+  })
+}
+
+test "each entry in a review needs either a quote or both positions" {
+  with_text("the moon rises", desk => {
+    note = id_of(desk.note(desk.en, "image", 0, 3))
+    for target in bad_targets {
+      expect desk.refused(1, [`"add":[{"layer":"image"` + target + "}]"]) == "400 bad_request"
+      expect desk.refused(1, ["\"place\":[\{\"note\":\"{note}\"{target}}]"]) == "400 bad_request"
+    }
+  })
+}
+
+test "someone who may not review a text isn't told whether it has a quote" {
+  with_text("the moon rises", desk => {
+    (reader, outsider) = (Desk { ..desk, ann: sign_up("bo") }, Desk { ..desk, ann: sign_up("cy") })
+    _ = add_member(desk.ann, desk.project, "bo", "reader")
+    for quote in ["moon", "sun", "o"] {
+      members = [add_each([("image", quoting(quote))])]
+      expect refusal(reader.review(1, members)) == "403 not_allowed"
+      expect refusal(outsider.review(1, members)) == "404 not_found"
+    }
+  })
+}
+
+test "a review that races a revision finds its quotes in the revision that it names" {
+  with_text("the pale moon", desk => {
+    revision = each(1, 2)
+    statuses = simulate(only: [], () => tasks.map_index(2, i => {
+      if i == 0 { return desk.revise(desk.en, 1, "O the pale moon").status() }
+      desk.review(revision, [add_each([("image", quoting("pale"))])]).status()
+    }))
+
+    expect statuses[0] == 201 and statuses[1] is 200 | 409
+    listed = desk.ann.get("{desk.en}/notes")
+    expect listed.int_at("items.size") == if statuses[1] == 200 { 1 } else { 0 }
+    if statuses[1] == 200 { expect listed.text_at("items.0.quote") == "pale" }
   })
 }

@@ -1,5 +1,6 @@
 // What a review does with a text's stored notes.
 import error
+import format
 import json { Json }
 import unicode
 import server/private_rows { Private, Reader }
@@ -7,12 +8,13 @@ import server/saved_state { Tx }
 import ./carrying
 import ./fields { Value }
 import ./notes
+import ./quotes { Place, Target }
 import ./rows
 import ./spans { Span }
 import ./state { Layer, Note, only_edits_text, State, text_edit_is_sound }
 import ./suggestions { Suggestion }
 
-// Every position is in that `revision`, which has to be the latest.
+// Every position and quote is in that `revision`, which has to be the latest.
 pub data Review is Json {
   revision: Int,
   accept: List<Text> = [],
@@ -22,20 +24,26 @@ pub data Review is Json {
   accept_unchanged: Bool = false,
 }
 
-pub data Placing { note: Text, start: Int, end: Int }
-pub data Addition { layer: Text, start: Int, end: Int, fields: Map<Text, Value> = Map() }
+pub data Placing { note: Text, target: format.Flat<Target> }
+pub data Addition { layer: Text, target: format.Flat<Target>, fields: Map<Text, Value> = Map() }
+
+// The slow parts of a review, which can be worked out before it's saved. `places` has an item for
+// each entry in `place` and then in `add`. Those stay right, since a revision never changes.
+pub data Prepared { places: List<Place>, offered: Map<Text, Suggestion> }
+
+pub fn prepare(state: State, reader: Reader, text: Str, review: Review) -> Prepared {
+  check_names(state, reader, text, review)
+  targets =
+    review.place.map(it => copy it.target.value) + review.add.map(it => copy it.target.value)
+  places = quotes.locate(targets, state.verse(reader, text, review.revision))
+  Prepared { places, offered: offers_for(state, reader, text, review) }
+}
 
 // Returns the suggestions that a review may accept. They stay right until the next revision, since
 // nothing else flags a note, or moves one that's still flagged.
-pub fn offers_for(
-  state: State,
-  reader: Reader,
-  text: Str,
-  review: Review,
-) -> Map<Text, Suggestion> {
+fn offers_for(state: State, reader: Reader, text: Str, review: Review) -> Map<Text, Suggestion> {
   claim if succeeds { are_harmless(result, state, reader.owner, text) }
 
-  check_names(state, reader, text, review)
   var ids = copy review.accept
   if review.accept_unchanged { ids = flagged_on(state, reader, text) }
   if ids.is_empty() { Map() } else { suggestions_for(state, reader, text, ids) }
@@ -49,6 +57,7 @@ pub fn apply(
   reader: Reader,
   text: Str,
   review: Review,
+  places: [Place],
   offered: Map<Text, Suggestion>,
 ) -> List<Text> {
   spec project = reader.owner
@@ -73,12 +82,14 @@ pub fn apply(
   }
 
   check_names(state, reader, text, review)
+  placings = positions_of(places[..review.place.size], "place")
+  additions = positions_of(places[review.place.size..], "add")
   size = state.verse(reader, text, review.revision).size()
   layers = state.layers_in(reader)
   names = carrying.outer_first(state, reader, layers)
 
-  place_named(edit state, reader, text, size, review, offered)
-  added = add_notes(edit state, edit tx, reader, text, size, layers, review)
+  place_named(edit state, reader, text, size, review, placings, offered)
+  added = add_notes(edit state, edit tx, reader, text, size, layers, review, additions)
   delete_notes(edit state, reader, text, review.delete)
   if review.accept_unchanged {
     accept_unchanged(edit state, reader, text, review.revision, layers, names, offered)
@@ -156,8 +167,16 @@ fn no_suggestion() -> error.Error {
   error.conflict("only a flagged note that has a suggestion can be accepted", code: "no_suggestion")
 }
 
-fn span_within(size: Size, start: Int, end: Int) -> Span {
-  span = notes.span_of(start, end)
+// Returns the `start` and `end` of each entry in one of a review's lists, or refuses the first one
+// whose quote has no place.
+fn positions_of(places: [Place], list: Str) -> List<(Int, Int)> {
+  List.filled_by(places.size, i => {
+    places[i].positions() catch refusal { fail error.with_field(refusal, "{list}[{i}]") }
+  })
+}
+
+fn span_within(size: Size, positions: (Int, Int)) -> Span {
+  span = notes.span_of(positions.0, positions.1)
   if span.end > size { fail notes.past_end() }
   span
 }
@@ -168,6 +187,7 @@ fn place_named(
   text: Str,
   size: Size,
   review: Review,
+  positions: [(Int, Int)],
   offered: Map<Text, Suggestion>,
 ) {
   claim if succeeds {
@@ -180,8 +200,8 @@ fn place_named(
     place(edit state, reader, text, id, review.revision, suggestion.span)
   }
 
-  for placing in review.place {
-    span = span_within(size, placing.start, placing.end)
+  for i, placing in review.place {
+    span = span_within(size, positions[i])
     place(edit state, reader, text, placing.note, review.revision, span)
   }
 }
@@ -210,6 +230,7 @@ fn add_notes(
   size: Size,
   layers: Map<Text, Layer>,
   review: Review,
+  positions: [(Int, Int)],
 ) -> List<Text> {
   claim identical(state, State { ..old state, notes: state.notes })
   claim if succeeds {
@@ -218,7 +239,7 @@ fn add_notes(
 
   author = error.found(tx.members.get(tx.user_id)).name
   var added = List<Text>()
-  for new in review.add {
+  for i, new in review.add {
     invariant only_adds(old state, state, reader.owner, text, review.revision, layers)
 
     (name, values) = (unicode.nfc(new.layer), fields.normalized(new.fields))
@@ -226,7 +247,7 @@ fn add_notes(
     fields.check_values(layer.fields, values)
 
     id = tx.new_id()
-    span = span_within(size, new.start, new.end)
+    span = span_within(size, positions[i])
     note = Note { text, layer: name, revision: review.revision, span, values, author }
     state.notes.insert((reader.owner, id), Private(reader.owner, note))
     added.push(id)
