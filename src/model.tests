@@ -1,9 +1,11 @@
 // A slow, plain model of one project, written from NOTES.md, which shares no code with the server.
 // The claims say that no bad edit is saved. This also shows that every good one is.
+import format
 import json { Json }
 import random { Rng }
+import unicode
 import server/scenarios { kill, Reply, start, TestClient }
-import ./scenes { add_poem, add_project, add_text, id_of, mark, sign_up, with_server }
+import ./scenes { add_poem, add_project, add_text, id_of, sign_up, with_server }
 
 // Whether a layer has the field `weight`.
 type Weight = absent | optional | required
@@ -149,6 +151,27 @@ fn Model.placed_anew(self, note: Note, edit rng: Rng) -> Note {
   Note { ..note, start, end, quote, revision: text.revision, flag: none }
 }
 
+data Target { start: Int? = none, end: Int? = none, quote: Text? = none, occurrence: Int? = none }
+
+// Says where a note is by its positions or by its words, which no text here has twice.
+fn Model.target(self, note: Note, edit rng: Rng) -> format.Flat<Target> {
+  if note.end > @texts[note.text].characters.size or rng.below(2) == 0 {
+    return format.Flat(Target { start: note.start, end: note.end })
+  }
+
+  quote = if rng.below(2) == 0 { unicode.nfd(note.quote) } else { copy note.quote }
+  format.Flat(Target { quote, occurrence: if rng.below(2) == 0 { 1 } else { none } })
+}
+
+data NewNote is Json {
+  layer: Text,
+  revision: Int,
+  target: format.Flat<Target>,
+  fields: Map<Text, Int>,
+}
+
+data NewSpan is Json { revision: Int, target: format.Flat<Target> }
+
 type Edit = add | move | weigh | delete | link | unlink | define | finish | reopen
 
 // Makes the edit whether or not it's allowed, and sends it to the server too.
@@ -161,16 +184,17 @@ fn Model.attempt(edit self, kind: Edit, edit rng: Rng) -> Reply? {
     :add => {
       blank = Note { text, layer, start: 0, end: 0, revision: 0, quote: "", weight }
       note = @placed_anew(blank, edit rng)
-      path = @text_path(text)
-      reply = mark(@ann, path, "{layer}", note.start, note.end, values(weight), note.revision)
+      (target, fields) = (@target(note, edit rng), json.decode<Map<Text, Int>>(values(weight)))
+      new = NewNote { layer: "{layer}", revision: note.revision, target, fields }
+      reply = @ann.post("{@text_path(text)}/notes", json.encode(new))
       @notes.push(Note { ..note, id: if reply.status() == 201 { reply.text_at("id") } else { "" } })
       reply
     }
     :move => {
       note = @placed_anew(@notes[at], edit rng)
       @notes[at] = note
-      span = json.object().put("revision", note.revision).put("start", note.start)
-      @ann.put("{@note_path(at)}/span", span.put("end", note.end).finish())
+      span = NewSpan { revision: note.revision, target: @target(note, edit rng) }
+      @ann.put("{@note_path(at)}/span", json.encode(span))
     }
     :weigh => {
       @notes[at].weight = weight
@@ -317,8 +341,8 @@ fn Model.accept_unchanged(edit self, offers: Map<Text, Offer>) {
   }
 }
 
-data Placing is Json { note: Text, start: Int, end: Int }
-data Addition is Json { layer: Text, start: Int, end: Int, fields: Map<Text, Int> }
+data Placing is Json { note: Text, target: format.Flat<Target> }
+data Addition is Json { layer: Text, target: format.Flat<Target>, fields: Map<Text, Int> }
 
 data Review is Json {
   revision: Int,
@@ -349,11 +373,7 @@ fn Model.review(edit self, edit rng: Rng) {
       }
       1 => {
         next.notes[i] = @placed_anew(note, edit rng)
-        review.place.push(Placing {
-          note: note.id,
-          start: next.notes[i].start,
-          end: next.notes[i].end,
-        })
+        review.place.push(Placing { note: note.id, target: @target(next.notes[i], edit rng) })
       }
       2 => review.delete.push(note.id)
       else => {}
@@ -368,7 +388,7 @@ fn Model.review(edit self, edit rng: Rng) {
     note =
       @placed_anew(Note { text, layer, start: 0, end: 0, revision: 0, quote: "", weight }, edit rng)
     fields = json.decode<Map<Text, Int>>(values(weight))
-    review.add.push(Addition { layer: "{layer}", start: note.start, end: note.end, fields })
+    review.add.push(Addition { layer: "{layer}", target: @target(note, edit rng), fields })
     next.notes.push(note)
   }
 

@@ -487,3 +487,23 @@ test "a review that races a revision finds its quotes in the revision that it na
     if statuses[1] == 200 { expect listed.text_at("items.0.quote") == "pale" }
   })
 }
+
+// The model's texts repeat nothing, so this one does.
+test "every span of a refrain can be marked by its quote and its occurrence" {
+  characters: List<Text> = ["라", "라", " ", "랄", "라", "라", " ", "라", "라", "라", "\n", "라"]
+  with_text(characters.join(""), desk => {
+    var additions = List<(Text, Text)>(), expected = List<Text>(), seen = Map<Text, Int>()
+    for start in 0..characters.size {
+      for end in start + 1..=characters.size {
+        quote = characters[start..end].join("")
+        seen.increment(quote)
+        sent = if start % 2 == 0 { unicode.nfd(quote) } else { copy quote }
+        additions.push(("stanza", quoting(sent, seen[quote])))
+        expected.push("{quote} at {start} in 1, null")
+      }
+    }
+
+    added = json.decode<List<Text>>(desk.review(1, [add_each(additions)]).json_at("added"))
+    expect added.map(id => desk.place_of("{desk.project}/notes/{id}")) == expected
+  })
+}
