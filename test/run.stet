@@ -115,6 +115,49 @@ fn review_every_note(api: web.Client, project: Str, poem: Str, lines: [Text]) {
   _ = review(api, project, text, Review { ..one_more, delete: [ids[0]] })
 }
 
+data Quoted is Json { layer: Text = "{layer_count}", quote: Text, occurrence: Int? = none }
+data ReviewByQuote is Json { revision: Int = 1, add: List<Quoted> }
+data Marked is Json { start: Int, end: Int }
+
+// Adds a text, marks it in one review within 10 seconds, and checks where the last note is.
+fn mark_by_quotes(
+  api: web.Client,
+  project: Str,
+  poem: Str,
+  body: Str,
+  add: [Quoted],
+  last: Marked,
+) {
+  new_text = json.encode(NewText { language: "en", body })
+  text = api.post_json<Made>("/projects/{project}/poems/{poem}/texts", new_text).id
+  sent = json.encode(ReviewByQuote { add })
+  began = Clock.monotonic()
+  added = api.post_json<Reviewed>("/projects/{project}/texts/{text}/review", sent).added
+  took = Clock.monotonic() - began
+  if took > 10s { panic("a review of {add.size} quotes took {took}") }
+
+  found = api.get_json<Marked>("/projects/{project}/notes/{added[add.size - 1]}")
+  if found != last { panic("the last quote is at {found.start} to {found.end}") }
+}
+
+// Quotes may be many, occur everywhere, or be long and overlap themselves.
+fn review_by_quotes(api: web.Client, project: Str, poem: Str) {
+  define(api, project, layer_count, `{}`)
+  words = List.filled_by(max_notes, i => "w{(i + 1).zero_pad(4)}")
+  each_word = words.map(quote => Quoted { quote })
+  mark_by_quotes(api, project, poem, words.join(" "), each_word, Marked {
+    start: 29_994,
+    end: 29_999,
+  })
+
+  body = "x".repeat(100_000)
+  common = List.filled_by(max_notes, i => Quoted { quote: "x", occurrence: 95_001 + i })
+  mark_by_quotes(api, project, poem, body, common, Marked { start: 99_999, end: 100_000 })
+
+  long = List.filled_by(20, i => Quoted { quote: "x".repeat(49_981 + i), occurrence: 50_001 })
+  mark_by_quotes(api, project, poem, body, long, Marked { start: 50_000, end: 100_000 })
+}
+
 fn review(api: web.Client, project: Str, text: Str, sent: Review) -> Reviewed {
   api.post_json<Reviewed>("/projects/{project}/texts/{text}/review", json.encode(sent))
 }
@@ -175,6 +218,7 @@ fn main() {
 
   revise_beside_long_characters(api, project, poem)
   review_every_note(api, project, poem, lines)
+  review_by_quotes(api, project, poem)
 
   // Every project's writers wait for an edit, so deep nesting mustn't multiply its time.
   (flat, nested) = (time_beside_large_layers(api, false), time_beside_large_layers(api, true))
