@@ -47,6 +47,14 @@ pub spec fn Verse.canonical_at(self, at: Int) -> [u8] {
   unicode.nfc_spec(@character_at(at) else "")
 }
 
+// The characters from `start` up to `end`, each in NFD.
+pub spec fn Verse.decomposed(self, start: Int, end: Int) -> [u8] {
+  decreases end - start
+
+  if end <= start { return [] }
+  @decomposed(start, end - 1) + unicode.nfd(@character_at(end - 1) else "").bytes
+}
+
 // Whether `moved` in the other verse has exactly the characters of `span` in this one. Two that
 // Unicode calls canonically equivalent are the same.
 pub spec fn Verse.has_same(self, span: Span, other: Verse, moved: Span) -> Bool {
