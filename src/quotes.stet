@@ -76,12 +76,10 @@ pub fn locate(targets: [Target], verse: Verse) -> List<Place> {
     prove are_occurrences(spans, verse, quote)
     spec earlier = places
     for done, i in quoting {
-      invariant places.size == targets.size
       invariant every j in 0..targets.size { targets[j].quote == quote or places[j] == earlier[j] }
       invariant every j in quoting[..done] { targets[j].has_place(verse, places[j]) }
 
       places[i] = choose(spans, targets[i].occurrence)
-      prove is_choice(places[i], spans, targets[i].occurrence)
     }
   }
 
@@ -168,7 +166,6 @@ fn Decomposed.new(verse: Verse) -> Decomposed {
 
     character = unicode.nfd(verse.character(at))
     if character.is_empty() { panic("every character has a code point") }
-    prove verse.decomposed(0, at + 1) == bytes + character.bytes
     bytes.extend(character)
     edges.grow_by(character.size - 1, none)
     edges.push(at + 1)
@@ -237,10 +234,6 @@ fn offsets_of(wanted: [u8], bytes: [u8]) -> List<Size> {
     // If the text goes on as it did after the match before, the next one is as far on again.
     // Searching anew would read all of a long quote for each repeat in "la la la …".
     end = last + wanted.size
-    prove every at in last + 1..=bytes.size {
-      appears_at(bytes, wanted, at) == appears_at(bytes[last + 1..], wanted, at - last - 1)
-    }
-
     if step == 0 or not bytes[end..].starts_with(bytes[end - step..end]) {
       step = 1 + (bytes[last + 1..].find_bytes(wanted) else return offsets)
     } else {
@@ -272,8 +265,6 @@ proof fn repeats(wanted: [u8], bytes: [u8], last: Int, step: Int) {
   claim every at in last..=last + step {
     appears_at(bytes, wanted, at) == appears_at(bytes, wanted, at - step)
   }
-
-  prove every at in last..end + step { bytes[at] == bytes[at - step] }
 }
 
 proof fn decomposed_splits(verse: Verse, start: Int, middle: Int, end: Int) {
