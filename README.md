@@ -33,10 +33,11 @@ en=$(api POST $p/poems/$poem/texts '{"language": "en", "body": "azaleas from Yak
 
 mark() {
   api POST $p/texts/$1/notes '{"layer": "image", "revision": 1,
-    "start": '$2', "end": '$3', "fields": {"of": "'$4'"}}' | field id
+    "quote": "'"$2"'", "fields": {"of": "'$3'"}}' | field id
 }
-mark $ko 0 2 town
-api PUT $p/notes/$(mark $ko 4 11 flowers)/links/$(mark $en 0 19 flowers)
+mark $ko 영변 town
+flowers=$(mark $ko '약산\n진달래꽃' flowers)
+api PUT $p/notes/$flowers/links/$(mark $en 'azaleas from Yaksan' flowers)
 
 # Which images cross a line break, and what became of them? 약산/진달래꽃, now "azaleas from Yaksan".
 api POST $p/search '{"find": {"layer": "image", "crosses_line_break": true}}'
@@ -75,8 +76,8 @@ use a GET or search. A `?` marks an optional field.
 
 | The owner and collaborators may | With |
 |-|-|
-| `POST /texts/:id/notes` | `layer`, `revision`, `start`, `end`, `fields?` |
-| `PUT /notes/:id/span` | `revision`, `start`, `end`. This also clears a flag |
+| `POST /texts/:id/notes` | `layer`, `revision`, a span, `fields?` |
+| `PUT /notes/:id/span` | `revision` and a span. This also clears a flag |
 | `PUT /notes/:id/fields` | `fields`, which replace the old ones |
 | `DELETE /notes/:id` | |
 | `POST /texts/:id/review` | `revision`, `accept?`, `place?`, `add?`, `delete?`, `accept_unchanged?` |
@@ -98,14 +99,28 @@ A refusal is `{"error": CODE, "message": …}`, such as 409 `not_nested`, `overl
 **Fields.** Each has a `name`, a `type` (`text`, `integer`, `boolean` or `choice`), `required?`, and
 for a choice its `choices`.
 
-**Spans.** `start` and `end` are positions in the text's `characters`, from 0, and `end` isn't
-included. They don't count bytes or code points. A Korean syllable is one character, whether it's
-precomposed, in conjoining jamo (NFD or Old Hangul), or spelled out as ㅎㅏㄴ.
+**Spans.** Send a span as a `quote` with an `occurrence?`, or as `start` and `end`. Those are
+positions in the text's `characters`, from 0, and `end` isn't included. They don't count bytes or
+code points. A Korean syllable is one character, whether it's precomposed, in conjoining jamo (NFD or
+Old Hangul), or spelled out as ㅎㅏㄴ.
 
 That has a limit where a spelling can be read in two ways. A stand-alone letter beside a whole block
 is a character of its own, which suits 아ㅋㅋ but parts 하ㄴ and ㅅ곳. Between two spelled-out vowels,
 only the last consonant begins the second syllable, as on a keyboard, so ㅇㅓㄱㄱㅐ is 억개 and not
 어깨. Old Hangul in a font's private-use code points isn't recognized.
+
+**Quotes.** `revision` is checked first, and then the quote is looked for in it. Capitals, spaces,
+punctuation and line breaks must match, but canonically equivalent text is the same, so NFC finds
+NFD. A quote may be part of a word, but not part of a character. Occurrences are counted from 1, in
+the order that they begin, and may overlap.
+- If there are several and `occurrence` is left out, the reply is 409 `ambiguous_quote`, and its
+  message says how many.
+- If there's none, or fewer than `occurrence`, it's 409 `quote_not_found`.
+- It's 400 for a quote with `start` or `end`, neither a quote nor both positions, an empty quote, or
+  an `occurrence` that's below 1 or has no quote.
+
+The request then goes on as if those positions had been sent, and the note's `quote` is shown as the
+text has it. A single note's request has up to 64 KiB, so send a longer quote in a review.
 
 **Flags.** A revision flags a note as `changed` if its characters changed, or as `stranded` if the
 note that it nested in was flagged. It still shows its old quote, until someone accepts its
@@ -140,8 +155,8 @@ as a stanza, is judged by the lines at its ends.
 **Reviews.** `POST /texts/:id/review` makes many edits at once, in up to 1 MiB, and saves all or none:
 - `accept`: ids of flagged notes, each put at its suggestion. One that has none, or isn't flagged,
   gets 409 `no_suggestion`.
-- `place`: a list of `note`, `start` and `end`, for any notes of the text.
-- `add`: a list of new notes, each with `layer`, `start`, `end` and `fields?`.
+- `place`: a list, each with a `note` and a span, for any notes of the text.
+- `add`: a list of new notes, each with `layer`, a span and `fields?`.
 - `delete`: ids of notes, whose links go too.
 - `accept_unchanged`: if true, it then accepts the other flagged notes whose suggestion is `same` or
   `moved`, outer layers first, and then oldest first. One that would break nesting or overlap stays
@@ -154,7 +169,8 @@ the new ids in the order sent, and `flagged`, the ids that still are.
 A refusal has the status and code that a single edit gets, except that any note left outside its
 container is `not_nested`. For nesting, overlap and coverage, the message begins with the layer and a
 span at fault, as in `line, at 0 to 3:`. Naming a note twice gets 400 `repeated_note`, and naming one
-that isn't this text's gets 404.
+that isn't this text's gets 404. For a quote that's ambiguous or isn't found, the message begins with
+the entry, as in `add[0]:`.
 
 Each earlier revision that still has flagged notes takes some 40 ms to compare with the longest text.
 So with many hundreds of those, `accept_unchanged` may get 503 after 30 s. Accept them by name, a
@@ -212,6 +228,11 @@ account itself. That the check admits just those who send `JOIN_CODE` is only te
   compiler checks that reading them saves nothing.
 - (11) A suggestion has a character that isn't a space, and no edge newly inside a word. Which place
   is suggested, and that one is wherever it should be, are only tested.
+- (12) The search for quotes gives each one the occurrence that was asked for, among all the spans
+  whose characters, each in NFD, spell the quote in NFD. With no `occurrence`, it gives a span only if
+  there's no other. It refuses a quote only as **Quotes** says, with the right count, and passes
+  `start` and `end` on as they were sent. That this way of comparing is canonical equivalence, and
+  that each route searches the right revision and saves the span that was found, are only tested.
 - (3 to 5) The tests of a layer's stored spans and of a note's values refuse only what breaks a
   rule. That the routes accept every other edit is only tested.
 - (6) Given a list of a poem's notes, a pattern matches exactly those that it describes, however its
@@ -237,6 +258,7 @@ overlap, coverage, fields, and that each note is current or flagged, are checked
   a page that ends at 4 MB.
 - (9) That a review is saved whole or not at all, through crashes, disk faults and races.
 - (11) That a note on a line that moved isn't offered another, on generated reorderings of lines.
+- (12) That a review of 5,000 quotes, or of long ones that overlap, takes under 10 seconds.
 - (7) That no route leaks from one project to another, and that an outsider gets the same replies
   whether or not a project exists. Timing isn't compared, and an id shows when it was made.
 - (8) That the code is in no reply or log.
