@@ -187,63 +187,65 @@ translation, `"note": {}` in the clause still asks for notes with no link at all
 
 ## How far it's checked
 
-The numbers are those of the rules in NOTES.md.
+The numbers are those of the rules in NOTES.md. The proofs trust sign-in, the store, and Unicode's
+tables. Dividing a text into characters, and telling which are letters or digits, are only tested.
 
-**Proved of every route that writes,** including any that's added later. src/soundness.stet states
-these for the stored rows:
+**Proved of every route,** including any that's added later (src/soundness.stet and src/main.stet):
 - (2) A revision loses no note, and leaves each one's layer, fields and author alone. Each covers
   the same characters as before, and is in the new revision unless it's flagged. An earlier revision
-  never changes. "The same" means equal: that a note stays on its own line or refrain is only tested.
+  never changes. That a note keeps its links is only tested.
+- (2) "The same" means only equal. That a note stays on its own line isn't proved, and it can fail:
+  when two stanzas change places, a note on their refrain may end up in the wrong one, unflagged
+  (see REVIEWS.md).
 - (2) A note that a revision leaves unflagged has no edge inside a word, unless that edge was inside
-  one before. Telling which characters are letters or digits is only tested.
+  one before.
 - (3, 4) A note that isn't flagged is within its text, is inside a note of the layer that it nests
   in, and overlaps no other in a layer that forbids that. A finished layer that must cover the poem
   has no gaps.
 - (5) Each note has its layer's required fields, and each value has a field of its type.
-- (7) Nobody but a project's owner and collaborators changes its rows, except to leave it. A
+- (7) Only a project's owner and collaborators change it, except that other members may leave. A
   collaborator changes only notes, links and what's finished.
+- (7) A project's stored data is read only for its members, and by the server's own checks. The check
+  that lets members in gives everyone else the same 404. That no reply gives away an id or a count is
+  only tested, and so is that a former member can't get an old reply by repeating a write.
+- (8) Nobody gets an account unless their request passed the check of `JOIN_CODE`. That the check
+  passes just those who send the code is only tested.
 
-These trust sign-in, the store, and Unicode's tables. Rules 2 to 5 are proved to hold for an empty
-store, and to be kept by each change. Data that was saved before those proofs isn't read again.
+Rules 2 to 5 are proved to hold for an empty store, and to be kept by each change. Data that was saved
+before those proofs isn't checked again.
 
-**Proved of every route** (8), in src/main.stet: signing up by name only follows a check that admitted
-that same request, and no route signs up a guest, signs anyone up through another site, or adds an
-account itself. That the check admits just those who send `JOIN_CODE` is only tested.
-
-**Proved of one function, for every input:**
-- (1) The test that joins letters never parts a syllable of up to three initials, three vowels and
-  three finals, unless a vowel follows its finals or several initials follow another letter. Nor
-  does it part one that's written with a filler. Telling which letter is which, and dividing a text
-  by that test, are only tested.
-- (2) A revision flags a note as changed only if it isn't within a part that was matched, or if an
-  edge would enter a word. Neither happens if no character changed. It strands one only if no kept
-  note is around it. Notes that were apart stay apart and in order. Which parts of a changed text
-  match is only tested.
-- (9) A review changes no note but its own text's. One that it doesn't delete keeps its id, layer,
+**Proved of one step of a request, for every input.** That each route gives the step the right data,
+and saves or sends its answer, is only tested.
+- (1) A syllable that's spelled out in a row of consonants and vowels is held together, with up to
+  three initials, three vowels and three finals, or with a Hangul filler. That leaves out one whose
+  finals have a vowel after them, or whose several initials come right after another letter. The rest
+  of rule 1 is only tested, and **Spans** gives its limits.
+- (2) A revision flags a note as `changed` only if it isn't within a part that's judged unchanged, or
+  if an edge would enter a word. Neither happens if no character changed. Judging which parts of a
+  changed text are unchanged is only tested.
+- (2) A note is `stranded` only if no unflagged note of its outer layer is around it. Unflagged notes
+  that were apart stay apart and in order.
+- (3 to 5) The checks of nesting, overlap, coverage and a note's fields refuse only what breaks a
+  rule. That the routes accept every other edit is only tested.
+- (6) A search's pattern matches exactly the notes that it describes, however its clauses nest. A
+  search for notes with no link at all never matches one that has a link. Each of the five relations
+  between spans means what it says about their characters. Gathering a poem's notes and links,
+  finding line breaks, comparing fields and paging are only tested.
+- (6) A search is answered only if the project has a text in each language that it names, at any
+  depth. No other search is refused for that reason.
+- (9) A review changes only its own text's notes. One that it doesn't delete keeps its id, layer,
   fields and author, and a link changes only if it's to a note that's deleted. That each edit lands
   where it was asked to, and that every review that fits is accepted, are only tested.
 - (10) A note that a review doesn't name is changed only by `accept_unchanged`, which puts it at a
-  suggestion that's `same` or `moved`. Such a suggestion has exactly the note's characters. The route
-  finds suggestions just before it saves, and that they're still right by then is only tested. The
-  compiler checks that reading them saves nothing.
+  suggestion that's `same` or `moved`. Such a suggestion has exactly the note's characters. Reading
+  suggestions saves nothing, which the compiler checks.
 - (11) A suggestion has a character that isn't a space, and no edge newly inside a word. Which place
-  is suggested, and that one is wherever it should be, are only tested.
-- (12) The search for quotes gives each one the occurrence that was asked for, among all the spans
-  whose characters, each in NFD, spell the quote in NFD. With no `occurrence`, it gives a span only if
-  there's no other. It refuses a quote only as **Quotes** says, with the right count, and passes
-  `start` and `end` on as they were sent. That this way of comparing is canonical equivalence, and
-  that each route searches the right revision and saves the span that was found, are only tested.
-- (3 to 5) The tests of a layer's stored spans and of a note's values refuse only what breaks a
-  rule. That the routes accept every other edit is only tested.
-- (6) Given a list of a poem's notes, a pattern matches exactly those that it describes, however its
-  clauses nest. A search for notes with no link to any other never matches one that has a link.
-  Each of the five relations between spans means what it says about their characters. Making that
-  list from the stored notes, finding line breaks, comparing fields and paging are only tested.
-- (6) A search looks for hits only if each language that it names, at any depth, is that of one of
-  the project's texts. The check of languages refuses no other search.
-- (7) A stored row is opened only for a member of its project, apart from the look-up of roles and
-  the store's own checks. The check that lets members in gives everyone else the same 404. Rows'
-  ids and counts aren't covered, and that no reply gives them away is only tested.
+  is suggested, and that a note gets a suggestion whenever it should, are only tested.
+- (12) A quote is found at just the occurrence that was asked for, and with no `occurrence` only if
+  there's no other. It's refused only if it's ambiguous or that occurrence isn't there. A `start` and
+  `end` are passed on as they were sent. The proof compares the quote with each character in NFD, and
+  that this finds all equivalent text is only tested. So are a refusal's code and message, with its
+  count.
 
 **Checked on every write** (src/rules.stet), which saves nothing if one fails. These aren't proved:
 the quotas; that a link has two ends, in two languages of one poem, and goes with its note; that
