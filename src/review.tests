@@ -507,3 +507,84 @@ test "every span of a refrain can be marked by its quote and its occurrence" {
     expect added.map(id => desk.place_of("{desk.project}/notes/{id}")) == expected
   })
 }
+
+// Marks these spans of a new text and revises it. Then it says of each note where it's kept, or how
+// it's flagged and what it's offered.
+fn Desk.outcomes(self, before: Str, spans: [(Int, Int)], after: Str) -> List<Text> {
+  text = @text(before)
+  notes = spans.map(((start, end)) => @note(text, "stanza", start, end))
+  expect @revise(text, 1, after).status() == 201
+  flagged = json.decode<List<Item>>(@ann.get("{text}/review").json_at("items"))
+  notes.map(note => {
+    found = @ann.get(note)
+    item = flagged.first_where(it => it.id == id_of(note))
+      else return "kept {found.int_at("start")} to {found.int_at("end")}"
+    offer = item.suggestion.map(it => "{it.kind} {it.start} to {it.end}") else "null"
+    "{found.text_at("flag")}, {offer}"
+  })
+}
+
+// Whether a note is kept at this place, or is flagged and is offered this place or none.
+fn is_true_to(outcome: Str, place: Str) -> Bool {
+  outcome.ends_with(" {place}") or outcome == "changed, null"
+}
+
+const spring = "spring comes\nflowers bloom"
+const summer = "summer burns\nflowers bloom"
+
+test "a refrain's note goes with its stanza or is flagged, when stanzas change places" {
+  first = "{spring}\nby the gate"
+  middle = "summer burns\nrivers dry\nin the field"
+  last = "autumn comes\nflowers bloom\non the hill"
+  (before, after) = ("{first}\n\n{middle}\n\n{last}", "{last}\n\n{middle}\n\n{first}")
+  with_text(before, desk => {
+    expect is_true_to(desk.outcomes(before, [(13, 20)], after)[0], "91 to 98")
+
+    for (start, end) in [(0, 38), (40, 76), (78, 116)] {
+      _ = desk.note(desk.en, "stanza", start, end)
+    }
+
+    flowers = desk.note(desk.en, "line", 13, 20)
+    expect desk.revise(desk.en, 1, after).status() == 201
+    expect desk.review(2, [accept_unchanged]).status() == 200
+    expect desk.place_of(flowers) is "flowers at 91 in 2, null" | `flowers at 13 in 1, "changed"`
+  })
+}
+
+test "two couplets that change places don't swap their refrain's notes" {
+  with_text(spring, desk => {
+    found = desk.outcomes("{spring}\n\n{summer}", [(13, 26), (41, 54)], "{summer}\n\n{spring}")
+    expect is_true_to(found[0], "41 to 54") and is_true_to(found[1], "13 to 26")
+  })
+}
+
+test "cutting one stanza and adding another doesn't shift a refrain's notes along" {
+  cut = "{spring}\nflowers fall\nby the gate"
+  untouched = "{summer}\nflowers fall\nin the field"
+  added = "autumn comes\nflowers bloom\nflowers fall\non the hill"
+  with_text(spring, desk => {
+    expect desk.outcomes("{cut}\n\n{untouched}", [(13, 26), (66, 79)], "{untouched}\n\n{added}")
+      == ["changed, null", "kept 13 to 26"]
+
+    expect desk.outcomes(
+      "spring comes\n\nflowers bloom\n\nsummer burns\n\nflowers bloom",
+      [(14, 27), (43, 56)],
+      "summer burns\n\nflowers bloom\n\nautumn falls\n\nflowers bloom",
+    ) == ["changed, null", "kept 14 to 27"]
+  })
+}
+
+test "adding a stanza keeps the notes on the refrain before it" {
+  with_text(spring, desk => {
+    expect desk.outcomes(spring, [(13, 20), (13, 26)], "{spring}\n\n{summer}")
+      == ["kept 13 to 20", "kept 13 to 26"]
+  })
+}
+
+test "rewording the lines around a refrain flags nothing on it" {
+  reworded = "spring arrives\nflowers bloom\n\nsummer blazes\nflowers bloom"
+  with_text(spring, desk => {
+    expect desk.outcomes("{spring}\n\n{summer}", [(13, 26), (41, 54)], reworded)
+      == ["kept 15 to 28", "kept 44 to 57"]
+  })
+}

@@ -158,6 +158,25 @@ fn review_by_quotes(api: web.Client, project: Str, poem: Str) {
   mark_by_quotes(api, project, poem, body, long, Marked { start: 50_000, end: 100_000 })
 }
 
+// Each stanza's refrain is told from thousands of others when one is cut and another is added.
+fn shift_many_refrains(api: web.Client, project: Str, poem: Str) {
+  stanzas = List.filled_by(4001, i => "day {(i + 1).zero_pad(4)}\nflowers bloom")
+  new_text = json.encode(NewText { language: "en", body: stanzas[..4000].join("\n\n") })
+  text = api.post_json<Made>("/projects/{project}/poems/{poem}/texts", new_text).id
+  add = List.filled_by(4000, i => Addition { layer: "0", start: i * 24 + 9, end: i * 24 + 22 })
+  ids = review(api, project, text, Review { revision: 1, add }).added
+
+  began = Clock.monotonic()
+  revise(api, project, text, 1, stanzas[1..].join("\n\n"), keeps: 3999)
+  took = Clock.monotonic() - began
+  if took > 10s { panic("a revision of 4,000 stanzas took {took}") }
+
+  flagged = review(api, project, text, Review { revision: 2, accept_unchanged: true }).flagged
+  if flagged != [ids[0]] { panic("the note in the stanza that was cut isn't flagged") }
+  last = api.get_json<Marked>("/projects/{project}/notes/{ids[3999]}")
+  if last != Marked { start: 95_961, end: 95_974 } { panic("the last note is at {last.start}") }
+}
+
 fn review(api: web.Client, project: Str, text: Str, sent: Review) -> Reviewed {
   api.post_json<Reviewed>("/projects/{project}/texts/{text}/review", json.encode(sent))
 }
@@ -219,6 +238,7 @@ fn main() {
   revise_beside_long_characters(api, project, poem)
   review_every_note(api, project, poem, lines)
   review_by_quotes(api, project, poem)
+  shift_many_refrains(api, project, poem)
 
   // Every project's writers wait for an edit, so deep nesting mustn't multiply its time.
   (flat, nested) = (time_beside_large_layers(api, false), time_beside_large_layers(api, true))
