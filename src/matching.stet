@@ -8,6 +8,7 @@ import diff
 import unicode
 import ./spans { Span }
 import ./verse
+import ./pairing
 
 // `size` characters, which were at `before` and are now at `after`.
 pub data Run { before: Size, after: Size, size: Size }
@@ -99,7 +100,7 @@ fn reworded_lines(before: [Text], after: [Text]) -> (List<Bool>, List<Bool>) {
   var is_new = after.map(key => key.is_empty() or (added.has(key) and not removed.has(key)))
 
   // One refrain may have come or gone while the others stayed.
-  for (i, j) in sure_pairs(changes, before, after) {
+  for (i, j) in pairing.sure_pairs(changes, before, after) {
     if before[i].is_empty() { continue }
     is_gone[i] = false
     is_new[j] = false
@@ -138,7 +139,7 @@ fn match_parts(edit runs: List<Run>, before: Part, after: Part, level: Level?) {
   changes = diff.items(old_keys, new_keys)
   moved = moved_keys(changes, old_keys, new_keys)
   var old_done: Size = 0, new_done: Size = 0, old_next: Size = 0, new_next: Size = 0
-  for (i, j) in sure_pairs(changes, old_keys, new_keys) {
+  for (i, j) in pairing.sure_pairs(changes, old_keys, new_keys) {
     (from, to) = (old_tokens[i].span, new_tokens[j].span)
     if not has_any(old_keys[old_next..i], moved) and not has_any(new_keys[new_next..j], moved) {
       old_gap = before.between(old_done, from.start)
@@ -212,32 +213,6 @@ fn unmatched_keys(
 }
 
 fn has_any(keys: [Text], wanted: Set<Text>) -> Bool { keys.any(key => wanted.has(key)) }
-
-// Returns the pairs of positions that a diff finds, apart from any that it could as well have made
-// with an equal token nearby.
-fn sure_pairs(changes: [diff.ItemChange], before: [Text], after: [Text]) -> List<(Size, Size)> {
-  var doubtful = doubtful_pairs(changes, before, after)
-  doubtful.add_all(doubtful_pairs(changes.reversed(), before, after))
-  changes.filter_map(change => {
-    if change is :same(i, j) and not doubtful.has(i) { (i, j) } else { none }
-  })
-}
-
-// Returns the old position of each pair that could slide back to a token that's unmatched. Once it
-// could, its own tokens are free for the next pair.
-fn doubtful_pairs(changes: [diff.ItemChange], before: [Text], after: [Text]) -> Set<Size> {
-  var doubtful = Set<Size>(), unmatched = Set<Text>()
-  for change in changes {
-    match change {
-      :removed(i) => unmatched.add(before[i])
-      :added(j) => unmatched.add(after[j])
-      :same(i, _) if unmatched.has(before[i]) => doubtful.add(i)
-      :same(_, _) => unmatched = Set()
-    }
-  }
-
-  doubtful
-}
 
 // Matches what two parts begin and end with, as in 달이 and 달은. A character that could belong to
 // either end is left out.
