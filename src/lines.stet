@@ -1,5 +1,5 @@
 // Follows whole lines from one revision to another, wherever they went.
-import ./matching { Line }
+import ./matching { Line, line_at }
 import ./spans { Span }
 import ./verse
 
@@ -10,6 +10,7 @@ pub type Lines {
   marked: List<u8>,
   offsets: List<Size>,
   by_wording: Map<Text, List<Size>>,  // the numbers of the lines that have it, in order
+  by_id: Map<Size, Size>,
 }
 
 // UTF-8 never has these bytes.
@@ -24,7 +25,9 @@ pub fn compare(before: [Text], after: [Text]) -> (Lines, Lines) {
 
 fn Lines.new(take all: List<Line>, characters: [Text]) -> Lines {
   var marked = List<u8>(), offsets = List<Size>(), by_wording = Map<Text, List<Size>>()
+  var by_id = Map<Size, Size>()
   for number, line in all {
+    if line.id is some(id) { by_id[id] = number }
     by_wording.get_or_insert(line.wording, []).push(number)
     offsets.push(marked.size)
     marked.push(start_mark)
@@ -34,13 +37,19 @@ fn Lines.new(take all: List<Line>, characters: [Text]) -> Lines {
     if verse.is_line_break(last) { marked.extend(last) }
   }
 
-  Lines { all, marked, offsets, by_wording }
+  Lines { all, marked, offsets, by_wording, by_id }
 }
 
 // Returns the numbers of the first and last lines that a span touches.
 fn Lines.touched_by(self, span: Span) -> (Size, Size) {
-  first = @all.partition_point(line => line.span.end <= span.start)
-  (first, @all.partition_point(line => line.span.end < span.end))
+  (line_at(@all, span.start), line_at(@all, span.end - 1))
+}
+
+// Returns the number that a line of the other revision has in this one.
+fn Lines.number_of(self, line: Line) -> Size? { try @by_id.get(try line.id) }
+
+fn Lines.has_between(self, line: Line, first: Size, last: Size) -> Bool {
+  @number_of(line) is some(number) and first <= number <= last
 }
 
 // If the lines that a span touches occur together exactly once in each revision, this returns the
@@ -50,6 +59,11 @@ pub fn Lines.place_in(self, other: Lines, span: Span) -> Span? {
   touched = @marked[@offsets[first]..@offsets[last] + @all[last].key.size + 2]
   there = try other.find_only(touched)
   if @find_only(touched) is none { return none }
+
+  // Those may be other copies of a refrain, which only happen to be set as these were.
+  ours = @all[first..=last]
+  is_there = ours.any(line => other.has_between(line, there, there + last - first))
+  if not is_there and ours.any(line => not line.wording.is_empty()) { return none }
 
   shift = other.all[there].span.start - @all[first].span.start
   Span { start: span.start + shift, end: span.end + shift }
@@ -67,13 +81,25 @@ pub fn Lines.has_reworded_line(self, part: Span) -> Bool {
   @all[first..=last].any(line => line.may_be_reworded)
 }
 
-// Whether `part` touches a line that the other revision has too, but only outside of `span`.
+// Whether `part` touches a line that the other revision may have too, and that isn't known to be
+// within `span` there.
 pub fn Lines.has_line_from_outside(self, part: Span, other: Lines, span: Span) -> Bool {
   ((first, last), (from, to)) = (@touched_by(part), other.touched_by(span))
-  @all[first..=last].any(line => {
-    if line.may_be_reworded { return false }
-    copies = other.by_wording[line.wording]
-    copies.partition_point(number => number < from)
-      == copies.partition_point(number => number <= to)
+  @all[first..=last].any(line => not line.may_be_reworded and not other.has_between(line, from, to))
+}
+
+// Whether `part` has more copies than `span` had of the line at either end of `span`.
+pub fn Lines.has_extra_copy(self, part: Span, other: Lines, span: Span) -> Bool {
+  (first, last) = other.touched_by(span)
+  [first, last].any(number => {
+    wording = other.all[number].wording
+    not wording.is_empty() and @copies_in(part, wording) > other.copies_in(span, wording)
   })
+}
+
+fn Lines.copies_in(self, span: Span, wording: Str) -> Int {
+  (first, last) = @touched_by(span)
+  copies = @by_wording.get(wording) else return 0
+  copies.partition_point(number => number <= last)
+    - copies.partition_point(number => number < first)
 }

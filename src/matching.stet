@@ -1,11 +1,12 @@
 // Guesses which parts of a text a revision left alone, as its author would see it. It matches whole
 // lines, then words in the lines that changed, and then the two ends of whatever is left.
 //
-// Poems repeat themselves. If one of two refrains is deleted, nothing says which, so neither is
+// Poems repeat themselves. If one of two refrains is deleted and nothing says which, neither is
 // matched. A note that's flagged for nothing costs less than one that slips to another refrain.
 // Likewise, a line or a word that moved isn't matched with whatever took its place.
 import diff
 import unicode
+import ./refrains { Pair }
 import ./spans { Span }
 import ./verse
 import ./pairing
@@ -20,28 +21,58 @@ pub fn unchanged_runs(before: [Text], after: [Text]) -> List<Run> {
   }
 
   var runs = List<Run>()
-  match_parts(
-    edit runs,
-    Part { at: 0, characters: before },
-    Part { at: 0, characters: after },
-    :lines,
-  )
-  if before == after { runs } else { on_own_lines(runs, before, after) }
+  if before == after {
+    add_run(edit runs, 0, 0, before.size)
+    return runs
+  }
+
+  (old_lines, new_lines) = compare_lines(before, after)
+  old_text = Part { at: 0, characters: before, lines: old_lines }
+  new_text = Part { at: 0, characters: after, lines: new_lines }
+  var old_done: Size = 0, new_done: Size = 0
+  for (i, j) in steady_lines(new_lines) {
+    if old_lines[i].key != new_lines[j].key { continue }
+    (from, to) = (old_lines[i].span, new_lines[j].span)
+    old_gap = old_text.between(old_done, from.start)
+    match_parts(edit runs, old_gap, new_text.between(new_done, to.start), :lines)
+    size = common_prefix(before[from.start..from.end], after[to.start..to.end])
+    add_run(edit runs, from.start, to.start, size)
+    old_done = from.end
+    new_done = to.end
+  }
+
+  old_rest = old_text.between(old_done, before.size)
+  match_parts(edit runs, old_rest, new_text.between(new_done, after.size), :lines)
+  on_own_lines(runs, old_lines, new_lines)
 }
 
-// Cuts out of the runs whatever they take from one line to another. A line is known by its wording,
-// so two that differ in that are the same line only if both may have been reworded.
-fn on_own_lines(runs: [Run], before: [Text], after: [Text]) -> List<Run> {
-  (old_lines, new_lines) = compare_lines(before, after)
+// Returns the lines that are in both revisions, and didn't change places with any other. A diff
+// might give one up to match more blank lines.
+fn steady_lines(new_lines: [Line]) -> List<Pair> {
+  var pairs = List<Pair>()
+  for j, line in new_lines { pairs.push((line.id else continue, j)) }
+
+  in_old_order = pairs.sorted()
+  var steady = List<Pair>(), highest = -1
+  for at, pair in pairs {
+    if pair == in_old_order[at] and pair.0 > highest { steady.push(pair) }
+    highest = max(highest, pair.0)
+  }
+
+  steady
+}
+
+// Cuts out of the runs whatever they take from one line to another. Two lines that aren't known to
+// be the same can be so only if both may have been reworded.
+fn on_own_lines(runs: [Run], old_lines: [Line], new_lines: [Line]) -> List<Run> {
   var kept = List<Run>()
   for run in runs {
     var done: Size = 0
     while done < run.size {
       (from, to) = (run.before + done, run.after + done)
-      was = old_lines[old_lines.partition_point(line => line.span.end <= from)]
-      now = new_lines[new_lines.partition_point(line => line.span.end <= to)]
+      (was, now) = (old_lines[line_at(old_lines, from)], new_lines[line_at(new_lines, to)])
       size = min(run.size - done, min(was.span.end - from, now.span.end - to))
-      if (was.may_be_reworded and now.may_be_reworded) or was.wording == now.wording {
+      if (was.may_be_reworded and now.may_be_reworded) or was.is_same_as(now) {
         add_run(edit kept, from, to, size)
       }
 
@@ -52,25 +83,44 @@ fn on_own_lines(runs: [Run], before: [Text], after: [Text]) -> List<Run> {
   kept
 }
 
-// `span` has the line's break, and `key`, which is its characters, doesn't. It may be reworded if
-// the other revision may have no line with its wording.
-pub data Line { span: Span, key: Text, wording: Text, may_be_reworded: Bool = false }
+// `span` has the line's break, and `key`, which is its characters, doesn't. A line that's found in
+// both revisions has an `id`, which is its number in the old one.
+pub data Line {
+  span: Span,
+  key: Text,
+  wording: Text,
+  id: Size? = none,
+  may_be_reworded: Bool = false,
+}
+
+pub fn Line.is_same_as(self, other: Line) -> Bool { @id is not none and @id == other.id }
+
+// Returns the number of the line that has the character at this position.
+pub fn line_at(lines: [Line], position: Size) -> Size {
+  lines.partition_point(line => line.span.end <= position)
+}
 
 pub fn compare_lines(before: [Text], after: [Text]) -> (List<Line>, List<Line>) {
   var old_lines = lines_of(before), new_lines = lines_of(after)
-  (is_gone, is_new) = reworded_lines(
-    old_lines.map(line => copy line.wording),
-    new_lines.map(line => copy line.wording),
-  )
+  for (i, j) in refrains.same_lines(numbered(old_lines), numbered(new_lines)) {
+    old_lines[i].id = i
+    new_lines[j].id = i
+  }
 
-  for i, edit line in old_lines { line.may_be_reworded = is_gone[i] }
-  for j, edit line in new_lines { line.may_be_reworded = is_new[j] }
+  mark_reworded(edit old_lines, new_lines)
+  mark_reworded(edit new_lines, old_lines)
   (old_lines, new_lines)
 }
 
 fn lines_of(characters: [Text]) -> List<Line> {
   tokens(characters, :lines)
     .map(line => Line { span: line.span, key: line.key, wording: wording(line.key) })
+}
+
+fn numbered(lines: [Line]) -> List<refrains.Line> {
+  List.filled_by(lines.size, number => {
+    refrains.Line { number, key: lines[number].key, wording: lines[number].wording }
+  })
 }
 
 // What's left of a line without its capitals, punctuation and spaces.
@@ -91,29 +141,30 @@ fn is_space_or_punctuation(char: Char) -> Bool {
     or (unicode.is_punctuation_or_symbol(char) and unicode.category(char) is not :other_symbol)
 }
 
-// Says for each line of either text whether the other may have no line with its wording. One that
-// has no wording can't be recognized, so it always may.
-fn reworded_lines(before: [Text], after: [Text]) -> (List<Bool>, List<Bool>) {
-  changes = diff.items(before, after)
-  (removed, added) = unmatched_keys(changes, before, after)
-  var is_gone = before.map(key => key.is_empty() or (removed.has(key) and not added.has(key)))
-  var is_new = after.map(key => key.is_empty() or (added.has(key) and not removed.has(key)))
-
-  // One refrain may have come or gone while the others stayed.
-  for (i, j) in pairing.sure_pairs(changes, before, after) {
-    if before[i].is_empty() { continue }
-    is_gone[i] = false
-    is_new[j] = false
+// A line that wasn't found may have been reworded, unless the other revision has a spare copy that
+// it could be. One that has no wording can't be recognized, so it always may.
+fn mark_reworded(edit lines: List<Line>, others: [Line]) {
+  spare = Set.of(others.filter(line => line.id is none).map(line => copy line.wording))
+  for edit line in lines {
+    line.may_be_reworded =
+      line.wording.is_empty() or (line.id is none and not spare.has(line.wording))
   }
-
-  (is_gone, is_new)
 }
 
-// Some of a text, from position `at` on.
-data Part { at: Size, characters: [Text] }
+// Some of a text, from position `at` on. `lines` are those of the whole text.
+data Part { at: Size, characters: [Text], lines: [Line] }
 
 fn Part.between(self, start: Size, end: Size) -> Part {
-  Part { at: @at + start, characters: @characters[start..end] }
+  Part { at: @at + start, characters: @characters[start..end], lines: @lines }
+}
+
+// A line's key includes its id, so that a diff can tell the copies of a refrain apart.
+fn Part.key_of(self, token: Token, level: Level) -> Text {
+  if level is :lines and @lines[line_at(@lines, @at + token.span.start)].id is some(id) {
+    return "{token.key}\n{id}"
+  }
+
+  token.key
 }
 
 table Level | finer: Level? {
@@ -123,19 +174,14 @@ table Level | finer: Level? {
 
 // allow(may-not-terminate): each call is at a finer level, and there are only two.
 fn match_parts(edit runs: List<Run>, before: Part, after: Part, level: Level?) {
-  claim if (old runs).is_empty()
-      and before.characters == after.characters
-      and not before.characters.is_empty() {
-    runs == [Run { before: before.at, after: after.at, size: before.characters.size }]
-  }
-
   if before.characters == after.characters {
     return add_run(edit runs, before.at, after.at, before.characters.size)
   }
 
   unit = level else return match_ends(edit runs, before, after)
   (old_tokens, new_tokens) = (tokens(before.characters, unit), tokens(after.characters, unit))
-  (old_keys, new_keys) = (old_tokens.map(token => token.key), new_tokens.map(token => token.key))
+  old_keys = old_tokens.map(token => before.key_of(token, unit))
+  new_keys = new_tokens.map(token => after.key_of(token, unit))
   changes = diff.items(old_keys, new_keys)
   moved = moved_keys(changes, old_keys, new_keys)
   var old_done: Size = 0, new_done: Size = 0, old_next: Size = 0, new_next: Size = 0
@@ -191,25 +237,15 @@ fn ends_token(character: Str, level: Level) -> Bool {
 // Returns the tokens that were removed in one place and added in another. A blank line has nothing
 // that could be mistaken for another's, so it doesn't count.
 fn moved_keys(changes: [diff.ItemChange], before: [Text], after: [Text]) -> Set<Text> {
-  (removed, added) = unmatched_keys(changes, before, after)
-  var moved = removed.intersection(added)
-  moved.retain(key => not key.is_blank())
-  moved
-}
-
-// Returns the tokens that a diff removed, and those that it added.
-fn unmatched_keys(
-  changes: [diff.ItemChange],
-  before: [Text],
-  after: [Text],
-) -> (Set<Text>, Set<Text>) {
   var removed = Set<Text>(), added = Set<Text>()
   for change in changes {
     if change is :removed(i) { removed.add(before[i]) }
     if change is :added(j) { added.add(after[j]) }
   }
 
-  (removed, added)
+  var moved = removed.intersection(added)
+  moved.retain(key => not key.is_blank())
+  moved
 }
 
 fn has_any(keys: [Text], wanted: Set<Text>) -> Bool { keys.any(key => wanted.has(key)) }

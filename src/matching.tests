@@ -59,11 +59,30 @@ test "a repeat isn't matched just because it's at the end of a text that changed
   expect kept("la la x", "la y") == "......."
 }
 
-test "deleting one of two equal stanzas matches neither, whatever else changed" {
-  (first, last) = (each("", "a\n", "b\n"), each("", "\na", "\nb"))
-  stanza = "얄리 얄리\n얄라셩"
-  before = each("", "a\n") + stanza + each("\n", "\n\n") + stanza + each("", "\na")
-  expect not kept(before, first + stanza + last).contains("얄")
+test "deleting one of two equal stanzas matches neither, unless one has a distinct line" {
+  ends = (each("", "a\n"), each("", "\na"))
+  new_ends = (each("", "a\n", "b\n"), each("", "\na", "\nb"))
+  (stanza, gap) = ("얄리 얄리\n얄라셩", each("\n", "\n\n"))
+  before = ends.0 + stanza + gap + stanza + ends.1
+  after = new_ends.0 + stanza + new_ends.1
+  can_tell = gap == "\n\n" and before.count("a") == 1 and after.count("a") == 1
+  found = kept(before, after)
+  if can_tell and before.starts_with("a") and after.starts_with("a") {
+    expect found.starts_with("a\n{stanza}") and found.count("얄") == 3
+  } else if can_tell and before.ends_with("a") and after.ends_with("a") {
+    expect found.ends_with("{stanza}\na") and found.count("얄") == 3
+  } else {
+    expect not found.contains("얄")
+  }
+}
+
+test "a stanza that's left alone is matched, though more blank lines would be without it" {
+  expect kept("a\n\nb\n\nc", "c\n\nd\n\ne") == "......c"
+}
+
+test "when one stanza moves, the refrains of those that it passes are matched" {
+  expect kept("a\nx\ny\n\nb\nx\ny\n\nc\nx\ny", "b\nx\ny\n\nc\nx\ny\n\na\nx\ny")
+    == ".......b\nx\ny\n\nc\nx\ny"
 }
 
 test "lines or words that change places aren't matched with each other" {

@@ -2,24 +2,34 @@
 // occurs just once in each. Any other wording that both have is a refrain, and each copy of it is
 // known by the distinct lines around it.
 import diff
+import unicode
 import ./pairing
 
 // The numbers of a line, or of a stanza, in the old revision and the new one.
 pub type Pair = (Size, Size)
 
-// Each revision is a list of its lines' wordings, with none for a blank line. No line is in two
-// pairs. A copy is in none if it was cut or added, or if nothing says which it is.
-pub fn same_lines(before: [Text?], after: [Text?]) -> List<Pair> {
-  distinct = distinct_lines(before, after)
-  stanzas = whole_stanzas(before, after, distinct)
-  known = distinct + by_neighbors(Stretches(before, after, distinct, stanzas))
+// `key` is its characters, which have the capitals, punctuation and spaces that `wording` doesn't.
+pub data Line { number: Size, key: Text, wording: Text }
 
-  // A blank line may have come or gone between a copy and its stanza, so this ignores them.
-  known + by_position(Stretches(before, after, known, []))
+fn Line.is_blank(self) -> Bool { unicode.trim(@key).is_empty() }
+
+// Each revision is all of its lines, in order. No line is in two pairs, and a blank one is in none.
+// Nor is a copy that was cut or added, or one that nothing tells from another.
+pub fn same_lines(before: [Line], after: [Line]) -> List<Pair> {
+  distinct = distinct_lines(before, after)
+  stretches = Stretches(before, after, distinct, whole_stanzas(before, after, distinct))
+  known = distinct + by_neighbors(stretches)
+
+  // A blank line may have come or gone between a copy and its stanza, so this ignores them. But a
+  // stanza that has as many copies as before didn't lose or gain one in that way.
+  old_homes = home_stanzas(stretches.before, stretches.after)
+  new_homes = home_stanzas(stretches.after, stretches.before)
+  regrouped = by_position(Stretches(before, after, known, []))
+  known + regrouped.filter(((i, j)) => old_homes.get(i) == new_homes.get(j))
 }
 
 // A line such as * * * has no wording to be recognized by.
-fn distinct_lines(before: [Text?], after: [Text?]) -> List<Pair> {
+fn distinct_lines(before: [Line], after: [Line]) -> List<Pair> {
   new_numbers = numbers_by_wording(after)
   numbers_by_wording(before).filter_map((wording, numbers) => {
     if wording.is_empty() { return none }
@@ -27,14 +37,14 @@ fn distinct_lines(before: [Text?], after: [Text?]) -> List<Pair> {
   })
 }
 
-fn numbers_by_wording(lines: [Text?]) -> Map<Text, List<Size>> {
+fn numbers_by_wording(lines: [Line]) -> Map<Text, List<Size>> {
   var numbers = Map<Text, List<Size>>()
-  for number, line in lines { numbers.get_or_insert(line else continue, []).push(number) }
+  for line in lines { numbers.get_or_insert(line.wording, []).push(line.number) }
   numbers
 }
 
 // Returns the stanzas that have the same distinct lines in both revisions, and at least one.
-fn whole_stanzas(before: [Text?], after: [Text?], distinct: [Pair]) -> List<Pair> {
+fn whole_stanzas(before: [Line], after: [Line], distinct: [Pair]) -> List<Pair> {
   (old_stanzas, new_stanzas) = (stanza_numbers(before), stanza_numbers(after))
   links = Set.of(distinct.map(((i, j)) => (old_stanzas[i], new_stanzas[j]))).keys()
   (from, to) = (links.group_by(link => link.0), links.group_by(link => link.1))
@@ -42,11 +52,11 @@ fn whole_stanzas(before: [Text?], after: [Text?], distinct: [Pair]) -> List<Pair
 }
 
 // A line's stanza is numbered by the blank lines above it.
-fn stanza_numbers(lines: [Text?]) -> List<Size> {
+fn stanza_numbers(lines: [Line]) -> List<Size> {
   var numbers = List<Size>(), blanks: Size = 0
   for line in lines {
     numbers.push(blanks)
-    if line is none { blanks += 1 }
+    if line.is_blank() { blanks += 1 }
   }
 
   numbers
@@ -56,16 +66,21 @@ fn stanza_numbers(lines: [Text?]) -> List<Size> {
 // Lines and stanzas have their old numbers here, in either revision.
 data Bound { stanza: Size?, is_above: Bool, line: Size? }
 
-data Line { number: Size, wording: Text }
-
 // The lines between two bounds, apart from blank ones. `rank` counts the known lines above them.
 data Stretch { above: Bound, below: Bound, rank: Size, lines: List<Line> = [] }
+
+// Whether one of its lines comes before another, if there are both. Outside a whole stanza, lines
+// with no blank one between them belong together, so neither does.
+fn Stretch.is_before(self, first: Size?, second: Size?) -> Bool {
+  (i, j) = (first else return true, second else return true)
+  i < j and (@above.stanza is not none or @lines[j].number - @lines[i].number > j - i)
+}
 
 data Stretches { before: List<Stretch>, after: List<Stretch> }
 
 // Divides each revision at the known lines. Each of `stanzas` is like a text of its own, so what's
 // in it is never next to anything outside.
-fn Stretches.new(before: [Text?], after: [Text?], known: [Pair], stanzas: [Pair]) -> Stretches {
+fn Stretches.new(before: [Line], after: [Line], known: [Pair], stanzas: [Pair]) -> Stretches {
   Stretches {
     before: divide(before, Map.of(known, ((i, _)) => (i, i)), Map.of(stanzas, ((i, _)) => (i, i))),
     after: divide(after, Map.of(known, ((i, j)) => (j, i)), Map.of(stanzas, ((i, j)) => (j, i))),
@@ -73,11 +88,11 @@ fn Stretches.new(before: [Text?], after: [Text?], known: [Pair], stanzas: [Pair]
 }
 
 // The maps give the old numbers of the known lines and the whole stanzas.
-fn divide(lines: [Text?], known: Map<Size, Size>, stanzas: Map<Size, Size>) -> List<Stretch> {
+fn divide(lines: [Line], known: Map<Size, Size>, stanzas: Map<Size, Size>) -> List<Stretch> {
   var found = List<Stretch>(), closed: Size = 0, rank: Size = 0
   var last_known = Bound { stanza: none, is_above: true, line: none }
   for number, stanza_number in stanza_numbers(lines) {
-    wording = lines[number] else continue
+    if lines[number].is_blank() { continue }
     stanza: Size? = stanzas.get(stanza_number)
     if known.get(number) is some(line) {
       for edit stretch in found[closed..] {
@@ -98,7 +113,7 @@ fn divide(lines: [Text?], known: Map<Size, Size>, stanzas: Map<Size, Size>) -> L
       found.push(Stretch { above, below: Bound { stanza, is_above: false, line: none }, rank })
     }
 
-    found[found.size - 1].lines.push(Line { number, wording })
+    found[found.size - 1].lines.push(lines[number])
   }
 
   found
@@ -109,16 +124,24 @@ fn divide(lines: [Text?], known: Map<Size, Size>, stanzas: Map<Size, Size>) -> L
 // neither counts, as when the lines on both sides were reordered, it goes by its rank.
 type Place = beside(Bound?, Bound?) | ranked(stanza: Size?, rank: Size)
 
-// It touches a distinct line if no line between them was cut, added or reworded. It's settled if
-// none in its whole stretch was.
+// It touches a distinct line if it's nearer to that than any line that was cut, added or reworded.
+// It's settled if its stretch has no such line.
 data Occurrence { line: Line, touches_distinct: Bool, is_settled: Bool }
 
-// Matches the copies that are in the same place, in order.
+fn are_settled(copies: [Occurrence]) -> Bool { copies.all(it => it.is_settled) }
+
+// Matches the copies that are in the same place.
 fn by_neighbors(stretches: Stretches) -> List<Pair> {
   new_places = copies_by_place(stretches.after, stretches.before)
   var pairs = List<Pair>()
-  for place, copies in copies_by_place(stretches.before, stretches.after) {
-    pairs += in_order(copies, new_places.get(place) else continue)
+  for place, before in copies_by_place(stretches.before, stretches.after) {
+    after = new_places.get(place) else continue
+    if are_settled(before) or are_settled(after) {
+      pairs += touching(before, after) else in_order(before, after)
+    } else if place is :beside(some(_), some(_)) {
+      // One stanza may have been cut and another added, so this takes just the same place.
+      pairs += in_order(before, after)
+    }
   }
 
   pairs
@@ -147,9 +170,9 @@ fn copies_by_place(stretches: [Stretch], others: [Stretch]) -> Map<Place, List<O
         :beside(above, below)
       }
 
-      touches_distinct = (above?.line is not none and at < (first_change else stretch.lines.size))
-        or (below?.line is not none and at > (last_change else -1))
       is_settled = first_change is none
+      touches_distinct = (above?.line is not none and stretch.is_before(at, first_change))
+        or (below?.line is not none and stretch.is_before(last_change, at))
       places.get_or_insert(place, []).push(Occurrence { line, touches_distinct, is_settled })
     }
   }
@@ -157,21 +180,33 @@ fn copies_by_place(stretches: [Stretch], others: [Stretch]) -> Map<Place, List<O
   places
 }
 
-fn in_order(before: [Occurrence], after: [Occurrence]) -> List<Pair> {
-  // If lines were only added, or only cut, the copies that stayed touch the same distinct lines.
-  if before.all(it => it.is_settled) or after.all(it => it.is_settled) {
-    (was, now) = (before.filter(it => it.touches_distinct), after.filter(it => it.touches_distinct))
-    if not was.is_empty() and wordings_of(was) == wordings_of(now) {
-      return List.filled_by(was.size, at => (was[at].line.number, now[at].line.number))
-    }
+// If lines were only added, or only cut, the copies that stayed are those that touch a distinct
+// line.
+fn touching(before: [Occurrence], after: [Occurrence]) -> List<Pair>? {
+  (was, now) = (before.filter(it => it.touches_distinct), after.filter(it => it.touches_distinct))
+  if was.is_empty() or was.map(it => it.line.wording) != now.map(it => it.line.wording) {
+    return none
   }
 
-  (old_wordings, new_wordings) = (wordings_of(before), wordings_of(after))
-  pairing.sure_pairs(diff.items(old_wordings, new_wordings), old_wordings, new_wordings)
-    .map(((i, j)) => (before[i].line.number, after[j].line.number))
+  List.filled_by(was.size, at => (was[at].line.number, now[at].line.number))
 }
 
-fn wordings_of(copies: [Occurrence]) -> List<Text> { copies.map(it => copy it.line.wording) }
+// Punctuation may say which copy came or went. It often goes with a line's place in the poem, so
+// it's not trusted over a distinct line that touches only some of them.
+fn in_order(before: [Occurrence], after: [Occurrence]) -> List<Pair> {
+  by_wording = sure_pairs(before, after, line => copy line.wording)
+  is_settled = are_settled(before) and are_settled(after)
+  if not is_settled and (before + after).any(it => it.touches_distinct) { return by_wording }
+
+  by_key = sure_pairs(before, after, line => copy line.key)
+  if by_key.size > by_wording.size { by_key } else { by_wording }
+}
+
+fn sure_pairs(before: [Occurrence], after: [Occurrence], key_of: fn(Line) -> Text) -> List<Pair> {
+  (old_keys, new_keys) = (before.map(it => key_of(it.line)), after.map(it => key_of(it.line)))
+  pairing.sure_pairs(diff.items(old_keys, new_keys), old_keys, new_keys)
+    .map(((i, j)) => (before[i].line.number, after[j].line.number))
+}
 
 // Matches the copies that have as many lines as before between them and both of their bounds.
 fn by_position(stretches: Stretches) -> List<Pair> {
@@ -185,4 +220,28 @@ fn by_position(stretches: Stretches) -> List<Pair> {
   }
 
   pairs
+}
+
+// Gives the whole stanza of each line that has as many copies there in both revisions.
+fn home_stanzas(stretches: [Stretch], others: [Stretch]) -> Map<Size, Size> {
+  other_copies = copies_by_stanza(others)
+  var homes = Map<Size, Size>()
+  for key, numbers in copies_by_stanza(stretches) {
+    if other_copies.get(key)?.size != numbers.size { continue }
+    for number in numbers { homes[number] = key.0 }
+  }
+
+  homes
+}
+
+fn copies_by_stanza(stretches: [Stretch]) -> Map<(Size, Text), List<Size>> {
+  var copies = Map<(Size, Text), List<Size>>()
+  for stretch in stretches {
+    stanza = stretch.above.stanza else continue
+    for line in stretch.lines {
+      copies.get_or_insert((stanza, line.wording), []).push(line.number)
+    }
+  }
+
+  copies
 }

@@ -1,6 +1,10 @@
-// Each character is a line, and a space is a blank one. Capitals are used for refrains.
-fn lines_of(poem: Str) -> List<Text?> {
-  poem.char_list().map(char => if char == ' ' { none } else { some("{char}") })
+// Each character is a line, and a space is a blank one. Capitals are refrains, and E is F with a
+// full stop.
+fn lines_of(poem: Str) -> List<Line> {
+  List.filled_by(poem.size, number => {
+    key = poem[number..number + 1]
+    Line { number, key, wording: key.trim().replace("E", "F") }
+  })
 }
 
 // Returns `before` with each capital replaced by its new position, or by a dot if it has none.
@@ -25,6 +29,7 @@ test "a copy goes with its stanza, wherever that goes" {
 test "a copy that's gone from its stanza isn't found in a new one" {
   expect followed("aF bF", "ax yF bF") == "a. b7"
   expect followed("ax yF bF", "aF bF") == "ax y. b4"
+  expect followed("a F", "a Fx F") == "a ."
 }
 
 test "without blank lines, a copy follows a distinct line unless another disagrees" {
@@ -44,8 +49,12 @@ test "a copy stays when the lines beside it are reordered, and doesn't follow on
 
 test "a copy stays when only the blank lines around it change" {
   expect followed("aF bF", "a F b F") == "a2 b6"
-  expect followed("Fa Fb F", "F aF bF") == "0a 3b 6"
+  expect followed("aF b", "a Fb") == "a2 b"
   expect followed("aFF b", "aF Fb") == "a13 b"
+}
+
+test "a copy that moves within its stanza isn't taken for the next one's" {
+  expect followed("aF bF", "Fa Fb") == "a. b."
 }
 
 test "copies that nothing tells apart are matched in order, unless one came or went" {
@@ -56,16 +65,27 @@ test "copies that nothing tells apart are matched in order, unless one came or w
   expect followed("xF aF", "yF zF aF") == "x. a7"
 }
 
+test "punctuation says which copy came or went, but doesn't outweigh a distinct line" {
+  expect followed("aFE", "aE") == "a.1"
+  expect followed("aE", "aFxE") == "a1"
+  expect followed("aEb", "aFxEb") == "a.b"
+}
+
+test "among lines that moved, a new stanza has a cut one's copy only in just the same place" {
+  expect followed("a xF bF c d", "a yF bF d c") == "a x3 b6 c d"
+  expect followed("a xF bF", each("yF bF a", "bF a yF")).starts_with("a x. b")
+}
+
 type Letter = Int where 0 <= it < 7
 
-fn lines_in(letters: [Letter]) -> List<Text?> {
-  lines_of(letters.map(at => " FFGabc"[at..at + 1]).join(""))
+fn lines_in(letters: [Letter]) -> List<Line> {
+  lines_of(letters.map(at => " EFGabc"[at..at + 1]).join(""))
 }
 
 test "a pair has one wording, and no line is in two" (a: [Letter], b: [Letter]) {
   (before, after) = (lines_in(a), lines_in(b))
   pairs = same_lines(before, after)
-  expect pairs.all(((i, j)) => before[i] is not none and before[i] == after[j])
+  expect pairs.all(((i, j)) => not before[i].is_blank() and before[i].wording == after[j].wording)
   expect Set.of(pairs.map(pair => pair.0)).size == pairs.size
   expect Set.of(pairs.map(pair => pair.1)).size == pairs.size
 }

@@ -74,9 +74,12 @@ fn write(stanzas: [Stanza], layout: Layout, marks: [Text], edit rng: Rng) -> Poe
 fn Poem.count(self, wording: Str) -> Int { @lines.count(line => line.wording == wording) }
 fn Poem.line(self, id: (Int, Int)) -> Written? { copy try @lines.first_where(it => it.id == id) }
 
-// A refrain that happens to occur once in each revision is a distinct line, wherever it is.
-fn is_distinct(wording: Str, before: Poem, after: Poem) -> Bool {
-  before.count(wording) == 1 and after.count(wording) == 1
+// A refrain that's only in one cut stanza and one new one is a distinct line that moved. It may
+// take the cut stanza's other refrains with it.
+fn has_moved_refrain(before: Poem, after: Poem) -> Bool {
+  before.lines.any(line => {
+    after.line(line.id) is none and [before, after].all(poem => poem.count(line.wording) == 1)
+  })
 }
 
 // The nearest stanzas above and below this one that both revisions have.
@@ -87,27 +90,28 @@ fn neighbors(number: Int, stanzas: [Stanza], others: [Stanza]) -> (Int?, Int?) {
 }
 
 // Whether one stanza was cut, and the other is new and in its place.
-fn replaces(cut: Int, added: Int, before: [Stanza], after: [Stanza], is_shuffled: Bool) -> Bool {
+fn replaces(cut: Int, added: Int, before: [Stanza], after: [Stanza]) -> Bool {
   after.all(stanza => stanza.number != cut)
     and before.all(stanza => stanza.number != added)
-    and (is_shuffled or neighbors(cut, before, after) == neighbors(added, after, before))
+    and neighbors(cut, before, after) == neighbors(added, after, before)
 }
 
 test "a note on a refrain is never left on another copy, or offered one" (seed: u32) {
   var rng = random.new(seed)
   for _ in 0..20 {
     var (old_stanzas, new_stanzas) = draw_revision(edit rng)
-    is_shuffled = rng.below(2) == 0
-    if is_shuffled { rng.shuffle(edit new_stanzas) }
+    if rng.below(2) == 0 { rng.shuffle(edit new_stanzas) }
     layout = Layout.all[rng.below(3)]
     marks: List<Text> = if rng.below(2) == 0 { [""] } else { ["", ",", "."] }
     before = write(old_stanzas, layout, marks, edit rng)
     after = write(new_stanzas, layout, marks, edit rng)
+    is_misleading = has_moved_refrain(before, after)
 
     // Each refrain has a note on all of it, and on its first and last two characters.
     var notes = List<(Written, Span)>()
     for line in before.lines {
-      if is_distinct(line.wording, before, after) { continue }
+      if not refrains.has(line.wording) { continue }
+      if is_misleading and after.line(line.id) is none { continue }
       Span { start, end } = line.span
       for span in [line.span, Span { start, end: start + 2 }, Span { start: end - 2, end }] {
         notes.push((line, span))
@@ -119,9 +123,24 @@ test "a note on a refrain is never left on another copy, or offered one" (seed: 
       (own, place) = (notes[i].0, (found else continue).span)
       for other in after.lines {
         if other.wording != own.wording or not other.span.overlaps(place) { continue }
-        expect other.id == own.id
-          or replaces(own.id.0, other.id.0, old_stanzas, new_stanzas, is_shuffled)
+        expect other.id == own.id or replaces(own.id.0, other.id.0, old_stanzas, new_stanzas)
       }
+    }
+  }
+}
+
+test "reordering each stanza's lines never takes a refrain's note to another stanza" (seed: u32) {
+  var rng = random.new(seed)
+  for _ in 0..20 {
+    var stanzas = draw_revision(edit rng).0
+    before = write(stanzas, :stanzas, [""], edit rng)
+    for edit stanza in stanzas { rng.shuffle(edit stanza.lines) }
+    after = write(stanzas, :stanzas, [""], edit rng)
+
+    notes = before.lines.filter(line => refrains.has(line.wording))
+    for i, found in suggestions.for_spans(notes.map(it => it.span), before.verse, after.verse) {
+      place = (found else continue).span
+      expect after.lines.all(line => line.id.0 == notes[i].id.0 or not line.span.overlaps(place))
     }
   }
 }
@@ -142,11 +161,8 @@ test "cutting and adding stanzas flags nothing in the others" (seed: u32) {
     (old_stanzas, new_stanzas) = draw_revision(edit rng)
     before = write(old_stanzas, :stanzas, [""], edit rng)
     after = write(new_stanzas, :stanzas, [""], edit rng)
-    has_moved_line = before.lines.any(line => {
-      is_distinct(line.wording, before, after) and after.line(line.id) is none
-    })
+    if has_moved_refrain(before, after) { continue }
 
-    if has_moved_line { continue }
     var notes = List<(Written, Written)>()
     for at, first in before.lines {
       for last in before.lines[at..] {

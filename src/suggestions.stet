@@ -112,7 +112,8 @@ fn Comparison.character(self, at: Size) -> Span? {
 }
 
 // An edge that follows the character outside it trades what the span had at that end for whatever
-// is there now. That's no rewording if a line moved in, or if one moved out and was replaced.
+// is there now. That's no rewording if a line moved in, if one moved out and was replaced, or if
+// it reaches another copy of a refrain.
 fn Comparison.takes_another_line(self, span: Span, guess: Span) -> Bool {
   trades: List<(Span?, Span?)> = if @alignment.remains_of(span) is some((was, now)) {
     [
@@ -124,11 +125,12 @@ fn Comparison.takes_another_line(self, span: Span, guess: Span) -> Bool {
   }
 
   trades.any(((lost, gained)) => {
-    gained is some(new_part)
-      and (@new_lines.has_line_from_outside(new_part, @old_lines, span)
-        or (lost is some(old_part)
-          and @old_lines.has_line_from_outside(old_part, @new_lines, guess)
-          and @new_lines.has_reworded_line(new_part)))
+    new_part = gained else return false
+    if @new_lines.has_line_from_outside(new_part, @old_lines, span) { return true }
+    old_part = lost else return false
+    @new_lines.has_extra_copy(new_part, @old_lines, old_part)
+      or (@old_lines.has_line_from_outside(old_part, @new_lines, guess)
+        and @new_lines.has_reworded_line(new_part))
   })
 }
 

@@ -88,6 +88,14 @@ test "a stanza is offered its place if its lines were reordered, or some came or
   expect offer("a\nb\nc\n\nd\ne", 0, 5, "e\nb\nc\n\nd\na") == "nothing"
 }
 
+test "a refrain isn't offered another copy, even one that's set just as it was" {
+  expect offer("a\nla,\n\nb\nla.", 2, 5, "b\nla.\n\nc\nla,") == "nothing"
+  expect offer("a\nla,\n\nb\nla.", 2, 5, "b\nla.\n\na\nla,") == "moved at 9: la,"
+  expect offer("a\nla.", 2, 5, "a\nla,\n\nb\nla.") == "nothing"
+  expect offer("a\nla\n\nb\nla", 8, 10, "a\nla\n\nb\nho\n\nc\nla") == "nothing"
+  expect offer("***\na\nb", 0, 3, "a\nb\n***") == "moved at 4: ***"
+}
+
 type Piece = moon | river | space | comma | line_break | windows_line_break
 
 fn verse_of(pieces: [Piece]) -> Verse {
@@ -131,6 +139,20 @@ fn plainly_moved(before: [Text], span: Span, after: [Text]) -> Span? {
   moved
 }
 
+// Whether the span touches a refrain, and no distinct line.
+fn is_on_refrains(before: [Text], span: Span, after: [Text]) -> Bool {
+  (old_lines, new_lines) = (wordings_in(before), wordings_in(after))
+  [first, last] = [span.start, span.end - 1].map(at => before[..at].count(it => it.contains("\n")))
+    else panic("a span has two ends")
+  touched = old_lines[first..=last].filter(line => not line.is_empty())
+  not touched.is_empty()
+    and touched.all(line => (old_lines + new_lines).count(other => other == line) > 2)
+}
+
+fn wordings_in(characters: [Text]) -> List<Text> {
+  characters.join("").lines().map(line => line.replace(" ", "").replace(",", ""))
+}
+
 test "every span's suggestion is of the first kind that applies, and none is harmful" (
   a: [Piece],
   b: [Piece],
@@ -155,7 +177,9 @@ test "every span's suggestion is of the first kind that applies, and none is har
       if comparison.alignment.fate(span, none) is :kept(same) {
         expect found == Suggestion { kind: :same, span: same }
       } else if plainly_moved(before, span, after) is some(moved) {
+        // It may be another copy of a refrain, and stanzas.tests has the checks of that.
         expect found == Suggestion { kind: :moved, span: moved }
+          or (found?.kind is none | some(:reworded) and is_on_refrains(before, span, after))
       } else {
         expect found?.kind is none | some(:reworded)
       }
