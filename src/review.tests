@@ -588,3 +588,16 @@ test "rewording the lines around a refrain flags nothing on it" {
       == ["kept 15 to 28", "kept 44 to 57"]
   })
 }
+
+test "a line that's repunctuated is offered its place, whatever happened to the line before" {
+  with_text(pale_moon, desk => {
+    expect desk.outcomes(pale_moon, [(0, 13), (14, 26)], "the pale moon,\nRises slowly")
+      == ["kept 0 to 13", "changed, reworded 15 to 27"]
+
+    expect desk.outcomes(
+      "the pale moon,\nrises slowly,\nover the sea.",
+      [(0, 14), (15, 28), (29, 42)],
+      "The pale moon\nRises slowly\nOver the sea",
+    ) == ["0 to 13", "14 to 26", "27 to 39"].map(place => "changed, reworded {place}")
+  })
+}
