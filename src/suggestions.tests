@@ -194,19 +194,22 @@ const wordings: List<Text> = [
 type Place = Int where 0 <= it < 6
 type Setting = plain | capitals | comma | quoted
 
+fn Setting.write(self, wording: Str) -> Text {
+  match self {
+    :plain => copy wording
+    :capitals => unicode.upper(wording)
+    :comma => "{wording},"
+    :quoted => "“{wording}”"
+  }
+}
+
 // Returns a poem, and which of the wordings each of its characters belongs to.
 fn poem(lines: [Int], settings: [Setting]) -> (Verse, List<Int>) {
   var body = "", owners = List<Int>()
   for place, line in lines {
     if place > 0 { body += "\n" }
     owners.grow_to(body.char_count(), lines[max(place - 1, 0)])
-    body += match settings[place] {
-      :plain => copy wordings[line]
-      :capitals => unicode.upper(wordings[line])
-      :comma => "{wordings[line]},"
-      :quoted => "“{wordings[line]}”"
-    }
-
+    body += settings[place].write(wordings[line])
     owners.grow_to(body.char_count(), line)
   }
 
@@ -242,5 +245,47 @@ test "however lines move and are set, a note on one is never offered another in 
           and not old_lines.has(new_owners[span.end - 1])
       }
     }
+  }
+}
+
+// Returns a poem, and the span of each line that isn't blank. A line that's none is blank.
+fn set_lines(lines: [Place?], settings: [Setting], line_break: Str) -> (Verse, List<Span>) {
+  var body = "", spans = List<Span>(), start: Size = 0
+  for at, line in lines {
+    if at > 0 { body += line_break }
+    written = line.map(it => settings[at].write(wordings[it])) else ""
+    body += written
+    end = start + written.char_count()
+    if start < end { spans.push(Span { start, end }) }
+    start = end + 1
+  }
+
+  (Verse(body), spans)
+}
+
+test "however a poem is repunctuated, each line's note is offered just that line" (
+  middle: [Place?; 5],
+  settings: ([Setting; 7], [Setting; 7]),
+  is_from_windows: Bool,
+) {
+  var lines: List<Place?> = [0, 1]
+  for line in middle { lines.insert(1, line) }
+  (before, old_spans) = set_lines(lines, settings.0, if is_from_windows { "\r\n" } else { "\n" })
+  (after, new_spans) = set_lines(lines, settings.1, "\n")
+  for at, found in for_spans(old_spans, before, after) {
+    // It leaves out any new mark beside a character that was left alone.
+    span = (found else panic("line {at} has no suggestion")).span
+    expect new_spans[at].contains(span)
+    expect unicode.lower(after.quote(span)).contains(wordings[lines.filter_map(it => it)[at]])
+  }
+}
+
+test "lines that stay together are offered their places, though another moves past them" (
+  settings: ([Setting; 6], [Setting; 6]),
+) {
+  (before, old_spans) = set_lines([0, 1, 2, 3, 4, 5], settings.0, "\n")
+  (after, new_spans) = set_lines([1, 2, 3, 4, 5, 0], settings.1, "\n")
+  for at, found in for_spans(old_spans[2..5], before, after) {
+    expect found is some(it) and new_spans[at + 1].contains(it.span)
   }
 }
