@@ -76,6 +76,24 @@ fn Lines.find_only(self, wanted: [u8]) -> Size? {
   @offsets.partition_point(offset => offset < found)
 }
 
+// If the character at this position is the break between two lines that keep their wording and stay
+// together, this returns its place in the other revision.
+pub fn Lines.break_in(self, other: Lines, position: Size) -> Span? {
+  number = line_at(@all, position)
+  (upper, lower) = (@all[number], try @all.get(number + 1))
+  if position != upper.span.end - 1 { return none }
+
+  there = other.number_of(upper) else ((try other.number_of(lower)) - 1)
+  (new_upper, new_lower) = (try other.all.get(there), try other.all.get(there + 1))
+  if not is_kept(upper, new_upper) or not is_kept(lower, new_lower) { return none }
+  Span { start: new_upper.span.end - 1, end: new_upper.span.end }
+}
+
+// A blank line is known only by the line beside it.
+fn is_kept(was: Line, now: Line) -> Bool {
+  was.is_same_as(now) or (was.wording.is_empty() and now.wording.is_empty())
+}
+
 pub fn Lines.has_reworded_line(self, part: Span) -> Bool {
   (first, last) = @touched_by(part)
   @all[first..=last].any(line => line.may_be_reworded)

@@ -31,12 +31,11 @@ pub fn unchanged_runs(before: [Text], after: [Text]) -> List<Run> {
   new_text = Part { at: 0, characters: after, lines: new_lines }
   var old_done: Size = 0, new_done: Size = 0
   for (i, j) in steady_lines(new_lines) {
-    if old_lines[i].key != new_lines[j].key { continue }
     (from, to) = (old_lines[i].span, new_lines[j].span)
     old_gap = old_text.between(old_done, from.start)
     match_parts(edit runs, old_gap, new_text.between(new_done, to.start), :lines)
-    size = common_prefix(before[from.start..from.end], after[to.start..to.end])
-    add_run(edit runs, from.start, to.start, size)
+    old_line = old_text.between(from.start, from.end)
+    match_line(edit runs, old_line, new_text.between(to.start, to.end))
     old_done = from.end
     new_done = to.end
   }
@@ -170,6 +169,19 @@ fn Part.key_of(self, token: Token, level: Level) -> Text {
 table Level | finer: Level? {
   lines     | :words
   words     | none
+}
+
+// Matches two forms of one line. Its break is matched by itself, whatever changed beside it.
+fn match_line(edit runs: List<Run>, before: Part, after: Part) {
+  ((old_words, old_break), (new_words, new_break)) = (before.cut_break(), after.cut_break())
+  match_parts(edit runs, old_words, new_words, :words)
+  match_parts(edit runs, old_break, new_break, none)
+}
+
+fn Part.cut_break(self) -> (Part, Part) {
+  size = @characters.size
+  end = if verse.is_line_break(@characters[size - 1]) { size - 1 } else { size }
+  (@between(0, end), @between(end, size))
 }
 
 // allow(may-not-terminate): each call is at a finer level, and there are only two.

@@ -108,7 +108,7 @@ fn Comparison.new_end(self, edge: Size) -> Size? {
 
 // Returns a character's new place, if the revision left it alone.
 fn Comparison.character(self, at: Size) -> Span? {
-  @alignment.carry(Span { start: at, end: at + 1 })
+  @old_lines.break_in(@new_lines, at) else @alignment.carry(Span { start: at, end: at + 1 })
 }
 
 // An edge that follows the character outside it trades what the span had at that end for whatever
