@@ -601,3 +601,18 @@ test "a line that's repunctuated is offered its place, whatever happened to the 
     ) == ["0 to 13", "14 to 26", "27 to 39"].map(place => "changed, reworded {place}")
   })
 }
+
+test "an apostrophe between letters is part of the word, but a hyphen or a quotation mark isn't" {
+  with_text(pale_moon, desk => {
+    for (before, start, end, after, outcome) in [
+      ("I can go", 2, 5, "I can't go", "changed, reworded 2 to 7"),
+      ("I can go", 2, 5, "I can’t go", "changed, reworded 2 to 7"),
+      ("at clock time", 3, 8, "at o'clock time", "changed, reworded 3 to 10"),
+      ("I can't go", 2, 5, "I can't stay", "kept 2 to 5"),
+      ("the moon rises", 4, 8, "the 'moon' rises", "kept 5 to 9"),
+      ("the moon rises", 4, 8, "the moon-flower rises", "kept 4 to 8"),
+    ] {
+      expect desk.outcomes(before, [(start, end)], after) == [outcome]
+    }
+  })
+}
