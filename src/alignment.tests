@@ -57,3 +57,20 @@ test "each edge is judged by itself, and only letters and digits make a word" {
   expect aligned("she", "the").fate(he, none) == :kept(he)
   expect aligned("she", "shed").fate(he, none) == :changed
 }
+
+// Whether an edge is within a word such as "ab", "a'b" or "a’b".
+fn splits_word(text: Str, edge: Size) -> Bool {
+  plain = text.replace("’", "'")
+  ["a|a", "a|'a", "a'|a"].any(word => (plain[..edge] + "|" + plain[edge..]).contains(word))
+}
+
+test "what's put around a span flags it just when an edge is then in a word" {
+  pieces: List<Text> = ["", "a", "'", "’", "-"]
+  (left, right) = (pieces[each(0..5)] + pieces[each(0..5)], pieces[each(0..5)] + pieces[each(0..5)])
+  inner = each("a-a", "'a-a’")
+  after = left + inner + right
+  moved = Span { start: left.char_count(), end: left.char_count() + inner.char_count() }
+  span = Span { start: 0, end: inner.char_count() }
+  expect aligned(inner, after).keeps_edges(span, moved)
+    == not (splits_word(after, moved.start) or splits_word(after, moved.end))
+}

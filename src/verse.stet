@@ -74,7 +74,16 @@ pub spec fn Verse.keeps_edges(self, span: Span, other: Verse, moved: Span) -> Bo
 }
 
 pub spec fn Verse.is_inside_word(self, edge: Int) -> Bool {
-  0 < edge < @length() and @has_letter_or_digit_at(edge - 1) and @has_letter_or_digit_at(edge)
+  0 < edge < @length() and @has_part_of_word_at(edge - 1) and @has_part_of_word_at(edge)
+}
+
+// A word has letters and digits, and any apostrophe with one of those on each side.
+spec fn Verse.has_part_of_word_at(self, at: Int) -> Bool {
+  @has_letter_or_digit_at(at)
+    or ((@canonical_at(at) == "'".bytes or @canonical_at(at) == "’".bytes)
+      and 0 < at < @length() - 1
+      and @has_letter_or_digit_at(at - 1)
+      and @has_letter_or_digit_at(at + 1))
 }
 
 spec fn Verse.has_letter_or_digit_at(self, at: Int) -> Bool {
