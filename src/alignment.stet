@@ -10,17 +10,17 @@ pub type Alignment {
   pub readonly before: List<Text>,
   pub readonly after: List<Text>,
   runs: List<Run>,
-  // Which characters are letters or digits. One can be very long, so it isn't read for each note.
-  old_letters: List<Bool>,
-  new_letters: List<Bool>,
+  // Which characters are part of a word. One can be very long, so it isn't read for each note.
+  old_in_word: List<Bool>,
+  new_in_word: List<Bool>,
 }
   claim every run in @runs { is_unchanged(run, @before, @after) }
   claim are_in_order(@runs)
-  claim are_letters(@old_letters, @before) and are_letters(@new_letters, @after)
+  claim are_word_parts(@old_in_word, @before) and are_word_parts(@new_in_word, @after)
 
-spec fn are_letters(letters: [Bool], characters: [Text]) -> Bool {
-  letters.size == characters.size
-    and every at in 0..letters.size { letters[at] == verse.is_letter_or_digit(characters[at]) }
+spec fn are_word_parts(in_word: [Bool], characters: [Text]) -> Bool {
+  in_word.size == characters.size
+    and every at in 0..in_word.size { in_word[at] == verse.is_part_of_word(characters, at) }
 }
 
 spec fn is_unchanged(run: Run, before: [Text], after: [Text]) -> Bool {
@@ -53,14 +53,14 @@ pub fn Alignment.new(take before: List<Text>, take after: List<Text>) -> Alignme
   }
 
   runs = true_runs(matching.unchanged_runs(before, after), before, after)
-  (old_letters, new_letters) = (letters_in(before), letters_in(after))
-  Alignment { before, after, runs, old_letters, new_letters }
+  (old_in_word, new_in_word) = (word_parts(before), word_parts(after))
+  Alignment { before, after, runs, old_in_word, new_in_word }
 }
 
-fn letters_in(characters: [Text]) -> List<Bool> {
-  claim are_letters(result, characters)
+fn word_parts(characters: [Text]) -> List<Bool> {
+  claim are_word_parts(result, characters)
 
-  characters.map(character => verse.is_letter_or_digit(character))
+  List.filled_by(characters.size, at => verse.is_part_of_word(characters, at))
 }
 
 // Leaves out any run that's out of order, or whose characters differ.
@@ -165,11 +165,11 @@ pub proof fn Alignment.keeps_apart(self) {
 
 // Whether taking an edge from `from` to `to` puts it inside a word, when it wasn't inside one.
 pub fn Alignment.enters_word(self, from: Size, to: Size) -> Bool {
-  is_inside_word(@new_letters, to) and not is_inside_word(@old_letters, from)
+  is_inside_word(@new_in_word, to) and not is_inside_word(@old_in_word, from)
 }
 
-fn is_inside_word(letters: [Bool], edge: Size) -> Bool {
-  0 < edge < letters.size and letters[edge - 1] and letters[edge]
+fn is_inside_word(in_word: [Bool], edge: Size) -> Bool {
+  0 < edge < in_word.size and in_word[edge - 1] and in_word[edge]
 }
 
 pub fn Alignment.keeps_edges(self, span: Span, moved: Span) -> Bool {

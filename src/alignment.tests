@@ -46,13 +46,13 @@ test "rewriting one line keeps every span in the other lines" (changed: Line, te
   }
 }
 
-test "each edge is judged by itself, and only letters and digits make a word" {
+test "each edge is judged by itself, and only letters, digits and apostrophes make a word" {
   he = Span { start: 1, end: 3 }
-  for after in ["(he2)", "2he)", "(heㄷㅏㄹ)"] {
+  for after in ["(he2)", "2he)", "(heㄷㅏㄹ)", "(he's)"] {
     expect aligned("(he)", after).fate(he, none) == :changed
   }
 
-  for after in ["(he's)", "-he_"] { expect aligned("(he)", after).fate(he, none) == :kept(he) }
+  for after in ["(he')", "-he_"] { expect aligned("(he)", after).fate(he, none) == :kept(he) }
 
   expect aligned("she", "the").fate(he, none) == :kept(he)
   expect aligned("she", "shed").fate(he, none) == :changed

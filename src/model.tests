@@ -109,7 +109,7 @@ pub fn Model.new() -> Model {
   for (poem, language, body) in [
     (0, "ko", "가각\n간 갈"),
     (1, "en", "a\nb"),
-    (0, "en", "c d\ne"),
+    (0, "en", "c d’\ne"),
     (0, "ko", "감\n"),
   ] {
     id = add_text(ann, poems[poem], language, body)
@@ -241,8 +241,15 @@ fn Model.attempt(edit self, kind: Edit, edit rng: Rng) -> Reply? {
   }
 }
 
+fn PoemText.has_letter(self, at: Int) -> Bool {
+  @characters.get(at) is some(character) and not character.is_blank() and character != "’"
+}
+
 fn PoemText.is_inside_word(self, edge: Int) -> Bool {
-  [edge - 1, edge].all(at => @characters.get(at) is some(character) and not character.is_blank())
+  [edge - 1, edge].all(at => {
+    if @characters.get(at) is some("’") { return @has_letter(at - 1) and @has_letter(at + 1) }
+    @has_letter(at)
+  })
 }
 
 // Puts a new syllable in a text, before a character or in its place. Just the notes around it, and

@@ -139,6 +139,15 @@ pub fn is_letter_or_digit(character: Str) -> Bool {
   character.chars.any(char => unicode.is_letter(char) or unicode.is_digit(char))
 }
 
+// An apostrophe is part of a word only between letters or digits, as in can't.
+pub fn is_part_of_word(characters: [Text], at: Size) -> Bool {
+  is_letter_or_digit(characters[at])
+    or (characters[at] is "'" | "’"
+      and 0 < at < characters.size - 1
+      and is_letter_or_digit(characters[at - 1])
+      and is_letter_or_digit(characters[at + 1]))
+}
+
 pub fn is_line_break(character: Str) -> Bool {
   character is "\n" | "\r\n" | "\r" | "\u{B}" | "\u{C}" | "\u{85}" | "\u{2028}" | "\u{2029}"
 }
