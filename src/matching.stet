@@ -143,7 +143,7 @@ fn is_space_or_punctuation(char: Char) -> Bool {
 // A line that wasn't found may have been reworded, unless the other revision has a spare copy that
 // it could be. One that has no wording can't be recognized, so it always may.
 fn mark_reworded(edit lines: List<Line>, others: [Line]) {
-  spare = Set.of(others.filter(line => line.id is none).map(line => copy line.wording))
+  spare = Set.of(others.filter_map(it => if it.id is none { copy it.wording } else { none }))
   for edit line in lines {
     line.may_be_reworded =
       line.wording.is_empty() or (line.id is none and not spare.has(line.wording))

@@ -43,7 +43,7 @@ fn numbers_by_wording(lines: [Line]) -> Map<Text, List<Size>> {
   numbers
 }
 
-// Returns the stanzas that have the same distinct lines in both revisions, and at least one.
+// A stanza is whole if it has the same distinct lines in both revisions, and at least one.
 fn whole_stanzas(before: [Line], after: [Line], distinct: [Pair]) -> List<Pair> {
   (old_stanzas, new_stanzas) = (stanza_numbers(before), stanza_numbers(after))
   links = Set.of(distinct.map(((i, j)) => (old_stanzas[i], new_stanzas[j]))).keys()
@@ -195,6 +195,8 @@ fn touching(before: [Occurrence], after: [Occurrence]) -> List<Pair>? {
 // it's not trusted over a distinct line that touches only some of them.
 fn in_order(before: [Occurrence], after: [Occurrence]) -> List<Pair> {
   by_wording = sure_pairs(before, after, line => copy line.wording)
+  if by_wording.size == min(before.size, after.size) { return by_wording }
+
   is_settled = are_settled(before) and are_settled(after)
   if not is_settled and (before + after).any(it => it.touches_distinct) { return by_wording }
 
