@@ -9,7 +9,7 @@ None.
 1. A note never begins or ends in the middle of a Korean syllable, however the syllable was encoded.
 2. After a text is revised, each of its notes covers exactly the same characters as before, or is
    flagged for review. No note is lost. A revision never leaves a note's edge unflagged inside a word
-   unless it was inside one before.
+   unless it was inside one before. That includes a word with an apostrophe.
 3. A note that must nest inside another layer always does, unless it's flagged. A change that would
    break that, to the note, its container or the layer, is refused.
 4. Notes never overlap in a layer that forbids it, and a finished layer that must cover the poem
@@ -28,6 +28,10 @@ None.
     never offered the line that took its place, within the limits in README.md.
 12. A note that's marked by quote covers just what was quoted, at the occurrence asked for. A quote
     that occurs several times is never placed by a guess.
+13. A note on a refrain is never left on another copy, or offered one, where distinct lines tell the
+    copies apart.
+14. Cutting or adding stanzas flags nothing in an untouched stanza that has a distinct line, so long
+    as no lines change places.
 
 ## Other rules
 
@@ -36,6 +40,16 @@ None.
 - A line is known by its wording, which leaves out case, spaces, invisible characters, punctuation
   and signs such as ~, but not accents or pictures. If one copy of a refrain moves while another is
   reworded, nothing says which moved, so the notes of both may be flagged.
+- A line that's only in one cut stanza and one new one is distinct, so it counts as having moved.
+- A copy of a refrain is flagged if the distinct lines above and below it disagree, as when a line
+  moves past it, or a stanza is added beside it in a poem with no blank lines.
+- A copy that a new or lost blank line puts in another stanza keeps its notes, unless lines were also
+  added or cut beside it, or its old stanza gained another copy in its stead.
+- Where no distinct line says which copy came or went, its capitals and punctuation may.
+- A refrain in a stanza that moved isn't offered `moved` by itself, since it occurs more than once.
+  A `reworded` guess never takes in an extra copy of the line at the note's edge.
+- A `reworded` edge follows a break between two lines that stay together even if both moved, or if
+  the break went from CR LF to LF. A note that covers a break that changed is still flagged.
 - Characters are the same if Unicode calls them canonically equivalent, so converting a text from
   NFC to NFD flags nothing.
 - A note whose container is flagged is flagged too, unless another one is still around it. Someone

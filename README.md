@@ -129,24 +129,37 @@ suggestion, places it or deletes it.
 A note is also `changed` if the revision would put either edge inside a word, when that edge wasn't
 inside one before, as from "he" to "she". An edge is inside a word if it has a letter or digit on
 both sides, and a Korean syllable is a letter. So adding a particle, as from 달 to 달이, flags a note
-on 달. You can still mark part of a word, or place a note there.
+on 달. An apostrophe, ' or ’, with a letter or digit on both sides is part of the word too, so "can't"
+flags a note on "can". A hyphen isn't. You can still mark part of a word, or place a note there.
 
 A line that changes places has moved, even if its capitals, punctuation or spaces changed too. A note
 on it goes with it or is flagged, and never lands on another line. The limit is a line that's both
 moved and reworded. That looks like a rewrite of the line whose place it takes, so a note may land on
-an equal word there. And lines with the same words are copies of one refrain, which only the lines
-around them tell apart.
+an equal word there.
+
+**Refrains.** Lines with the same wording are copies of one refrain. They're told apart by the
+distinct lines around them, which are those whose wording occurs just once in each revision, and
+first by those in their own stanza. Then a note stays on its own copy or is flagged, and is never
+offered another, with or without blank lines. An untouched stanza that has a distinct line keeps all
+its notes, whatever stanzas are cut or added, so long as no lines change places. Rewording the lines
+around a refrain flags nothing on it.
+
+Where nothing tells the copies apart, they're matched in order. If one came or went and it could be
+any of several, their notes are flagged, with no suggestion. The limit is that a cut stanza looks
+like a reworded one. So a new stanza in just its place may keep its refrain's notes, and among
+stanzas that have no distinct line, a note may land on another copy.
 
 **Suggestions.** A flagged note's `suggestion` is `null`, or has a `kind`, and a `revision`, `start`,
 `end` and `quote` in the latest revision. That's compared directly with the note's own, however many
 came between. The first kind that applies wins:
 - `same`: where such a revision would keep the note, nesting aside.
 - `moved`: the whole lines that the note touches occur together exactly once in each revision, with
-  the same characters. It has the same place in them.
+  the same characters, and aren't just other copies of a refrain. It has the same place in them.
 - `reworded`: **this is a guess, so read its quote before you accept it.** Each edge follows the
   character just inside it, if the revision left that alone and the edge wouldn't newly be inside a
   word. Otherwise it follows the character just outside, if that was left alone, or the text's start
-  or end. Both edges must be found.
+  or end. Both edges must be found. A line break between two lines that keep their wording and stay
+  together counts as left alone, however their capitals and punctuation changed.
 
 No suggestion is empty, blank, or has an edge newly inside a word. A note on a line that moved is
 never offered the line that took its place, within the limits above. A note of several lines, such
@@ -172,7 +185,7 @@ span at fault, as in `line, at 0 to 3:`. Naming a note twice gets 400 `repeated_
 that isn't this text's gets 404. For a quote that's ambiguous or isn't found, the message begins with
 the entry, as in `add[0]:`.
 
-Each earlier revision that still has flagged notes takes some 40 ms to compare with the longest text.
+Each earlier revision that still has flagged notes takes some 60 ms to compare with the longest text.
 So with many hundreds of those, `accept_unchanged` may get 503 after 30 s. Accept them by name, a
 page at a time.
 
@@ -194,11 +207,10 @@ tables. Dividing a text into characters, and telling which are letters or digits
 - (2) A revision loses no note, and leaves each one's layer, fields and author alone. Each covers
   the same characters as before, and is in the new revision unless it's flagged. An earlier revision
   never changes. That a note keeps its links is only tested.
-- (2) "The same" means only equal. That a note stays on its own line isn't proved, and it can fail:
-  when two stanzas change places, a note on their refrain may end up in the wrong one, unflagged
-  (see REVIEWS.md).
+- (2) "The same" means only equal. That a note stays on its own line, and on its own copy of a
+  refrain, is only tested.
 - (2) A note that a revision leaves unflagged has no edge inside a word, unless that edge was inside
-  one before.
+  one before. That includes a word with an apostrophe.
 - (3, 4) A note that isn't flagged is within its text, is inside a note of the layer that it nests
   in, and overlaps no other in a layer that forbids that. A finished layer that must cover the poem
   has no gaps.
@@ -259,7 +271,11 @@ overlap, coverage, fields, and that each note is current or flagged, are checked
   accepted, which notes a revision flags, what a review does, and each page of a search. Scenes cover
   a page that ends at 4 MB.
 - (9) That a review is saved whole or not at all, through crashes, disk faults and races.
-- (11) That a note on a line that moved isn't offered another, on generated reorderings of lines.
+- (11) That a note on a line that moved isn't offered another, on generated reorderings of lines. That
+  each line of a repunctuated poem is offered its own place, on generated punctuation.
+- (13, 14) That a refrain's notes keep to their own copy, and that an untouched stanza keeps its notes,
+  on generated poems whose stanzas are cut, added, moved and reworded (src/stanzas.tests). That a
+  revision of 4,000 stanzas with one refrain takes under 10 seconds.
 - (12) That a review of 5,000 quotes, or of long ones that overlap, takes under 10 seconds.
 - (7) That no route leaks from one project to another, and that an outsider gets the same replies
   whether or not a project exists. Timing isn't compared, and an id shows when it was made.
