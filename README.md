@@ -271,12 +271,12 @@ overlap, coverage, fields, and that each note is current or flagged, are checked
   accepted, which notes a revision flags, what a review does, and each page of a search. Scenes cover
   a page that ends at 4 MB.
 - (9) That a review is saved whole or not at all, through crashes, disk faults and races.
-- (11) That a note on a line that moved isn't offered another, on generated reorderings of lines. That
-  each line of a repunctuated poem is offered its own place, on generated punctuation.
-- (13, 14) That a refrain's notes keep to their own copy, and that an untouched stanza keeps its notes,
-  on generated poems whose stanzas are cut, added, moved and reworded (src/stanzas.tests). That a
-  revision of 4,000 stanzas with one refrain takes under 10 seconds.
+- (11) That a note on a line that moved isn't offered another, on generated reorderings of lines.
+  That each line of a repunctuated poem is offered its own place, on generated punctuation.
 - (12) That a review of 5,000 quotes, or of long ones that overlap, takes under 10 seconds.
+- (13, 14) That a refrain's notes keep to their own copy, and that an untouched stanza keeps its
+  notes, on generated poems whose stanzas are cut, added, moved and reworded (src/stanzas.tests).
+  That a revision of 4,000 stanzas with one refrain takes under 10 seconds.
 - (7) That no route leaks from one project to another, and that an outsider gets the same replies
   whether or not a project exists. Timing isn't compared, and an id shows when it was made.
 - (8) That the code is in no reply or log.

@@ -6,10 +6,10 @@
 // Likewise, a line or a word that moved isn't matched with whatever took its place.
 import diff
 import unicode
+import ./pairing
 import ./refrains { Pair }
 import ./spans { Span }
 import ./verse
-import ./pairing
 
 // `size` characters, which were at `before` and are now at `after`.
 pub data Run { before: Size, after: Size, size: Size }
