@@ -16,7 +16,7 @@ test "an outsider can't tell that a project exists, or what's in it" {
     hidden = "/projects/" + made.text_at("id")
     secret = worlds.secretly(ann, [bo], () => {
       expect ann.put("{hidden}/layers/image", `{}`).status() == 201
-      mark(ann, "{hidden}/texts/" + add_text(ann, add_poem(ann, hidden), "ko", "달"), "image", 0, 1)
+      mark(ann, add_text(ann, add_poem(ann, hidden), "ko", "달"), "image", 0, 1)
     })
 
     // It doesn't think of these requests by itself.
@@ -32,8 +32,8 @@ test "an outsider can't tell that a project exists, or what's in it" {
 fn fill(owner: TestClient, project: Str) -> Reply {
   expect owner.put("{project}/layers/image", `{}`).status() == 201
   poem = add_poem(owner, project)
-  ko = mark(owner, "{project}/texts/" + add_text(owner, poem, "ko", "달"), "image", 0, 1)
-  en = mark(owner, "{project}/texts/" + add_text(owner, poem, "en", "moon"), "image", 0, 4)
+  ko = mark(owner, add_text(owner, poem, "ko", "달"), "image", 0, 1)
+  en = mark(owner, add_text(owner, poem, "en", "moon"), "image", 0, 4)
   note = "{project}/notes/" + ko.text_at("id")
   expect owner.put("{note}/links/" + en.text_at("id"), "").status() == 204
   owner.get(note)
@@ -87,14 +87,14 @@ test "an outsider's searches are answered the same once a project is gone" {
 test "someone who has lost their place can't read a quote by repeating an earlier write" {
   at_desk(desk => {
     bo = sign_up("bo").with_header("idempotency-key", "k")
-    seat = add_member(desk.ann, desk.project, "bo", "collaborator")
+    seat = add_member(desk.client, desk.project, "bo", "collaborator")
     for _ in 0..2 {
       expect mark(bo, desk.ko, "image", 0, 5).text_at("quote") == "달이 밝은"
     }
 
     whole_project: List<Text> = [desk.ko, desk.en, desk.poem, desk.project]
     removed: List<Text> = each([seat], whole_project)
-    for path in removed { expect desk.ann.delete(path).status() == 204 }
+    for path in removed { expect desk.client.delete(path).status() == 204 }
     repeated = mark(bo, desk.ko, "image", 0, 5)
     expect repeated.status() == 409 and not repeated.contains("달이 밝은")
   })

@@ -59,8 +59,8 @@ fn set_up_customer(name: Str) -> Customer {
   expect owner.put("{project}/layers/sound", sound).status() == 201
 
   poem = add_poem(owner, project)
-  original = "{project}/texts/" + add_text(owner, poem, "ko", "달이 밝다 {name}")
-  translation = "{project}/texts/" + add_text(owner, poem, "en", "The moon of {name}")
+  original = add_text(owner, poem, "ko", "달이 밝다 {name}")
+  translation = add_text(owner, poem, "en", "The moon of {name}")
   expect mark(helper, original, "sound", 3, 5, `{"beats":2}`).status() == 201
   expect mark(helper, original, "line", 0, 6 + name.size).status() == 201
   expect mark(helper, translation, "line", 0, 12 + name.size).status() == 201
@@ -106,7 +106,7 @@ fn set_up_customer(name: Str) -> Customer {
     + "\"delete\":[{sounds[2..].join(",")}]}"
   expect helper.post("{original}/review", review).int_at("added.size") == 2
 
-  second = "{project}/texts/" + add_text(owner, poem, "en", "A moon of {name}")
+  second = add_text(owner, poem, "en", "A moon of {name}")
   flagged = [6, 9].map(end => mark(helper, second, "sound", 0, end).json_at("id")).join(",")
   expect owner.post("{second}/revisions", revision).int_at("flagged.size") == 2
   accepting = "\{\"revision\":2,\"accept\":[{flagged}],\"accept_unchanged\":true}"

@@ -112,7 +112,7 @@ pub fn Model.new() -> Model {
     (0, "en", "c d’\ne"),
     (0, "ko", "감\n"),
   ] {
-    id = add_text(ann, poems[poem], language, body)
+    id = copy id_of(add_text(ann, poems[poem], language, body))
     characters = body.char_list().map(char => "{char}")
     texts.push(PoemText { id, poem: id_of(poems[poem]), language, characters })
   }

@@ -1,8 +1,6 @@
 import tasks
 import server/scenarios
-import ./scenes {
-  add_member, add_text, at_desk, bad_targets, Desk, id_of, mark, quoting, refusal, sign_up,
-}
+import ./scenes { add_member, at_desk, bad_targets, Desk, id_of, mark, quoting, refusal, sign_up }
 
 with scenarios
 
@@ -13,30 +11,30 @@ test "a span counts whole syllables, however they're encoded" {
       (unicode.nfd("한글날"), unicode.nfd("글")),
       ("ㅎㅏㄴㄱㅡㄹㄴㅏㄹ", "ㄱㅡㄹ"),
     ] {
-      text = "{desk.project}/texts/" + add_text(desk.ann, desk.poem, "ko", body)
-      expect mark(desk.ann, text, "image", 1, 2).text_at("quote") == quote
-      expect mark(desk.ann, text, "image", 0, 3).text_at("quote") == body
+      text = desk.text(body, "ko")
+      expect mark(desk.client, text, "image", 1, 2).text_at("quote") == quote
+      expect mark(desk.client, text, "image", 0, 3).text_at("quote") == body
       for (start, end) in [(0, 4), (-1, 1), (1, 1), (2, 1), (0, 1 << 50), (0, Int.max_value())] {
-        expect refusal(mark(desk.ann, text, "image", start, end)) == "400 bad_span"
+        expect refusal(mark(desk.client, text, "image", start, end)) == "400 bad_span"
       }
 
-      expect desk.ann.get("{text}/notes").int_at("items.size") == 2
+      expect desk.client.get("{text}/notes").int_at("items.size") == 2
     }
   })
 }
 
 test "a note that breaks its layer's rules is refused" {
   at_desk(desk => {
-    expect refusal(mark(desk.ann, desk.ko, "word", 0, 2)) == "409 not_nested"
+    expect refusal(mark(desk.client, desk.ko, "word", 0, 2)) == "409 not_nested"
     _ = desk.note(desk.ko, "line", 0, 6)
     _ = desk.note(desk.ko, "line", 6, 13)
-    expect refusal(mark(desk.ann, desk.ko, "line", 4, 7)) == "409 overlaps"
-    expect refusal(mark(desk.ann, desk.ko, "word", 3, 8)) == "409 not_nested"
-    expect refusal(mark(desk.ann, desk.en, "word", 0, 3)) == "409 not_nested"
-    expect refusal(mark(desk.ann, desk.ko, "rhyme", 0, 2)) == "400 unknown_layer"
-    expect refusal(mark(desk.ann, desk.ko, "word", 0, 2, revision: 2)) == "409 wrong_revision"
-    expect desk.ann.get(desk.note(desk.ko, "word", 0, 2)).text_at("quote") == "달이"
-    expect desk.ann.get("{desk.ko}/notes").int_at("items.size") == 3
+    expect refusal(mark(desk.client, desk.ko, "line", 4, 7)) == "409 overlaps"
+    expect refusal(mark(desk.client, desk.ko, "word", 3, 8)) == "409 not_nested"
+    expect refusal(mark(desk.client, desk.en, "word", 0, 3)) == "409 not_nested"
+    expect refusal(mark(desk.client, desk.ko, "rhyme", 0, 2)) == "400 unknown_layer"
+    expect refusal(mark(desk.client, desk.ko, "word", 0, 2, revision: 2)) == "409 wrong_revision"
+    expect desk.client.get(desk.note(desk.ko, "word", 0, 2)).text_at("quote") == "달이"
+    expect desk.client.get("{desk.ko}/notes").int_at("items.size") == 3
   })
 }
 
@@ -49,7 +47,8 @@ test "a note's fields have to fit its layer" {
     expect desk.define("honorific", honorific).status() == 201
 
     sent = `{"kind":"주체","level":3,"ironic":false,"why":"3"}`
-    expect mark(desk.ann, desk.ko, "honorific", 11, 12, unicode.nfd(sent)).json_at("fields") == sent
+    expect mark(desk.client, desk.ko, "honorific", 11, 12, unicode.nfd(sent)).json_at("fields")
+      == sent
     for wrong in [
       `{}`,
       `{"kind":"객체"}`,
@@ -60,7 +59,7 @@ test "a note's fields have to fit its layer" {
       `{"kind":"주체","other":1}`,
       `{"kind":"주체","why":"` + "a".repeat(4000) + `"}`,
     ] {
-      expect refusal(mark(desk.ann, desk.ko, "honorific", 11, 12, wrong)) == "400 bad_field"
+      expect refusal(mark(desk.client, desk.ko, "honorific", 11, 12, wrong)) == "400 bad_field"
     }
   })
 }
@@ -81,7 +80,7 @@ test "a layer can only be redefined in ways that its notes follow" {
 test "when two overlapping notes are sent at once, only one is saved" {
   at_desk(desk => {
     statuses = simulate(only: [], () => {
-      tasks.map_index(2, i => mark(desk.ann, desk.ko, "line", i, 5).status())
+      tasks.map_index(2, i => mark(desk.client, desk.ko, "line", i, 5).status())
     })
 
     expect statuses.sorted() == [201, 409]
@@ -93,24 +92,24 @@ test "a container can't be moved or deleted from around a nested note" {
     line = desk.note(desk.ko, "line", 0, 5)
     word = desk.note(desk.ko, "word", 3, 5)
     expect refusal(desk.move(line, 0, 4)) == "409 has_nested"
-    expect refusal(desk.ann.delete(line)) == "409 has_nested"
+    expect refusal(desk.client.delete(line)) == "409 has_nested"
     expect refusal(desk.move(word, 3, 7)) == "409 not_nested"
-    expect desk.ann.get(line).text_at("quote") == "달이 밝은"
+    expect desk.client.get(line).text_at("quote") == "달이 밝은"
 
     // A note doesn't overlap the place that it's moving from.
     expect desk.move(line, 1, 6).status() == 200
     expect desk.move(word, 1, 4).text_at("quote") == "이 밝"
-    expect desk.ann.delete(word).status() == 204 and desk.ann.delete(line).status() == 204
-    expect desk.ann.get(line).status() == 404
+    expect desk.client.delete(word).status() == 204 and desk.client.delete(line).status() == 204
+    expect desk.client.get(line).status() == 404
   })
 }
 
 test "a note's fields can be replaced by others that fit" {
   at_desk(desk => {
     moon = desk.note(desk.ko, "image", 0, 1)
-    expect desk.ann.put("{moon}/fields", `{"fields":{"of":"moon"}}`).status() == 200
-    expect refusal(desk.ann.put("{moon}/fields", `{"fields":{"of":1}}`)) == "400 bad_field"
-    expect desk.ann.get(moon).json_at("fields") == `{"of":"moon"}`
+    expect desk.client.put("{moon}/fields", `{"fields":{"of":"moon"}}`).status() == 200
+    expect refusal(desk.client.put("{moon}/fields", `{"fields":{"of":1}}`)) == "400 bad_field"
+    expect desk.client.get(moon).json_at("fields") == `{"of":"moon"}`
   })
 }
 
@@ -119,9 +118,9 @@ test "when a container is deleted just as a note is put in it, only one of the t
     line = desk.note(desk.ko, "line", 0, 5)
     statuses = simulate(only: [], () => tasks.map_index(2, i => {
       if i == 0 {
-        desk.ann.delete(line).status()
+        desk.client.delete(line).status()
       } else {
-        mark(desk.ann, desk.ko, "word", 0, 2).status()
+        mark(desk.client, desk.ko, "word", 0, 2).status()
       }
     }))
 
@@ -143,7 +142,7 @@ test "a note can be marked by quoting its words exactly" {
       expect refusal(desk.mark_quote(text, "image", quote)) == "409 quote_not_found"
     }
 
-    expect desk.ann.get("{text}/notes").int_at("items.size") == 2
+    expect desk.client.get("{text}/notes").int_at("items.size") == 2
   })
 }
 
@@ -157,7 +156,7 @@ test "a quote that occurs several times needs its occurrence" {
       expect refusal(desk.mark_quote(text, "image", quote, occurrence)) == "409 quote_not_found"
     }
 
-    expect desk.ann.get("{text}/notes").int_at("items.size") == 0
+    expect desk.client.get("{text}/notes").int_at("items.size") == 0
     expect marked(desk.mark_quote(text, "image", "goes", 2)) == "201 16 to 20: goes"
     expect marked(desk.mark_quote(text, "image", "he", 2)) == "201 13 to 15: he"
     expect marked(desk.mark_quote(text, "image", "she", 1)) == "201 12 to 15: she"
@@ -189,7 +188,7 @@ fn Desk.move_to_quote(
   quote: Str,
   occurrence: Int? = none,
 ) -> scenarios.Reply {
-  @ann.put("{note}/span", "\{\"revision\":{revision},{quoting(quote, occurrence)}}")
+  @client.put("{note}/span", "\{\"revision\":{revision},{quoting(quote, occurrence)}}")
 }
 
 test "a flagged note can be placed by a quote from the latest revision" {
@@ -207,7 +206,7 @@ test "a flagged note can be placed by a quote from the latest revision" {
 
     expect marked(desk.move_to_quote(pale, 2, "white")) == "200 4 to 9: white"
     expect desk.place_of(pale) == "white at 4 in 2, null"
-    expect desk.ann.get(pale).text_at("links.0") == id_of(korean)
+    expect desk.client.get(pale).text_at("links.0") == id_of(korean)
     expect marked(desk.move_to_quote(pale, 2, "o", 2)) == "200 12 to 13: o"
   })
 }
@@ -224,7 +223,7 @@ test "once its quote is found, a note is refused as it would be by positions" {
     ] {
       refused = desk.mark_quote(text, layer, "moon rises")
       expect refused.text_at("error") == code
-      expect refused.body == mark(desk.ann, text, layer, 4, 14).body
+      expect refused.body == mark(desk.client, text, layer, 4, 14).body
     }
 
     expect refusal(desk.move_to_quote(line, 1, "the")) == "409 has_nested"
@@ -236,13 +235,14 @@ test "a note needs either a quote or both positions" {
     text = desk.text("the moon rises")
     note = desk.note(text, "image", 0, 3)
     for target in bad_targets {
-      expect desk.ann.post("{text}/notes", `{"layer":"image","revision":1` + target + "}").status()
+      expect desk.client.post("{text}/notes", `{"layer":"image","revision":1` + target + "}")
+          .status()
         == 400
-      expect desk.ann.put("{note}/span", `{"revision":1` + target + "}").status() == 400
+      expect desk.client.put("{note}/span", `{"revision":1` + target + "}").status() == 400
     }
 
     nulls = `{"revision":1,"quote":"moon","occurrence":null,"start":null,"end":null}`
-    expect marked(desk.ann.put("{note}/span", nulls)) == "200 4 to 8: moon"
+    expect marked(desk.client.put("{note}/span", nulls)) == "200 4 to 8: moon"
   })
 }
 
@@ -250,8 +250,9 @@ test "someone who may not mark a text isn't told whether it has a quote" {
   at_desk(desk => {
     text = desk.text("the moon rises")
     note = desk.note(text, "image", 0, 3)
-    (reader, outsider) = (Desk { ..desk, ann: sign_up("bo") }, Desk { ..desk, ann: sign_up("cy") })
-    _ = add_member(desk.ann, desk.project, "bo", "reader")
+    (reader, outsider) =
+      (Desk { ..desk, client: sign_up("bo") }, Desk { ..desk, client: sign_up("cy") })
+    _ = add_member(desk.client, desk.project, "bo", "reader")
     for quote in ["moon", "sun", "o"] {
       for (other, answer) in [(reader, "403 not_allowed"), (outsider, "404 not_found")] {
         expect refusal(other.mark_quote(text, "image", quote)) == answer

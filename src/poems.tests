@@ -10,7 +10,7 @@ test "a text is kept as it was sent, and has the same positions in NFC and NFD" 
     project = add_project(ann)
     poem = add_poem(ann, project)
     for body in [unicode.nfc("진달래꽃\n아름 따다"), unicode.nfd("진달래꽃\n아름 따다")] {
-      text = ann.get("{project}/texts/" + add_text(ann, poem, "ko", body))
+      text = ann.get(add_text(ann, poem, "ko", body))
       expect text.text_at("body") == body and text.int_at("revision") == 1
       expect text.int_at("characters.size") == 10
       expect unicode.nfc(text.text_at("characters.3")) == "꽃"

@@ -2,41 +2,24 @@ import json { Json }
 import tasks
 import unicode
 import server/scenarios { Reply }
-import ./scenes {
-  add_member, add_poem, add_project, add_text, at_desk, bad_targets, Desk, id_of, mark, quoting,
-  refusal, sign_up, with_server,
-}
+import ./scenes { add_member, at_desk, bad_targets, Desk, id_of, mark, quoting, refusal, sign_up }
 
 with scenarios
 
-// Runs a scene at a desk whose English text is `body`. Words nest in lines, and lines in stanzas.
-fn with_text(body: Str, scene: fn(Desk)) {
-  with_server(() => {
-    ann = sign_up("ann")
-    project = add_project(ann)
-    poem = add_poem(ann, project)
-    ko = "{project}/texts/" + add_text(ann, poem, "ko", "창백한 달")
-    en = "{project}/texts/" + add_text(ann, poem, "en", body)
-    desk = Desk { ann, project, poem, ko, en }
-    for (layer, definition) in [
-      ("stanza", `{}`),
-      ("line", `{"nests_in":"stanza","may_overlap":false,"must_cover":true}`),
-      ("word", `{"nests_in":"line","may_overlap":false,"fields":[{"name":"of","type":"text"}]}`),
-      ("image", `{"may_overlap":false}`),
-    ] {
-      expect desk.define(layer, definition).status() == 201
-    }
-
-    scene(desk)
-  })
-}
+// Words nest in lines, and lines in stanzas. Only stanzas may overlap.
+const layers: [(Str, Str)] = [
+  ("stanza", `{}`),
+  ("line", `{"nests_in":"stanza","may_overlap":false,"must_cover":true}`),
+  ("word", `{"nests_in":"line","may_overlap":false,"fields":[{"name":"of","type":"text"}]}`),
+  ("image", `{"may_overlap":false}`),
+]
 
 data Offer is Json { kind: Text, revision: Int, start: Int, end: Int, quote: Text }
 data Item is Json { id: Text, suggestion: Offer? }
 
 // Describes the suggestion of each flagged note on the English text.
 fn Desk.offers(self) -> List<Text> {
-  json.decode<List<Item>>(@ann.get("{@en}/review").json_at("items")).map(item => {
+  json.decode<List<Item>>(@client.get("{@en}/review").json_at("items")).map(item => {
     offer = item.suggestion else return "null"
     "{offer.kind} {offer.start} to {offer.end} in {offer.revision}: {offer.quote}"
   })
@@ -45,7 +28,7 @@ fn Desk.offers(self) -> List<Text> {
 const colors = "red sky\nblue sea\ngreen hill"
 
 test "a note on a line that moved is offered its place there" {
-  with_text(colors, desk => {
+  at_desk(colors, layers, desk => {
     _ = desk.note(desk.en, "image", 4, 7)
     _ = desk.revise(desk.en, 1, "blue sea\ngreen hill\nred sky")
     expect desk.offers() == ["moved 24 to 27 in 2: sky"]
@@ -53,10 +36,10 @@ test "a note on a line that moved is offered its place there" {
 }
 
 test "a note on a line that moved isn't offered the line that took its place" {
-  with_text(colors, desk => {
+  at_desk(colors, layers, desk => {
     _ = desk.note(desk.en, "image", 17, 27)
     _ = desk.revise(desk.en, 1, "Green hill\nblue sea\nRed sky")
-    expect desk.ann.get("{desk.en}/review").json_at("items.0.suggestion") == "null"
+    expect desk.client.get("{desk.en}/review").json_at("items.0.suggestion") == "null"
   })
 }
 
@@ -78,12 +61,12 @@ fn Desk.whiten_the_moon(self) -> List<Text> {
 const pale_moon = "the pale moon\nrises slowly"
 
 test "any member is offered a place for each flagged note" {
-  with_text(pale_moon, desk => {
+  at_desk(pale_moon, layers, desk => {
     _ = desk.whiten_the_moon()
     (bo, cy) = (sign_up("bo"), sign_up("cy"))
-    _ = add_member(desk.ann, desk.project, "bo", "reader")
+    _ = add_member(desk.client, desk.project, "bo", "reader")
     before = bo.get("{desk.en}/notes").body
-    expect Desk { ..desk, ann: bo }.offers() == [
+    expect Desk { ..desk, client: bo }.offers() == [
       "reworded 0 to 27 in 2: the white moon\nrises slowly",
       "reworded 0 to 14 in 2: the white moon",
       "same 15 to 27 in 2: rises slowly",
@@ -105,7 +88,7 @@ test "a note whose word grew is offered all of it, and one whose word is gone is
   )
 
   is_decomposed = each(false, true)
-  with_text(before, desk => {
+  at_desk(before, layers, desk => {
     _ = desk.note(desk.en, "image", start, end)
     _ = desk.revise(desk.en, 1, if is_decomposed { unicode.nfd(after) } else { after })
     expect desk.offers().map(found => unicode.nfc(found)) == [offer]
@@ -113,7 +96,7 @@ test "a note whose word grew is offered all of it, and one whose word is gone is
 }
 
 test "a note's own revision is compared with the latest, whatever came between" {
-  with_text("the pale moon", desk => {
+  at_desk("the pale moon", layers, desk => {
     pale = desk.note(desk.en, "image", 4, 8)
     _ = desk.revise(desk.en, 1, "the white moon")
     _ = desk.revise(desk.en, 2, "O the pale moon")
@@ -123,24 +106,24 @@ test "a note's own revision is compared with the latest, whatever came between" 
 }
 
 test "a review lists just the flagged notes, as they're shown elsewhere, a page at a time" {
-  with_text("a b c d e", desk => {
+  at_desk("a b c d e", layers, desk => {
     notes = List.filled_by(5, i => desk.note(desk.en, "image", 8 - 2 * i, 9 - 2 * i))
     _ = desk.revise(desk.en, 1, "a b x d e")
     _ = desk.revise(desk.en, 2, "a y x z e")
 
-    first = desk.ann.get("{desk.en}/review?limit=2")
-    expect first.json_at("items.0").starts_with(desk.ann.get(notes[1]).body.trim_suffix("}"))
+    first = desk.client.get("{desk.en}/review?limit=2")
+    expect first.json_at("items.0").starts_with(desk.client.get(notes[1]).body.trim_suffix("}"))
     expect first.int_at("items.size") == 2 and first.text_at("items.1.id") == id_of(notes[2])
-    last = desk.ann.get("{desk.en}/review?limit=1&from=" + first.text_at("next"))
+    last = desk.client.get("{desk.en}/review?limit=1&from=" + first.text_at("next"))
     expect last.text_at("items.0.id") == id_of(notes[3]) and last.json_at("next") == "null"
-    expect desk.ann.get("{desk.ko}/review").body == `{"items":[],"next":null}`
-    expect desk.ann.get("{desk.project}/texts/unknown/review").status() == 404
+    expect desk.client.get("{desk.ko}/review").body == `{"items":[],"next":null}`
+    expect desk.client.get("{desk.project}/texts/unknown/review").status() == 404
   })
 }
 
 // Sends a review of the English text, whose other members are written by the functions below.
 fn Desk.review(self, revision: Int, members: [Text]) -> Reply {
-  @ann.post("{@en}/review", "\{" + (["\"revision\":{revision}"] + members).join(",") + "}")
+  @client.post("{@en}/review", "\{" + (["\"revision\":{revision}"] + members).join(",") + "}")
 }
 
 fn place(placings: [(Text, Int, Int)]) -> Text {
@@ -162,9 +145,9 @@ fn delete(notes: [Text]) -> Text { "\"delete\":{ids_of(notes)}" }
 
 // Expects that a review changes nothing, and returns its status and code.
 fn Desk.refused(self, revision: Int, members: [Text]) -> Text {
-  before = [@en, @ko].map(text => @ann.get("{text}/notes").body)
+  before = [@en, @ko].map(text => @client.get("{text}/notes").body)
   reply = @review(revision, members)
-  expect [@en, @ko].map(text => @ann.get("{text}/notes").body) == before
+  expect [@en, @ko].map(text => @client.get("{text}/notes").body) == before
   refusal(reply)
 }
 
@@ -172,22 +155,22 @@ fn Desk.refused(self, revision: Int, members: [Text]) -> Text {
 fn Desk.mark_one_line(self) -> (Text, Text) {
   (stanza, line) = (@note(@en, "stanza", 0, 14), @note(@en, "line", 0, 14))
   _ = (@note(@en, "word", 4, 8), @note(@en, "word", 9, 14))
-  expect @ann.put("{@en}/layers/line/finished", "").status() == 204
+  expect @client.put("{@en}/layers/line/finished", "").status() == 204
   (stanza, line)
 }
 
 test "a line's note can be split, since only the end result is judged" {
-  with_text("the moon rises", desk => {
+  at_desk("the moon rises", layers, desk => {
     (stanza, line) = desk.mark_one_line()
     expect desk.refused(1, [place([(line, 4, 8)]), add("line", 9, 14)]) == "409 leaves_gap"
     expect desk.refused(1, [place([(line, 0, 8)]), add("line", 7, 14)]) == "409 overlaps"
 
     split = desk.review(1, [place([(line, 0, 8)]), add("line", 9, 14)])
     expect split.status() == 200 and split.int_at("added.size") == 1
-    new_line = "{desk.project}/notes/" + split.text_at("added.0")
+    new_line = desk.note_path(split.text_at("added.0"))
     expect desk.place_of(line) == "the moon at 0 in 1, null"
     expect desk.place_of(new_line) == "rises at 9 in 1, null"
-    expect desk.ann.get("{desk.en}/layers/line").json_at("finished") == "true"
+    expect desk.client.get("{desk.en}/layers/line").json_at("finished") == "true"
 
     expect desk.refused(1, [delete([new_line])]) == "409 leaves_gap"
     expect desk.refused(1, [delete([stanza])]) == "409 not_nested"
@@ -195,7 +178,7 @@ test "a line's note can be split, since only the end result is judged" {
 }
 
 test "a refusal names the layer and a span at fault" {
-  with_text("the moon rises", desk => {
+  at_desk("the moon rises", layers, desk => {
     (stanza, line) = desk.mark_one_line()
     expect desk.review(1, [place([(line, 4, 14)])]).text_at("message")
       == "line, at 0 to 3: a finished layer must cover the whole text"
@@ -210,7 +193,7 @@ test "a refusal names the layer and a span at fault" {
 }
 
 test "a review with one bad part saves nothing, and is refused as that edit alone would be" {
-  with_text("the moon rises", desk => {
+  at_desk("the moon rises", layers, desk => {
     (moon, other) = (desk.note(desk.en, "image", 4, 8), desk.note(desk.ko, "image", 0, 3))
     good = place([(moon, 0, 3)])
     expect desk.refused(1, [good, delete([moon])]) == "400 repeated_note"
@@ -221,7 +204,7 @@ test "a review with one bad part saves nothing, and is refused as that edit alon
     expect desk.refused(1, [good, add("rhyme", 4, 8)]) == "400 unknown_layer"
     expect desk.refused(1, [good, add("image", 4, 8, `{"of":"x"}`)]) == "400 bad_field"
     expect desk.review(1, [add("image", 0, 3, `{"of":"x"}`)]).body
-      == mark(desk.ann, desk.en, "image", 0, 3, `{"of":"x"}`).body
+      == mark(desk.client, desk.en, "image", 0, 3, `{"of":"x"}`).body
     for (start, end) in [(9, 15), (-1, 1), (1, 1), (2, 1), (0, Int.max_value())] {
       expect desk.refused(1, [place([(moon, start, end)])]) == "400 bad_span"
       expect desk.refused(1, [good, add("image", start, end)]) == "400 bad_span"
@@ -230,59 +213,59 @@ test "a review with one bad part saves nothing, and is refused as that edit alon
 }
 
 test "a collaborator's new notes are theirs, and a note that they place stays its author's" {
-  with_text(pale_moon, desk => {
+  at_desk(pale_moon, layers, desk => {
     notes = desk.whiten_the_moon()
-    (bo, cy) = (Desk { ..desk, ann: sign_up("bo") }, Desk { ..desk, ann: sign_up("cy") })
-    _ = add_member(desk.ann, desk.project, "bo", "reader")
+    (bo, cy) = (Desk { ..desk, client: sign_up("bo") }, Desk { ..desk, client: sign_up("cy") })
+    _ = add_member(desk.client, desk.project, "bo", "reader")
     expect refusal(bo.review(2, [])) == "403 not_allowed" and cy.review(2, []).status() == 404
 
-    _ = add_member(desk.ann, desk.project, "bo", "collaborator")
+    _ = add_member(desk.client, desk.project, "bo", "collaborator")
     inner_first =
       `"add":[{"layer":"line","start":0,"end":14},{"layer":"stanza","start":0,"end":27}]`
     reply = bo.review(2, [place([(notes[3], 4, 9)]), inner_first, delete(notes[..2])])
     expect reply.json_at("flagged") == ids_of([notes[2], notes[4], notes[5]])
-    line = desk.ann.get("{desk.project}/notes/" + reply.text_at("added.0"))
+    line = desk.client.get(desk.note_path(reply.text_at("added.0")))
     expect line.text_at("layer") == "line" and line.text_at("author") == "bo"
-    expect desk.ann.get(notes[3]).text_at("author") == "ann"
+    expect desk.client.get(notes[3]).text_at("author") == "ann"
 
-    korean = "{desk.project}/notes/" + desk.ann.get(notes[3]).text_at("links.0")
+    korean = desk.note_path(desk.client.get(notes[3]).text_at("links.0"))
     expect bo.review(2, [delete([notes[3]])]).status() == 200
-    expect desk.ann.get(korean).json_at("links") == "[]"
+    expect desk.client.get(korean).json_at("links") == "[]"
   })
 }
 
 test "of two reviews that clash, just one is saved" {
-  with_text("the moon rises", desk => {
+  at_desk("the moon rises", layers, desk => {
     notes = [desk.note(desk.en, "image", 0, 3), desk.note(desk.en, "image", 9, 14)]
     statuses = simulate(only: [], () => tasks.map_index(2, i => {
       desk.review(1, [place([(notes[i], 4, 8)]), add("stanza", 0, 14)]).status()
     }))
 
     expect statuses.sorted() == [200, 409]
-    expect desk.ann.get("{desk.en}/notes").int_at("items.size") == 3
+    expect desk.client.get("{desk.en}/notes").int_at("items.size") == 3
   })
 }
 
 test "whatever fails, a review is saved whole or not at all, and only once" {
-  with_text("the moon rises", desk => {
+  at_desk("the moon rises", layers, desk => {
     (_, line) = desk.mark_one_line()
-    keyed = Desk { ..desk, ann: desk.ann.with_header("idempotency-key", "k") }
+    keyed = Desk { ..desk, client: desk.client.with_header("idempotency-key", "k") }
     split = [place([(line, 0, 8)]), add("line", 9, 14)]
     reply = simulate(() => keyed.review(1, split))
 
-    is_saved = desk.ann.get(line).int_at("end") == 8
+    is_saved = desk.client.get(line).int_at("end") == 8
     if reply.end is :status(200) { expect is_saved }
-    expect desk.ann.get("{desk.en}/notes").int_at("items.size") == if is_saved { 5 } else { 4 }
+    expect desk.client.get("{desk.en}/notes").int_at("items.size") == if is_saved { 5 } else { 4 }
     expect keyed.review(1, split).int_at("added.size") == 1
-    expect desk.ann.get("{desk.en}/notes").int_at("items.size") == 5
+    expect desk.client.get("{desk.en}/notes").int_at("items.size") == 5
   })
 }
 
 test "suggestions are accepted by name, or all at once if their characters are unchanged" {
-  with_text(pale_moon, desk => {
+  at_desk(pale_moon, layers, desk => {
     [stanza, first, _, pale, moon, _] = desk.whiten_the_moon() else panic("there are six")
-    expect desk.ann.put("{pale}/fields", `{"fields":{"of":"color"}}`).status() == 200
-    before = desk.ann.get(pale)
+    expect desk.client.put("{pale}/fields", `{"fields":{"of":"color"}}`).status() == 200
+    before = desk.client.get(pale)
     expect desk.refused(2, [accept([stanza, pale])]) == "409 not_nested"
     expect desk.refused(2, [accept([stanza]), delete([stanza])]) == "400 repeated_note"
     expect desk.offers().size == 6
@@ -293,7 +276,7 @@ test "suggestions are accepted by name, or all at once if their characters are u
       == `{"added":[],"flagged":[]}`
     expect desk.place_of(pale) == "white at 4 in 2, null"
     for member in ["id", "layer", "fields", "author", "links"] {
-      expect desk.ann.get(pale).json_at(member) == before.json_at(member)
+      expect desk.client.get(pale).json_at(member) == before.json_at(member)
     }
 
     expect before.int_at("links.size") == 1
@@ -302,7 +285,7 @@ test "suggestions are accepted by name, or all at once if their characters are u
 }
 
 test "a note that moved is accepted as unchanged" {
-  with_text(colors, desk => {
+  at_desk(colors, layers, desk => {
     sky = desk.note(desk.en, "image", 4, 7)
     _ = desk.revise(desk.en, 1, "blue sea\ngreen hill\nred sky")
     expect desk.review(2, [accept_unchanged]).json_at("flagged") == "[]"
@@ -317,7 +300,7 @@ test "a guess is never accepted as unchanged" {
     ("달 뜬다", 0, 1, unicode.nfd("달이 뜬다")),
   )
 
-  with_text(before, desk => {
+  at_desk(before, layers, desk => {
     note = desk.note(desk.en, "image", start, end)
     _ = desk.revise(desk.en, 1, after)
     expect desk.review(2, [accept_unchanged]).json_at("flagged") == ids_of([note])
@@ -325,7 +308,7 @@ test "a guess is never accepted as unchanged" {
 }
 
 test "a note with no suggestion can't be accepted, but can be deleted" {
-  with_text("the pale moon", desk => {
+  at_desk("the pale moon", layers, desk => {
     pale = desk.note(desk.en, "image", 4, 8)
     _ = desk.revise(desk.en, 1, "the moon")
     expect desk.refused(2, [accept([pale])]) == "409 no_suggestion"
@@ -334,13 +317,13 @@ test "a note with no suggestion can't be accepted, but can be deleted" {
 }
 
 test "an unchanged note stays flagged while another is in its place" {
-  with_text("the pale moon", desk => {
+  at_desk("the pale moon", layers, desk => {
     pale = desk.note(desk.en, "image", 4, 8)
     _ = desk.revise(desk.en, 1, "the white moon")
     _ = desk.revise(desk.en, 2, "O the pale moon")
     expect desk.refused(2, [accept([pale])]) == "409 wrong_revision"
 
-    other = mark(desk.ann, desk.en, "image", 2, 10, revision: 3).text_at("id")
+    other = desk.note(desk.en, "image", 2, 10, revision: 3)
     expect desk.refused(3, [accept([pale])]) == "409 overlaps"
     expect desk.review(3, [accept_unchanged]).json_at("flagged") == ids_of([pale])
     expect desk.review(3, [delete([other]), accept_unchanged]).json_at("flagged") == "[]"
@@ -349,10 +332,10 @@ test "an unchanged note stays flagged while another is in its place" {
 }
 
 test "of two unchanged notes that would overlap, the earlier one is accepted" {
-  with_text("the pale moon", desk => {
+  at_desk("the pale moon", layers, desk => {
     earlier = desk.note(desk.en, "image", 4, 13)
     _ = desk.revise(desk.en, 1, "the pale sun")
-    later = mark(desk.ann, desk.en, "image", 0, 8, revision: 2).text_at("id")
+    later = desk.note(desk.en, "image", 0, 8, revision: 2)
     _ = desk.revise(desk.en, 2, "the red sun")
     _ = desk.revise(desk.en, 3, "the pale moon")
     expect desk.review(4, [accept_unchanged]).json_at("flagged") == ids_of([later])
@@ -361,7 +344,7 @@ test "of two unchanged notes that would overlap, the earlier one is accepted" {
 }
 
 test "a new note may rely on a container that's accepted as unchanged" {
-  with_text(pale_moon, desk => {
+  at_desk(pale_moon, layers, desk => {
     notes = desk.whiten_the_moon()
     slowly = [accept([notes[0]]), add("word", 21, 27)]
     expect desk.refused(2, slowly) == "409 not_nested"
@@ -370,9 +353,9 @@ test "a new note may rely on a container that's accepted as unchanged" {
 }
 
 test "a repeated review gets its first reply, even once the text has been revised again" {
-  with_text(pale_moon, desk => {
+  at_desk(pale_moon, layers, desk => {
     members = [accept(desk.whiten_the_moon()[..1]), accept_unchanged]
-    keyed = Desk { ..desk, ann: desk.ann.with_header("idempotency-key", "k") }
+    keyed = Desk { ..desk, client: desk.client.with_header("idempotency-key", "k") }
     first = keyed.review(2, members)
     _ = desk.revise(desk.en, 2, "the sun")
     expect first.status() == 200 and keyed.review(2, members).body == first.body
@@ -380,7 +363,7 @@ test "a repeated review gets its first reply, even once the text has been revise
 }
 
 test "a review that races a revision or an edit never uses a stale suggestion" {
-  with_text(colors, desk => {
+  at_desk(colors, layers, desk => {
     sky = desk.note(desk.en, "image", 4, 7)
     _ = desk.revise(desk.en, 1, "blue sea\ngreen hill\nred sky")
     (revision, is_revised) = each((2, true), (3, true), (2, false))
@@ -413,8 +396,7 @@ fn add_each(additions: [(Text, Text)]) -> Text {
 }
 
 test "a review may place and add notes by quote, beside others by positions" {
-  at_desk(first => {
-    desk = Desk { ..first, en: first.text("the moon rises") }
+  at_desk("the moon rises", desk => {
     line = desk.note(desk.en, "line", 0, 14)
     moved = place_on(line, "the moon")
     word: (Text, Text) = ("word", `"start":4,"end":8`)
@@ -424,7 +406,7 @@ test "a review may place and add notes by quote, beside others by positions" {
 
     reply = desk.review(1, [moved, add_each([word, ("line", quoting("rises"))])])
     expect reply.status() == 200 and desk.place_of(line) == "the moon at 0 in 1, null"
-    expect [0, 1].map(i => desk.place_of("{desk.project}/notes/" + reply.text_at("added.{i}")))
+    expect [0, 1].map(i => desk.place_of(desk.note_path(reply.text_at("added.{i}"))))
       == ["moon at 4 in 1, null", "rises at 9 in 1, null"]
 
     for (layer, quote, answer) in [
@@ -438,7 +420,7 @@ test "a review may place and add notes by quote, beside others by positions" {
 }
 
 test "a review checks its revision, and then names the first entry whose quote has no place" {
-  with_text("as he goes, she goes", desk => {
+  at_desk("as he goes, she goes", layers, desk => {
     note = desk.note(desk.en, "image", 0, 2)
     additions =
       add_each([quoting("goes", 2), quoting("he"), quoting("goes", 3)].map(it => ("stanza", it)))
@@ -452,7 +434,7 @@ test "a review checks its revision, and then names the first entry whose quote h
 }
 
 test "each entry in a review needs either a quote or both positions" {
-  with_text("the moon rises", desk => {
+  at_desk("the moon rises", layers, desk => {
     note = id_of(desk.note(desk.en, "image", 0, 3))
     for target in bad_targets {
       expect desk.refused(1, [`"add":[{"layer":"image"` + target + "}]"]) == "400 bad_request"
@@ -462,9 +444,10 @@ test "each entry in a review needs either a quote or both positions" {
 }
 
 test "someone who may not review a text isn't told whether it has a quote" {
-  with_text("the moon rises", desk => {
-    (reader, outsider) = (Desk { ..desk, ann: sign_up("bo") }, Desk { ..desk, ann: sign_up("cy") })
-    _ = add_member(desk.ann, desk.project, "bo", "reader")
+  at_desk("the moon rises", layers, desk => {
+    (reader, outsider) =
+      (Desk { ..desk, client: sign_up("bo") }, Desk { ..desk, client: sign_up("cy") })
+    _ = add_member(desk.client, desk.project, "bo", "reader")
     for quote in ["moon", "sun", "o"] {
       members = [add_each([("image", quoting(quote))])]
       expect refusal(reader.review(1, members)) == "403 not_allowed"
@@ -474,7 +457,7 @@ test "someone who may not review a text isn't told whether it has a quote" {
 }
 
 test "a review that races a revision finds its quotes in the revision that it names" {
-  with_text("the pale moon", desk => {
+  at_desk("the pale moon", layers, desk => {
     revision = each(1, 2)
     statuses = simulate(only: [], () => tasks.map_index(2, i => {
       if i == 0 { return desk.revise(desk.en, 1, "O the pale moon").status() }
@@ -482,7 +465,7 @@ test "a review that races a revision finds its quotes in the revision that it na
     }))
 
     expect statuses[0] == 201 and statuses[1] is 200 | 409
-    listed = desk.ann.get("{desk.en}/notes")
+    listed = desk.client.get("{desk.en}/notes")
     expect listed.int_at("items.size") == if statuses[1] == 200 { 1 } else { 0 }
     if statuses[1] == 200 { expect listed.text_at("items.0.quote") == "pale" }
   })
@@ -491,7 +474,7 @@ test "a review that races a revision finds its quotes in the revision that it na
 // The model's texts repeat nothing, so this one does.
 test "every span of a refrain can be marked by its quote and its occurrence" {
   characters: List<Text> = ["라", "라", " ", "랄", "라", "라", " ", "라", "라", "라", "\n", "라"]
-  with_text(characters.join(""), desk => {
+  at_desk(characters.join(""), layers, desk => {
     var additions = List<(Text, Text)>(), expected = List<Text>(), seen = Map<Text, Int>()
     for start in 0..characters.size {
       for end in start + 1..=characters.size {
@@ -504,7 +487,7 @@ test "every span of a refrain can be marked by its quote and its occurrence" {
     }
 
     added = json.decode<List<Text>>(desk.review(1, [add_each(additions)]).json_at("added"))
-    expect added.map(id => desk.place_of("{desk.project}/notes/{id}")) == expected
+    expect added.map(id => desk.place_of(desk.note_path(id))) == expected
   })
 }
 
@@ -514,9 +497,9 @@ fn Desk.outcomes(self, before: Str, spans: [(Int, Int)], after: Str) -> List<Tex
   text = @text(before)
   notes = spans.map(((start, end)) => @note(text, "stanza", start, end))
   expect @revise(text, 1, after).status() == 201
-  flagged = json.decode<List<Item>>(@ann.get("{text}/review").json_at("items"))
+  flagged = json.decode<List<Item>>(@client.get("{text}/review").json_at("items"))
   notes.map(note => {
-    found = @ann.get(note)
+    found = @client.get(note)
     item = flagged.first_where(it => it.id == id_of(note))
       else return "kept {found.int_at("start")} to {found.int_at("end")}"
     offer = item.suggestion.map(it => "{it.kind} {it.start} to {it.end}") else "null"
@@ -537,7 +520,7 @@ test "a refrain's note goes with its stanza or is flagged, when stanzas change p
   middle = "summer burns\nrivers dry\nin the field"
   last = "autumn comes\nflowers bloom\non the hill"
   (before, after) = ("{first}\n\n{middle}\n\n{last}", "{last}\n\n{middle}\n\n{first}")
-  with_text(before, desk => {
+  at_desk(before, layers, desk => {
     expect is_true_to(desk.outcomes(before, [(13, 20)], after)[0], "91 to 98")
 
     for (start, end) in [(0, 38), (40, 76), (78, 116)] {
@@ -552,7 +535,7 @@ test "a refrain's note goes with its stanza or is flagged, when stanzas change p
 }
 
 test "two couplets that change places don't swap their refrain's notes" {
-  with_text(spring, desk => {
+  at_desk(spring, layers, desk => {
     found = desk.outcomes("{spring}\n\n{summer}", [(13, 26), (41, 54)], "{summer}\n\n{spring}")
     expect is_true_to(found[0], "41 to 54") and is_true_to(found[1], "13 to 26")
   })
@@ -562,7 +545,7 @@ test "cutting one stanza and adding another doesn't shift a refrain's notes alon
   cut = "{spring}\nflowers fall\nby the gate"
   untouched = "{summer}\nflowers fall\nin the field"
   added = "autumn comes\nflowers bloom\nflowers fall\non the hill"
-  with_text(spring, desk => {
+  at_desk(spring, layers, desk => {
     expect desk.outcomes("{cut}\n\n{untouched}", [(13, 26), (66, 79)], "{untouched}\n\n{added}")
       == ["changed, null", "kept 13 to 26"]
 
@@ -575,7 +558,7 @@ test "cutting one stanza and adding another doesn't shift a refrain's notes alon
 }
 
 test "adding a stanza keeps the notes on the refrain before it" {
-  with_text(spring, desk => {
+  at_desk(spring, layers, desk => {
     expect desk.outcomes(spring, [(13, 20), (13, 26)], "{spring}\n\n{summer}")
       == ["kept 13 to 20", "kept 13 to 26"]
   })
@@ -583,14 +566,14 @@ test "adding a stanza keeps the notes on the refrain before it" {
 
 test "rewording the lines around a refrain flags nothing on it" {
   reworded = "spring arrives\nflowers bloom\n\nsummer blazes\nflowers bloom"
-  with_text(spring, desk => {
+  at_desk(spring, layers, desk => {
     expect desk.outcomes("{spring}\n\n{summer}", [(13, 26), (41, 54)], reworded)
       == ["kept 15 to 28", "kept 44 to 57"]
   })
 }
 
 test "a line that's repunctuated is offered its place, whatever happened to the line before" {
-  with_text(pale_moon, desk => {
+  at_desk(pale_moon, layers, desk => {
     expect desk.outcomes(pale_moon, [(0, 13), (14, 26)], "the pale moon,\nRises slowly")
       == ["kept 0 to 13", "changed, reworded 15 to 27"]
 
@@ -603,7 +586,7 @@ test "a line that's repunctuated is offered its place, whatever happened to the 
 }
 
 test "an apostrophe between letters is part of the word, but a hyphen or a quotation mark isn't" {
-  with_text(pale_moon, desk => {
+  at_desk(pale_moon, layers, desk => {
     for (before, start, end, after, outcome) in [
       ("I can go", 2, 5, "I can't go", "changed, reworded 2 to 7"),
       ("I can go", 2, 5, "I can’t go", "changed, reworded 2 to 7"),

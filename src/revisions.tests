@@ -1,7 +1,7 @@
 import tasks
 import unicode
 import server/scenarios
-import ./scenes { add_poem, add_text, at_desk, korean, mark, refusal }
+import ./scenes { at_desk, korean, mark, refusal }
 
 test "a revision moves the notes that it leaves alone, and flags the others" with scenarios {
   at_desk(desk => {
@@ -14,11 +14,12 @@ test "a revision moves the notes that it leaves alone, and flags the others" wit
     expect desk.place_of(river) == "강 at 8 in 2, null"
     expect desk.place_of(moon) == `달이 밝은 at 0 in 1, "changed"`
     expect desk.place_of(english) == "river at 16 in 1, null"
-    expect desk.ann.get("{desk.ko}?revision=1").text_at("body") == korean
+    expect desk.client.get("{desk.ko}?revision=1").text_at("body") == korean
 
     // It stays flagged, even through an edit or a return to the old words, until it's placed.
     expect desk.revise(desk.ko, 2, korean).int_at("flagged.size") == 0
-    expect desk.ann.put("{moon}/fields", `{"fields":{"of":"light"}}`).text_at("flag") == "changed"
+    expect desk.client.put("{moon}/fields", `{"fields":{"of":"light"}}`).text_at("flag")
+      == "changed"
     expect refusal(desk.move(moon, 0, 2, revision: 1)) == "409 wrong_revision"
     expect desk.move(moon, 0, 2, revision: 3).text_at("fields.of") == "light"
     expect desk.place_of(moon) == "달이 at 0 in 3, null"
@@ -37,10 +38,9 @@ test "adding a final consonant changes the syllable, though in NFD it only adds 
     with scenarios {
   at_desk(desk => {
     expect desk.revise(desk.ko, 1, unicode.nfd("다")).status() == 201
-    note =
-      "{desk.project}/notes/" + mark(desk.ann, desk.ko, "image", 0, 1, revision: 2).text_at("id")
+    note = desk.note(desk.ko, "image", 0, 1, revision: 2)
     expect desk.revise(desk.ko, 2, unicode.nfd("달")).int_at("kept") == 0
-    expect desk.ann.get(note).text_at("flag") == "changed"
+    expect desk.client.get(note).text_at("flag") == "changed"
   })
 }
 
@@ -49,30 +49,25 @@ test "a note whose container is flagged waits for it, and the layer is reopened"
     first = desk.note(desk.ko, "line", 0, 5)
     _ = desk.note(desk.ko, "line", 6, 13)
     (moon, river) = (desk.note(desk.ko, "word", 0, 2), desk.note(desk.ko, "word", 6, 8))
-    expect desk.ann.put("{desk.ko}/layers/word/finished", "").status() == 204
+    expect desk.client.put("{desk.ko}/layers/word/finished", "").status() == 204
 
     _ = desk.revise(desk.ko, 1, "아 달이 환한\n강을 건너시네")
     expect desk.place_of(moon) == `달이 at 2 in 2, "stranded"`
     expect desk.place_of(river) == "강을 at 8 in 2, null"
-    expect desk.ann.get("{desk.ko}/layers/word").body
+    expect desk.client.get("{desk.ko}/layers/word").body
       == `{"revision":2,"finished":false,"flagged":1,"gaps":[]}`
-    expect refusal(desk.ann.put("{desk.ko}/layers/word/finished", "")) == "409 needs_review"
+    expect refusal(desk.client.put("{desk.ko}/layers/word/finished", "")) == "409 needs_review"
 
     expect refusal(desk.move(moon, 2, 4, revision: 2)) == "409 not_nested"
     expect desk.move(first, 0, 7, revision: 2).status() == 200
     expect desk.move(moon, 2, 4, revision: 2).status() == 200
-    expect desk.ann.put("{desk.ko}/layers/word/finished", "").status() == 204
+    expect desk.client.put("{desk.ko}/layers/word/finished", "").status() == 204
   })
-}
-
-// Returns the path of a new poem's only text.
-fn new_text(desk: scenes.Desk, body: Str) -> Text {
-  "{desk.project}/texts/" + add_text(desk.ann, add_poem(desk.ann, desk.project), "en", body)
 }
 
 // Marks one span of a new text, revises the text, and says where the note is.
 fn after_revision(desk: scenes.Desk, before: Str, start: Int, end: Int, after: Str) -> Text {
-  text = new_text(desk, before)
+  text = desk.text(before, poem: desk.new_poem())
   note = desk.note(text, "image", start, end)
   expect desk.revise(text, 1, after).status() == 201
   unicode.nfc(desk.place_of(note))
@@ -112,7 +107,7 @@ test "a line that's edited where it stands keeps its notes" with scenarios {
 test "a note that would end up inside another word is flagged, but can be placed there"
     with scenarios {
   at_desk(desk => {
-    text = new_text(desk, "as he goes")
+    text = desk.text("as he goes")
     (he, goes) = (desk.note(text, "image", 3, 5), desk.note(text, "image", 6, 10))
     expect desk.revise(text, 1, "as she goes").status() == 201
     expect desk.place_of(he) == `he at 3 in 1, "changed"`
@@ -131,7 +126,7 @@ test "a line that would end inside a word is flagged, and strands its words" wit
   )
 
   at_desk(desk => {
-    text = new_text(desk, "I shed a tear")
+    text = desk.text("I shed a tear")
     (line, word) = (desk.note(text, "line", 0, 13), desk.note(text, "word", 2, 6))
     expect desk.revise(text, 1, revised).status() == 201
     expect desk.place_of(line) == line_place and desk.place_of(word) == word_place
@@ -160,12 +155,12 @@ test "a note that races a revision is carried or refused, and one of two revisio
     with scenarios {
   at_desk(desk => {
     statuses = simulate(only: [], () => tasks.map_index(3, i => {
-      if i == 0 { return mark(desk.ann, desk.ko, "image", 6, 7).status() }
+      if i == 0 { return mark(desk.client, desk.ko, "image", 6, 7).status() }
       desk.revise(desk.ko, 1, "밤".repeat(i) + "\n" + korean).status()
     }))
 
     expect statuses[1..].sorted() == [201, 409]
-    saved = desk.ann.get("{desk.ko}/notes")
+    saved = desk.client.get("{desk.ko}/notes")
     if statuses[0] == 201 {
       expect saved.text_at("items.0.quote") == "강" and saved.int_at("items.0.revision") == 2
     } else {
@@ -177,10 +172,10 @@ test "a note that races a revision is carried or refused, and one of two revisio
 test "whatever fails, a revision and its notes are saved together, and only once" with scenarios {
   at_desk(desk => {
     river = desk.note(desk.ko, "image", 6, 7)
-    keyed = scenes.Desk { ..desk, ann: desk.ann.with_header("idempotency-key", "k") }
+    keyed = scenes.Desk { ..desk, client: desk.client.with_header("idempotency-key", "k") }
     reply = simulate(() => keyed.revise(desk.ko, 1, "밤\n" + korean))
 
-    is_saved = desk.ann.get(desk.ko).int_at("revision") == 2
+    is_saved = desk.client.get(desk.ko).int_at("revision") == 2
     if reply.end is :status(201) { expect is_saved }
     expect desk.place_of(river)
       == if is_saved { "강 at 8 in 2, null" } else { "강 at 6 in 1, null" }
@@ -214,7 +209,7 @@ data Seen is Json {
 data SeenPage is Json { items: List<Seen> }
 
 fn notes_on(desk: scenes.Desk) -> List<Seen> {
-  json.decode<SeenPage>(desk.ann.get("{desk.ko}/notes").body).items
+  json.decode<SeenPage>(desk.client.get("{desk.ko}/notes").body).items
 }
 
 fn expect_sound(seen: [Seen], revision: Int, characters: [Text]) {
@@ -246,10 +241,10 @@ test "no history of edits changes what a note covers, or breaks a layer's rules"
 
     for step in steps.first_items(20) {
       before = notes_on(desk)
-      paths = before.map(note => "{desk.project}/notes/{note.id}")
+      paths = before.map(note => desk.note_path(note.id))
       match step {
         :add(layer, start, size) => expect mark(
-          desk.ann,
+          desk.client,
           desk.ko,
           layer.name,
           start,
@@ -262,7 +257,8 @@ test "no history of edits changes what a note covers, or breaks a layer's rules"
           start + size,
           revision,
         ).status() < 500
-        :delete(note) => expect desk.ann.delete(paths.get(note) else continue).status() is 204 | 409
+        :delete(note) =>
+          expect desk.client.delete(paths.get(note) else continue).status() is 204 | 409
         :splice(at, removed, pieces, is_decomposed) => {
           from = min(at, characters.size - 1)
           added = pieces.first_items(4).map(piece => copy ["달", "강", " ", "\n"][Int(piece)])

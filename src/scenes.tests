@@ -27,10 +27,11 @@ pub fn add_poem(owner: TestClient, project: Str) -> Text {
   "{project}/poems/" + owner.post("{project}/poems", body).text_at("id")
 }
 
-// Returns the new text's id.
+// Returns the new text's path.
 pub fn add_text(owner: TestClient, poem: Str, language: Str, body: Str) -> Text {
   new = json.object().put("language", language).put("body", body).finish()
-  owner.post("{poem}/texts", new).text_at("id")
+  (project, _) = poem.cut_text("/poems/")
+  "{project}/texts/" + owner.post("{poem}/texts", new).text_at("id")
 }
 
 pub fn with_server(scene: fn()) { scenarios.run(main.main, scene) }
@@ -70,58 +71,83 @@ pub const bad_targets: List<Text> = [
   `,"occurrence":1`,
 ]
 
-// Ann's project, with one poem in Korean and English. The Texts are paths.
-pub data Desk { ann: TestClient, project: Text, poem: Text, ko: Text, en: Text }
+// A project with one poem in Korean and English, and the `client` who sends the requests. The Texts
+// are paths.
+pub data Desk { client: TestClient, project: Text, poem: Text, ko: Text, en: Text }
 
 pub const korean = "달이 밝은\n강을 건너시네"
 pub const english = "She crosses the river\nbright with the moon"
 
-// Runs a scene at a desk that has no notes yet. Words nest in lines, and images may be anywhere.
-pub fn at_desk(scene: fn(Desk)) {
+// Each layer's name and definition. Words nest in lines, and images may be anywhere.
+const usual_layers: [(Str, Str)] = [
+  ("line", `{"may_overlap":false,"must_cover":true}`),
+  ("word", `{"may_overlap":false,"nests_in":"line"}`),
+  ("image", `{"fields":[{"name":"of","type":"text"}]}`),
+]
+
+// Runs a scene at a desk that has no notes yet. Its client is Ann, who owns the project, and `body`
+// is its English text.
+pub fn at_desk(body: Str = english, layers: [(Str, Str)] = usual_layers, scene: fn(Desk)) {
   with_server(() => {
     ann = sign_up("ann")
     project = add_project(ann)
     poem = add_poem(ann, project)
-    ko = "{project}/texts/" + add_text(ann, poem, "ko", korean)
-    en = "{project}/texts/" + add_text(ann, poem, "en", english)
-    desk = Desk { ann, project, poem, ko, en }
-    expect desk.define("line", `{"may_overlap":false,"must_cover":true}`).status() == 201
-    expect desk.define("word", `{"may_overlap":false,"nests_in":"line"}`).status() == 201
-    expect desk.define("image", `{"fields":[{"name":"of","type":"text"}]}`).status() == 201
+    (ko, en) = (add_text(ann, poem, "ko", korean), add_text(ann, poem, "en", body))
+    desk = Desk { client: ann, project, poem, ko, en }
+    for (name, definition) in layers { expect desk.define(name, definition).status() == 201 }
     scene(desk)
   })
 }
 
 pub fn Desk.define(self, layer: Str, definition: Str) -> Reply {
-  @ann.put("{@project}/layers/{layer}", definition)
+  @client.put("{@project}/layers/{layer}", definition)
 }
 
-// Adds a note as Ann, and returns its path.
-pub fn Desk.note(self, text: Str, layer: Str, start: Int, end: Int, fields: Str = `{}`) -> Text {
-  "{@project}/notes/" + mark(@ann, text, layer, start, end, fields).text_at("id")
+pub fn Desk.note_path(self, id: Str) -> Text { "{@project}/notes/{id}" }
+
+// Adds a note, and returns its path.
+pub fn Desk.note(
+  self,
+  text: Str,
+  layer: Str,
+  start: Int,
+  end: Int,
+  fields: Str = `{}`,
+  revision: Int = 1,
+) -> Text {
+  @note_path(mark(@client, text, layer, start, end, fields, revision).text_at("id"))
 }
 
-// Adds an English text to the poem, and returns its path.
-pub fn Desk.text(self, body: Str) -> Text {
-  "{@project}/texts/" + add_text(@ann, @poem, "en", body)
+// Adds another poem to the project, and returns its path.
+pub fn Desk.new_poem(self) -> Text { add_poem(@client, @project) }
+
+// Adds a text to the desk's poem or to another, and returns its path.
+pub fn Desk.text(self, body: Str, language: Str = "en", poem: Str? = none) -> Text {
+  add_text(@client, poem else @poem, language, body)
 }
 
 pub fn Desk.mark_quote(self, text: Str, layer: Str, quote: Str, occurrence: Int? = none) -> Reply {
-  @ann.post("{text}/notes", "\{\"layer\":\"{layer}\",\"revision\":1,{quoting(quote, occurrence)}}")
+  @client.post(
+    "{text}/notes",
+    "\{\"layer\":\"{layer}\",\"revision\":1,{quoting(quote, occurrence)}}",
+  )
 }
 
 pub fn Desk.move(self, note: Str, start: Int, end: Int, revision: Int = 1) -> Reply {
   span = json.object().put("revision", revision).put("start", start).put("end", end)
-  @ann.put("{note}/span", span.finish())
+  @client.put("{note}/span", span.finish())
 }
 
 pub fn Desk.revise(self, text: Str, replaces: Int, body: Str) -> Reply {
-  @ann.post("{text}/revisions", json.object().put("replaces", replaces).put("body", body).finish())
+  @client.post(
+    "{text}/revisions",
+    json.object().put("replaces", replaces).put("body", body).finish(),
+  )
 }
 
 // Describes a note by its quote, its start, its revision and its flag.
 pub fn Desk.place_of(self, note: Str) -> Text {
-  found = @ann.get(note)
+  found = @client.get(note)
   found.text_at("quote")
     + " at {found.int_at("start")} in {found.int_at("revision")}, "
     + found.json_at("flag")
@@ -130,5 +156,5 @@ pub fn Desk.place_of(self, note: Str) -> Text {
 pub fn id_of(path: Str) -> Str { path.cut_last('/').1 else path }
 
 pub fn Desk.link(self, note: Str, other: Str) -> Reply {
-  @ann.put("{note}/links/{id_of(other)}", "")
+  @client.put("{note}/links/{id_of(other)}", "")
 }

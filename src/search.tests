@@ -9,7 +9,7 @@ import ./scenes {
 with scenarios
 
 fn ask(desk: Desk, pattern: Str, options: Str = "") -> scenarios.Reply {
-  desk.ann.post("{desk.project}/search", "\{\"find\":{pattern}{options}}")
+  desk.client.post("{desk.project}/search", "\{\"find\":{pattern}{options}}")
 }
 
 fn quotes_in(reply: scenarios.Reply) -> List<Text> {
@@ -32,10 +32,10 @@ fn annotate(desk: Desk) {
 test "a reader finds an image that crosses a line break, and what became of it" {
   at_desk(desk => {
     annotate(desk)
-    reader = Desk { ..desk, ann: sign_up("cy") }
+    reader = Desk { ..desk, client: sign_up("cy") }
     crossing = `{"layer":"image","language":"ko","crosses_line_break":true}`
     expect ask(reader, crossing).status() == 404
-    _ = add_member(desk.ann, desk.project, "cy", "reader")
+    _ = add_member(desk.client, desk.project, "cy", "reader")
     found = ask(reader, crossing)
     expect quotes_in(found) == ["밝은\n강"]
     expect found.text_at("items.0.counterparts.0.quote") == "river\nbright"
@@ -71,13 +71,8 @@ test "a counterpart that's flagged still counts, but has no position" {
 
 test "the pages of a search have each note once, across poems and texts" {
   at_desk(desk => {
-    other_poem = add_poem(desk.ann, desk.project)
-    _ = desk.note(
-      "{desk.project}/texts/" + add_text(desk.ann, other_poem, "ko", "꽃"),
-      "image",
-      0,
-      1,
-    )
+    poem = desk.new_poem()
+    _ = desk.note(desk.text("꽃", "ko", poem), "image", 0, 1)
     _ = desk.note(desk.en, "image", 0, 3)
     annotate(desk)
     all = quotes(desk, `{}`)
@@ -93,7 +88,7 @@ test "the pages of a search have each note once, across poems and texts" {
       expect paged == all and from == "null"
     }
 
-    expect quotes_in(ask(desk, `{}`, ",\"poem\":\"{id_of(other_poem)}\"")) == ["꽃"]
+    expect quotes_in(ask(desk, `{}`, ",\"poem\":\"{id_of(poem)}\"")) == ["꽃"]
   })
 }
 
@@ -120,9 +115,9 @@ fn unlinked_to(language: Str) -> Text {
 test "a search is refused if it names a language that the project doesn't have" {
   at_desk(desk => {
     annotate(desk)
-    _ = add_text(desk.ann, add_poem(desk.ann, desk.project), "ko", "꽃")
-    _ = add_text(desk.ann, add_poem(desk.ann, add_project(desk.ann)), "fr", "la lune")
-    outsider = Desk { ..desk, ann: sign_up("cy") }
+    _ = desk.text("꽃", "ko", desk.new_poem())
+    _ = add_text(desk.client, add_poem(desk.client, add_project(desk.client)), "fr", "la lune")
+    outsider = Desk { ..desk, client: sign_up("cy") }
     for pattern in [unlinked_to("eng"), unlinked_to("fr"), `{"language":"kr"}`] {
       expect refusal(ask(desk, pattern)) == "400 unknown_language"
       hidden = ask(outsider, pattern)
@@ -146,13 +141,13 @@ test "an unknown language is refused at any depth, and a known one isn't" {
 test "a search of one poem may name any language that the project now has" {
   at_desk(desk => {
     annotate(desk)
-    poem = add_poem(desk.ann, desk.project)
-    text = "{desk.project}/texts/" + add_text(desk.ann, poem, "ko", "꽃 길")
+    poem = desk.new_poem()
+    text = desk.text("꽃 길", "ko", poem)
     _ = (desk.note(text, "image", 0, 1), desk.note(text, "image", 2, 3))
     in_poem = ",\"poem\":\"{id_of(poem)}\""
     expect quotes_in(ask(desk, unlinked_to("en"), in_poem)) == ["꽃", "길"]
 
-    expect desk.ann.delete(desk.en).status() == 204
+    expect desk.client.delete(desk.en).status() == 204
     expect refusal(ask(desk, unlinked_to("en"), in_poem)) == "400 unknown_language"
     unlinked = `{"without":[{"relation":"linked","note":{}}]}`
     expect quotes_in(ask(desk, unlinked, in_poem)) == ["꽃", "길"]
@@ -175,7 +170,7 @@ data Page is Json { items: List<ShownHit>, next: Text? }
 test "a page ends early at 4 MB, and the next one goes on from there" {
   set_time_limit(120s)
   at_desk(desk => {
-    long = "{desk.project}/texts/" + add_text(desk.ann, desk.poem, "ko", "달".repeat(33_333))
+    long = desk.text("달".repeat(33_333), "ko")
     short = desk.note(desk.en, "image", 0, 3)
     ids = List.filled_by(45, _ => copy id_of(desk.note(long, "image", 0, 33_333)))
 
@@ -194,9 +189,9 @@ test "a search goes on from where it was, even if the last hit or its text has b
     _ = desk.note(desk.ko, "image", 6, 7)
     _ = desk.note(desk.en, "image", 0, 3)
     from = ",\"from\":" + ask(desk, `{}`, `,"limit":1`).json_at("next")
-    expect desk.ann.delete(last_hit).status() == 204
+    expect desk.client.delete(last_hit).status() == 204
     expect quotes_in(ask(desk, `{}`, from)) == ["강", "She"]
-    expect desk.ann.delete(desk.ko).status() == 204
+    expect desk.client.delete(desk.ko).status() == 204
     expect quotes_in(ask(desk, `{}`, from)) == ["She"]
   })
 }
