@@ -1,4 +1,4 @@
-import json { Json }
+import json
 import tasks
 import unicode
 import server/scenarios { Reply }
@@ -14,13 +14,10 @@ const layers: [(Str, Str)] = [
   ("image", `{"may_overlap":false}`),
 ]
 
-data Offer is Json { kind: Text, revision: Int, start: Int, end: Int, quote: Text }
-data Item is Json { id: Text, suggestion: Offer? }
-
 // Describes the suggestion of each flagged note on the English text.
 fn Desk.offers(self) -> List<Text> {
-  json.decode<List<Item>>(@client.get("{@en}/review").json_at("items")).map(item => {
-    offer = item.suggestion else return "null"
+  @flagged_on(@en).map(note => {
+    offer = note.suggestion else return "null"
     "{offer.kind} {offer.start} to {offer.end} in {offer.revision}: {offer.quote}"
   })
 }
@@ -420,10 +417,10 @@ test "a review may place and add notes by quote, beside others by positions" {
 }
 
 test "a review checks its revision, and then names the first entry whose quote has no place" {
-  at_desk("as he goes, she goes", layers, desk => {
+  at_desk("as he goes, she goes", desk => {
     note = desk.note(desk.en, "image", 0, 2)
     additions =
-      add_each([quoting("goes", 2), quoting("he"), quoting("goes", 3)].map(it => ("stanza", it)))
+      add_each([quoting("goes", 2), quoting("he"), quoting("goes", 3)].map(it => ("image", it)))
     expect desk.refused(2, [additions]) == "409 wrong_revision"
     expect desk.refused(1, [additions]) == "409 ambiguous_quote"
     expect desk.review(1, [place_on(note, "she"), additions]).text_at("message")
@@ -474,128 +471,19 @@ test "a review that races a revision finds its quotes in the revision that it na
 // The model's texts repeat nothing, so this one does.
 test "every span of a refrain can be marked by its quote and its occurrence" {
   characters: List<Text> = ["라", "라", " ", "랄", "라", "라", " ", "라", "라", "라", "\n", "라"]
-  at_desk(characters.join(""), layers, desk => {
+  at_desk(characters.join(""), desk => {
     var additions = List<(Text, Text)>(), expected = List<Text>(), seen = Map<Text, Int>()
     for start in 0..characters.size {
       for end in start + 1..=characters.size {
         quote = characters[start..end].join("")
         seen.increment(quote)
         sent = if start % 2 == 0 { unicode.nfd(quote) } else { copy quote }
-        additions.push(("stanza", quoting(sent, seen[quote])))
+        additions.push(("image", quoting(sent, seen[quote])))
         expected.push("{quote} at {start} in 1, null")
       }
     }
 
     added = json.decode<List<Text>>(desk.review(1, [add_each(additions)]).json_at("added"))
     expect added.map(id => desk.place_of(desk.note_path(id))) == expected
-  })
-}
-
-// Marks these spans of a new text and revises it. Then it says of each note where it's kept, or how
-// it's flagged and what it's offered.
-fn Desk.outcomes(self, before: Str, spans: [(Int, Int)], after: Str) -> List<Text> {
-  text = @text(before)
-  notes = spans.map(((start, end)) => @note(text, "stanza", start, end))
-  expect @revise(text, 1, after).status() == 201
-  flagged = json.decode<List<Item>>(@client.get("{text}/review").json_at("items"))
-  notes.map(note => {
-    found = @client.get(note)
-    item = flagged.first_where(it => it.id == id_of(note))
-      else return "kept {found.int_at("start")} to {found.int_at("end")}"
-    offer = item.suggestion.map(it => "{it.kind} {it.start} to {it.end}") else "null"
-    "{found.text_at("flag")}, {offer}"
-  })
-}
-
-// Whether a note is kept at this place, or is flagged and is offered this place or none.
-fn is_true_to(outcome: Str, place: Str) -> Bool {
-  outcome.ends_with(" {place}") or outcome == "changed, null"
-}
-
-const spring = "spring comes\nflowers bloom"
-const summer = "summer burns\nflowers bloom"
-
-test "a refrain's note goes with its stanza or is flagged, when stanzas change places" {
-  first = "{spring}\nby the gate"
-  middle = "summer burns\nrivers dry\nin the field"
-  last = "autumn comes\nflowers bloom\non the hill"
-  (before, after) = ("{first}\n\n{middle}\n\n{last}", "{last}\n\n{middle}\n\n{first}")
-  at_desk(before, layers, desk => {
-    expect is_true_to(desk.outcomes(before, [(13, 20)], after)[0], "91 to 98")
-
-    for (start, end) in [(0, 38), (40, 76), (78, 116)] {
-      _ = desk.note(desk.en, "stanza", start, end)
-    }
-
-    flowers = desk.note(desk.en, "line", 13, 20)
-    expect desk.revise(desk.en, 1, after).status() == 201
-    expect desk.review(2, [accept_unchanged]).status() == 200
-    expect desk.place_of(flowers) is "flowers at 91 in 2, null" | `flowers at 13 in 1, "changed"`
-  })
-}
-
-test "two couplets that change places don't swap their refrain's notes" {
-  at_desk(spring, layers, desk => {
-    found = desk.outcomes("{spring}\n\n{summer}", [(13, 26), (41, 54)], "{summer}\n\n{spring}")
-    expect is_true_to(found[0], "41 to 54") and is_true_to(found[1], "13 to 26")
-  })
-}
-
-test "cutting one stanza and adding another doesn't shift a refrain's notes along" {
-  cut = "{spring}\nflowers fall\nby the gate"
-  untouched = "{summer}\nflowers fall\nin the field"
-  added = "autumn comes\nflowers bloom\nflowers fall\non the hill"
-  at_desk(spring, layers, desk => {
-    expect desk.outcomes("{cut}\n\n{untouched}", [(13, 26), (66, 79)], "{untouched}\n\n{added}")
-      == ["changed, null", "kept 13 to 26"]
-
-    expect desk.outcomes(
-      "spring comes\n\nflowers bloom\n\nsummer burns\n\nflowers bloom",
-      [(14, 27), (43, 56)],
-      "summer burns\n\nflowers bloom\n\nautumn falls\n\nflowers bloom",
-    ) == ["changed, null", "kept 14 to 27"]
-  })
-}
-
-test "adding a stanza keeps the notes on the refrain before it" {
-  at_desk(spring, layers, desk => {
-    expect desk.outcomes(spring, [(13, 20), (13, 26)], "{spring}\n\n{summer}")
-      == ["kept 13 to 20", "kept 13 to 26"]
-  })
-}
-
-test "rewording the lines around a refrain flags nothing on it" {
-  reworded = "spring arrives\nflowers bloom\n\nsummer blazes\nflowers bloom"
-  at_desk(spring, layers, desk => {
-    expect desk.outcomes("{spring}\n\n{summer}", [(13, 26), (41, 54)], reworded)
-      == ["kept 15 to 28", "kept 44 to 57"]
-  })
-}
-
-test "a line that's repunctuated is offered its place, whatever happened to the line before" {
-  at_desk(pale_moon, layers, desk => {
-    expect desk.outcomes(pale_moon, [(0, 13), (14, 26)], "the pale moon,\nRises slowly")
-      == ["kept 0 to 13", "changed, reworded 15 to 27"]
-
-    expect desk.outcomes(
-      "the pale moon,\nrises slowly,\nover the sea.",
-      [(0, 14), (15, 28), (29, 42)],
-      "The pale moon\nRises slowly\nOver the sea",
-    ) == ["0 to 13", "14 to 26", "27 to 39"].map(place => "changed, reworded {place}")
-  })
-}
-
-test "an apostrophe between letters is part of the word, but a hyphen or a quotation mark isn't" {
-  at_desk(pale_moon, layers, desk => {
-    for (before, start, end, after, outcome) in [
-      ("I can go", 2, 5, "I can't go", "changed, reworded 2 to 7"),
-      ("I can go", 2, 5, "I can’t go", "changed, reworded 2 to 7"),
-      ("at clock time", 3, 8, "at o'clock time", "changed, reworded 3 to 10"),
-      ("I can't go", 2, 5, "I can't stay", "kept 2 to 5"),
-      ("the moon rises", 4, 8, "the 'moon' rises", "kept 5 to 9"),
-      ("the moon rises", 4, 8, "the moon-flower rises", "kept 4 to 8"),
-    ] {
-      expect desk.outcomes(before, [(start, end)], after) == [outcome]
-    }
   })
 }

@@ -1,9 +1,11 @@
 import tasks
 import unicode
 import server/scenarios
-import ./scenes { at_desk, korean, mark, refusal }
+import ./scenes { at_desk, Desk, korean, mark, refusal }
 
-test "a revision moves the notes that it leaves alone, and flags the others" with scenarios {
+with scenarios
+
+test "a revision moves the notes that it leaves alone, and flags the others" {
   at_desk(desk => {
     moon = desk.note(desk.ko, "image", 0, 5, `{"of":"moon"}`)
     river = desk.note(desk.ko, "image", 6, 7)
@@ -26,7 +28,7 @@ test "a revision moves the notes that it leaves alone, and flags the others" wit
   })
 }
 
-test "changing a text from NFC to NFD flags nothing" with scenarios {
+test "changing a text from NFC to NFD flags nothing" {
   at_desk(desk => {
     crossing = desk.note(desk.ko, "image", 3, 8)
     expect desk.revise(desk.ko, 1, unicode.nfd(korean)).int_at("kept") == 1
@@ -34,8 +36,7 @@ test "changing a text from NFC to NFD flags nothing" with scenarios {
   })
 }
 
-test "adding a final consonant changes the syllable, though in NFD it only adds bytes"
-    with scenarios {
+test "adding a final consonant changes the syllable, though in NFD it only adds bytes" {
   at_desk(desk => {
     expect desk.revise(desk.ko, 1, unicode.nfd("다")).status() == 201
     note = desk.note(desk.ko, "image", 0, 1, revision: 2)
@@ -44,7 +45,7 @@ test "adding a final consonant changes the syllable, though in NFD it only adds 
   })
 }
 
-test "a note whose container is flagged waits for it, and the layer is reopened" with scenarios {
+test "a note whose container is flagged waits for it, and the layer is reopened" {
   at_desk(desk => {
     first = desk.note(desk.ko, "line", 0, 5)
     _ = desk.note(desk.ko, "line", 6, 13)
@@ -65,47 +66,54 @@ test "a note whose container is flagged waits for it, and the layer is reopened"
   })
 }
 
-// Marks one span of a new text, revises the text, and says where the note is.
-fn after_revision(desk: scenes.Desk, before: Str, start: Int, end: Int, after: Str) -> Text {
-  text = desk.text(before, poem: desk.new_poem())
-  note = desk.note(text, "image", start, end)
-  expect desk.revise(text, 1, after).status() == 201
-  unicode.nfc(desk.place_of(note))
+// Marks these spans of a new text as images, and revises it. Then it says of each note where it's
+// kept, or how it's flagged and what it's offered.
+fn Desk.outcomes(self, before: Str, spans: [(Int, Int)], after: Str) -> List<Text> {
+  text = @text(before, poem: @new_poem())
+  marked = spans.map(((start, end)) => mark(@client, text, "image", start, end))
+  expect @revise(text, 1, after).status() == 201
+  flagged = @flagged_on(text)
+  marked.map(was => {
+    now = @client.get(@note_path(was.text_at("id")))
+    expect unicode.nfc(now.text_at("quote")) == unicode.nfc(was.text_at("quote"))
+    if flagged.first_where(note => note.id == was.text_at("id")) is some(note) {
+      expect now.int_at("revision") == 1 and now.int_at("start") == was.int_at("start")
+      offer = note.suggestion.map(it => "{it.kind} {it.start} to {it.end}") else "null"
+      return "{now.text_at("flag")}, {offer}"
+    }
+
+    expect now.int_at("revision") == 2 and now.json_at("flag") == "null"
+    "kept {now.int_at("start")} to {now.int_at("end")}"
+  })
+}
+
+// Whether a note is kept at this place, or is flagged and is offered this place or none.
+fn is_true_to(outcome: Str, place: Str) -> Bool {
+  outcome.ends_with(" {place}") or outcome == "changed, null"
 }
 
 const two_moons = "the pale moon,\nthe red moon."
 
-test "lines that swap places, but not their capitals or punctuation, don't swap notes"
-    with scenarios {
+test "lines that swap places, but not their capitals or punctuation, don't swap notes" {
   at_desk(desk => {
     swapped = "the red moon,\nthe pale moon."
-    expect after_revision(desk, two_moons, 9, 13, swapped) is `moon at 9 in 1, "changed"`
-      | "moon at 23 in 2, null"
-    expect after_revision(desk, two_moons, 23, 27, swapped) is `moon at 23 in 1, "changed"`
-      | "moon at 8 in 2, null"
-    expect after_revision(
-      desk,
-      "Pale moon\nred moon",
-      5,
-      9,
-      "Red moon\npale moon",
-    ) is `moon at 5 in 1, "changed"` | "moon at 14 in 2, null"
+    found = desk.outcomes(two_moons, [(9, 13), (23, 27)], swapped)
+    expect is_true_to(found[0], "23 to 27") and is_true_to(found[1], "8 to 12")
+    capitalized = desk.outcomes("Pale moon\nred moon", [(5, 9)], "Red moon\npale moon")
+    expect is_true_to(capitalized[0], "14 to 18")
   })
 }
 
-test "a line that's edited where it stands keeps its notes" with scenarios {
+test "a line that's edited where it stands keeps its notes" {
   at_desk(desk => {
-    repunctuated = "The pale moon;\nthe red moon!"
-    expect after_revision(desk, two_moons, 9, 13, repunctuated) == "moon at 9 in 2, null"
-    expect after_revision(desk, two_moons, 23, 27, repunctuated) == "moon at 23 in 2, null"
-    reworded = "the white moon,\nthe red moon."
-    expect after_revision(desk, two_moons, 9, 13, reworded) == "moon at 10 in 2, null"
-    expect after_revision(desk, two_moons, 23, 27, reworded) == "moon at 24 in 2, null"
+    expect desk.outcomes(two_moons, [(9, 13), (23, 27)], "The pale moon;\nthe red moon!")
+      == ["kept 9 to 13", "kept 23 to 27"]
+    expect desk.outcomes(two_moons, [(9, 13), (23, 27)], "the white moon,\nthe red moon.")
+      == ["kept 10 to 14", "kept 24 to 28"]
   })
 }
 
-test "a note that would end up inside another word is flagged, but can be placed there"
-    with scenarios {
+test "a note that would end up inside another word is flagged, but can be placed there" {
   at_desk(desk => {
     text = desk.text("as he goes")
     (he, goes) = (desk.note(text, "image", 3, 5), desk.note(text, "image", 6, 10))
@@ -115,11 +123,11 @@ test "a note that would end up inside another word is flagged, but can be placed
 
     expect desk.move(he, 4, 6, revision: 2).status() == 200
     expect desk.place_of(he) == "he at 4 in 2, null"
-    expect after_revision(desk, "to me", 3, 5, "to home") == `me at 3 in 1, "changed"`
+    expect desk.outcomes("to me", [(3, 5)], "to home") == ["changed, reworded 3 to 7"]
   })
 }
 
-test "a line that would end inside a word is flagged, and strands its words" with scenarios {
+test "a line that would end inside a word is flagged, and strands its words" {
   (revised, line_place, word_place) = each(
     ("I shed a teardrop", `I shed a tear at 0 in 1, "changed"`, `shed at 2 in 2, "stranded"`),
     ("I shed a tear.", "I shed a tear at 0 in 2, null", "shed at 2 in 2, null"),
@@ -133,26 +141,116 @@ test "a line that would end inside a word is flagged, and strands its words" wit
   })
 }
 
-test "a syllable's note is flagged only for an edge that's newly inside a word" with scenarios {
+test "a syllable's note is flagged only for an edge that's newly inside a word" {
   at_desk(desk => {
-    (kept, flagged) = ("달 at 0 in 2, null", `달 at 0 in 1, "changed"`)
-    for (before, after, place) in [
-      ("달이 뜬다", "달은 뜬다", kept),
-      ("달이 뜬다", "달 뜬다", kept),
-      ("달이 뜬다", "반달이 뜬다", flagged),
-      ("달 뜬다", "달이 뜬다", flagged),
+    for (before, after, outcome) in [
+      ("달이 뜬다", "달은 뜬다", "kept 0 to 1"),
+      ("달이 뜬다", "달 뜬다", "kept 0 to 1"),
+      ("달이 뜬다", "반달이 뜬다", "changed, reworded 0 to 2"),
+      ("달 뜬다", "달이 뜬다", "changed, reworded 0 to 2"),
     ] {
       for first in [unicode.nfc(before), unicode.nfd(before)] {
         for second in [unicode.nfc(after), unicode.nfd(after)] {
-          expect after_revision(desk, first, 0, 1, second) == place
+          expect desk.outcomes(first, [(0, 1)], second) == [outcome]
         }
       }
     }
   })
 }
 
-test "a note that races a revision is carried or refused, and one of two revisions wins"
-    with scenarios {
+const spring = "spring comes\nflowers bloom"
+const summer = "summer burns\nflowers bloom"
+
+test "a refrain's note goes with its stanza or is flagged, when stanzas change places" {
+  first = "{spring}\nby the gate"
+  middle = "summer burns\nrivers dry\nin the field"
+  last = "autumn comes\nflowers bloom\non the hill"
+  (before, after) = ("{first}\n\n{middle}\n\n{last}", "{last}\n\n{middle}\n\n{first}")
+  at_desk(before, [("stanza", `{}`), ("image", `{}`), ("word", `{"nests_in":"stanza"}`)], desk => {
+    expect is_true_to(desk.outcomes(before, [(13, 20)], after)[0], "91 to 98")
+
+    for (start, end) in [(0, 38), (40, 76), (78, 116)] {
+      _ = desk.note(desk.en, "stanza", start, end)
+    }
+
+    flowers = desk.note(desk.en, "word", 13, 20)
+    expect desk.revise(desk.en, 1, after).status() == 201
+    accepting = `{"revision":2,"accept_unchanged":true}`
+    expect desk.client.post("{desk.en}/review", accepting).status() == 200
+    expect desk.place_of(flowers) is "flowers at 91 in 2, null" | `flowers at 13 in 1, "changed"`
+  })
+}
+
+test "two couplets that change places don't swap their refrain's notes" {
+  at_desk(desk => {
+    found = desk.outcomes("{spring}\n\n{summer}", [(13, 26), (41, 54)], "{summer}\n\n{spring}")
+    expect is_true_to(found[0], "41 to 54") and is_true_to(found[1], "13 to 26")
+  })
+}
+
+test "cutting one stanza and adding another doesn't shift a refrain's notes along" {
+  cut = "{spring}\nflowers fall\nby the gate"
+  untouched = "{summer}\nflowers fall\nin the field"
+  added = "autumn comes\nflowers bloom\nflowers fall\non the hill"
+  at_desk(desk => {
+    expect desk.outcomes("{cut}\n\n{untouched}", [(13, 26), (66, 79)], "{untouched}\n\n{added}")
+      == ["changed, null", "kept 13 to 26"]
+
+    expect desk.outcomes(
+      "spring comes\n\nflowers bloom\n\nsummer burns\n\nflowers bloom",
+      [(14, 27), (43, 56)],
+      "summer burns\n\nflowers bloom\n\nautumn falls\n\nflowers bloom",
+    ) == ["changed, null", "kept 14 to 27"]
+  })
+}
+
+test "adding a stanza keeps the notes on the refrain before it" {
+  at_desk(desk => {
+    expect desk.outcomes(spring, [(13, 20), (13, 26)], "{spring}\n\n{summer}")
+      == ["kept 13 to 20", "kept 13 to 26"]
+  })
+}
+
+test "rewording the lines around a refrain flags nothing on it" {
+  reworded = "spring arrives\nflowers bloom\n\nsummer blazes\nflowers bloom"
+  at_desk(desk => {
+    expect desk.outcomes("{spring}\n\n{summer}", [(13, 26), (41, 54)], reworded)
+      == ["kept 15 to 28", "kept 44 to 57"]
+  })
+}
+
+test "a line that's repunctuated is offered its place, whatever happened to the line before" {
+  at_desk(desk => {
+    expect desk.outcomes(
+      "the pale moon\nrises slowly",
+      [(0, 13), (14, 26)],
+      "the pale moon,\nRises slowly",
+    ) == ["kept 0 to 13", "changed, reworded 15 to 27"]
+
+    expect desk.outcomes(
+      "the pale moon,\nrises slowly,\nover the sea.",
+      [(0, 14), (15, 28), (29, 42)],
+      "The pale moon\nRises slowly\nOver the sea",
+    ) == ["0 to 13", "14 to 26", "27 to 39"].map(place => "changed, reworded {place}")
+  })
+}
+
+test "an apostrophe between letters is part of the word, but a hyphen or a quotation mark isn't" {
+  at_desk(desk => {
+    for (before, start, end, after, outcome) in [
+      ("I can go", 2, 5, "I can't go", "changed, reworded 2 to 7"),
+      ("I can go", 2, 5, "I can’t go", "changed, reworded 2 to 7"),
+      ("at clock time", 3, 8, "at o'clock time", "changed, reworded 3 to 10"),
+      ("I can't go", 2, 5, "I can't stay", "kept 2 to 5"),
+      ("the moon rises", 4, 8, "the 'moon' rises", "kept 5 to 9"),
+      ("the moon rises", 4, 8, "the moon-flower rises", "kept 4 to 8"),
+    ] {
+      expect desk.outcomes(before, [(start, end)], after) == [outcome]
+    }
+  })
+}
+
+test "a note that races a revision is carried or refused, and one of two revisions wins" {
   at_desk(desk => {
     statuses = simulate(only: [], () => tasks.map_index(3, i => {
       if i == 0 { return mark(desk.client, desk.ko, "image", 6, 7).status() }
@@ -169,10 +267,10 @@ test "a note that races a revision is carried or refused, and one of two revisio
   })
 }
 
-test "whatever fails, a revision and its notes are saved together, and only once" with scenarios {
+test "whatever fails, a revision and its notes are saved together, and only once" {
   at_desk(desk => {
     river = desk.note(desk.ko, "image", 6, 7)
-    keyed = scenes.Desk { ..desk, client: desk.client.with_header("idempotency-key", "k") }
+    keyed = Desk { ..desk, client: desk.client.with_header("idempotency-key", "k") }
     reply = simulate(() => keyed.revise(desk.ko, 1, "밤\n" + korean))
 
     is_saved = desk.client.get(desk.ko).int_at("revision") == 2
@@ -208,7 +306,7 @@ data Seen is Json {
 
 data SeenPage is Json { items: List<Seen> }
 
-fn notes_on(desk: scenes.Desk) -> List<Seen> {
+fn notes_on(desk: Desk) -> List<Seen> {
   json.decode<SeenPage>(desk.client.get("{desk.ko}/notes").body).items
 }
 
@@ -230,8 +328,9 @@ fn expect_sound(seen: [Seen], revision: Int, characters: [Text]) {
   }
 }
 
-test "no history of edits changes what a note covers, or breaks a layer's rules" (steps: List<Step>)
-    with scenarios {
+test "no history of edits changes what a note covers, or breaks a layer's rules" (
+  steps: List<Step>,
+) {
   set_time_limit(5m)
   at_desk(desk => {
     var characters = korean.char_list().map(char => "{char}"), revision = 1

@@ -1,5 +1,5 @@
 // Helpers for the tests that run the real server on a simulated network, disk and clock.
-import json
+import json { Json }
 import server/scenarios { Reply, TestClient, anonymous, as_user }
 import ./main
 
@@ -151,6 +151,14 @@ pub fn Desk.place_of(self, note: Str) -> Text {
   found.text_at("quote")
     + " at {found.int_at("start")} in {found.int_at("revision")}, "
     + found.json_at("flag")
+}
+
+pub data Offer is Json { kind: Text, revision: Int, start: Int, end: Int, quote: Text }
+pub data Flagged is Json { id: Text, suggestion: Offer? }
+
+// Returns the first page of a text's flagged notes.
+pub fn Desk.flagged_on(self, text: Str) -> List<Flagged> {
+  json.decode<List<Flagged>>(@client.get("{text}/review").json_at("items"))
 }
 
 pub fn id_of(path: Str) -> Str { path.cut_last('/').1 else path }
