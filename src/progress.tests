@@ -32,3 +32,15 @@ test "a layer that was finished with gaps can't be made to cover the poem" {
     expect desk.client.put("{desk.ko}/layers/rhyme/finished", "").status() == 404
   })
 }
+
+test "a byte-order mark or a zero-width space has to be covered" {
+  invisible = each("\u{FEFF}", "\u{200B}")
+  at_desk("{invisible}moon", desk => {
+    lines = "{desk.en}/layers/line"
+    _ = desk.note(desk.en, "line", 1, 5)
+    progress = desk.client.get(lines)
+    expect progress.int_at("gaps.size") == 1
+    expect progress.int_at("gaps.0.start") == 0 and progress.int_at("gaps.0.end") == 1
+    expect refusal(desk.client.put("{lines}/finished", "")) == "409 leaves_gap"
+  })
+}

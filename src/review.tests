@@ -487,3 +487,51 @@ test "every span of a refrain can be marked by its quote and its occurrence" {
     expect added.map(id => desk.place_of(desk.note_path(id))) == expected
   })
 }
+
+const required_of: [(Str, Str)] = [
+  ("image", `{"fields":[{"name":"of","type":"text","required":true}]}`),
+]
+
+// Sends a new note alone, and then as a review's one `add`. It returns what came of each.
+fn Desk.add_both_ways(self, layer: Str, target: Str, of: Str? = none) -> (Text, Text) {
+  fields = of.map(value => json.object().put("of", value).finish()) else `{}`
+  members = "{target},\"fields\":{fields}"
+  alone = @client.post("{@en}/notes", "\{\"layer\":\"{layer}\",\"revision\":1,{members}}")
+  reviewed = @review(1, [add_each([(layer, members)])])
+  (
+    if alone.status() == 201 { "saved" } else { refusal(alone) },
+    if reviewed.status() == 200 { "saved" } else { refusal(reviewed) },
+  )
+}
+
+test "a required text field has to be sent, but may be empty" {
+  at_desk("the moon rises", required_of, desk => {
+    expect desk.add_both_ways("image", quoting("moon"), of: "") == ("saved", "saved")
+    expect desk.add_both_ways("image", quoting("moon")) == ("400 bad_field", "400 bad_field")
+    saved = desk.client.get("{desk.en}/notes")
+    expect saved.int_at("items.size") == 2
+    expect [0, 1].all(i => saved.json_at("items.{i}.fields") == `{"of":""}`)
+  })
+}
+
+test "of a new note's two faults, the same one is named alone and in a review" {
+  at_desk("the moon rises", required_of, desk => {
+    for (layer, target, answer) in [
+      ("rhyme", quoting("sun"), "409 quote_not_found"),
+      ("rhyme", `"start":9,"end":15`, "400 unknown_layer"),
+      ("image", `"start":9,"end":15`, "400 bad_field"),
+    ] {
+      expect desk.add_both_ways(layer, target) == (answer, answer)
+    }
+  })
+}
+
+test "the size of a note's fields is checked before its quote, unless it's in a review" {
+  at_desk("the moon rises", required_of, desk => {
+    too_long = "a".repeat(4001)
+    expect desk.add_both_ways("image", quoting("sun"), of: too_long)
+      == ("400 bad_field", "409 quote_not_found")
+    expect desk.add_both_ways("rhyme", quoting("moon"), of: too_long)
+      == ("400 bad_field", "400 bad_field")
+  })
+}

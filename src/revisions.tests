@@ -250,6 +250,44 @@ test "an apostrophe between letters is part of the word, but a hyphen or a quota
   })
 }
 
+// The next four tests show limits that README.md or NOTES.md gives.
+
+test "a note can land on an equal word when phrases swap within a line, or lines swap and join" {
+  at_desk(desk => {
+    expect desk.outcomes("the pale moon, the red moon.", [(9, 13)], "the red moon, the pale moon.")
+      == ["kept 8 to 12"]
+    expect desk.outcomes("the pale moon\nthe red moon", [(9, 13)], "the red moon the pale moon")
+      == ["kept 8 to 12"]
+  })
+}
+
+test "a soft hyphen or a word joiner ends a word" {
+  at_desk(desk => {
+    expect desk.outcomes("the moon rises", [(4, 8)], "the moon\u{AD}light rises") == ["kept 4 to 8"]
+    expect desk.outcomes("달 뜬다", [(0, 1)], "달\u{2060}이 뜬다") == ["kept 0 to 1"]
+  })
+}
+
+test "deleting the word at a note's edge may leave no suggestion, and a guess may take in a line" {
+  at_desk(desk => {
+    expect desk.outcomes("the pale moon rises", [(4, 13), (0, 8)], "the moon rises")
+      == ["changed, null", "changed, null"]
+
+    longer = "night falls\nthe moon rises\nand the sea is still"
+    expect desk.outcomes("night falls\nthe moon rises,", [(12, 27)], longer)
+      == ["changed, reworded 12 to 47"]
+  })
+}
+
+test "a line that's only in a cut stanza and a new one counts as having moved" {
+  kept = "summer burns\nrivers dry"
+  (before, after) = ("{spring}\n\n{kept}", "{kept}\n\nautumn comes\nflowers bloom")
+  at_desk(desk => {
+    expect desk.outcomes(before, [(13, 26), (41, 51)], after)
+      == ["changed, moved 38 to 51", "kept 13 to 23"]
+  })
+}
+
 test "a note that races a revision is carried or refused, and one of two revisions wins" {
   at_desk(desk => {
     statuses = simulate(only: [], () => tasks.map_index(3, i => {
