@@ -1,3 +1,7 @@
+import ./drawing {
+  characters_of, line_count, LineNumber, Piece, Poem, Selection, Setting, shuffled,
+}
+
 // Returns `before` with a dot for each character that isn't matched, and a bar between runs that
 // were neighbors.
 fn kept(before: Str, after: Str) -> Text {
@@ -34,12 +38,6 @@ test "when nothing says which repeat was deleted or added, none is matched" {
 test "a refrain is matched if the lines around it say which it is" {
   expect kept("a\n얄리\nb\n얄리\nc", "a\n얄리\nb\nc") == "a\n얄리\nb\n...c"
   expect kept("a\n얄리\nb\n얄리\nc", "a\n얄라\nb\n얄리\nc") == "a\n얄.\nb\n얄리\nc"
-}
-
-type Piece = moon | river | space | comma | line_break | windows_line_break
-
-fn characters_of(pieces: [Piece]) -> List<Text> {
-  pieces.map(piece => copy ["달", "강", " ", ",", "\n", "\r\n"][Int(piece)])
 }
 
 test "the runs are in order, and have the same characters in both texts" (a: [Piece], b: [Piece]) {
@@ -91,14 +89,14 @@ test "lines or words that change places aren't matched with each other" {
   expect kept("달이 또 그 별이", "별이 또 그 달이") == "...또 그..."
 }
 
-type Place = Int where 0 <= it < 6
-
-test "however lines or words are reordered, a match stays with its own" (swaps: [(Place, Place)]) {
+test "however lines or words are reordered, a match stays with its own" (
+  swaps: [(LineNumber, LineNumber)],
+) {
   // Each is three characters, and begins and ends like some of the others.
   (middle, separator) = each((" ", "\n"), ("빛", " "))
-  units = List.filled_by(6, i => ["달", "별"][i % 2] + middle + ["이", "은", "도"][i / 2])
-  var order = List.filled_by(6, i => i)
-  for (i, j) in swaps { order.swap(i, j) }
+  units =
+    List.filled_by(line_count, i => ["달", "별"][i % 2] + middle + ["이", "은", "도", "을"][i / 2])
+  order = shuffled(swaps)
 
   before = verse.Verse(units.join(separator)).characters()
   after = verse.Verse(order.map(i => copy units[i]).join(separator)).characters()
@@ -110,59 +108,17 @@ test "however lines or words are reordered, a match stays with its own" (swaps: 
   }
 }
 
-// The lines of the poems below, which share most of their words.
-const wordings: List<Text> = [
-  "the pale moon", "the red moon", "the pale sun", "über the red 달", "über the pale 달",
-  "the moon",
-]
-
-type Capitals = lower | first | upper
-type Gap = space | wide | hyphen | nothing
-type Mark = nothing | comma | stop | dash | tilde | space
-
-// How a line is set. In verse, that goes with its place in the poem, and not with its words.
-data Setting { capitals: Capitals, is_quoted: Bool, gap: Gap, mark: Mark }
-
-fn Setting.write(self, wording: Str) -> Text {
-  initial = unicode.first_graphemes(wording, 1)
-  words = match @capitals {
-    :lower => copy wording
-    :first => unicode.upper(initial) + wording[initial.size..]
-    :upper => unicode.upper(wording)
-  }
-
-  line = words.replace(" ", [" ", "\u{3000} ", "-", ""][Int(@gap)])
-    + ["", ",", ".", " —", "~", " "][Int(@mark)]
-  if @is_quoted { "“{line}”\n" } else { "{line}\n" }
-}
-
-// Returns a poem's characters, and which of the wordings each one belongs to.
-fn poem(lines: [Int], settings: [Setting]) -> (List<Text>, List<Int>) {
-  var characters = List<Text>(), owners = List<Int>()
-  for place, line in lines {
-    characters += verse.Verse(settings[place].write(wordings[line])).characters()
-    owners.grow_to(characters.size, line)
-  }
-
-  (characters, owners)
-}
-
 test "a line is never matched with another, wherever it goes and however it's set there" (
-  swaps: [(Place, Place)],
-  settings: [Setting; 6],
-  new_settings: [Setting; 6]?,
-  left_out: (Place, Place),
+  selections: (Selection, Selection),
+  settings: [Setting; line_count],
+  new_settings: [Setting; line_count]?,
 ) {
-  var order = List.filled_by(6, i => i)
-  old_lines = copy order[left_out.0..]
-  for (i, j) in swaps { order.swap(i, j) }
-  new_lines = order[left_out.1..]
-
-  (before, old_owners) = poem(old_lines, settings)
-  (after, new_owners) = poem(new_lines, new_settings else settings)
-  for run in unchanged_runs(before, after) {
+  (old_lines, new_lines) = (selections.0.lines(), selections.1.lines())
+  before = Poem(old_lines, settings, ends_in_break: true)
+  after = Poem(new_lines, new_settings else settings, ends_in_break: true)
+  for run in unchanged_runs(before.verse.characters(), after.verse.characters()) {
     for offset in 0..run.size {
-      (from, to) = (old_owners[run.before + offset], new_owners[run.after + offset])
+      (from, to) = (before.owners[run.before + offset], after.owners[run.after + offset])
       is_reworded = not new_lines.has(from) and not old_lines.has(to)
       expect from == to or is_reworded
     }

@@ -1,4 +1,7 @@
 import unicode
+import ./drawing {
+  characters_of, line_count, LineNumber, Piece, Poem, Selection, Setting, wordings,
+}
 
 // Describes what a span is offered by its kind, its start and its quote.
 fn offer(before: Str, start: Size, end: Size, after: Str) -> Text {
@@ -96,15 +99,8 @@ test "a refrain isn't offered another copy, even one that's set just as it was" 
   expect offer("***\na\nb", 0, 3, "a\nb\n***") == "moved at 4: ***"
 }
 
-type Piece = moon | river | space | comma | line_break | windows_line_break
-
 fn verse_of(pieces: [Piece]) -> Verse {
-  Verse(
-    pieces.first_items(12)
-        .map(piece => copy ["달", "강", " ", ",", "\n", "\r\n"][Int(piece)])
-        .join("")
-      + "달"
-  )
+  Verse(characters_of(pieces.first_items(12)).join("") + "달")
 }
 
 fn is_in_word(characters: [Text], edge: Int) -> Bool {
@@ -187,105 +183,64 @@ test "every span's suggestion is of the first kind that applies, and none is har
   }
 }
 
-const wordings: List<Text> = [
-  "the pale moon", "the red moon", "the pale sun", "über the red 달", "blue sea", "so",
-]
-
-type Place = Int where 0 <= it < 6
-type Setting = plain | capitals | comma | quoted
-
-fn Setting.write(self, wording: Str) -> Text {
-  match self {
-    :plain => copy wording
-    :capitals => unicode.upper(wording)
-    :comma => "{wording},"
-    :quoted => "“{wording}”"
-  }
-}
-
-// Returns a poem, and which of the wordings each of its characters belongs to.
-fn poem(lines: [Int], settings: [Setting]) -> (Verse, List<Int>) {
-  var body = "", owners = List<Int>()
-  for place, line in lines {
-    if place > 0 { body += "\n" }
-    owners.grow_to(body.char_count(), lines[max(place - 1, 0)])
-    body += settings[place].write(wordings[line])
-    owners.grow_to(body.char_count(), line)
-  }
-
-  (Verse(body), owners)
-}
-
 test "however lines move and are set, a note on one is never offered another in its place" (
-  swaps: [(Place, Place)],
-  settings: ([Setting; 6], [Setting; 6]),
-  left_out: (Place, Place),
+  selections: (Selection, Selection),
+  settings: [Setting; line_count],
+  changes: [Setting?; line_count],
 ) {
-  var order = List.filled_by(6, i => i)
-  old_lines = copy order[left_out.0..]
-  for (i, j) in swaps { order.swap(i, j) }
-  new_lines = order[left_out.1..]
+  // A line keeps its setting unless there's a change for its new place.
+  (old_lines, new_lines) = (selections.0.lines(), selections.1.lines())
+  new_settings = List.filled_by(new_lines.size, at => {
+    changes[at] else settings[old_lines.find(new_lines[at]) else at]
+  })
 
-  (before, old_owners) = poem(old_lines, settings.0)
-  (after, new_owners) = poem(new_lines, settings.1)
-  comparison = Comparison(before, after)
-  for start in 0..before.size() {
-    line = old_owners[start]
-    for end in start + 1..=before.size() {
-      if old_owners[end - 1] != line { break }
+  (before, after) = (Poem(old_lines, settings), Poem(new_lines, new_settings))
+  comparison = Comparison(before.verse, after.verse)
+  for start, line in before.owners {
+    for end in start + 1..=before.owners.size {
+      if before.owners[end - 1] != line { break }
       span = (comparison.suggest(Span { start, end }) else continue).span
-      offered = new_owners[span.start..span.end]
+      offered = after.owners[span.start..span.end]
 
       if new_lines.has(line) {
         // A new line may be taken in, but only beside the note's own.
         expect offered.has(line) and offered.all(other => other == line or not old_lines.has(other))
       } else {
         // The words of a line that's gone may be found in two new ones, with any others between.
-        expect not old_lines.has(new_owners[span.start])
-          and not old_lines.has(new_owners[span.end - 1])
+        expect not old_lines.has(offered[0]) and not old_lines.has(offered[offered.size - 1])
       }
     }
   }
 }
 
-// Returns a poem, and the span of each line that isn't blank. A line that's none is blank.
-fn set_lines(lines: [Place?], settings: [Setting], line_break: Str) -> (Verse, List<Span>) {
-  var body = "", spans = List<Span>(), start: Size = 0
-  for at, line in lines {
-    if at > 0 { body += line_break }
-    written = line.map(it => settings[at].write(wordings[it])) else ""
-    body += written
-    end = start + written.char_count()
-    if start < end { spans.push(Span { start, end }) }
-    start = end + 1
-  }
-
-  (Verse(body), spans)
-}
-
 test "however a poem is repunctuated, each line's note is offered just that line" (
-  middle: [Place?; 5],
+  middle: [LineNumber?; 5],
   settings: ([Setting; 7], [Setting; 7]),
   is_from_windows: Bool,
 ) {
-  var lines: List<Place?> = [0, 1]
+  var lines: List<LineNumber?> = [0, 1]
   for line in middle { lines.insert(1, line) }
-  (before, old_spans) = set_lines(lines, settings.0, if is_from_windows { "\r\n" } else { "\n" })
-  (after, new_spans) = set_lines(lines, settings.1, "\n")
-  for at, found in for_spans(old_spans, before, after) {
+  before = Poem(lines, settings.0, if is_from_windows { "\r\n" } else { "\n" })
+  after = Poem(lines, settings.1)
+  var words = List<Text>()
+  for at, line in lines {
+    words.push(settings.1[at].words(wordings[line else continue]))
+  }
+
+  for at, found in for_spans(before.spans, before.verse, after.verse) {
     // It leaves out any new mark beside a character that was left alone.
     span = (found else panic("line {at} has no suggestion")).span
-    expect new_spans[at].contains(span)
-    expect unicode.lower(after.quote(span)).contains(wordings[lines.filter_map(it => it)[at]])
+    expect after.spans[at].contains(span)
+    expect after.verse.quote(span).contains(words[at])
   }
 }
 
 test "lines that stay together are offered their places, though another moves past them" (
-  settings: ([Setting; 6], [Setting; 6]),
+  settings: ([Setting; line_count], [Setting; line_count]),
 ) {
-  (before, old_spans) = set_lines([0, 1, 2, 3, 4, 5], settings.0, "\n")
-  (after, new_spans) = set_lines([1, 2, 3, 4, 5, 0], settings.1, "\n")
-  for at, found in for_spans(old_spans[2..5], before, after) {
-    expect found is some(it) and new_spans[at + 1].contains(it.span)
+  before = Poem([0, 1, 2, 3, 4, 5, 6, 7], settings.0)
+  after = Poem([1, 2, 3, 4, 5, 6, 7, 0], settings.1)
+  for at, found in for_spans(before.spans[2..7], before.verse, after.verse) {
+    expect found is some(it) and after.spans[at + 1].contains(it.span)
   }
 }
