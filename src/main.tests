@@ -186,7 +186,13 @@ test "each route keeps projects apart" with scenarios {
   ])
 }
 
-test "no sequence of requests breaks a rule" (seed: request_search.Seed) with scenarios {
-  set_time_limit(5m)
-  request_search.run(with_server, seed, set_up_customer)
+// Before it searches, each seed looks for a working form of every route and optional input. That
+// starts some 290 servers, sets up two customers on each, and takes about a minute however long the
+// search is. So this has a few long seeds, in place of request_search.Seed's 128 short ones. Each
+// request that's added to the set-up is still sent some 800 times for each seed.
+type Seed = request_search.Seed where it < 16
+
+test "no sequence of requests breaks a rule" (seed: Seed) with scenarios {
+  set_time_limit(10m)
+  request_search.run(with_server, seed, set_up_customer, requests: 36_000)
 }
