@@ -1,6 +1,7 @@
 // Where a note goes when its text is revised. matching.stet only proposes which parts are
 // unchanged. This module trusts none of that, so a poor match can flag a note but can't change what
 // it covers.
+import ./lines { Compared }
 import ./matching { Run }
 import ./spans { Span }
 import ./verse
@@ -42,7 +43,12 @@ spec fn are_true(runs: [Run], before: [Text], after: [Text]) -> Bool {
   are_in_order(runs) and every run in runs { is_unchanged(run, before, after) }
 }
 
-pub fn Alignment.new(take before: List<Text>, take after: List<Text>) -> Alignment {
+// `compared` is the two revisions' lines, if the caller already has them.
+pub fn Alignment.new(
+  take before: List<Text>,
+  take after: List<Text>,
+  compared: read Compared? = none,
+) -> Alignment {
   claim result.before == old before and result.after == old after
 
   // A revision that changes no character, as from NFC to NFD, keeps every span.
@@ -52,7 +58,7 @@ pub fn Alignment.new(take before: List<Text>, take after: List<Text>) -> Alignme
     }
   }
 
-  runs = true_runs(matching.unchanged_runs(before, after), before, after)
+  runs = true_runs(matching.unchanged_runs(before, after, compared), before, after)
   (old_in_word, new_in_word) = (word_parts(before), word_parts(after))
   Alignment { before, after, runs, old_in_word, new_in_word }
 }

@@ -1,10 +1,89 @@
-// Follows whole lines from one revision to another, wherever they went.
-import ./matching { Line, line_at }
+// What a line of a poem is, and how whole lines are followed from one revision to another.
+import unicode
+import ./refrains
 import ./spans { Span }
 import ./verse
 
-// One revision's lines. `marked` has their bytes, with a mark before each line and another before
-// its break, so that a search of it finds only whole lines. `offsets` says where each begins there.
+pub data Line {
+  number: Size,
+  span: Span,     // with its break
+  written: Text,  // its characters, without its break
+  wording: Text,
+  id: Size? = none,               // its number in the old revision, if it's found in both
+  may_be_reworded: Bool = false,  // whether the other revision may have it in other words
+}
+
+pub fn Line.is_same_as(self, other: Line) -> Bool { @id is not none and @id == other.id }
+
+pub fn Line.is_blank(self) -> Bool { unicode.trim(@written).is_empty() }
+
+// Returns the number of the line that has the character at this position.
+pub fn line_at(lines: [Line], position: Size) -> Size {
+  lines.partition_point(line => line.span.end <= position)
+}
+
+// Divides a text's characters into lines, none of which has an id yet.
+pub fn lines_of(characters: [Text]) -> List<Line> {
+  var lines = List<Line>(), start: Size = 0
+  while start < characters.size {
+    rest = characters[start..]
+    size = rest.find_where(character => verse.is_line_break(character)) else rest.size
+    span = Span { start, end: min(start + size + 1, characters.size) }
+    written = rest[..size].join("")
+    lines.push(Line { number: lines.size, span, wording: wording(written), written })
+    start = span.end
+  }
+
+  lines
+}
+
+// What's left of a line without its capitals, punctuation and spaces.
+fn wording(line: Str) -> Text {
+  var kept = ""
+  for char in line.chars {
+    if not is_space_or_punctuation(char) { kept.push_char(char) }
+  }
+
+  // Turkish pairs I with ı, and İ with i, which folding doesn't.
+  unicode.fold_full(kept.replace("ı", "i").replace("İ", "i"))
+}
+
+// Signs such as ~ are used as punctuation, but a picture is part of what a line says.
+fn is_space_or_punctuation(char: Char) -> Bool {
+  char.is_space()
+    or unicode.is_default_ignorable(char)
+    or (unicode.is_punctuation_or_symbol(char) and unicode.category(char) is not :other_symbol)
+}
+
+// The lines of two revisions, with an id on each that's found in both.
+pub data Compared { before: List<Line>, after: List<Line> }
+
+// Each revision is a list of characters.
+pub fn compare(before: [Text], after: [Text]) -> Compared {
+  var old_lines = lines_of(before), new_lines = lines_of(after)
+  for (i, j) in refrains.same_lines(old_lines, new_lines) {
+    old_lines[i].id = i
+    new_lines[j].id = i
+  }
+
+  mark_reworded(edit old_lines, new_lines)
+  mark_reworded(edit new_lines, old_lines)
+  Compared { before: old_lines, after: new_lines }
+}
+
+// A line that wasn't found may have been reworded, unless the other revision has a spare copy that
+// it could be. One that has no wording can't be recognized, so it always may.
+fn mark_reworded(edit lines: List<Line>, others: [Line]) {
+  spare = Set.of(others.filter_map(it => if it.id is none { copy it.wording } else { none }))
+  for edit line in lines {
+    line.may_be_reworded =
+      line.wording.is_empty() or (line.id is none and not spare.has(line.wording))
+  }
+}
+
+// One revision's compared lines, indexed for the questions that suggestions.stet asks. `marked` has
+// their bytes, with a mark before each line and another before its break, so that a search of it
+// finds only whole lines. `offsets` says where each begins there.
 pub type Lines {
   all: List<Line>,
   marked: List<u8>,
@@ -17,13 +96,7 @@ pub type Lines {
 const start_mark: u8 = 0xFE
 const end_mark: u8 = 0xFF
 
-// Each revision is a list of characters.
-pub fn compare(before: [Text], after: [Text]) -> (Lines, Lines) {
-  (old_lines, new_lines) = matching.compare_lines(before, after)
-  (Lines(old_lines, before), Lines(new_lines, after))
-}
-
-fn Lines.new(take all: List<Line>, characters: [Text]) -> Lines {
+pub fn Lines.new(take all: List<Line>, characters: [Text]) -> Lines {
   var marked = List<u8>(), offsets = List<Size>(), by_wording = Map<Text, List<Size>>()
   var by_id = Map<Size, Size>()
   for number, line in all {
@@ -31,7 +104,7 @@ fn Lines.new(take all: List<Line>, characters: [Text]) -> Lines {
     by_wording.get_or_insert(line.wording, []).push(number)
     offsets.push(marked.size)
     marked.push(start_mark)
-    marked.extend(line.key)
+    marked.extend(line.written)
     marked.push(end_mark)
     last = characters[line.span.end - 1]
     if verse.is_line_break(last) { marked.extend(last) }
@@ -56,7 +129,7 @@ fn Lines.has_between(self, line: Line, first: Size, last: Size) -> Bool {
 // same place in the other's.
 pub fn Lines.place_in(self, other: Lines, span: Span) -> Span? {
   (first, last) = @touched_by(span)
-  touched = @marked[@offsets[first]..@offsets[last] + @all[last].key.size + 2]
+  touched = @marked[@offsets[first]..@offsets[last] + @all[last].written.size + 2]
   there = try other.find_only(touched)
   if @find_only(touched) is none { return none }
 

@@ -5,7 +5,7 @@
 // matched. A note that's flagged for nothing costs less than one that slips to another refrain.
 // Likewise, a line or a word that moved isn't matched with whatever took its place.
 import diff
-import unicode
+import ./lines { Compared, Line, line_at }
 import ./pairing
 import ./refrains { Pair }
 import ./spans { Span }
@@ -14,21 +14,28 @@ import ./verse
 // `size` characters, which were at `before` and are now at `after`.
 pub data Run { before: Size, after: Size, size: Size }
 
-// Each text is a list of characters. The runs are in order, and as long as they can be.
-pub fn unchanged_runs(before: [Text], after: [Text]) -> List<Run> {
+// Each text is a list of characters. The runs are in order, and as long as they can be. A caller
+// that has already compared the texts' lines may pass them, to save doing that again.
+pub fn unchanged_runs(before: [Text], after: [Text], compared: read Compared? = none) -> List<Run> {
   claim if before == after and not before.is_empty() {
     result == [Run { before: 0, after: 0, size: before.size }]
   }
 
-  var runs = List<Run>()
   if before == after {
-    add_run(edit runs, 0, 0, before.size)
-    return runs
+    var whole = List<Run>()
+    add_run(edit whole, 0, 0, before.size)
+    return whole
   }
 
-  (old_lines, new_lines) = compare_lines(before, after)
+  if compared is some(known) { return match_texts(before, after, known) }
+  match_texts(before, after, lines.compare(before, after))
+}
+
+fn match_texts(before: [Text], after: [Text], compared: Compared) -> List<Run> {
+  (old_lines, new_lines) = (compared.before[..], compared.after[..])
   old_text = Part { at: 0, characters: before, lines: old_lines }
   new_text = Part { at: 0, characters: after, lines: new_lines }
+  var runs = List<Run>()
   var old_done: Size = 0, new_done: Size = 0
   for (i, j) in steady_lines(new_lines) {
     (from, to) = (old_lines[i].span, new_lines[j].span)
@@ -82,88 +89,11 @@ fn on_own_lines(runs: [Run], old_lines: [Line], new_lines: [Line]) -> List<Run> 
   kept
 }
 
-// `span` has the line's break, and `key`, which is its characters, doesn't. A line that's found in
-// both revisions has an `id`, which is its number in the old one.
-pub data Line {
-  span: Span,
-  key: Text,
-  wording: Text,
-  id: Size? = none,
-  may_be_reworded: Bool = false,
-}
-
-pub fn Line.is_same_as(self, other: Line) -> Bool { @id is not none and @id == other.id }
-
-// Returns the number of the line that has the character at this position.
-pub fn line_at(lines: [Line], position: Size) -> Size {
-  lines.partition_point(line => line.span.end <= position)
-}
-
-pub fn compare_lines(before: [Text], after: [Text]) -> (List<Line>, List<Line>) {
-  var old_lines = lines_of(before), new_lines = lines_of(after)
-  for (i, j) in refrains.same_lines(numbered(old_lines), numbered(new_lines)) {
-    old_lines[i].id = i
-    new_lines[j].id = i
-  }
-
-  mark_reworded(edit old_lines, new_lines)
-  mark_reworded(edit new_lines, old_lines)
-  (old_lines, new_lines)
-}
-
-fn lines_of(characters: [Text]) -> List<Line> {
-  tokens(characters, :lines)
-    .map(line => Line { span: line.span, key: line.key, wording: wording(line.key) })
-}
-
-fn numbered(lines: [Line]) -> List<refrains.Line> {
-  List.filled_by(lines.size, number => {
-    refrains.Line { number, key: lines[number].key, wording: lines[number].wording }
-  })
-}
-
-// What's left of a line without its capitals, punctuation and spaces.
-fn wording(line: Str) -> Text {
-  var kept = ""
-  for char in line.chars {
-    if not is_space_or_punctuation(char) { kept.push_char(char) }
-  }
-
-  // Turkish pairs I with ı, and İ with i, which folding doesn't.
-  unicode.fold_full(kept.replace("ı", "i").replace("İ", "i"))
-}
-
-// Signs such as ~ are used as punctuation, but a picture is part of what a line says.
-fn is_space_or_punctuation(char: Char) -> Bool {
-  char.is_space()
-    or unicode.is_default_ignorable(char)
-    or (unicode.is_punctuation_or_symbol(char) and unicode.category(char) is not :other_symbol)
-}
-
-// A line that wasn't found may have been reworded, unless the other revision has a spare copy that
-// it could be. One that has no wording can't be recognized, so it always may.
-fn mark_reworded(edit lines: List<Line>, others: [Line]) {
-  spare = Set.of(others.filter_map(it => if it.id is none { copy it.wording } else { none }))
-  for edit line in lines {
-    line.may_be_reworded =
-      line.wording.is_empty() or (line.id is none and not spare.has(line.wording))
-  }
-}
-
 // Some of a text, from position `at` on. `lines` are those of the whole text.
 data Part { at: Size, characters: [Text], lines: [Line] }
 
 fn Part.between(self, start: Size, end: Size) -> Part {
   Part { at: @at + start, characters: @characters[start..end], lines: @lines }
-}
-
-// A line's key includes its id, so that a diff can tell the copies of a refrain apart.
-fn Part.key_of(self, token: Token, level: Level) -> Text {
-  if level is :lines and @lines[line_at(@lines, @at + token.span.start)].id is some(id) {
-    return "{token.key}\n{id}"
-  }
-
-  token.key
 }
 
 table Level | finer: Level? {
@@ -191,9 +121,8 @@ fn match_parts(edit runs: List<Run>, before: Part, after: Part, level: Level?) {
   }
 
   unit = level else return match_ends(edit runs, before, after)
-  (old_tokens, new_tokens) = (tokens(before.characters, unit), tokens(after.characters, unit))
-  old_keys = old_tokens.map(token => before.key_of(token, unit))
-  new_keys = new_tokens.map(token => after.key_of(token, unit))
+  (old_tokens, new_tokens) = (before.tokens(unit), after.tokens(unit))
+  (old_keys, new_keys) = (old_tokens.map(it => copy it.key), new_tokens.map(it => copy it.key))
   changes = diff.items(old_keys, new_keys)
   moved = moved_keys(changes, old_keys, new_keys)
   var old_done: Size = 0, new_done: Size = 0, old_next: Size = 0, new_next: Size = 0
@@ -219,48 +148,53 @@ fn match_parts(edit runs: List<Run>, before: Part, after: Part, level: Level?) {
   match_parts(edit runs, old_rest, after.between(new_done, after.characters.size), unit.finer)
 }
 
-// A line or a word. A line's span has its line break, and its key doesn't.
-data Token { span: Span, key: Text }
+// A line or a word. Its span is within its part, and a line's has its break.
+data Token { span: Span, key: TokenKey }
 
-fn tokens(characters: [Text], level: Level) -> List<Token> {
-  var found = List<Token>(), start: Size = 0
-  while start < characters.size {
-    rest = characters[start..]
-    size = rest.find_where(character => ends_token(character, level)) else rest.size
-    end = min(start + size + 1, characters.size)
-    if level is :lines or size > 0 {
-      span = Span { start, end: if level is :lines { end } else { start + size } }
-      found.push(Token { span, key: rest[..size].join("") })
-    }
+// What a diff compares. A line's id lets it tell the copies of a refrain apart.
+data TokenKey { written: Text, line_id: Size? = none }
 
-    start = end
-  }
+// A part that's divided into lines has only whole ones.
+fn Part.tokens(self, level: Level) -> List<Token> {
+  if level is :words { return words_of(@characters) }
 
-  found
+  @lines[line_at(@lines, @at)..line_at(@lines, @at + @characters.size)].map(line => {
+    span = Span { start: line.span.start - @at, end: line.span.end - @at }
+    Token { span, key: TokenKey { written: line.written, line_id: line.id } }
+  })
 }
 
-fn ends_token(character: Str, level: Level) -> Bool {
-  match level {
-    :lines => verse.is_line_break(character)
-    :words => not verse.is_letter_or_digit(character)
+fn words_of(characters: [Text]) -> List<Token> {
+  var words = List<Token>(), start: Size = 0
+  while start < characters.size {
+    rest = characters[start..]
+    size = rest.find_where(character => not verse.is_letter_or_digit(character)) else rest.size
+    if size > 0 {
+      key = TokenKey { written: rest[..size].join("") }
+      words.push(Token { span: Span { start, end: start + size }, key })
+    }
+
+    start += size + 1
   }
+
+  words
 }
 
 // Returns the tokens that were removed in one place and added in another. A blank line has nothing
 // that could be mistaken for another's, so it doesn't count.
-fn moved_keys(changes: [diff.ItemChange], before: [Text], after: [Text]) -> Set<Text> {
-  var removed = Set<Text>(), added = Set<Text>()
+fn moved_keys(changes: [diff.ItemChange], before: [TokenKey], after: [TokenKey]) -> Set<TokenKey> {
+  var removed = Set<TokenKey>(), added = Set<TokenKey>()
   for change in changes {
     if change is :removed(i) { removed.add(before[i]) }
     if change is :added(j) { added.add(after[j]) }
   }
 
   var moved = removed.intersection(added)
-  moved.retain(key => not key.is_blank())
+  moved.retain(key => key.line_id is not none or not key.written.is_blank())
   moved
 }
 
-fn has_any(keys: [Text], wanted: Set<Text>) -> Bool { keys.any(key => wanted.has(key)) }
+fn has_any(keys: [TokenKey], wanted: Set<TokenKey>) -> Bool { keys.any(key => wanted.has(key)) }
 
 // Matches what two parts begin and end with, as in 달이 and 달은. A character that could belong to
 // either end is left out.
@@ -279,7 +213,7 @@ fn match_ends(edit runs: List<Run>, before: Part, after: Part) {
 // If both parts begin with the same whole word, it was left unmatched because it's a repeat. This
 // returns where it starts, or else the size of `before`.
 fn room_before_repeat(before: [Text], after: [Text]) -> Size {
-  (old_words, new_words) = (tokens(before, :words), tokens(after, :words))
+  (old_words, new_words) = (words_of(before), words_of(after))
   if old_words.first() is some(word) and new_words.first() == word { return word.span.start }
   before.size
 }

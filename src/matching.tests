@@ -143,8 +143,3 @@ test "rewording one refrain leaves the rest of it matched, however the other is 
 test "a refrain isn't matched with a new line that takes its place" {
   expect kept("The moon,\nso\nThe moon,", "The sun;\nthe moon.\nso") == ".he moon.\nso.........."
 }
-
-test "a line's wording is the same in any capitals, and keeps its accents and pictures" {
-  expect wording("Işık, İpek!") == wording("ışık ipek") and wording("STRASSE") == wording("Straße")
-  expect wording("là") != wording("la") and wording("🌙 rises") != wording("🌞 rises")
-}

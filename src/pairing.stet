@@ -3,7 +3,11 @@ import diff
 
 // Returns the pairs of positions that a diff finds, apart from any that it could as well have made
 // with an equal token nearby.
-pub fn sure_pairs(changes: [diff.ItemChange], before: [Text], after: [Text]) -> List<(Size, Size)> {
+pub fn sure_pairs<T: Key + Copy + Owned>(
+  changes: [diff.ItemChange],
+  before: [T],
+  after: [T],
+) -> List<(Size, Size)> {
   var doubtful = doubtful_pairs(changes, before, after)
   doubtful.add_all(doubtful_pairs(changes.reversed(), before, after))
   changes.filter_map(change => {
@@ -13,8 +17,12 @@ pub fn sure_pairs(changes: [diff.ItemChange], before: [Text], after: [Text]) -> 
 
 // Returns the old position of each pair that could slide back to a token that's unmatched. Once it
 // could, its own tokens are free for the next pair.
-fn doubtful_pairs(changes: [diff.ItemChange], before: [Text], after: [Text]) -> Set<Size> {
-  var doubtful = Set<Size>(), unmatched = Set<Text>()
+fn doubtful_pairs<T: Key + Copy + Owned>(
+  changes: [diff.ItemChange],
+  before: [T],
+  after: [T],
+) -> Set<Size> {
+  var doubtful = Set<Size>(), unmatched = Set<T>()
   for change in changes {
     match change {
       :removed(i) => unmatched.add(before[i])

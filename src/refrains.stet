@@ -2,16 +2,11 @@
 // occurs just once in each. Any other wording that both have is a refrain, and each copy of it is
 // known by the distinct lines around it.
 import diff
-import unicode
+import ./lines { Line }
 import ./pairing
 
 // The numbers of a line, or of a stanza, in the old revision and the new one.
 pub type Pair = (Size, Size)
-
-// `key` is its characters, which have the capitals, punctuation and spaces that `wording` doesn't.
-pub data Line { number: Size, key: Text, wording: Text }
-
-fn Line.is_blank(self) -> Bool { unicode.trim(@key).is_empty() }
 
 // Each revision is all of its lines, in order. No line is in two pairs, and a blank one is in none.
 // Nor is a copy that was cut or added, or one that nothing tells from another.
@@ -194,17 +189,18 @@ fn touching(before: [Occurrence], after: [Occurrence]) -> List<Pair>? {
 // Punctuation may say which copy came or went. It often goes with a line's place in the poem, so
 // it's not trusted over a distinct line that touches only some of them.
 fn in_order(before: [Occurrence], after: [Occurrence]) -> List<Pair> {
-  by_wording = sure_pairs(before, after, line => copy line.wording)
+  by_wording = match_by(before, after, line => copy line.wording)
   if by_wording.size == min(before.size, after.size) { return by_wording }
 
   is_settled = are_settled(before) and are_settled(after)
   if not is_settled and (before + after).any(it => it.touches_distinct) { return by_wording }
 
-  by_key = sure_pairs(before, after, line => copy line.key)
-  if by_key.size > by_wording.size { by_key } else { by_wording }
+  as_written = match_by(before, after, line => copy line.written)
+  if as_written.size > by_wording.size { as_written } else { by_wording }
 }
 
-fn sure_pairs(before: [Occurrence], after: [Occurrence], key_of: fn(Line) -> Text) -> List<Pair> {
+// Matches the copies in order by a key, and leaves out any that could as well be another.
+fn match_by(before: [Occurrence], after: [Occurrence], key_of: fn(Line) -> Text) -> List<Pair> {
   (old_keys, new_keys) = (before.map(it => key_of(it.line)), after.map(it => key_of(it.line)))
   pairing.sure_pairs(diff.items(old_keys, new_keys), old_keys, new_keys)
     .map(((i, j)) => (before[i].line.number, after[j].line.number))

@@ -1,9 +1,11 @@
+import ./spans { Span }
+
 // Each character is a line, and a space is a blank one. Capitals are refrains, and E is F with a
 // full stop.
 fn lines_of(poem: Str) -> List<Line> {
   List.filled_by(poem.size, number => {
-    key = poem[number..number + 1]
-    Line { number, key, wording: key.trim().replace("E", "F") }
+    (span, written) = (Span { start: number, end: number + 1 }, poem[number..number + 1])
+    Line { number, span, written, wording: written.trim().replace("E", "F") }
   })
 }
 

@@ -41,8 +41,11 @@ fn Comparison.new(before: Verse, after: Verse) -> Comparison {
     and after.are_canonical(result.alignment.after)
   claim after.are_nonblank(result.nonblank)
 
-  alignment = Alignment(before.canonical_characters(), after.canonical_characters())
-  (old_lines, new_lines) = lines.compare(alignment.before, alignment.after)
+  (old_characters, new_characters) = (before.canonical_characters(), after.canonical_characters())
+  compared = lines.compare(old_characters, new_characters)
+  alignment = Alignment(old_characters, new_characters, compared)
+  old_lines = Lines(compared.before, alignment.before)
+  new_lines = Lines(compared.after, alignment.after)
   Comparison { alignment, old_lines, new_lines, nonblank: after.nonblank_positions() }
 }
 
