@@ -1,6 +1,9 @@
 // Says which line of one revision is which line of the next. A line is distinct if its wording
 // occurs just once in each. Any other wording that both have is a refrain, and each copy of it is
 // known by the distinct lines around it.
+//
+// In the small poems below, each letter is a line, F is a refrain, and a space is a blank line. So
+// "aF bF" is two couplets. refrains.tests checks what's said of each.
 import diff
 import ./lines { Line }
 import ./pairing
@@ -11,16 +14,15 @@ pub type Pair = (Size, Size)
 // Each revision is all of its lines, in order. No line is in two pairs, and a blank one is in none.
 // Nor is a copy that was cut or added, or one that nothing tells from another.
 pub fn same_lines(before: [Line], after: [Line]) -> List<Pair> {
+  // From "aF bF" to "bF cF", the first pass finds b, which is the only distinct line.
   distinct = distinct_lines(before, after)
+
+  // The second finds the copy that's just below b in both. The other two stay unmatched.
   stretches = Stretches(before, after, distinct, whole_stanzas(before, after, distinct))
   known = distinct + by_neighbors(stretches)
 
-  // A blank line may have come or gone between a copy and its stanza, so this ignores them. But a
-  // stanza that has as many copies as before didn't lose or gain one in that way.
-  old_homes = home_stanzas(stretches.before, stretches.after)
-  new_homes = home_stanzas(stretches.after, stretches.before)
-  regrouped = by_position(Stretches(before, after, known, []))
-  known + regrouped.filter(((i, j)) => old_homes.get(i) == new_homes.get(j))
+  // From "aF bF" to "a F b F", each copy has left its stanza, so only the third pass finds it.
+  known + across_blank_lines(before, after, known, stretches)
 }
 
 // A line such as * * * has no wording to be recognized by.
@@ -38,7 +40,8 @@ fn numbers_by_wording(lines: [Line]) -> Map<Text, List<Size>> {
   numbers
 }
 
-// A stanza is whole if it has the same distinct lines in both revisions, and at least one.
+// A stanza is whole if it has the same distinct lines in both revisions, and at least one. From
+// "aF bF c" to "aF bFc", only the first is.
 fn whole_stanzas(before: [Line], after: [Line], distinct: [Pair]) -> List<Pair> {
   (old_stanzas, new_stanzas) = (stanza_numbers(before), stanza_numbers(after))
   links = Set.of(distinct.map(((i, j)) => (old_stanzas[i], new_stanzas[j]))).keys()
@@ -58,10 +61,12 @@ fn stanza_numbers(lines: [Line]) -> List<Size> {
 }
 
 // What's next to a stretch: a known line, or with none, the edge of its text or its whole stanza.
-// Lines and stanzas have their old numbers here, in either revision.
+// In "aF bF" with both stanzas whole, the first copy's bounds are a and the end of its stanza, and
+// not b. Lines and stanzas have their old numbers here, in either revision.
 data Bound { stanza: Size?, is_above: Bool, line: Size? }
 
-// The lines between two bounds, apart from blank ones. `rank` counts the known lines above them.
+// The lines between two bounds, apart from blank ones. `rank` counts the known lines above them. If
+// a, b and c are known, "aFxbcF" has the stretch "Fx" at rank 1, and "F" at rank 3.
 data Stretch { above: Bound, below: Bound, rank: Size, lines: List<Line> = [] }
 
 // Whether one of its lines comes before another, if there are both. Outside a whole stanza, lines
@@ -114,26 +119,28 @@ fn divide(lines: [Line], known: Map<Size, Size>, stanzas: Map<Size, Size>) -> Li
   found
 }
 
-// Where a copy is. A bound counts only if the other revision has a copy next to it too. So a copy
-// follows either bound if the other says nothing, and two that disagree leave it with no match. If
-// neither counts, as when the lines on both sides were reordered, it goes by its rank.
-type Place = beside(Bound?, Bound?) | ranked(stanza: Size?, rank: Size)
+// Where a copy is. A bound counts only if the other revision has a copy next to it too.
+// - From "aFbc eF" to "aFcb eF", the first copy follows a, since b and c say nothing.
+// - From "aFbFcF" to "bFaFcF", the copy between a and c has no match, since those two disagree.
+// - From "abFcd eF" to "baFdc eF", neither of the first copy's bounds counts, so it goes by rank.
+type Neighborhood = beside(Bound?, Bound?) | ranked(stanza: Size?, rank: Size)
 
 // It touches a distinct line if it's nearer to that than any line that was cut, added or reworded.
-// It's settled if its stretch has no such line.
-data Occurrence { line: Line, touches_distinct: Bool, is_settled: Bool }
+// It's settled if its stretch has no such line. From "aF" to "aFxF", the old copy is settled, and
+// only the first new one touches a.
+data RefrainCopy { line: Line, touches_distinct: Bool, is_settled: Bool }
 
-fn are_settled(copies: [Occurrence]) -> Bool { copies.all(it => it.is_settled) }
+fn are_settled(copies: [RefrainCopy]) -> Bool { copies.all(it => it.is_settled) }
 
-// Matches the copies that are in the same place.
+// Matches the copies that are in the same neighborhood.
 fn by_neighbors(stretches: Stretches) -> List<Pair> {
-  new_places = copies_by_place(stretches.after, stretches.before)
+  new_copies = copies_by_neighborhood(stretches.after, stretches.before)
   var pairs = List<Pair>()
-  for place, before in copies_by_place(stretches.before, stretches.after) {
-    after = new_places.get(place) else continue
+  for neighborhood, before in copies_by_neighborhood(stretches.before, stretches.after) {
+    after = new_copies.get(neighborhood) else continue
     if are_settled(before) or are_settled(after) {
       pairs += touching(before, after) else in_order(before, after)
-    } else if place is :beside(some(_), some(_)) {
+    } else if neighborhood is :beside(some(_), some(_)) {
       // One stanza may have been cut and another added, so this takes just the same place.
       pairs += in_order(before, after)
     }
@@ -142,7 +149,10 @@ fn by_neighbors(stretches: Stretches) -> List<Pair> {
   pairs
 }
 
-fn copies_by_place(stretches: [Stretch], others: [Stretch]) -> Map<Place, List<Occurrence>> {
+fn copies_by_neighborhood(
+  stretches: [Stretch],
+  others: [Stretch],
+) -> Map<Neighborhood, List<RefrainCopy>> {
   var wordings = Set<Text>(), bounds = Set<(Text, Bound)>()
   for stretch in others {
     for line in stretch.lines {
@@ -151,7 +161,7 @@ fn copies_by_place(stretches: [Stretch], others: [Stretch]) -> Map<Place, List<O
     }
   }
 
-  var places = Map<Place, List<Occurrence>>()
+  var copies = Map<Neighborhood, List<RefrainCopy>>()
   for stretch in stretches {
     first_change = stretch.lines.find_where(line => not wordings.has(line.wording))
     last_change = stretch.lines.find_last_where(line => not wordings.has(line.wording))
@@ -159,7 +169,7 @@ fn copies_by_place(stretches: [Stretch], others: [Stretch]) -> Map<Place, List<O
       if not wordings.has(line.wording) { continue }
       above: Bound? = if bounds.has((line.wording, stretch.above)) { stretch.above } else { none }
       below: Bound? = if bounds.has((line.wording, stretch.below)) { stretch.below } else { none }
-      place: Place = if above is none and below is none {
+      neighborhood: Neighborhood = if above is none and below is none {
         :ranked(stretch.above.stanza, stretch.rank)
       } else {
         :beside(above, below)
@@ -168,16 +178,17 @@ fn copies_by_place(stretches: [Stretch], others: [Stretch]) -> Map<Place, List<O
       is_settled = first_change is none
       touches_distinct = (above?.line is not none and stretch.is_before(at, first_change))
         or (below?.line is not none and stretch.is_before(last_change, at))
-      places.get_or_insert(place, []).push(Occurrence { line, touches_distinct, is_settled })
+      copies.get_or_insert(neighborhood, [])
+        .push(RefrainCopy { line, touches_distinct, is_settled })
     }
   }
 
-  places
+  copies
 }
 
 // If lines were only added, or only cut, the copies that stayed are those that touch a distinct
-// line.
-fn touching(before: [Occurrence], after: [Occurrence]) -> List<Pair>? {
+// line, as from "aF" to "aFxF".
+fn touching(before: [RefrainCopy], after: [RefrainCopy]) -> List<Pair>? {
   (was, now) = (before.filter(it => it.touches_distinct), after.filter(it => it.touches_distinct))
   if was.is_empty() or was.map(it => it.line.wording) != now.map(it => it.line.wording) {
     return none
@@ -188,7 +199,7 @@ fn touching(before: [Occurrence], after: [Occurrence]) -> List<Pair>? {
 
 // Punctuation may say which copy came or went. It often goes with a line's place in the poem, so
 // it's not trusted over a distinct line that touches only some of them.
-fn in_order(before: [Occurrence], after: [Occurrence]) -> List<Pair> {
+fn in_order(before: [RefrainCopy], after: [RefrainCopy]) -> List<Pair> {
   by_wording = match_by(before, after, line => copy line.wording)
   if by_wording.size == min(before.size, after.size) { return by_wording }
 
@@ -200,10 +211,25 @@ fn in_order(before: [Occurrence], after: [Occurrence]) -> List<Pair> {
 }
 
 // Matches the copies in order by a key, and leaves out any that could as well be another.
-fn match_by(before: [Occurrence], after: [Occurrence], key_of: fn(Line) -> Text) -> List<Pair> {
+fn match_by(before: [RefrainCopy], after: [RefrainCopy], key_of: fn(Line) -> Text) -> List<Pair> {
   (old_keys, new_keys) = (before.map(it => key_of(it.line)), after.map(it => key_of(it.line)))
   pairing.sure_pairs(diff.items(old_keys, new_keys), old_keys, new_keys)
     .map(((i, j)) => (before[i].line.number, after[j].line.number))
+}
+
+// A blank line may have come or gone between a copy and its stanza, so this ignores them. But a
+// stanza that has as many copies as before didn't lose or gain one in that way. So from "aF bF" to
+// "Fa Fb", the copy between a and b isn't the same one, since its home is another stanza.
+fn across_blank_lines(
+  before: [Line],
+  after: [Line],
+  known: [Pair],
+  in_stanzas: Stretches,
+) -> List<Pair> {
+  old_homes = home_stanzas(in_stanzas.before, in_stanzas.after)
+  new_homes = home_stanzas(in_stanzas.after, in_stanzas.before)
+  by_position(Stretches(before, after, known, []))
+    .filter(((i, j)) => old_homes.get(i) == new_homes.get(j))
 }
 
 // Matches the copies that have as many lines as before between them and both of their bounds.
@@ -220,7 +246,8 @@ fn by_position(stretches: Stretches) -> List<Pair> {
   pairs
 }
 
-// Gives the whole stanza of each line that has as many copies there in both revisions.
+// A copy's home is its whole stanza, if that has as many copies of it in both revisions. This gives
+// the home of each line that has one.
 fn home_stanzas(stretches: [Stretch], others: [Stretch]) -> Map<Size, Size> {
   other_copies = copies_by_stanza(others)
   var homes = Map<Size, Size>()

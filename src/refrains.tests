@@ -78,6 +78,51 @@ test "among lines that moved, a new stanza has a cut one's copy only in just the
   expect followed("a xF bF", each("yF bF a", "bF a yF")).starts_with("a x. b")
 }
 
+// Returns the pairs that the first pass finds, and the stretches that the second begins from.
+fn first_pass(before: Str, after: Str) -> (List<Pair>, Stretches) {
+  (old_lines, new_lines) = (lines_of(before), lines_of(after))
+  distinct = distinct_lines(old_lines, new_lines)
+  stanzas = whole_stanzas(old_lines, new_lines, distinct)
+  stretches = Stretches(old_lines, new_lines, distinct, stanzas)
+  (distinct, stretches)
+}
+
+test "each pass finds what the small poems in refrains.stet say" {
+  (distinct, shifted) = first_pass("aF bF", "bF cF")
+  expect distinct == [(3, 0)] and by_neighbors(shifted) == [(4, 1)]
+  expect by_neighbors(first_pass("aF bF", "a F b F").1) == []
+
+  // Without homes, the third pass would take the first stanza's copy for the second's.
+  (before, after) = (lines_of("aF bF"), lines_of("Fa Fb"))
+  (known, turned) = first_pass("aF bF", "Fa Fb")
+  expect by_position(Stretches(before, after, known, [])) == [(1, 3)]
+  expect across_blank_lines(before, after, known, turned) == []
+}
+
+test "stanzas, bounds, ranks and copies are as the small poems in refrains.stet say" {
+  (before, after) = (lines_of("aF bF c"), lines_of("aF bFc"))
+  expect whole_stanzas(before, after, distinct_lines(before, after)) == [(0, 0)]
+
+  first = first_pass("aF bF", "aF bF").1.before[0]
+  expect first.above.line == 0 and first.below == Bound { stanza: 0, is_above: false, line: none }
+  expect first_pass("aFxbcF", "abc").1.before.map(it => (it.lines.size, it.rank))
+    == [(2, 1), (1, 3)]
+
+  swapped = first_pass("aFbc eF", "aFcb eF").1
+  below_a = Bound { stanza: 0, is_above: true, line: 0 }
+  expect copies_by_neighborhood(swapped.before, swapped.after).has(:beside(below_a, none))
+  expect by_neighbors(swapped).has((1, 1))
+
+  reordered = first_pass("abFcd eF", "baFdc eF").1
+  expect copies_by_neighborhood(reordered.before, reordered.after).has(:ranked(0, 2))
+
+  grown = first_pass("aF", "aFxF").1
+  expect are_settled(copies_by_neighborhood(grown.before, grown.after).values()[0])
+  new_copies = copies_by_neighborhood(grown.after, grown.before).values()[0]
+  expect new_copies.map(it => it.touches_distinct) == [true, false]
+  expect by_neighbors(grown) == [(1, 1)]
+}
+
 type Letter = Int where 0 <= it < 7
 
 fn lines_in(letters: [Letter]) -> List<Line> {
