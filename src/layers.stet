@@ -7,9 +7,9 @@ import server/http { Request, Response, SignedIn }
 import server/private_rows { Private, Reader }
 import server/verbs { Verbs }
 import ./access
+import ./edits
 import ./fields { Field }
 import ./names
-import ./notes
 import ./rows { Listing, Paging }
 import ./state { database, Layer, State }
 
@@ -96,7 +96,7 @@ fn check_notes(state: State, reader: Reader, name: Str) {
   }
 
   for text in state.texts_marked_in(reader, name) {
-    notes.check_spans(state, reader, layers, name, text)
+    edits.check_spans(state, reader, layers, name, text)
   }
 }
 

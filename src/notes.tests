@@ -1,4 +1,5 @@
 import tasks
+import unicode
 import server/scenarios
 import ./scenes { add_member, at_desk, bad_targets, Desk, id_of, mark, quoting, refusal, sign_up }
 

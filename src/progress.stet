@@ -7,7 +7,7 @@ import server/http { Request, Response, SignedIn }
 import server/private_rows { Private, Reader }
 import server/verbs { Verbs }
 import ./access
-import ./notes
+import ./edits
 import ./placement
 import ./state { database, Finished, State }
 
@@ -74,7 +74,7 @@ fn declare_finished(edit state: State, reader: Reader, layer: Str, text: Str) {
   }
 
   state.finished.put((reader.owner, layer, text), Private(reader.owner, Finished {}))
-  notes.check_spans(state, reader, state.layers_in(reader), layer, text)
+  edits.check_spans(state, reader, state.layers_in(reader), layer, text)
 }
 
 fn reopen(

@@ -5,7 +5,7 @@ import json { Json }
 import server/http { Request, Response, SignedIn }
 import server/verbs { Verbs }
 import ./access
-import ./notes { NoteView }
+import ./note_view { NoteView }
 import ./reviewing { Prepared, Review }
 import ./rows { Listing, Paging }
 import ./state { database, State }
@@ -38,7 +38,7 @@ fn list(
     revision = state.text(reader, text).revision
     all = state.notes.all_with_key(it => it.text, (project, text))
     page = all.page(paging.from, paging.limit, ((_, id), stored) => {
-      if rows.open(reader, stored).flag is none { none } else { notes.view(state, reader, id) }
+      if rows.open(reader, stored).flag is none { none } else { NoteView(state, reader, id) }
     })
 
     offered = reviewing.suggestions_for(state, reader, text, page.items.map(note => copy note.id))

@@ -2,12 +2,11 @@
 import error
 import format
 import json { Json }
-import unicode
 import server/private_rows { Private, Reader }
 import server/saved_state { Tx }
 import ./carrying
+import ./edits
 import ./fields { Value }
-import ./notes
 import ./quotes { Place, Target }
 import ./rows
 import ./spans { Span }
@@ -160,7 +159,7 @@ fn check_names(state: State, reader: Reader, text: Str, review: Review) {
   }
 
   for id in ids { _ = note_on(state, reader, text, id) }
-  notes.check_revision(current, review.revision)
+  edits.check_revision(current, review.revision)
 }
 
 fn no_suggestion() -> error.Error {
@@ -175,10 +174,8 @@ fn positions_of(places: [Place], list: Str) -> List<(Int, Int)> {
   })
 }
 
-fn span_within(size: Size, positions: (Int, Int)) -> Span {
-  span = notes.span_of(positions.0, positions.1)
-  if span.end > size { fail notes.past_end() }
-  span
+fn check_end(span: Span, size: Size) {
+  if span.end > size { fail edits.past_end() }
 }
 
 fn place_named(
@@ -201,7 +198,8 @@ fn place_named(
   }
 
   for i, placing in review.place {
-    span = span_within(size, positions[i])
+    span = edits.span_of(positions[i])
+    check_end(span, size)
     place(edit state, reader, text, placing.note, review.revision, span)
   }
 }
@@ -237,18 +235,15 @@ fn add_notes(
     only_adds(old state, state, reader.owner, text, review.revision, layers)
   }
 
-  author = error.found(tx.members.get(tx.user_id)).name
+  author = edits.author_of(tx)
   var added = List<Text>()
   for i, new in review.add {
     invariant only_adds(old state, state, reader.owner, text, review.revision, layers)
 
-    (name, values) = (unicode.nfc(new.layer), fields.normalized(new.fields))
-    layer = layers.get(name) else fail notes.unknown_layer()
-    fields.check_values(layer.fields, values)
-
+    values = fields.normalized(new.fields)
+    note = edits.new_note(layers, text, review.revision, author, new.layer, values, positions[i])
+    check_end(note.span, size)
     id = tx.new_id()
-    span = span_within(size, positions[i])
-    note = Note { text, layer: name, revision: review.revision, span, values, author }
     state.notes.insert((reader.owner, id), Private(reader.owner, note))
     added.push(id)
   }
@@ -344,7 +339,7 @@ fn check_layers(state: State, reader: Reader, layers: Map<Text, Layer>, names: [
   claim succeeds == every name in names { state.sheet_is_sound(reader.owner, name, text) }
 
   found = state.first_breach(reader, layers, names, text) else return
-  problem = notes.error_for(found, found.layer)
+  problem = edits.error_for(found, found.layer)
   :not_nested(span) | :overlaps(span) | :leaves_gap(span) = found.breach else fail problem
   values: List<(Text, Text)> = [
     ("layer", found.layer),

@@ -6,7 +6,7 @@ import server/verbs { Verbs }
 import ./access
 import ./alignment { Alignment }
 import ./carrying { Change, Revised }
-import ./notes
+import ./edits
 import ./poems
 import ./spans { Span }
 import ./state { database, PoemText, State, sheet_stays_sound }
@@ -31,7 +31,7 @@ fn create(
   verse = Verse(new.body)
   database.write(request, caller, (state, tx) => {
     reader = access.to_change(state, tx, project, :manage)
-    notes.check_revision(state.text(reader, text), new.replaces)
+    edits.check_revision(state.text(reader, text), new.replaces)
     Created(revise(edit state, reader, text, verse)).respond()
   })
 }

@@ -7,8 +7,9 @@ import server/http { Request, SignedIn }
 import server/private_rows { Reader }
 import server/verbs { Verbs }
 import ./access
+import ./edits
 import ./fields { Value }
-import ./notes { NoteView }
+import ./note_view { NoteView }
 import ./patterns { Entry, Pattern, Place }
 import ./rows { Listing, PageSize }
 import ./state { database, Layer, State }
@@ -56,7 +57,7 @@ fn clause_count(pattern: Pattern) -> Int {
 // allow(may-not-terminate): it goes down the pattern, which has at most `max_clauses` levels.
 fn resolve(edit pattern: Pattern, state: State, reader: Reader, layers: Map<Text, Layer>) {
   pattern.layer = pattern.layer.map(name => unicode.nfc(name))
-  if pattern.layer is some(name) and not layers.has(name) { fail notes.unknown_layer() }
+  if pattern.layer is some(name) and not layers.has(name) { fail edits.unknown_layer() }
   if pattern.text is some(text) { _ = state.text(reader, text) }
 
   pattern.fields = fields.normalized(pattern.fields)
@@ -127,8 +128,8 @@ fn page_of_hits(
         return Listing { items: hits, next: "{last.poem}.{last.text}.{last.note}" }
       }
 
-      note = notes.view(state, reader, entry.id)
-      counterparts = note.links.map(other => notes.view(state, reader, other))
+      note = NoteView(state, reader, entry.id)
+      counterparts = note.links.map(other => NoteView(state, reader, other))
       hit = Hit { note: format.Flat(note), counterparts }
       bytes += json.encode(hit).size
       hits.push(hit)
