@@ -17,10 +17,10 @@ pub data Target { start: Int?, end: Int?, quote: Quote?, occurrence: Occurrence?
 pub fn Target.positions(self) -> (Int, Int)? { (try @start, try @end) }
 
 // What came of looking for a target. `count` is how often the text has its quote.
-pub type Place = at(start: Int, end: Int) | ambiguous(count: Size) | not_found(count: Size)
+pub type Lookup = at(start: Int, end: Int) | ambiguous(count: Size) | not_found(count: Size)
 
 // Returns `start` and `end`, or refuses the request. Those that were sent aren't checked here.
-pub fn Place.positions(self) -> (Int, Int) {
+pub fn Lookup.positions(self) -> (Int, Int) {
   claim if self is :at(start, end) { succeeds and result == (start, end) } else { fails }
 
   match self {
@@ -35,21 +35,21 @@ pub fn Place.positions(self) -> (Int, Int) {
   }
 }
 
-// Returns the place of each target.
-pub fn locate(targets: [Target], verse: Verse) -> List<Place> {
+// Looks for each target.
+pub fn locate(targets: [Target], verse: Verse) -> List<Lookup> {
   claim result.size == targets.size
-  claim every i in 0..targets.size { targets[i].has_place(verse, result[i]) }
+  claim every i in 0..targets.size { targets[i].has_lookup(verse, result[i]) }
 
   // A quote may occur 100,000 times, so it's looked for once for all the targets that have it.
   // Until then they're not found.
-  var places = List<Place>(), by_quote = Map<Quote, List<Size>>()
+  var lookups = List<Lookup>(), by_quote = Map<Quote, List<Size>>()
   for i, target in targets {
-    invariant places.size == i
+    invariant lookups.size == i
     invariant every j in 0..i {
       if targets[j].quote is some(quote) {
         by_quote.get(quote) is some(quoting) and quoting.has(j)
       } else {
-        targets[j].has_place(verse, places[j])
+        targets[j].has_lookup(verse, lookups[j])
       }
     }
 
@@ -58,39 +58,39 @@ pub fn locate(targets: [Target], verse: Verse) -> List<Place> {
     }
 
     if target.quote is some(quote) { by_quote.get_or_insert(quote, []).push(i) }
-    places.push(
+    lookups.push(
       if target.positions() is some((start, end)) { :at(start, end) } else { :not_found(0) }
     )
   }
 
-  if by_quote.is_empty() { return places }
+  if by_quote.is_empty() { return lookups }
   text = Decomposed(verse)
   for quote, quoting in by_quote {
-    invariant places.size == targets.size
+    invariant lookups.size == targets.size
     invariant every j in 0..targets.size {
       (targets[j].quote is some(other) and _rest.has(other))
-        or targets[j].has_place(verse, places[j])
+        or targets[j].has_lookup(verse, lookups[j])
     }
 
     spans = text.occurrences(quote)
     prove are_occurrences(spans, verse, quote)
-    spec earlier = places
+    spec earlier = lookups
     for done, i in quoting {
-      invariant every j in 0..targets.size { targets[j].quote == quote or places[j] == earlier[j] }
-      invariant every j in quoting[..done] { targets[j].has_place(verse, places[j]) }
+      invariant every j in 0..targets.size { targets[j].quote == quote or lookups[j] == earlier[j] }
+      invariant every j in quoting[..done] { targets[j].has_lookup(verse, lookups[j]) }
 
-      places[i] = choose(spans, targets[i].occurrence)
+      lookups[i] = choose(spans, targets[i].occurrence)
     }
   }
 
-  places
+  lookups
 }
 
 // Rule 12. Positions are passed on as they were sent.
-spec fn Target.has_place(self, verse: Verse, place: Place) -> Bool {
-  quote = @quote else return place is :at(start, end) and @start == start and @end == end
+spec fn Target.has_lookup(self, verse: Verse, lookup: Lookup) -> Bool {
+  quote = @quote else return lookup is :at(start, end) and @start == start and @end == end
   any spans: List<Span> {
-    are_occurrences(spans, verse, quote) and is_choice(place, spans, @occurrence)
+    are_occurrences(spans, verse, quote) and is_choice(lookup, spans, @occurrence)
   }
 }
 
@@ -107,9 +107,9 @@ spec fn are_occurrences(spans: [Span], verse: Verse, quote: Str) -> Bool {
     and every i in 1..spans.size { spans[i - 1].start < spans[i].start }
 }
 
-spec fn is_choice(place: Place, spans: [Span], occurrence: Occurrence?) -> Bool {
+spec fn is_choice(lookup: Lookup, spans: [Span], occurrence: Occurrence?) -> Bool {
   number = occurrence else 1
-  match place {
+  match lookup {
     :at(start, end) => (occurrence is not none or spans.size == 1)
       and number <= spans.size
       and spans[number - 1].start == start
@@ -121,14 +121,14 @@ spec fn is_choice(place: Place, spans: [Span], occurrence: Occurrence?) -> Bool 
 
 // The harm that must never happen: a note on other words, or on one of several that nobody chose.
 pub proof fn is_never_guessed(target: Target, verse: Verse, span: Span, other: Span) {
-  require target.has_place(verse, :at(span.start, span.end))
+  require target.has_lookup(verse, :at(span.start, span.end))
   claim if target.quote is some(quote) {
     has_quote(verse, span, quote)
       and (target.occurrence is not none or other == span or not has_quote(verse, other, quote))
   }
 }
 
-fn choose(spans: [Span], occurrence: Occurrence?) -> Place {
+fn choose(spans: [Span], occurrence: Occurrence?) -> Lookup {
   claim is_choice(result, spans, occurrence)
 
   if occurrence is none and spans.size > 1 { return :ambiguous(spans.size) }

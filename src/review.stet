@@ -79,7 +79,7 @@ fn submit(
   database.write(request, caller, (state, tx) => {
     reader = access.to_change(state, tx, project, :annotate)
     ready = prepared else reviewing.prepare(state, reader, text, review)
-    added = reviewing.apply(edit state, edit tx, reader, text, review, ready.places, ready.offered)
+    added = reviewing.apply(edit state, edit tx, reader, text, review, ready)
     http.json_of(200, Reviewed { added, flagged: reviewing.flagged_on(state, reader, text) })
   })
 }

@@ -7,7 +7,7 @@ import server/saved_state { Tx }
 import ./carrying
 import ./edits
 import ./fields { Value }
-import ./quotes { Place, Target }
+import ./quotes { Lookup, Target }
 import ./rows
 import ./spans { Span }
 import ./state { Layer, Note, only_edits_text, State, text_edit_is_sound }
@@ -26,16 +26,24 @@ pub data Review is Json {
 pub data Placing { note: Text, target: format.Flat<Target> }
 pub data Addition { layer: Text, target: format.Flat<Target>, fields: Map<Text, Value> = Map() }
 
-// The slow parts of a review, which can be worked out before it's saved. `places` has an item for
-// each entry in `place` and then in `add`. Those stay right, since a revision never changes.
-pub data Prepared { places: List<Place>, offered: Map<Text, Suggestion> }
+// The slow parts of a review, which can be worked out before it's saved. `placings` and `additions`
+// have an item for each entry in `place` and in `add`. Those stay right, since a revision never
+// changes.
+pub data Prepared {
+  placings: List<Lookup>,
+  additions: List<Lookup>,
+  offered: Map<Text, Suggestion>,
+}
 
 pub fn prepare(state: State, reader: Reader, text: Str, review: Review) -> Prepared {
-  check_names(state, reader, text, review)
+  check_notes_and_revision(state, reader, text, review)
+
+  // Both lists are looked for together, so that the text is read once for each quote.
   targets =
     review.place.map(it => copy it.target.value) + review.add.map(it => copy it.target.value)
-  places = quotes.locate(targets, state.verse(reader, text, review.revision))
-  Prepared { places, offered: offers_for(state, reader, text, review) }
+  var placings = quotes.locate(targets, state.verse(reader, text, review.revision))
+  additions = placings.split_off(review.place.size)
+  Prepared { placings, additions, offered: offers_for(state, reader, text, review) }
 }
 
 // Returns the suggestions that a review may accept. They stay right until the next revision, since
@@ -56,8 +64,7 @@ pub fn apply(
   reader: Reader,
   text: Str,
   review: Review,
-  places: [Place],
-  offered: Map<Text, Suggestion>,
+  prepared: Prepared,
 ) -> List<Text> {
   spec project = reader.owner
   spec before = old state
@@ -76,25 +83,34 @@ pub fn apply(
       state.note_at(project, id) is some(now)
         and (identical(now, was)
           or (is_placed(was, now, review.revision)
-            and (review.names(id) or (review.accept_unchanged and is_unchanged(offered, id, now)))))
+            and (review.moves_by_name(id)
+              or (review.accept_unchanged and is_unchanged(prepared.offered, id, now)))))
     }
   }
 
-  check_names(state, reader, text, review)
-  placings = positions_of(places[..review.place.size], "place")
-  additions = positions_of(places[review.place.size..], "add")
+  check_notes_and_revision(state, reader, text, review)
+  placings = check_quotes(prepared.placings, "place")
+  additions = check_quotes(prepared.additions, "add")
   size = state.verse(reader, text, review.revision).size()
   layers = state.layers_in(reader)
-  names = carrying.outer_first(state, reader, layers)
+  outer_first = carrying.outer_first(state, reader, layers)
 
-  place_named(edit state, reader, text, size, review, placings, offered)
+  place_named(edit state, reader, text, size, review, placings, prepared.offered)
   added = add_notes(edit state, edit tx, reader, text, size, layers, review, additions)
   delete_notes(edit state, reader, text, review.delete)
   if review.accept_unchanged {
-    accept_unchanged(edit state, reader, text, review.revision, layers, names, offered)
+    accept_unchanged(
+      edit state,
+      reader,
+      text,
+      review.revision,
+      layers,
+      outer_first,
+      prepared.offered,
+    )
   }
 
-  check_layers(state, reader, layers, names, text)
+  check_layers(state, reader, layers, outer_first, text)
   prove only_edits_text(before, state, project, text)
   prove every id: Text {
     if before.is_sound() and state.note_at(project, id) is some(note) {
@@ -106,7 +122,7 @@ pub fn apply(
   added
 }
 
-spec fn Review.names(self, id: Str) -> Bool {
+spec fn Review.moves_by_name(self, id: Str) -> Bool {
   @accept.has(id) or any placing in @place { placing.note == id }
 }
 
@@ -146,8 +162,8 @@ spec fn only_places(
   }
 }
 
-// A review has to name the text's latest revision, and only its notes, each at most once.
-fn check_names(state: State, reader: Reader, text: Str, review: Review) {
+// A review has to name only this text's notes, each at most once, and then its latest revision.
+fn check_notes_and_revision(state: State, reader: Reader, text: Str, review: Review) {
   claim if succeeds {
     state.text_at(reader.owner, text)?.revision == review.revision
   }
@@ -168,9 +184,9 @@ fn no_suggestion() -> error.Error {
 
 // Returns the `start` and `end` of each entry in one of a review's lists, or refuses the first one
 // whose quote has no place.
-fn positions_of(places: [Place], list: Str) -> List<(Int, Int)> {
-  List.filled_by(places.size, i => {
-    places[i].positions() catch refusal { fail error.with_field(refusal, "{list}[{i}]") }
+fn check_quotes(lookups: [Lookup], list: Str) -> List<(Int, Int)> {
+  List.filled_by(lookups.size, i => {
+    lookups[i].positions() catch refusal { fail error.with_field(refusal, "{list}[{i}]") }
   })
 }
 
@@ -188,23 +204,30 @@ fn place_named(
   offered: Map<Text, Suggestion>,
 ) {
   claim if succeeds {
-    only_places(old state, state, reader.owner, text, review.revision, (id, _) => review.names(id))
+    only_places(
+      old state,
+      state,
+      reader.owner,
+      text,
+      review.revision,
+      (id, _) => review.moves_by_name(id),
+    )
   }
 
   for id in review.accept {
     if state.note(reader, id).flag is none { fail no_suggestion() }
     suggestion = offered.get(id) else fail no_suggestion()
-    place(edit state, reader, text, id, review.revision, suggestion.span)
+    put_at(edit state, reader, text, id, review.revision, suggestion.span)
   }
 
   for i, placing in review.place {
     span = edits.span_of(positions[i])
     check_end(span, size)
-    place(edit state, reader, text, placing.note, review.revision, span)
+    put_at(edit state, reader, text, placing.note, review.revision, span)
   }
 }
 
-fn place(edit state: State, reader: Reader, text: Str, id: Str, revision: Int, span: Span) {
+fn put_at(edit state: State, reader: Reader, text: Str, id: Str, revision: Int, span: Span) {
   claim if succeeds {
     only_places(
       old state,
@@ -293,14 +316,14 @@ spec fn only_deletes(before: State, after: State, project: Str, text: Str, ids: 
 }
 
 // Accepts each flagged note that's offered its own characters, if it fits there. It takes the
-// layers in the order of `names`.
+// layers in the order of `layer_names`.
 fn accept_unchanged(
   edit state: State,
   reader: Reader,
   text: Str,
   revision: Int,
   layers: Map<Text, Layer>,
-  names: [Text],
+  layer_names: [Text],
   offered: Map<Text, Suggestion>,
 ) {
   spec project = reader.owner
@@ -315,7 +338,7 @@ fn accept_unchanged(
     )
   }
 
-  for name in names {
+  for name in layer_names {
     flagged = state.notes.all_with_key(it => it.flagged, (reader.owner, name, text)).keys()
     if flagged.is_empty() { continue }
 
@@ -327,18 +350,24 @@ fn accept_unchanged(
       if kind is not :same | :moved { continue }
       if containers is some(outers) and not outers.any(outer => outer.contains(span)) { continue }
       if not layer.may_overlap and placed.any(other => other.overlaps(span)) { continue }
-      place(edit state, reader, text, key.1, revision, span)
+      put_at(edit state, reader, text, key.1, revision, span)
       placed.push(span)
     }
   }
 }
 
 // The layer's name goes in a sentence for the caller alone, since an error's reason is logged.
-fn check_layers(state: State, reader: Reader, layers: Map<Text, Layer>, names: [Text], text: Str) {
+fn check_layers(
+  state: State,
+  reader: Reader,
+  layers: Map<Text, Layer>,
+  layer_names: [Text],
+  text: Str,
+) {
   proved require state.has_layers(reader.owner, layers)
-  claim succeeds == every name in names { state.sheet_is_sound(reader.owner, name, text) }
+  claim succeeds == every name in layer_names { state.sheet_is_sound(reader.owner, name, text) }
 
-  found = state.first_breach(reader, layers, names, text) else return
+  found = state.first_breach(reader, layers, layer_names, text) else return
   problem = edits.error_for(found, found.layer)
   :not_nested(span) | :overlaps(span) | :leaves_gap(span) = found.breach else fail problem
   values: List<(Text, Text)> = [
