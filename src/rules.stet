@@ -1,6 +1,9 @@
 // The rules that are checked after every change, whichever route made it. If one is broken, nothing
 // is saved. Routes refuse a bad request themselves, so apart from the quotas, these only catch
 // bugs.
+//
+// The checks read any project's rows, whoever made the change. A claim in main.stet allows that
+// only in `rules` and what it calls.
 part of state
 
 pub State is saved_state.Stored {
@@ -28,11 +31,11 @@ pub State is saved_state.Stored {
     }
 
     guard_roles(before, after, edit tx)
-    guard_layers(before, after, edit tx, project => private_rows.read_as(project))
-    guard_notes(before, after, edit tx, project => private_rows.read_as(project))
-    guard_revisions(before, after, edit tx, project => private_rows.read_as(project))
-    guard_links(before, after, edit tx, project => private_rows.read_as(project))
-    guard_quotas(before, after, edit tx, project => private_rows.read_as(project))
+    guard_layers(before, after, edit tx)
+    guard_notes(before, after, edit tx)
+    guard_revisions(before, after, edit tx)
+    guard_links(before, after, edit tx)
+    guard_quotas(before, after, edit tx)
   }
 }
 
@@ -68,12 +71,22 @@ fn changed_projects<K: store.SavedKey, V: Copy + Owned + Equal, By: store.Indexe
   project_of: fn(K) -> Text,
 ) -> Set<Text> {
   var projects = Set<Text>()
-  _ = after.all_changes(before, (key, _, _) => {
-    projects.add(project_of(key))
+  for_each_change(before, after, (key, _, _) => { projects.add(project_of(key)) })
+  projects
+}
+
+// Calls `visit` with the key, the old row and the new row of each that was added, edited or
+// removed. The store only offers a test of those rows, which goes through them all if it never
+// fails.
+fn for_each_change<K: store.SavedKey, V: Copy + Owned + Equal, By: store.Indexes<K, V>>(
+  before: store.Table<K, V, store.InMemory, By>,
+  after: store.Table<K, V, store.InMemory, By>,
+  visit: fn(K, V?, V?),
+) {
+  _ = after.all_changes(before, (key, old_row, new_row) => {
+    visit(key, old_row, new_row)
     true
   })
-
-  projects
 }
 
 // Whether `user` owned the project before this change, or has just made it.
@@ -85,21 +98,21 @@ fn is_managed_by(before: State, after: State, project: Str, user: Str) -> Bool {
   }
 }
 
-fn guard_layers(before: State, after: State, edit tx: Tx, reader_for: fn(Str) -> Reader) {
+fn guard_layers(before: State, after: State, edit tx: Tx) {
   is_a_tree = changed_projects(before.layers, after.layers, key => key.0).all(project => {
-    reader = reader_for(project)
+    reader = private_rows.read_as(project)
     after.layers.all().under(project).keys().all(key => after.depth(reader, key.1) is not none)
   })
 
   tx.guard_rule("a layer nests in one that exists, and never in itself", is_a_tree)
 }
 
-fn guard_notes(before: State, after: State, edit tx: Tx, reader_for: fn(Str) -> Reader) {
+fn guard_notes(before: State, after: State, edit tx: Tx) {
   var projects = changed_projects(before.notes, after.notes, key => key.0)
   projects.add_all(changed_projects(before.layers, after.layers, key => key.0))
   projects.add_all(changed_projects(before.finished, after.finished, key => key.0))
   for project in projects {
-    guard_project_notes(before, after, edit tx, reader_for(project))
+    guard_project_notes(before, after, edit tx, private_rows.read_as(project))
   }
 }
 
@@ -126,8 +139,8 @@ fn guard_project_notes(before: State, after: State, edit tx: Tx, reader: Reader)
   tx.guard_rule("what's finished is a layer on a text", finished_exists)
   tx.guard_rule("a note has a text, and a layer that its fields fit", notes_fit and layers_fit)
 
-  touched = touched_by(before, after, reader, layers)
-  tx.guard_rule("a finished layer has no flagged notes", touched.layers.all((text, names) => {
+  touched = touched_layers(before, after, reader, layers)
+  tx.guard_rule("a finished layer has no flagged notes", touched.all((text, names) => {
     names.all(name => {
       not after.finished.has((project, name, text)) or after.flagged_count(reader, name, text) == 0
     })
@@ -135,46 +148,42 @@ fn guard_project_notes(before: State, after: State, edit tx: Tx, reader: Reader)
 
   tx.guard_rule(
     "spans follow their layer's rules",
-    touched.layers.all(
-      (text, names) => after.first_breach(reader, layers, names.keys(), text) is none
-    ),
+    touched.all((text, names) => after.first_breach(reader, layers, names.keys(), text) is none),
   )
 }
 
-fn touched_by(before: State, after: State, reader: Reader, layers: Map<Text, Layer>) -> Touched {
-  var touched = Touched {}
-  _ = after.notes.all_changes(before.notes, (key, old_row, new_row) => {
-    if key.0 != reader.owner { return true }
+// Returns, for each of the project's texts, the names of the layers that a change affects there.
+fn touched_layers(
+  before: State,
+  after: State,
+  reader: Reader,
+  layers: Map<Text, Layer>,
+) -> Map<Text, Set<Text>> {
+  var touched = Map<Text, Set<Text>>()
+  for_each_change(before.notes, after.notes, ((project, _), old_row, new_row) => {
+    if project != reader.owner { return }
     if old_row is some(stored) {
       former = rows.open(reader, stored)
-      for name in with_nested(layers, former.layer) { touched.add(name, former.text) }
+      touched.get_or_insert(former.text, Set()).extend(with_nested(layers, former.layer))
     }
 
-    note = rows.open(reader, new_row else return true)
-    touched.add(note.layer, note.text)
-    true
+    note = rows.open(reader, new_row else return)
+    touched.get_or_insert(note.text, Set()).add(note.layer)
   })
 
-  _ = after.layers.all_changes(before.layers, ((project, name), _, _) => {
-    if project != reader.owner { return true }
-    for text in after.texts_marked_in(reader, name) { touched.add(name, text) }
-    true
+  for_each_change(before.layers, after.layers, ((project, name), _, _) => {
+    if project != reader.owner { return }
+    for text in after.texts_marked_in(reader, name) { touched.get_or_insert(text, Set()).add(name) }
   })
 
-  _ = after.finished.all_changes(before.finished, ((project, layer, text), _, row) => {
-    if project == reader.owner and row is not none { touched.add(layer, text) }
-    true
+  for_each_change(before.finished, after.finished, ((project, name, text), _, row) => {
+    if project == reader.owner and row is not none { touched.get_or_insert(text, Set()).add(name) }
   })
 
   touched
 }
 
-// The layers that a change affects on each text.
-type Touched { layers: Map<Text, Set<Text>> = Map() }
-
-fn Touched.add(edit self, layer: Str, text: Str) { @layers.get_or_insert(text, Set()).add(layer) }
-
-fn guard_revisions(before: State, after: State, edit tx: Tx, reader_for: fn(Str) -> Reader) {
+fn guard_revisions(before: State, after: State, edit tx: Tx) {
   is_fixed = after.revisions.all_changes(before.revisions, ((project, text, _), old_row, row) => {
     old_row is none or (row is none and not after.texts.has((project, text)))
   })
@@ -182,7 +191,7 @@ fn guard_revisions(before: State, after: State, edit tx: Tx, reader_for: fn(Str)
   tx.guard_rule("a revision never changes, and lasts as long as its text", is_fixed)
 
   are_carried = after.texts.all_changes(before.texts, (key, _, _) => {
-    reader = reader_for(key.0)
+    reader = private_rows.read_as(key.0)
     notes = after.notes.all_with_key(it => it.text, key)
     notes.all(row => after.is_current_or_flagged(reader, rows.open(reader, row.value())))
   })
@@ -195,9 +204,9 @@ fn State.is_current_or_flagged(self, reader: Reader, note: Note) -> Bool {
   note.revision == text.revision or note.flag is not none
 }
 
-fn guard_links(before: State, after: State, edit tx: Tx, reader_for: fn(Str) -> Reader) {
+fn guard_links(before: State, after: State, edit tx: Tx) {
   are_sound = after.links.all_changes(before.links, ((project, text, note, other), _, row) => {
-    reader = reader_for(project)
+    reader = private_rows.read_as(project)
     (other_text, to) = after.text_of_note(reader, other) else return row is none
     has_other_end = after.links.has((project, other_text, other, note))
     if row is none { return not has_other_end }
@@ -208,7 +217,7 @@ fn guard_links(before: State, after: State, edit tx: Tx, reader_for: fn(Str) -> 
   tx.guard_rule("a link has two ends, in two languages of one poem", are_sound)
 
   none_dangle = after.notes.all_changes(before.notes, ((project, id), old_row, row) => {
-    removed = rows.open(reader_for(project), old_row else return true)
+    removed = rows.open(private_rows.read_as(project), old_row else return true)
     row is not none or after.links.count_under((project, removed.text, id)) == 0
   })
 
@@ -221,7 +230,7 @@ fn State.text_of_note(self, reader: Reader, id: Str) -> (Text, PoemText)? {
 }
 
 // A request may go over one of these, and then gets 409 with the message.
-fn guard_quotas(before: State, after: State, edit tx: Tx, reader_for: fn(Str) -> Reader) {
+fn guard_quotas(before: State, after: State, edit tx: Tx) {
   tx.guard_rule(
     "projects for each owner",
     after.seats.count_by(it => it.owner, tx.user_id) <= 50,
@@ -255,7 +264,7 @@ fn guard_quotas(before: State, after: State, edit tx: Tx, reader_for: fn(Str) ->
   tx.guard_rule(
     "texts of a poem",
     after.texts.all_changes(before.texts, ((project, _), _, stored) => {
-      text = rows.open(reader_for(project), stored else return true)
+      text = rows.open(private_rows.read_as(project), stored else return true)
       after.texts.count_by(it => it.poem, (project, text.poem)) <= 20
     }),
     message: "A poem can have at most 20 texts.",
@@ -274,7 +283,7 @@ fn guard_quotas(before: State, after: State, edit tx: Tx, reader_for: fn(Str) ->
     "notes",
     after.notes.all_changes(before.notes, ((project, _), old_row, new_row) => {
       if old_row is not none { return true }
-      note = rows.open(reader_for(project), new_row else return true)
+      note = rows.open(private_rows.read_as(project), new_row else return true)
       after.notes.count_by(it => it.text, (project, note.text)) <= 5000
         and after.notes.count_under(project) <= 100_000
     }),
