@@ -86,7 +86,9 @@ fn search_what_was_saved(desk: Desk, lines: [Text]) {
 // side, a revision has time to carry them all.
 fn revise_beside_long_characters(desk: Desk) {
   text = desk.add_text("en", "moon")
-  for _ in 0..max_notes { desk.mark(text, sound_layer, 0, 4) }
+  add = List.filled(max_notes - 1, Addition { layer: sound_layer, start: 0, end: 4 })
+  _ = desk.review(text, Review { revision: 1, add })
+  desk.mark(text, sound_layer, 0, 4)
 
   accents = "\u{301}".repeat(49_990)
   moons = "🌙\u{200D}".repeat(14_000) + "🌙"
