@@ -29,75 +29,83 @@ None.
 12. A note that's marked by quote covers just what was quoted, at the occurrence asked for. A quote
     that occurs several times is never placed by a guess.
 13. A note on a refrain is never left on another copy, or offered one, where distinct lines tell the
-    copies apart.
-14. Cutting or adding stanzas flags nothing in an untouched stanza that has a distinct line, so long
-    as no lines change places.
+    copies apart. Cutting or adding stanzas flags nothing in an untouched stanza that has a
+    distinct line, so long as no lines change places.
 
 ## Other rules
 
-- A revision is matched by lines, then words, then the ends of what's left. A note may be flagged
-  when lines or words change places, or when nothing says which of two repeats it's on now.
-- A line is known by its wording, which leaves out case, spaces, invisible characters, punctuation
-  and signs such as ~, but not accents or pictures. If one copy of a refrain moves while another is
-  reworded, nothing says which moved, so the notes of both may be flagged.
-- A line that's only in one cut stanza and one new one is distinct, so it counts as having moved.
-- A copy of a refrain is flagged if the distinct lines above and below it disagree, as when a line
-  moves past it, or a stanza is added beside it in a poem with no blank lines.
-- A copy that a new or lost blank line puts in another stanza keeps its notes, unless lines were also
-  added or cut beside it, or its old stanza gained another copy in its stead.
-- Where no distinct line says which copy came or went, its capitals and punctuation may.
-- A refrain in a stanza that moved isn't offered `moved` by itself, since it occurs more than once.
-  A `reworded` guess never takes in an extra copy of the line at the note's edge.
-- A `reworded` edge follows a break between two lines that stay together even if both moved, or if
-  the break went from CR LF to LF. A note that covers a break that changed is still flagged.
-- Characters are the same if Unicode calls them canonically equivalent, so converting a text from
-  NFC to NFD flags nothing.
-- A note whose container is flagged is flagged too, unless another one is still around it. Someone
-  has to confirm each one, which a review can do for all of them at once.
-- A flagged note doesn't count toward nesting, overlap or coverage, and later revisions leave it
-  alone. In a search it fails every test of position, but its fields and links still count.
-- A line break belongs to the line that it ends. So a note that takes in its line's break isn't
-  offered `moved` if that line now ends differently, or ends the text.
-- A note on nothing but spaces has no suggestion while they're still there, so it has to be placed.
-- A `reworded` edge never reaches out over a line that came from elsewhere in the text, even if the
-  note's own line was deleted and not moved.
-- A note of several lines, such as a stanza, is still offered `reworded` if a line in its middle
-  changed places with one outside it. If its first or last line did, it has no suggestion.
-- A quote occurs only where it begins and ends between characters. So 다 isn't in 달, nor e in é, nor
-  a line feed in CR LF, and such places aren't counted. A quote may be nothing but spaces.
-- Quotes are looked for right after `revision` is checked, so their refusals come before those about
-  layers, fields, positions and suggestions. A review names the first entry at fault, in `place` and
-  then in `add`. A `start`, `end`, `quote` or `occurrence` that's `null` counts as left out.
-- A review's end result includes what `accept_unchanged` accepts, so that can supply a container too.
-  If the result breaks the rules of several layers, the refusal is about an outermost one.
-- Coverage binds once a layer is finished on a text. It may have gaps until then, can't be finished
-  with any, and no change may open one afterwards. Spaces and line breaks needn't be covered.
-- A revision reopens every finished layer of its text. Earlier revisions are kept.
-- A span crosses a line break only if it has more than spaces on both sides of it.
-- A note in a poem that has no translation yet has no counterpart.
-- A search that names a layer, a text or a field's value that can't exist is refused. Hits come in
-  the order that poems, texts and notes were added, and a page ends early at about 4 MB.
+### Texts, layers and notes
+
 - A language is any two or three small letters, so `ko` and `kor` are different ones. Anything else,
   such as `English`, makes a request malformed, and its 400 isn't `unknown_language`.
-- A layer can be redefined only in ways that its notes already follow. It can't be renamed, or be
-  deleted while another nests in it.
 - Names of layers and fields have 1 to 60 letters, digits, `-` or `_`. They and fields' values are
   stored in NFC. A text's body is kept just as it was sent.
 - Stand-alone letters or loose jamo that could spell a syllable count as one character, even if they
   weren't meant to. So do a block with no final and a next one with two conjoining initials.
+- A layer can be redefined only in ways that its notes already follow. It can't be renamed, or be
+  deleted while another nests in it.
+- Coverage binds once a layer is finished on a text, so it may have gaps until then. A revision
+  reopens every finished layer of its text. Spaces and line breaks needn't be covered, but a
+  byte-order mark or a zero-width space has to be.
+- A quote occurs only where it begins and ends between characters. So 다 isn't in 달, nor e in é,
+  nor a line feed in CR LF, and such places aren't counted. A quote may be nothing but spaces. A
+  `start`, `end`, `quote` or `occurrence` that's `null` counts as left out.
+- A quote's refusal comes before those about layers, fields, positions and suggestions, except that
+  a single note's 4,000 bytes of fields are checked before its quote. A review names the first entry
+  at fault, in `place` and then in `add`.
+
+### Revisions and reviews
+
+- A revision is matched by lines, then words, then the ends of what's left. A note may be flagged
+  when lines or words change places, or when nothing says which of two repeats it's on now.
 - A revision keeps the characters that it was divided into when it was saved. If the next one is
   divided differently, the notes there are flagged.
+- A line's wording also leaves out invisible characters and signs such as ~, but not accents or
+  pictures. A line that's only in one cut stanza and one new one is distinct, so it counts as having
+  moved.
+- A copy of a refrain is flagged if the distinct lines above and below it disagree, as when a line
+  moves past it, or a stanza is added beside it in a poem with no blank lines. If one copy moves
+  while another is reworded, both may be flagged. A copy that a new or lost blank line puts in
+  another stanza keeps its notes, unless lines were also added or cut beside it, or its old stanza
+  gained another copy in its stead. Where no distinct line says which copy came or went, its
+  capitals and punctuation may.
+- A note whose container is flagged isn't stranded if another one is still around it.
+- A flagged note doesn't count toward nesting, overlap or coverage, and later revisions leave it
+  alone. In a search it fails every test of position, but its fields and links still count.
+- A line break belongs to the line that it ends. A note that takes in its line's break is flagged if
+  the break changed, and isn't offered `moved` if the line now ends differently, or ends the text.
+- A `reworded` edge follows the break between two lines that stay together even if both moved, or if
+  the break went from CR LF to LF. It never takes in an extra copy of the line at the note's edge.
+  Nor does it reach out over a line that came from elsewhere in the text, even if the note's own
+  line was deleted and not moved. A note of several lines has no suggestion if its first or last
+  line changed places with one outside it.
+- A note on nothing but spaces has no suggestion while they're still there, so it has to be placed.
+- A review's end result includes what `accept_unchanged` accepts, so that can supply a container too.
+  If the result breaks the rules of several layers, the refusal is about an outermost one.
+
+### Searches
+
+- A span crosses a line break only if it has more than spaces on both sides of it.
+- A note in a poem that has no translation yet has no counterpart.
+- A search that names a layer, a text or a field's value that can't exist is refused. Hits come in
+  the order that poems, texts and notes were added, and a page ends early at about 4 MB.
+
+### People
+
+- A project has one owner, who can't leave it, and who adds people without asking them. Nothing is
+  public.
 - Any collaborator may change any note. A note keeps its author's name after they leave.
-- A project has one owner, who can't leave it, and who adds people without asking them.
 - `JOIN_CODE` is compared exactly, before the name or the password is looked at. While sign-up is
-  open, a `code` is ignored. Wrong guesses aren't limited: each gets 403, however many there are.
-- Readers are members whom the owner has added. Nothing is public.
+  open, a `code` is ignored.
 - Once someone's role is set again or taken away, or another's project that they're in is deleted,
   repeating any of their earlier writes with its `idempotency-key` gets 409 and not the first reply.
-- Sizes: a body has up to 100,000 bytes, and a title 200 characters. A layer has up to 30 fields, a
-  field 200 choices of 60 characters, a note 4,000 bytes of text, and a search 8 clauses. A request
-  with no text's body has up to 64 KiB, or gets 413, so a layer can't reach all its limits at once.
-  That includes a note's quote. A review has up to 1 MiB.
-- Quotas, which get 409: 50 projects for an owner. In a project, 1,000 members, 100 layers, 5,000
-  poems, 100,000 notes, 100,000 links, and 100,000 revisions with 20 MB in all. 20 texts for a poem,
-  5,000 notes and 10,000 links for a text, and 50 links for a note.
+
+### Sizes and quotas
+
+- A body has up to 100,000 bytes, and a title 200 characters. A layer has up to 30 fields, a field
+  200 choices of 60 characters, a note 4,000 bytes of text, and a search 8 clauses. A request that
+  isn't a review and has no text's body has up to 64 KiB, or gets 413, so a layer can't reach all
+  its limits at once.
+- A request that would go over a quota gets 409. An owner may have 50 projects. A project may have
+  1,000 members, 100 layers, 5,000 poems, 100,000 notes, 100,000 links, and 100,000 revisions with
+  20 MB in all. A poem may have 20 texts, a text 5,000 notes and 10,000 links, and a note 50 links.
