@@ -21,9 +21,9 @@ test "a span is stranded if its container wasn't kept" {
   expect alignment.fate(Span { start: 0, end: 2 }, none) == :changed
 }
 
-type Line = Int where 0 <= it < 6
+type LineNumber = Int where 0 <= it < 6
 
-test "rewriting one line keeps every span in the other lines" (changed: Line, text: Text) {
+test "rewriting one line keeps every span in the other lines" (changed: LineNumber, text: Text) {
   var lines: List<Text> = [
     "살어리 살어리", "청산에 살어리", "얄리 얄리", "우러라 새여", "자고 니러", "얄리 얄리",
   ]
